@@ -1,0 +1,3 @@
+# Vineyard Label Allowance
+
+An HTTP service that tracks how much of a winery's wine may carry each protected name.

@@ -1,0 +1,23 @@
+// The tests that find each route by themselves.
+import server/access_test { Customer }
+import server/request_search
+import server/scenarios
+import ./scene { log_in, set_plot, with_server }
+
+with scenarios
+
+// Sends each route a request that works, for the tests below to copy and vary.
+fn set_up(name: Str) -> Customer {
+  owner = log_in("owner")
+  expect set_plot(owner, name, "sangiovese", "1").status() == 200
+  Customer { people: [owner] }
+}
+
+test "each route refuses those who may not use it" {
+  set_time_limit(5m)
+  access_test.run(with_server, set_up, [:shared("/*")])
+}
+
+test "no sequence of requests breaks a rule" (seed: request_search.Seed) {
+  request_search.run(with_server, seed, set_up)
+}

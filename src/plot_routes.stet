@@ -1,0 +1,23 @@
+// The routes for plots.
+import json { Json }
+import server/http { Request, Response, Staff }
+import server/verbs { Verbs }
+import ./state { database }
+import ./vineyard { Area, Id, Plot }
+
+pub fn add_routes(edit router: http.Router<Text>) { router.write("PUT /plots/:id", put_plot) }
+
+data PlotBody is Json { variety: Id, hectares: Area }
+data PlotView is Json { id: Text, variety: Text, hectares: Area }
+
+fn view(id: Str, plot: Plot) -> PlotView {
+  PlotView { id, variety: plot.variety, hectares: plot.hectares }
+}
+
+fn put_plot(owner: Staff<Text>, request: Request, id: Id, body: PlotBody) -> Response {
+  plot = Plot { variety: body.variety, hectares: body.hectares }
+  database.write(request, owner, (state, _) => {
+    state.plots.put(id, plot)
+    http.json_of(200, view(id, plot))
+  })
+}

@@ -1,0 +1,24 @@
+import server/scenarios { anonymous }
+import ./scene { log_in, set_plot, with_server }
+
+with scenarios
+
+test "the owner enters a plot" {
+  with_server(() => {
+    expect set_plot(log_in("owner"), "alta", "sangiovese", "1.25").body
+      == `{"id":"alta","variety":"sangiovese","hectares":1.2500}`
+    expect set_plot(anonymous(), "alta", "sangiovese", "9").status() == 401
+  })
+}
+
+test "a plot needs some land, and has one spelling" {
+  with_server(() => {
+    owner = log_in("owner")
+    for hectares in ["0", "-1", "0.00001", "100001"] {
+      expect set_plot(owner, "alta", "merlot", hectares).text_at("field") == "hectares"
+    }
+
+    expect set_plot(owner, "alta", "Merlot", "1").text_at("field") == "variety"
+    expect set_plot(owner, "Alta", "merlot", "1").status() == 404
+  })
+}

@@ -1,0 +1,20 @@
+// Helpers for the tests that run the real server on a simulated network, disk and clock.
+import json
+import server/scenarios { Reply, TestClient, anonymous, as_user }
+import ./main
+
+pub fn with_server(scene: fn()) {
+  scenarios.run(main.main, settings: ["OWNER_NAME=owner", "OWNER_PASSWORD=owner password"], scene)
+}
+
+pub fn login_of(name: Str) -> Text {
+  json.object().put("name", name).put("password", "{name} password").finish()
+}
+
+pub fn log_in(name: Str) -> TestClient {
+  as_user(name).with_login(anonymous().post("/login", login_of(name)))
+}
+
+pub fn set_plot(client: TestClient, id: Str, variety: Str, hectares: Str) -> Reply {
+  client.put("/plots/{id}", "\{\"variety\":\"{variety}\",\"hectares\":{hectares}}")
+}

@@ -1,0 +1,25 @@
+// The stored data, and the rules that every change to it has to follow.
+import server/saved_state { Tx }
+import server/store
+import ./vineyard { Plot }
+
+// Cellar hands have role 0.
+pub const owner_role = 1
+
+pub type State { pub plots: store.Table<Text, Plot> = store.Table() }
+pub State is store.Tables
+
+pub const database = saved_state.Database<State>.new()
+
+pub State is saved_state.Stored {
+  keeps_members = true
+
+  // This runs after every change, whichever route made it. If a rule is broken, nothing is saved.
+  fn rules(before: State, after: State, edit tx: Tx) {
+    // A new table won't compile until it's listed here.
+    State { plots } = after
+
+    plots_are_same = plots.all_changes(before.plots, (_, _, _) => false)
+    tx.guard_rule("only the owner sets plots", tx.role >= owner_role or plots_are_same)
+  }
+}

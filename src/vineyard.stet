@@ -1,0 +1,16 @@
+// The land that the wine comes from.
+
+// What the winery calls a plot, a grape variety, a name or a tank, such as "vigna-alta". There's
+// only one way to spell each, so "Merlot" can't slip past a limit on "merlot".
+pub type Id = Text where is_id(it), "must be 1 to 64 lower-case letters, digits and hyphens"
+
+fn is_id(text: Str) -> Bool {
+  1 <= text.size <= 64 and text.bytes.all(byte => byte is 'a'..='z' | '0'..='9' | '-')
+}
+
+// The last of the four places is a square meter.
+pub type Hectares = Decimal(4)
+pub type Area = Hectares where 0 < it <= 100_000
+
+// A plot grows one variety. A mixed vineyard is entered as a plot for each.
+pub data Plot { variety: Id, hectares: Area }
