@@ -2,15 +2,19 @@
 import server/access_test { Customer }
 import server/request_search
 import server/scenarios
-import ./scene { log_in, set_plot, with_server }
+import ./scene { hire, log_in, set_plot, with_server }
 
 with scenarios
 
 // Sends each route a request that works, for the tests below to copy and vary.
 fn set_up(name: Str) -> Customer {
-  owner = log_in("owner")
+  (owner, hand, spare) = (log_in("owner"), hire(name), log_in(name))
   expect set_plot(owner, name, "sangiovese", "1").status() == 200
-  Customer { people: [owner] }
+  Customer {
+    people: [owner, hand],
+    refused: [(hand, "PUT /plots/:id"), (hand, "GET POST DELETE /hands/*")],
+    leavers: [(spare, spare.new_request("POST", "/logout", ""))],
+  }
 }
 
 test "each route refuses those who may not use it" {

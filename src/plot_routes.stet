@@ -1,11 +1,15 @@
 // The routes for plots.
 import json { Json }
-import server/http { Request, Response, Staff }
+import server/http { Request, Response, SignedIn, Staff }
 import server/verbs { Verbs }
+import ./paging
 import ./state { database }
 import ./vineyard { Area, Id, Plot }
 
-pub fn add_routes(edit router: http.Router<Text>) { router.write("PUT /plots/:id", put_plot) }
+pub fn add_routes(edit router: http.Router<Text>) {
+  router.write("PUT /plots/:id", put_plot)
+  router.read("GET /plots", list_plots)
+}
 
 data PlotBody is Json { variety: Id, hectares: Area }
 data PlotView is Json { id: Text, variety: Text, hectares: Area }
@@ -20,4 +24,10 @@ fn put_plot(owner: Staff<Text>, request: Request, id: Id, body: PlotBody) -> Res
     state.plots.put(id, plot)
     http.json_of(200, view(id, plot))
   })
+}
+
+fn list_plots(_: SignedIn<Text>, request: Request, wanted: paging.Wanted) -> Response {
+  paging.respond(database.read(request, state => {
+    state.plots.all().page(wanted.from, wanted.limit, (id, plot) => view(id, plot))
+  }))
 }

@@ -22,3 +22,15 @@ test "a plot needs some land, and has one spelling" {
     expect set_plot(owner, "Alta", "merlot", "1").status() == 404
   })
 }
+
+test "plots are listed a page at a time" {
+  with_server(() => {
+    owner = log_in("owner")
+    for id in ["c", "a", "b"] { expect set_plot(owner, id, "merlot", "1").status() == 200 }
+
+    first = owner.get("/plots?limit=2")
+    expect first.int_at("items.size") == 2 and first.text_at("items.0.id") == "a"
+    expect owner.get("/plots?from={first.text_at("next")}").body
+      == `{"items":[{"id":"c","variety":"merlot","hectares":1.0000}],"next":null}`
+  })
+}

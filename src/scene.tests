@@ -15,6 +15,12 @@ pub fn log_in(name: Str) -> TestClient {
   as_user(name).with_login(anonymous().post("/login", login_of(name)))
 }
 
+// Adds a cellar hand, and logs them in.
+pub fn hire(name: Str) -> TestClient {
+  expect log_in("owner").post("/hands", login_of(name)).status() == 201
+  log_in(name)
+}
+
 pub fn set_plot(client: TestClient, id: Str, variety: Str, hectares: Str) -> Reply {
   client.put("/plots/{id}", "\{\"variety\":\"{variety}\",\"hectares\":{hectares}}")
 }

@@ -1,0 +1,39 @@
+import server/scenarios { anonymous }
+import ./scene { hire, login_of, set_plot, with_server }
+
+with scenarios
+
+test "a hand can't set plots or add hands, and is shut out once removed" {
+  with_server(() => {
+    (owner, hand) = (scene.log_in("owner"), hire("gino"))
+    expect set_plot(hand, "alta", "merlot", "1").status() == 403
+    expect hand.post("/hands", login_of("pia")).status() == 403
+    expect hand.get("/plots").status() == 200
+
+    hands = owner.get("/hands")
+    expect hands.int_at("items.size") == 1 and hands.text_at("items.0.name") == "gino"
+    expect owner.delete("/hands/{hands.text_at("items.0.id")}").status() == 204
+    expect hand.get("/plots").status() == 401
+    expect anonymous().post("/login", login_of("gino")).status() == 401
+  })
+}
+
+test "the owner can't remove their own account" {
+  with_server(() => {
+    id = anonymous().post("/login", login_of("owner")).text_at("id")
+    expect scene.log_in("owner").delete("/hands/{id}").status() == 403
+  })
+}
+
+test "a hand replaces the password that the owner chose" {
+  with_server(() => {
+    hand = hire("gino")
+    passwords = `{"password":"gino password","new_password":"only gino knows"}`
+    renewed = anonymous().with_login(hand.post("/password", passwords))
+    expect anonymous().post("/login", login_of("gino")).status() == 401
+    expect hand.get("/plots").status() == 401
+
+    expect renewed.post("/logout", "").status() == 204
+    expect renewed.get("/plots").status() == 401
+  })
+}
