@@ -1,4 +1,5 @@
 // The tests that find each route by themselves.
+import json
 import server/access_test { Customer }
 import server/request_search
 import server/scenarios
@@ -10,9 +11,11 @@ with scenarios
 fn set_up(name: Str) -> Customer {
   (owner, hand, spare) = (log_in("owner"), hire(name), log_in(name))
   expect set_plot(owner, name, "sangiovese", "1").status() == 200
+  terms = json.object().put("rank", 1).put("plots", [name]).put("liters_per_hectare", 6).finish()
+  expect owner.put("/names/{name}", terms).status() == 200
   Customer {
     people: [owner, hand],
-    refused: [(hand, "PUT /plots/:id"), (hand, "GET POST DELETE /hands/*")],
+    refused: [(hand, "PUT /plots/:id /names/:id"), (hand, "GET POST DELETE /hands/*")],
     leavers: [(spare, spare.new_request("POST", "/logout", ""))],
   }
 }

@@ -1,12 +1,17 @@
 // The stored data, and the rules that every change to it has to follow.
 import server/saved_state { Tx }
 import server/store
+import ./names { Name }
 import ./vineyard { Plot }
 
 // Cellar hands have role 0.
 pub const owner_role = 1
 
-pub type State { pub plots: store.Table<Text, Plot> = store.Table() }
+pub type State {
+  pub plots: store.Table<Text, Plot> = store.Table(),
+  pub names: store.Table<Text, Name> = store.Table(),
+}
+
 pub State is store.Tables
 
 pub const database = saved_state.Database<State>.new()
@@ -17,9 +22,15 @@ pub State is saved_state.Stored {
   // This runs after every change, whichever route made it. If a rule is broken, nothing is saved.
   fn rules(before: State, after: State, edit tx: Tx) {
     // A new table won't compile until it's listed here.
-    State { plots } = after
+    State { plots, names } = after
 
-    plots_are_same = plots.all_changes(before.plots, (_, _, _) => false)
-    tx.guard_rule("only the owner sets plots", tx.role >= owner_role or plots_are_same)
+    terms_are_same = plots.all_changes(before.plots, (_, _, _) => false)
+      and names.all_changes(before.names, (_, _, _) => false)
+    tx.guard_rule("only the owner sets plots and names", tx.role >= owner_role or terms_are_same)
+
+    // Otherwise wine could move up by having its name promoted.
+    ranks_are_fixed =
+      names.all_changes(before.names, (_, was, now) => was is none or was?.rank == now?.rank)
+    tx.guard_rule("a name keeps its rank", ranks_are_fixed)
   }
 }

@@ -1,17 +1,37 @@
 // These tests break each rule in `State.rules` on purpose. The routes never do, so nothing else
 // would notice if a rule were weakened or removed.
 
-// Returns the name of the rule that this edit breaks, if there is one.
-fn broken_rule(role: Int, make_edit: fn(edit State)) -> Text? {
-  before = State {}
+fn name_at(rank: names.Rank) -> Name {
+  Name { rank, plots: Set.of(["alta"]), liters_per_hectare: 10 }
+}
+
+fn sample() -> State {
+  var state = State {}
+  state.plots.put("alta", Plot { variety: "sangiovese", hectares: 1 })
+  state.names.put("riserva", name_at(1))
+  state.names.put("rosso", name_at(2))
+  state
+}
+
+// Returns the name of the rule that this edit to the sample breaks, if there is one.
+fn broken_rule(make_edit: fn(edit State), role: Int = owner_role) -> Text? {
+  before = sample()
   var after = copy before, tx = saved_state.fake_tx("someone", Moment.epoch(), role)
   make_edit(edit after)
   saved_state.run_rules(before, after, edit tx)
   tx.broken_rule.map(rule => "{rule}")
 }
 
-test "only the owner sets plots" {
+test "only the owner sets plots and names" {
+  rule = "only the owner sets plots and names"
   plot = Plot { variety: "merlot", hectares: 1 }
-  expect broken_rule(owner_role, state => state.plots.put("new", plot)) is none
-  expect broken_rule(0, state => state.plots.put("new", plot)) == "only the owner sets plots"
+  expect broken_rule(state => state.plots.put("new", plot)) is none
+  expect broken_rule(state => state.plots.put("new", plot), role: 0) == rule
+  expect broken_rule(state => state.names.put("new", name_at(1))) is none
+  expect broken_rule(state => state.names.put("new", name_at(1)), role: 0) == rule
+}
+
+test "a name keeps its rank" {
+  expect broken_rule(state => state.names.put("rosso", name_at(1))) == "a name keeps its rank"
+  expect broken_rule(state => state.names.remove("rosso")) == "a name keeps its rank"
 }

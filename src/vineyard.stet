@@ -14,3 +14,5 @@ pub type Area = Hectares where 0 < it <= 100_000
 
 // A plot grows one variety. A mixed vineyard is entered as a plot for each.
 pub data Plot { variety: Id, hectares: Area }
+
+pub type Vintage = Int where 1800 <= it <= 9999
