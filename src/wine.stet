@@ -1,0 +1,83 @@
+// A quantity of wine that knows which plots and vintages it came from.
+import decimal
+import server/store
+import ./vineyard { Vintage }
+
+// Volumes are whole microliters. With so fine a unit, rounding doesn't change the blend that's left
+// in a tank by enough to matter, even for the last bottle.
+pub type Volume = Int where it >= 0
+
+pub const milliliter = 1_000
+pub const liter = 1_000_000
+
+// The wine of one plot in one vintage. Allowances are kept by lot.
+pub data Lot { plot: Text, vintage: Vintage }
+
+// A lot that's used up is left out, so that it can't keep a tank from qualifying for a name.
+pub type Part = Int where it >= 1
+
+pub type Wine { pub readonly parts: Map<Lot, Part> = Map(), pub readonly volume: Volume = 0 }
+  claim @volume == @parts.values().sum()
+
+pub Wine is store.Row
+
+pub fn Wine.amount(self, lot: Lot) -> Volume { @parts.get(lot) else 0 }
+
+pub fn Wine.add_lot(edit self, lot: Lot, volume: Volume) {
+  claim @volume == old @volume + volume
+  claim every other: Lot {
+    @amount(other) == (old self).amount(other) + if other == lot { volume } else { 0 }
+  }
+
+  if volume == 0 { return }
+  @parts[lot] = @amount(lot) + volume
+  @volume += volume
+}
+
+pub fn Wine.add(edit self, added: Wine) {
+  claim @volume == old @volume + added.volume
+  claim every lot: Lot { @amount(lot) == (old self).amount(lot) + added.amount(lot) }
+
+  for lot, part in added.parts {
+    invariant @volume + _rest.entry_list().sum(entry => entry.value) == old @volume + added.volume
+
+    @add_lot(lot, part)
+  }
+}
+
+// Takes out this much, evenly mixed, and returns it.
+pub fn Wine.draw(edit self, volume: Volume) -> Wine {
+  require 1 <= volume <= @volume
+
+  claim result.volume == volume and @volume == old @volume - volume
+  claim every lot: Lot { @amount(lot) + result.amount(lot) == (old self).amount(lot) }
+
+  // Each lot gives its exact share, to within a microliter.
+  spec whole = old @volume
+  claim every lot: Lot {
+    (result.amount(lot) - 1) * whole < (old self).amount(lot) * volume
+      and (old self).amount(lot) * volume < (result.amount(lot) + 1) * whole
+  }
+
+  lots = @parts.keys()
+  parts = @parts.values().map(part => Int(part))
+  shares = decimal.split_by_weights(volume, parts) else panic("there's some wine to draw")
+  var drawn = Wine {}, left = Wine {}
+  for i, lot in lots {
+    invariant drawn.volume == shares[..i].sum()
+    invariant left.volume == parts[..i].sum() - shares[..i].sum()
+    invariant every j in 0..i {
+      drawn.amount(lots[j]) == shares[j] and left.amount(lots[j]) == parts[j] - shares[j]
+    }
+
+    invariant every other: Lot {
+      lots[..i].has(other) or (drawn.amount(other) == 0 and left.amount(other) == 0)
+    }
+
+    drawn.add_lot(lot, shares[i])
+    left.add_lot(lot, parts[i] - shares[i])
+  }
+
+  self = left
+  drawn
+}
