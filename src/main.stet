@@ -10,6 +10,7 @@ import server/http
 import server/members
 import server/saved_state
 import ./accounts
+import ./harvest_routes
 import ./name_routes
 import ./plot_routes
 import ./state { database, owner_role }
@@ -18,6 +19,7 @@ fn add_routes(edit router: http.Router<Text>) {
   accounts.add_routes(edit router)
   plot_routes.add_routes(edit router)
   name_routes.add_routes(edit router)
+  harvest_routes.add_routes(edit router)
   router.health("/healthz", () => true)
 }
 

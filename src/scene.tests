@@ -24,3 +24,8 @@ pub fn hire(name: Str) -> TestClient {
 pub fn set_plot(client: TestClient, id: Str, variety: Str, hectares: Str) -> Reply {
   client.put("/plots/{id}", "\{\"variety\":\"{variety}\",\"hectares\":{hectares}}")
 }
+
+pub fn harvest(client: TestClient, plot: Str, vintage: Int, kilograms: Int) -> Reply {
+  body = json.object().put("plot", plot).put("vintage", vintage).put("kilograms", kilograms)
+  client.post("/harvests", body.finish())
+}

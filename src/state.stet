@@ -2,7 +2,7 @@
 import server/saved_state { Tx }
 import server/store
 import ./names { Name }
-import ./vineyard { Plot }
+import ./vineyard { Harvest, Plot }
 
 // Cellar hands have role 0.
 pub const owner_role = 1
@@ -10,6 +10,7 @@ pub const owner_role = 1
 pub type State {
   pub plots: store.Table<Text, Plot> = store.Table(),
   pub names: store.Table<Text, Name> = store.Table(),
+  pub harvests: store.Table<Text, Harvest> = store.Table(),
 }
 
 pub State is store.Tables
@@ -22,7 +23,7 @@ pub State is saved_state.Stored {
   // This runs after every change, whichever route made it. If a rule is broken, nothing is saved.
   fn rules(before: State, after: State, edit tx: Tx) {
     // A new table won't compile until it's listed here.
-    State { plots, names } = after
+    State { plots, names, harvests } = after
 
     terms_are_same = plots.all_changes(before.plots, (_, _, _) => false)
       and names.all_changes(before.names, (_, _, _) => false)
@@ -32,5 +33,18 @@ pub State is saved_state.Stored {
     ranks_are_fixed =
       names.all_changes(before.names, (_, was, now) => was is none or was?.rank == now?.rank)
     tx.guard_rule("a name keeps its rank", ranks_are_fixed)
+
+    harvests_are_kept = harvests.all_changes(before.harvests, (_, was, now) => match (was, now) {
+      (none, _) => true
+      (some(_), none) => false
+      (some(earlier), some(later)) => is_same_or_more_pressed(earlier, later)
+    })
+
+    tx.guard_rule("a harvest changes only by being pressed", harvests_are_kept)
   }
+}
+
+fn is_same_or_more_pressed(earlier: Harvest, later: Harvest) -> Bool {
+  later.unpressed_kilograms <= earlier.unpressed_kilograms
+    and later == Harvest { ..earlier, unpressed_kilograms: later.unpressed_kilograms }
 }

@@ -10,6 +10,15 @@ fn sample() -> State {
   state.plots.put("alta", Plot { variety: "sangiovese", hectares: 1 })
   state.names.put("riserva", name_at(1))
   state.names.put("rosso", name_at(2))
+  state.harvests.put("first", Harvest {
+    plot: "alta",
+    vintage: 2026,
+    kilograms: 100,
+    unpressed_kilograms: 50,
+    recorded_at: Moment.epoch(),
+    recorded_by: "gino",
+  })
+
   state
 }
 
@@ -34,4 +43,16 @@ test "only the owner sets plots and names" {
 test "a name keeps its rank" {
   expect broken_rule(state => state.names.put("rosso", name_at(1))) == "a name keeps its rank"
   expect broken_rule(state => state.names.remove("rosso")) == "a name keeps its rank"
+}
+
+fn rule_broken_by_harvest(change: fn(edit Harvest)) -> Text? {
+  broken_rule(state => { _ = state.harvests.update("first", change) })
+}
+
+test "a harvest changes only by being pressed" {
+  rule = "a harvest changes only by being pressed"
+  expect rule_broken_by_harvest(harvest => harvest.unpressed_kilograms = 49) is none
+  expect rule_broken_by_harvest(harvest => harvest.unpressed_kilograms = 51) == rule
+  expect rule_broken_by_harvest(harvest => harvest.vintage = 2025) == rule
+  expect broken_rule(state => state.harvests.remove("first")) == rule
 }

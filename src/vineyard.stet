@@ -16,3 +16,15 @@ pub type Area = Hectares where 0 < it <= 100_000
 pub data Plot { variety: Id, hectares: Area }
 
 pub type Vintage = Int where 1800 <= it <= 9999
+
+pub type Kilograms = Int where 1 <= it <= 10_000_000
+
+// The grapes that were picked in one plot at one time. They may be pressed a part at a time.
+pub data Harvest {
+  plot: Text,
+  vintage: Vintage,
+  kilograms: Kilograms,
+  unpressed_kilograms: Int,
+  recorded_at: Moment,
+  recorded_by: Text,
+} where 0 <= unpressed_kilograms <= kilograms

@@ -1,0 +1,45 @@
+// The routes for harvests.
+import json { Json }
+import server/http { Created, Reply, Request, Response, SignedIn }
+import server/verbs { Verbs }
+import ./cellar
+import ./paging
+import ./state { database }
+import ./vineyard { Harvest, Id, Kilograms, Vintage }
+
+pub fn add_routes(edit router: http.Router<Text>) {
+  router.write("POST /harvests", post_harvest)
+  router.read("GET /harvests", list_harvests)
+}
+
+data NewHarvest is Json { plot: Id, vintage: Vintage, kilograms: Kilograms }
+
+data HarvestView is Json {
+  id: Text,
+  plot: Text,
+  vintage: Vintage,
+  kilograms: Kilograms,
+  unpressed_kilograms: Int,
+  recorded_at: Moment,
+  recorded_by: Text,
+}
+
+fn view(id: Str, harvest: Harvest) -> HarvestView {
+  Harvest { plot, vintage, kilograms, unpressed_kilograms, recorded_at, recorded_by } = harvest
+  HarvestView { id, plot, vintage, kilograms, unpressed_kilograms, recorded_at, recorded_by }
+}
+
+fn post_harvest(caller: SignedIn<Text>, request: Request, new: NewHarvest) -> Response {
+  database.write(request, caller, (state, tx) => {
+    stamp = cellar.stamp(edit tx)
+    harvest = cellar.add_harvest(edit state, stamp, new.plot, new.vintage, new.kilograms)
+    Created(view(stamp.id, harvest)).respond()
+  })
+}
+
+fn list_harvests(_: SignedIn<Text>, request: Request, wanted: paging.Wanted) -> Response {
+  paging.respond(database.read(request, state => {
+    newest_first = state.harvests.all().reversed()
+    newest_first.page(wanted.from, wanted.limit, (id, harvest) => view(id, harvest))
+  }))
+}
