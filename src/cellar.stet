@@ -3,9 +3,12 @@
 import error
 import time
 import server/saved_state { Tx }
+import server/store
 import ./names { Name }
+import ./records { Event, Grapes, Pressing, Record }
 import ./state { State }
 import ./vineyard { Harvest, Kilograms, Vintage }
+import ./wine { Lot, Part, Wine }
 
 // The id of a new record, and when and by whom it's made.
 pub data Stamp { id: Text, at: Moment, by: Text }
@@ -55,4 +58,61 @@ pub fn add_harvest(
 
   state.harvests.insert(stamp.id, harvest)
   harvest
+}
+
+pub fn add_tank(edit state: State, id: Str) {
+  if state.tanks.has(id) {
+    fail error.conflict("There's already such a tank.", code: "taken")
+  }
+
+  state.tanks.insert(id, Wine())
+}
+
+fn find_tank(state: State, id: Str) -> Wine { state.tanks.get(id) else fail unknown("tank") }
+
+fn write_down(edit state: State, stamp: Stamp, tank: Str, wine: Wine, event: Event) -> Record {
+  record = Record { at: stamp.at, by: stamp.by, tank, wine, event }
+  state.records.insert(stamp.id, record)
+  record
+}
+
+pub fn press(
+  edit state: State,
+  stamp: Stamp,
+  tank_id: Str,
+  volume: Part,
+  grapes: [Grapes],
+) -> Record {
+  var tank = find_tank(state, tank_id)
+
+  // Grapes can't give more than a liter for each kilogram. Drawing from that much shares the
+  // pressing among its lots by weight.
+  var most = Wine()
+  for used in grapes {
+    most.add_lot(use_grapes(edit state.harvests, used), used.kilograms * wine.liter)
+  }
+
+  if volume > most.volume {
+    fail error.new(422, "That's more than a liter for each kilogram.", code: "too_much_wine")
+  }
+
+  pressed = most.draw(volume)
+  tank.add(pressed)
+  state.tanks.put(tank_id, tank)
+  write_down(edit state, stamp, tank_id, pressed, :pressing(Pressing { grapes }))
+}
+
+// Takes the grapes out of their harvest, and returns the lot that they belong to.
+fn use_grapes(edit harvests: store.Table<Text, Harvest>, grapes: Grapes) -> Lot {
+  var harvest = harvests.get(grapes.harvest) else fail unknown("harvest")
+  if grapes.kilograms > harvest.unpressed_kilograms {
+    fail error.conflict(
+      "A harvest has only {harvest.unpressed_kilograms} kilograms left to press.",
+      code: "not_enough_grapes",
+    )
+  }
+
+  harvest.unpressed_kilograms -= grapes.kilograms
+  harvests.put(grapes.harvest, harvest)
+  Lot { plot: harvest.plot, vintage: harvest.vintage }
 }

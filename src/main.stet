@@ -13,13 +13,17 @@ import ./accounts
 import ./harvest_routes
 import ./name_routes
 import ./plot_routes
+import ./record_routes
 import ./state { database, owner_role }
+import ./tank_routes
 
 fn add_routes(edit router: http.Router<Text>) {
   accounts.add_routes(edit router)
   plot_routes.add_routes(edit router)
   name_routes.add_routes(edit router)
   harvest_routes.add_routes(edit router)
+  tank_routes.add_routes(edit router)
+  record_routes.add_routes(edit router)
   router.health("/healthz", () => true)
 }
 

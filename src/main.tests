@@ -3,7 +3,7 @@ import json
 import server/access_test { Customer }
 import server/request_search
 import server/scenarios
-import ./scene { harvest, hire, log_in, set_plot, with_server }
+import ./scene { add_tank, harvest, hire, log_in, press, set_plot, with_server }
 
 with scenarios
 
@@ -13,7 +13,9 @@ fn set_up(name: Str) -> Customer {
   expect set_plot(owner, name, "sangiovese", "1").status() == 200
   terms = json.object().put("rank", 1).put("plots", [name]).put("liters_per_hectare", 6).finish()
   expect owner.put("/names/{name}", terms).status() == 200
-  expect harvest(hand, name, 2026, 20).status() == 201
+  grapes = harvest(hand, name, 2026, 30).text_at("id")
+  expect add_tank(hand, name).status() == 201
+  expect press(hand, name, "12", [(grapes, 10), (grapes, 10)]).status() == 201
   Customer {
     people: [owner, hand],
     refused: [(hand, "PUT /plots/:id /names/:id"), (hand, "GET POST DELETE /hands/*")],

@@ -29,3 +29,13 @@ pub fn harvest(client: TestClient, plot: Str, vintage: Int, kilograms: Int) -> R
   body = json.object().put("plot", plot).put("vintage", vintage).put("kilograms", kilograms)
   client.post("/harvests", body.finish())
 }
+
+pub fn add_tank(client: TestClient, id: Str) -> Reply {
+  client.post("/tanks", json.object().put("id", id).finish())
+}
+
+// Each of `grapes` is a harvest's id and the kilograms to press from it.
+pub fn press(client: TestClient, tank: Str, liters: Str, grapes: [(Text, Int)]) -> Reply {
+  listed = grapes.map(((id, weight)) => "\{\"harvest\":\"{id}\",\"kilograms\":{weight}}").join(",")
+  client.post("/pressings", "\{\"tank\":\"{tank}\",\"liters\":{liters},\"grapes\":[{listed}]}")
+}

@@ -2,7 +2,9 @@
 import server/saved_state { Tx }
 import server/store
 import ./names { Name }
+import ./records { Record }
 import ./vineyard { Harvest, Plot }
+import ./wine { Wine }
 
 // Cellar hands have role 0.
 pub const owner_role = 1
@@ -11,6 +13,8 @@ pub type State {
   pub plots: store.Table<Text, Plot> = store.Table(),
   pub names: store.Table<Text, Name> = store.Table(),
   pub harvests: store.Table<Text, Harvest> = store.Table(),
+  pub tanks: store.Table<Text, Wine> = store.Table(),
+  pub records: store.Table<Text, Record> = store.Table(),
 }
 
 pub State is store.Tables
@@ -23,7 +27,7 @@ pub State is saved_state.Stored {
   // This runs after every change, whichever route made it. If a rule is broken, nothing is saved.
   fn rules(before: State, after: State, edit tx: Tx) {
     // A new table won't compile until it's listed here.
-    State { plots, names, harvests } = after
+    State { plots, names, harvests, tanks, records } = after
 
     terms_are_same = plots.all_changes(before.plots, (_, _, _) => false)
       and names.all_changes(before.names, (_, _, _) => false)
@@ -41,6 +45,18 @@ pub State is saved_state.Stored {
     })
 
     tx.guard_rule("a harvest changes only by being pressed", harvests_are_kept)
+
+    records_are_kept = records.all_old_rows(before.records, _ => false)
+    tx.guard_rule("a record never changes", records_are_kept)
+
+    pressed = records.total_change(before.records, record => if record.is_pressing() {
+      record.wine.volume
+    } else {
+      0
+    })
+
+    in_tanks = tanks.total_change(before.tanks, tank => tank.volume)
+    tx.guard_rule("every pressed liter is accounted for", pressed == in_tanks)
   }
 }
 

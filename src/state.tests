@@ -5,6 +5,20 @@ fn name_at(rank: names.Rank) -> Name {
   Name { rank, plots: Set.of(["alta"]), liters_per_hectare: 10 }
 }
 
+const alta = wine.Lot { plot: "alta", vintage: 2026 }
+
+fn liters(count: u8) -> Wine {
+  var made = Wine()
+  made.add_lot(alta, count * wine.liter)
+  made
+}
+
+fn record(tank: Str, count: u8, event: records.Event) -> Record {
+  Record { at: Moment.epoch(), by: "gino", tank, wine: liters(count), event }
+}
+
+const pressing = records.Event.pressing(records.Pressing { grapes: [] })
+
 fn sample() -> State {
   var state = State {}
   state.plots.put("alta", Plot { variety: "sangiovese", hectares: 1 })
@@ -19,6 +33,8 @@ fn sample() -> State {
     recorded_by: "gino",
   })
 
+  state.records.put("first", record("a", 30, pressing))
+  state.tanks.put("a", liters(30))
   state
 }
 
@@ -55,4 +71,21 @@ test "a harvest changes only by being pressed" {
   expect rule_broken_by_harvest(harvest => harvest.unpressed_kilograms = 51) == rule
   expect rule_broken_by_harvest(harvest => harvest.vintage = 2025) == rule
   expect broken_rule(state => state.harvests.remove("first")) == rule
+}
+
+test "a record never changes" {
+  rule = "a record never changes"
+  expect broken_rule(state => state.records.put("first", record("b", 30, pressing))) == rule
+  expect broken_rule(state => state.records.remove("first")) == rule
+}
+
+test "every pressed liter is accounted for" {
+  rule = "every pressed liter is accounted for"
+  expect broken_rule(state => state.tanks.put("a", liters(31))) == rule
+  expect broken_rule(state => state.tanks.remove("a")) == rule
+  expect broken_rule(state => state.records.put("new", record("a", 1, pressing))) == rule
+  expect broken_rule(state => {
+    state.records.put("new", record("a", 1, pressing))
+    state.tanks.put("a", liters(31))
+  }) is none
 }

@@ -21,6 +21,8 @@ pub type Wine { pub readonly parts: Map<Lot, Part> = Map(), pub readonly volume:
 
 pub Wine is store.Row
 
+pub fn Wine.new() -> Wine { Wine {} }
+
 pub fn Wine.amount(self, lot: Lot) -> Volume { @parts.get(lot) else 0 }
 
 pub fn Wine.add_lot(edit self, lot: Lot, volume: Volume) {

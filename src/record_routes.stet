@@ -1,0 +1,58 @@
+// The routes that record what's done in the cellar. Each write responds with its record.
+import format
+import json { Json }
+import server/http { Created, Reply, Request, Response, SignedIn }
+import server/verbs { Verbs }
+import ./cellar
+import ./liters { Amount, Liters, LotView }
+import ./paging
+import ./records { Event, Grapes, Record }
+import ./state { database }
+import ./vineyard { Id }
+
+pub fn add_routes(edit router: http.Router<Text>) {
+  router.write("POST /pressings", post_pressing)
+  router.read("GET /records", list_records)
+}
+
+data RecordView is Json {
+  id: Text,
+  event: format.Flat<Event>,
+  tank: Text,
+  liters: Liters,
+  lots: List<LotView>,
+  recorded_at: Moment,
+  recorded_by: Text,
+}
+
+fn view(id: Str, record: Record) -> RecordView {
+  RecordView {
+    id,
+    event: format.Flat(record.event),
+    tank: record.tank,
+    liters: liters.of(record.wine.volume),
+    lots: liters.by_lot(record.wine),
+    recorded_at: record.at,
+    recorded_by: record.by,
+  }
+}
+
+fn created(stamp: cellar.Stamp, record: Record) -> Response {
+  Created(view(stamp.id, record)).respond()
+}
+
+fn list_records(_: SignedIn<Text>, request: Request, wanted: paging.Wanted) -> Response {
+  paging.respond(database.read(request, state => {
+    newest_first = state.records.all().reversed()
+    newest_first.page(wanted.from, wanted.limit, (id, record) => view(id, record))
+  }))
+}
+
+data NewPressing is Json { tank: Id, liters: Amount, grapes: List<Grapes> }
+
+fn post_pressing(caller: SignedIn<Text>, request: Request, new: NewPressing) -> Response {
+  database.write(request, caller, (state, tx) => {
+    stamp = cellar.stamp(edit tx)
+    created(stamp, cellar.press(edit state, stamp, new.tank, new.liters.units, new.grapes))
+  })
+}

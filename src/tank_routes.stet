@@ -1,0 +1,41 @@
+// The routes that add tanks and show what's in them.
+import error
+import json { Json }
+import server/http { Created, Reply, Request, Response, SignedIn }
+import server/verbs { Verbs }
+import ./cellar
+import ./liters { Liters, LotView }
+import ./paging
+import ./state { database }
+import ./vineyard { Id }
+import ./wine { Wine }
+
+pub fn add_routes(edit router: http.Router<Text>) {
+  router.write("POST /tanks", post_tank)
+  router.read("GET /tanks", list_tanks)
+  router.read("GET /tanks/:id", show_tank)
+}
+
+data NewTank is Json { id: Id }
+data TankView is Json { id: Text, liters: Liters, lots: List<LotView> }
+
+fn view(id: Str, wine: Wine) -> TankView {
+  TankView { id, liters: liters.of(wine.volume), lots: liters.by_lot(wine) }
+}
+
+fn post_tank(caller: SignedIn<Text>, request: Request, new: NewTank) -> Response {
+  database.write(request, caller, (state, _) => {
+    cellar.add_tank(edit state, new.id)
+    Created(view(new.id, Wine())).respond()
+  })
+}
+
+fn list_tanks(_: SignedIn<Text>, request: Request, wanted: paging.Wanted) -> Response {
+  paging.respond(database.read(request, state => {
+    state.tanks.all().page(wanted.from, wanted.limit, (id, tank) => view(id, tank))
+  }))
+}
+
+fn show_tank(_: SignedIn<Text>, request: Request, id: Id) -> TankView {
+  database.read(request, state => view(id, error.found(state.tanks.get(id))))
+}
