@@ -4,8 +4,9 @@ import error
 import time
 import server/saved_state { Tx }
 import server/store
+import ./liters
 import ./names { Name }
-import ./records { Event, Grapes, Pressing, Record }
+import ./records { Blend, Event, Grapes, Loss, Pressing, Record }
 import ./state { State }
 import ./vineyard { Harvest, Kilograms, Vintage }
 import ./wine { Lot, Part, Wine }
@@ -70,6 +71,26 @@ pub fn add_tank(edit state: State, id: Str) {
 
 fn find_tank(state: State, id: Str) -> Wine { state.tanks.get(id) else fail unknown("tank") }
 
+fn pour_into(edit state: State, tank_id: Str, poured: Wine) {
+  var tank = find_tank(state, tank_id)
+  tank.add(poured)
+  state.tanks.put(tank_id, tank)
+}
+
+fn draw_from(edit state: State, tank_id: Str, volume: Part) -> Wine {
+  var tank = find_tank(state, tank_id)
+  if volume > tank.volume {
+    fail error.conflict(
+      "The tank has only {liters.of(tank.volume)} liters.",
+      code: "not_enough_wine",
+    )
+  }
+
+  drawn = tank.draw(volume)
+  state.tanks.put(tank_id, tank)
+  drawn
+}
+
 fn write_down(edit state: State, stamp: Stamp, tank: Str, wine: Wine, event: Event) -> Record {
   record = Record { at: stamp.at, by: stamp.by, tank, wine, event }
   state.records.insert(stamp.id, record)
@@ -83,8 +104,6 @@ pub fn press(
   volume: Part,
   grapes: [Grapes],
 ) -> Record {
-  var tank = find_tank(state, tank_id)
-
   // Grapes can't give more than a liter for each kilogram. Drawing from that much shares the
   // pressing among its lots by weight.
   var most = Wine()
@@ -97,8 +116,7 @@ pub fn press(
   }
 
   pressed = most.draw(volume)
-  tank.add(pressed)
-  state.tanks.put(tank_id, tank)
+  pour_into(edit state, tank_id, pressed)
   write_down(edit state, stamp, tank_id, pressed, :pressing(Pressing { grapes }))
 }
 
@@ -115,4 +133,19 @@ fn use_grapes(edit harvests: store.Table<Text, Harvest>, grapes: Grapes) -> Lot 
   harvest.unpressed_kilograms -= grapes.kilograms
   harvests.put(grapes.harvest, harvest)
   Lot { plot: harvest.plot, vintage: harvest.vintage }
+}
+
+pub fn blend(edit state: State, stamp: Stamp, from: Str, into: Str, volume: Part) -> Record {
+  if from == into {
+    fail error.new(422, "A blend takes two tanks.", code: "same_tank")
+  }
+
+  moved = draw_from(edit state, from, volume)
+  pour_into(edit state, into, moved)
+  write_down(edit state, stamp, from, moved, :blend(Blend { into }))
+}
+
+pub fn lose(edit state: State, stamp: Stamp, tank_id: Str, volume: Part, reason: Str) -> Record {
+  lost = draw_from(edit state, tank_id, volume)
+  write_down(edit state, stamp, tank_id, lost, :loss(Loss { reason }))
 }

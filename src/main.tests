@@ -3,7 +3,7 @@ import json
 import server/access_test { Customer }
 import server/request_search
 import server/scenarios
-import ./scene { add_tank, harvest, hire, log_in, press, set_plot, with_server }
+import ./scene { add_tank, blend, harvest, hire, log_in, lose, press, set_plot, with_server }
 
 with scenarios
 
@@ -16,6 +16,9 @@ fn set_up(name: Str) -> Customer {
   grapes = harvest(hand, name, 2026, 30).text_at("id")
   expect add_tank(hand, name).status() == 201
   expect press(hand, name, "12", [(grapes, 10), (grapes, 10)]).status() == 201
+  expect add_tank(hand, "{name}-2").status() == 201
+  expect blend(hand, name, "{name}-2", 2).status() == 201
+  expect lose(hand, name, 1).status() == 201
   Customer {
     people: [owner, hand],
     refused: [(hand, "PUT /plots/:id /names/:id"), (hand, "GET POST DELETE /hands/*")],

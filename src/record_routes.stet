@@ -12,6 +12,8 @@ import ./vineyard { Id }
 
 pub fn add_routes(edit router: http.Router<Text>) {
   router.write("POST /pressings", post_pressing)
+  router.write("POST /blends", post_blend)
+  router.write("POST /losses", post_loss)
   router.read("GET /records", list_records)
 }
 
@@ -54,5 +56,26 @@ fn post_pressing(caller: SignedIn<Text>, request: Request, new: NewPressing) -> 
   database.write(request, caller, (state, tx) => {
     stamp = cellar.stamp(edit tx)
     created(stamp, cellar.press(edit state, stamp, new.tank, new.liters.units, new.grapes))
+  })
+}
+
+data NewBlend is Json { tank: Id, into: Id, liters: Amount }
+
+fn post_blend(caller: SignedIn<Text>, request: Request, new: NewBlend) -> Response {
+  database.write(request, caller, (state, tx) => {
+    stamp = cellar.stamp(edit tx)
+    created(stamp, cellar.blend(edit state, stamp, new.tank, new.into, new.liters.units))
+  })
+}
+
+type Reason = Text
+  where not it.is_blank() and it.size <= 2_000, "must have 1 to 2,000 bytes of text"
+
+data NewLoss is Json { tank: Id, liters: Amount, reason: Reason }
+
+fn post_loss(caller: SignedIn<Text>, request: Request, new: NewLoss) -> Response {
+  database.write(request, caller, (state, tx) => {
+    stamp = cellar.stamp(edit tx)
+    created(stamp, cellar.lose(edit state, stamp, new.tank, new.liters.units, new.reason))
   })
 }

@@ -1,5 +1,6 @@
+import tasks
 import server/scenarios { TestClient }
-import ./scene { add_tank, harvest, hire, log_in, press, set_plot, with_server }
+import ./scene { add_tank, blend, fill, harvest, hire, log_in, lose, press, set_plot, with_server }
 
 with scenarios
 
@@ -50,5 +51,70 @@ test "adding a tank again doesn't empty it" {
     _ = press(hand, "a", "70", [(harvest(hand, "alta", 2026, 100).text_at("id"), 100)])
     expect add_tank(hand, "a").text_at("error") == "taken"
     expect hand.get("/tanks").json_at("items.0.liters") == "70.000000"
+  })
+}
+
+test "blends and losses carry each plot's share" {
+  with_server(() => {
+    hand = new_winery()
+    fill(hand, "a", "alta", 900)
+    fill(hand, "b", "bassa", 400, vintage: 2025)
+    expect blend(hand, "b", "a", 100).text_at("into") == "a"
+    expect hand.get("/tanks/b").json_at("liters") == "300.000000"
+
+    expect lose(hand, "a", 50).json_at("lots")
+      == `[{"plot":"alta","vintage":2026,"liters":45.000000},`
+        + `{"plot":"bassa","vintage":2025,"liters":5.000000}]`
+    expect blend(hand, "a", "b", 950).status() == 201
+    expect hand.get("/tanks/a").int_at("lots.size") == 0
+    expect hand.get("/tanks/b").json_at("lots")
+      == `[{"plot":"alta","vintage":2026,"liters":855.000000},`
+        + `{"plot":"bassa","vintage":2025,"liters":395.000000}]`
+  })
+}
+
+test "a refused blend or loss leaves the wine where it was" {
+  with_server(() => {
+    hand = new_winery()
+    fill(hand, "a", "alta", 100)
+    expect blend(hand, "a", "b", 101).text_at("message") == "The tank has only 100.000000 liters."
+    expect blend(hand, "b", "a", 1).text_at("error") == "not_enough_wine"
+    expect blend(hand, "a", "a", 1).text_at("error") == "same_tank"
+    expect blend(hand, "a", "c", 1).text_at("error") == "unknown_tank"
+    expect lose(hand, "a", 101).text_at("error") == "not_enough_wine"
+    expect lose(hand, "a", -1).text_at("field") == "liters"
+    expect lose(hand, "a", 1, reason: " ").text_at("field") == "reason"
+    expect hand.get("/tanks/a").json_at("liters") == "100.000000"
+  })
+}
+
+test "when two hands take the same wine at once, only one gets it" {
+  with_server(() => {
+    (gino, pia) = (new_winery(), hire("pia"))
+    fill(gino, "a", "alta", 100)
+    statuses = simulate(only: [], () => tasks.map_index(2, i => {
+      if i == 0 { blend(gino, "a", "b", 60).status() } else { lose(pia, "a", 60).status() }
+    }))
+
+    expect statuses.has(201) and statuses.has(409)
+    expect gino.get("/tanks/a").json_at("liters") == "40.000000"
+  })
+}
+
+test "whatever fails, an acknowledged blend is kept and a retry doesn't repeat it" {
+  with_server(() => {
+    hand = new_winery()
+    fill(hand, "a", "alta", 100)
+    clients = ["one", "two"].map(key => hand.with_header("idempotency-key", key))
+    replies = simulate(() => tasks.map_index(2, i => blend(clients[i], "a", "b", 10)))
+
+    saved = hand.get("/records")
+    for reply in replies {
+      if reply.end is :status(201) { expect saved.contains(reply.text_at("id")) }
+    }
+
+    for client in clients { expect blend(client, "a", "b", 10).status() == 201 }
+    expect hand.get("/tanks/a").json_at("liters") == "80.000000"
+    expect hand.get("/tanks/b").json_at("liters") == "20.000000"
   })
 }

@@ -7,11 +7,20 @@ pub data Grapes { harvest: Text, kilograms: Kilograms }
 pub Grapes is Json
 
 pub data Pressing { grapes: List<Grapes> }
+pub data Blend { into: Text }
+pub data Loss { reason: Text }
 
-pub type Event = pressing(Pressing)
+pub type Event = pressing(Pressing) | blend(Blend) | loss(Loss)
 pub Event is Json { tag = :member("kind") }
 
 // `wine` is what the event put into `tank`, or took out of it.
 pub data Record { at: Moment, by: Text, tank: Text, wine: Wine, event: Event }
 
-pub fn Record.is_pressing(self) -> Bool { @event is :pressing(_) }
+// Returns 1 if the event's wine is new to the tanks, -1 if it has left them, and otherwise 0.
+pub fn Event.direction(self) -> Int {
+  match self {
+    :pressing(_) => 1
+    :blend(_) => 0
+    :loss(_) => -1
+  }
+}

@@ -39,3 +39,19 @@ pub fn press(client: TestClient, tank: Str, liters: Str, grapes: [(Text, Int)]) 
   listed = grapes.map(((id, weight)) => "\{\"harvest\":\"{id}\",\"kilograms\":{weight}}").join(",")
   client.post("/pressings", "\{\"tank\":\"{tank}\",\"liters\":{liters},\"grapes\":[{listed}]}")
 }
+
+// Harvests and presses this much of one plot's wine.
+pub fn fill(client: TestClient, tank: Str, plot: Str, liters: Int, vintage: Int = 2026) {
+  grapes = harvest(client, plot, vintage, 2 * liters).text_at("id")
+  expect press(client, tank, "{liters}", [(grapes, 2 * liters)]).status() == 201
+}
+
+pub fn blend(client: TestClient, tank: Str, into: Str, liters: Int) -> Reply {
+  body = json.object().put("tank", tank).put("into", into).put("liters", liters)
+  client.post("/blends", body.finish())
+}
+
+pub fn lose(client: TestClient, tank: Str, liters: Int, reason: Str = "lees") -> Reply {
+  body = json.object().put("tank", tank).put("liters", liters).put("reason", reason)
+  client.post("/losses", body.finish())
+}

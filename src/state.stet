@@ -49,14 +49,9 @@ pub State is saved_state.Stored {
     records_are_kept = records.all_old_rows(before.records, _ => false)
     tx.guard_rule("a record never changes", records_are_kept)
 
-    pressed = records.total_change(before.records, record => if record.is_pressing() {
-      record.wine.volume
-    } else {
-      0
-    })
-
+    recorded = records.total_change(before.records, it => it.event.direction() * it.wine.volume)
     in_tanks = tanks.total_change(before.tanks, tank => tank.volume)
-    tx.guard_rule("every pressed liter is accounted for", pressed == in_tanks)
+    tx.guard_rule("every pressed liter is accounted for", recorded == in_tanks)
   }
 }
 

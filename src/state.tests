@@ -7,13 +7,13 @@ fn name_at(rank: names.Rank) -> Name {
 
 const alta = wine.Lot { plot: "alta", vintage: 2026 }
 
-fn liters(count: u8) -> Wine {
+fn liters(count: Int) -> Wine {
   var made = Wine()
   made.add_lot(alta, count * wine.liter)
   made
 }
 
-fn record(tank: Str, count: u8, event: records.Event) -> Record {
+fn record(tank: Str, count: Int, event: records.Event) -> Record {
   Record { at: Moment.epoch(), by: "gino", tank, wine: liters(count), event }
 }
 
@@ -88,4 +88,16 @@ test "every pressed liter is accounted for" {
     state.records.put("new", record("a", 1, pressing))
     state.tanks.put("a", liters(31))
   }) is none
+}
+
+test "wine leaves the tanks only with a record of as much" {
+  loss = records.Event.loss(records.Loss { reason: "lees" })
+  for (lost, is_allowed) in [(1, false), (2, true), (3, false)] {
+    broken = broken_rule(state => {
+      state.records.put("new", record("a", lost, loss))
+      state.tanks.put("a", liters(28))
+    })
+
+    expect (broken is none) == is_allowed
+  }
 }
