@@ -4,9 +4,10 @@ import error
 import time
 import server/saved_state { Tx }
 import server/store
+import ./batch { Batch }
 import ./liters
 import ./names { Name }
-import ./records { Blend, Event, Grapes, Loss, Pressing, Record }
+import ./records { Blend, Declassification, Event, Grapes, Loss, Pressing, Record }
 import ./state { State }
 import ./vineyard { Harvest, Kilograms, Vintage }
 import ./wine { Lot, Part, Wine }
@@ -66,22 +67,24 @@ pub fn add_tank(edit state: State, id: Str) {
     fail error.conflict("There's already such a tank.", code: "taken")
   }
 
-  state.tanks.insert(id, Wine())
+  state.tanks.insert(id, Batch())
 }
 
-fn find_tank(state: State, id: Str) -> Wine { state.tanks.get(id) else fail unknown("tank") }
+fn find_tank(state: State, id: Str) -> Batch { state.tanks.get(id) else fail unknown("tank") }
 
-fn pour_into(edit state: State, tank_id: Str, poured: Wine) {
+fn find_name(state: State, id: Str) -> Name { state.names.get(id) else fail unknown("name") }
+
+fn pour_into(edit state: State, tank_id: Str, poured: Batch) {
   var tank = find_tank(state, tank_id)
   tank.add(poured)
   state.tanks.put(tank_id, tank)
 }
 
-fn draw_from(edit state: State, tank_id: Str, volume: Part) -> Wine {
+fn draw_from(edit state: State, tank_id: Str, volume: Part) -> Batch {
   var tank = find_tank(state, tank_id)
-  if volume > tank.volume {
+  if volume > tank.wine.volume {
     fail error.conflict(
-      "The tank has only {liters.of(tank.volume)} liters.",
+      "The tank has only {liters.of(tank.wine.volume)} liters.",
       code: "not_enough_wine",
     )
   }
@@ -116,7 +119,7 @@ pub fn press(
   }
 
   pressed = most.draw(volume)
-  pour_into(edit state, tank_id, pressed)
+  pour_into(edit state, tank_id, Batch(pressed))
   write_down(edit state, stamp, tank_id, pressed, :pressing(Pressing { grapes }))
 }
 
@@ -142,10 +145,29 @@ pub fn blend(edit state: State, stamp: Stamp, from: Str, into: Str, volume: Part
 
   moved = draw_from(edit state, from, volume)
   pour_into(edit state, into, moved)
-  write_down(edit state, stamp, from, moved, :blend(Blend { into }))
+  write_down(edit state, stamp, from, moved.wine, :blend(Blend { into }))
 }
 
 pub fn lose(edit state: State, stamp: Stamp, tank_id: Str, volume: Part, reason: Str) -> Record {
   lost = draw_from(edit state, tank_id, volume)
-  write_down(edit state, stamp, tank_id, lost, :loss(Loss { reason }))
+  write_down(edit state, stamp, tank_id, lost.wine, :loss(Loss { reason }))
+}
+
+// Moves all of a tank's wine down to a name's rank. It needn't qualify for that name yet, since it
+// may still be blended.
+pub fn declassify(edit state: State, stamp: Stamp, tank_id: Str, name_id: Str) -> Record {
+  var tank = find_tank(state, tank_id)
+  rank = find_name(state, name_id).rank
+  if tank.wine.volume == 0 {
+    fail error.conflict("The tank is empty.", code: "not_enough_wine")
+  }
+
+  if rank < tank.best_rank {
+    fail error.conflict("The wine has been moved to a humbler name.", code: "moved_down")
+  }
+
+  tank.move_down(rank)
+  state.tanks.put(tank_id, tank)
+  event = Event.declassification(Declassification { name: name_id })
+  write_down(edit state, stamp, tank_id, tank.wine, event)
 }

@@ -3,7 +3,9 @@ import json
 import server/access_test { Customer }
 import server/request_search
 import server/scenarios
-import ./scene { add_tank, blend, harvest, hire, log_in, lose, press, set_plot, with_server }
+import ./scene {
+  add_tank, blend, declassify, harvest, hire, log_in, lose, press, set_plot, with_server,
+}
 
 with scenarios
 
@@ -19,9 +21,15 @@ fn set_up(name: Str) -> Customer {
   expect add_tank(hand, "{name}-2").status() == 201
   expect blend(hand, name, "{name}-2", 2).status() == 201
   expect lose(hand, name, 1).status() == 201
+  humbler = json.object().put("rank", 2).put("plots", [name]).put("liters_per_hectare", 9).finish()
+  expect owner.put("/names/{name}-2", humbler).status() == 200
+  expect declassify(owner, "{name}-2", "{name}-2").status() == 201
   Customer {
     people: [owner, hand],
-    refused: [(hand, "PUT /plots/:id /names/:id"), (hand, "GET POST DELETE /hands/*")],
+    refused: [
+      (hand, "PUT /plots/:id /names/:id"),
+      (hand, "GET POST DELETE /hands/* /declassifications"),
+    ],
     leavers: [(spare, spare.new_request("POST", "/logout", ""))],
   }
 }

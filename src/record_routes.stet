@@ -1,7 +1,7 @@
 // The routes that record what's done in the cellar. Each write responds with its record.
 import format
 import json { Json }
-import server/http { Created, Reply, Request, Response, SignedIn }
+import server/http { Created, Reply, Request, Response, SignedIn, Staff }
 import server/verbs { Verbs }
 import ./cellar
 import ./liters { Amount, Liters, LotView }
@@ -14,6 +14,7 @@ pub fn add_routes(edit router: http.Router<Text>) {
   router.write("POST /pressings", post_pressing)
   router.write("POST /blends", post_blend)
   router.write("POST /losses", post_loss)
+  router.write("POST /declassifications", post_declassification)
   router.read("GET /records", list_records)
 }
 
@@ -77,5 +78,18 @@ fn post_loss(caller: SignedIn<Text>, request: Request, new: NewLoss) -> Response
   database.write(request, caller, (state, tx) => {
     stamp = cellar.stamp(edit tx)
     created(stamp, cellar.lose(edit state, stamp, new.tank, new.liters.units, new.reason))
+  })
+}
+
+data NewDeclassification is Json { tank: Id, name: Id }
+
+fn post_declassification(
+  owner: Staff<Text>,
+  request: Request,
+  new: NewDeclassification,
+) -> Response {
+  database.write(request, owner, (state, tx) => {
+    stamp = cellar.stamp(edit tx)
+    created(stamp, cellar.declassify(edit state, stamp, new.tank, new.name))
   })
 }

@@ -1,14 +1,19 @@
 import tasks
 import server/scenarios { TestClient }
-import ./scene { add_tank, blend, fill, harvest, hire, log_in, lose, press, set_plot, with_server }
+import ./scene {
+  add_tank, blend, declassify, fill, harvest, hire, log_in, lose, press, set_plot, with_server,
+}
 
 with scenarios
 
-// Returns a hand in a winery that has the plots alta and bassa, and the empty tanks a and b.
+// Returns a hand in a winery that has the plots alta and bassa, the names riserva and rosso, and
+// the empty tanks a and b.
 fn new_winery() -> TestClient {
   (owner, hand) = (log_in("owner"), hire("gino"))
   _ = set_plot(owner, "alta", "sangiovese", "1")
   _ = set_plot(owner, "bassa", "merlot", "1")
+  _ = owner.put("/names/riserva", `{"rank":1,"plots":["alta"],"liters_per_hectare":5400}`)
+  _ = owner.put("/names/rosso", `{"rank":2,"plots":["alta","bassa"],"liters_per_hectare":null}`)
   for tank in ["a", "b"] { expect add_tank(hand, tank).status() == 201 }
   hand
 }
@@ -116,5 +121,35 @@ test "whatever fails, an acknowledged blend is kept and a retry doesn't repeat i
     for client in clients { expect blend(client, "a", "b", 10).status() == 201 }
     expect hand.get("/tanks/a").json_at("liters") == "80.000000"
     expect hand.get("/tanks/b").json_at("liters") == "20.000000"
+  })
+}
+
+test "wine that's moved down stays down, and takes with it what it's blended into" {
+  with_server(() => {
+    (hand, owner) = (new_winery(), log_in("owner"))
+    expect declassify(owner, "a", "rosso").text_at("error") == "not_enough_wine"
+    for tank in ["a", "b"] { fill(hand, tank, "alta", 100) }
+    expect declassify(hand, "a", "rosso").status() == 403
+    expect declassify(owner, "a", "other").text_at("error") == "unknown_name"
+    expect declassify(owner, "a", "rosso").text_at("name") == "rosso"
+    expect declassify(owner, "a", "riserva").text_at("error") == "moved_down"
+
+    fill(hand, "a", "alta", 9_000)
+    expect hand.get("/tanks/a").int_at("best_rank") == 2
+    expect hand.get("/tanks/b").int_at("best_rank") == 1
+    _ = blend(hand, "a", "b", 1)
+    expect hand.get("/tanks/b").int_at("best_rank") == 2
+  })
+}
+
+test "a tank that has been emptied starts afresh" {
+  with_server(() => {
+    hand = new_winery()
+    fill(hand, "a", "alta", 100)
+    _ = declassify(log_in("owner"), "a", "rosso")
+    _ = blend(hand, "a", "b", 100)
+    fill(hand, "a", "alta", 100)
+    expect hand.get("/tanks/a").int_at("best_rank") == 1
+    expect hand.get("/tanks/b").int_at("best_rank") == 2
   })
 }

@@ -9,18 +9,19 @@ pub Grapes is Json
 pub data Pressing { grapes: List<Grapes> }
 pub data Blend { into: Text }
 pub data Loss { reason: Text }
+pub data Declassification { name: Text }
 
-pub type Event = pressing(Pressing) | blend(Blend) | loss(Loss)
+pub type Event = pressing(Pressing) | blend(Blend) | loss(Loss) | declassification(Declassification)
 pub Event is Json { tag = :member("kind") }
 
-// `wine` is what the event put into `tank`, or took out of it.
+// `wine` is what the event put into `tank`, took out of it or moved down.
 pub data Record { at: Moment, by: Text, tank: Text, wine: Wine, event: Event }
 
 // Returns 1 if the event's wine is new to the tanks, -1 if it has left them, and otherwise 0.
 pub fn Event.direction(self) -> Int {
   match self {
     :pressing(_) => 1
-    :blend(_) => 0
+    :blend(_) | :declassification(_) => 0
     :loss(_) => -1
   }
 }

@@ -55,3 +55,7 @@ pub fn lose(client: TestClient, tank: Str, liters: Int, reason: Str = "lees") ->
   body = json.object().put("tank", tank).put("liters", liters).put("reason", reason)
   client.post("/losses", body.finish())
 }
+
+pub fn declassify(client: TestClient, tank: Str, name: Str) -> Reply {
+  client.post("/declassifications", json.object().put("tank", tank).put("name", name).finish())
+}

@@ -1,10 +1,10 @@
 // The stored data, and the rules that every change to it has to follow.
 import server/saved_state { Tx }
 import server/store
+import ./batch { Batch }
 import ./names { Name }
 import ./records { Record }
 import ./vineyard { Harvest, Plot }
-import ./wine { Wine }
 
 // Cellar hands have role 0.
 pub const owner_role = 1
@@ -13,7 +13,7 @@ pub type State {
   pub plots: store.Table<Text, Plot> = store.Table(),
   pub names: store.Table<Text, Name> = store.Table(),
   pub harvests: store.Table<Text, Harvest> = store.Table(),
-  pub tanks: store.Table<Text, Wine> = store.Table(),
+  pub tanks: store.Table<Text, Batch> = store.Table(),
   pub records: store.Table<Text, Record> = store.Table(),
 }
 
@@ -50,12 +50,33 @@ pub State is saved_state.Stored {
     tx.guard_rule("a record never changes", records_are_kept)
 
     recorded = records.total_change(before.records, it => it.event.direction() * it.wine.volume)
-    in_tanks = tanks.total_change(before.tanks, tank => tank.volume)
+    in_tanks = tanks.total_change(before.tanks, tank => tank.wine.volume)
     tx.guard_rule("every pressed liter is accounted for", recorded == in_tanks)
+
+    stays_down = tanks.all_changes(before.tanks, (_, was, now) => {
+      source = was else return true
+      (volume_in(now) == 0 or is_no_better(now, source))
+        and (volume_in(now) >= source.wine.volume or receivers_are_no_better(before, after, source))
+    })
+
+    tx.guard_rule("wine never moves back up", stays_down)
   }
 }
 
 fn is_same_or_more_pressed(earlier: Harvest, later: Harvest) -> Bool {
   later.unpressed_kilograms <= earlier.unpressed_kilograms
     and later == Harvest { ..earlier, unpressed_kilograms: later.unpressed_kilograms }
+}
+
+fn volume_in(tank: Batch?) -> Int { tank?.wine.volume else 0 }
+
+fn is_no_better(tank: Batch?, source: Batch) -> Bool {
+  tank is some(batch) and batch.best_rank >= source.best_rank
+}
+
+// Any tank that gained wine in this change may have had it from `source`.
+fn receivers_are_no_better(before: State, after: State, source: Batch) -> Bool {
+  after.tanks.all_changes(before.tanks, (_, was, now) => {
+    volume_in(now) <= volume_in(was) or is_no_better(now, source)
+  })
 }

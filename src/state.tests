@@ -1,16 +1,25 @@
 // These tests break each rule in `State.rules` on purpose. The routes never do, so nothing else
 // would notice if a rule were weakened or removed.
 
+import ./wine
+
 fn name_at(rank: names.Rank) -> Name {
   Name { rank, plots: Set.of(["alta"]), liters_per_hectare: 10 }
 }
 
 const alta = wine.Lot { plot: "alta", vintage: 2026 }
 
-fn liters(count: Int) -> Wine {
-  var made = Wine()
+fn liters(count: Int) -> wine.Wine {
+  var made = wine.Wine()
   made.add_lot(alta, count * wine.liter)
   made
+}
+
+// The sample's wine has been moved down to rank 2.
+fn tank_of(count: Int, rank: names.Rank = 2) -> Batch {
+  var batch = Batch(liters(count))
+  batch.move_down(rank)
+  batch
 }
 
 fn record(tank: Str, count: Int, event: records.Event) -> Record {
@@ -34,7 +43,7 @@ fn sample() -> State {
   })
 
   state.records.put("first", record("a", 30, pressing))
-  state.tanks.put("a", liters(30))
+  state.tanks.put("a", tank_of(30))
   state
 }
 
@@ -81,12 +90,12 @@ test "a record never changes" {
 
 test "every pressed liter is accounted for" {
   rule = "every pressed liter is accounted for"
-  expect broken_rule(state => state.tanks.put("a", liters(31))) == rule
+  expect broken_rule(state => state.tanks.put("a", tank_of(31))) == rule
   expect broken_rule(state => state.tanks.remove("a")) == rule
   expect broken_rule(state => state.records.put("new", record("a", 1, pressing))) == rule
   expect broken_rule(state => {
     state.records.put("new", record("a", 1, pressing))
-    state.tanks.put("a", liters(31))
+    state.tanks.put("a", tank_of(31))
   }) is none
 }
 
@@ -95,9 +104,23 @@ test "wine leaves the tanks only with a record of as much" {
   for (lost, is_allowed) in [(1, false), (2, true), (3, false)] {
     broken = broken_rule(state => {
       state.records.put("new", record("a", lost, loss))
-      state.tanks.put("a", liters(28))
+      state.tanks.put("a", tank_of(28))
     })
 
     expect (broken is none) == is_allowed
   }
+}
+
+test "wine never moves back up" {
+  rule = "wine never moves back up"
+  expect broken_rule(state => state.tanks.put("a", tank_of(30, rank: 1))) == rule
+  expect broken_rule(state => state.tanks.put("a", tank_of(30, rank: 3))) is none
+
+  rank: names.Rank = each(1, 2)
+  broken = broken_rule(state => {
+    state.tanks.put("a", Batch())
+    state.tanks.put("b", tank_of(30, rank))
+  })
+
+  expect if rank == 1 { broken == rule } else { broken is none }
 }

@@ -3,12 +3,13 @@ import error
 import json { Json }
 import server/http { Created, Reply, Request, Response, SignedIn }
 import server/verbs { Verbs }
+import ./batch { Batch }
 import ./cellar
 import ./liters { Liters, LotView }
+import ./names { Rank }
 import ./paging
 import ./state { database }
 import ./vineyard { Id }
-import ./wine { Wine }
 
 pub fn add_routes(edit router: http.Router<Text>) {
   router.write("POST /tanks", post_tank)
@@ -17,16 +18,21 @@ pub fn add_routes(edit router: http.Router<Text>) {
 }
 
 data NewTank is Json { id: Id }
-data TankView is Json { id: Text, liters: Liters, lots: List<LotView> }
+data TankView is Json { id: Text, liters: Liters, best_rank: Rank, lots: List<LotView> }
 
-fn view(id: Str, wine: Wine) -> TankView {
-  TankView { id, liters: liters.of(wine.volume), lots: liters.by_lot(wine) }
+fn view(id: Str, tank: Batch) -> TankView {
+  TankView {
+    id,
+    liters: liters.of(tank.wine.volume),
+    best_rank: tank.best_rank,
+    lots: liters.by_lot(tank.wine),
+  }
 }
 
 fn post_tank(caller: SignedIn<Text>, request: Request, new: NewTank) -> Response {
   database.write(request, caller, (state, _) => {
     cellar.add_tank(edit state, new.id)
-    Created(view(new.id, Wine())).respond()
+    Created(view(new.id, Batch())).respond()
   })
 }
 
