@@ -14,6 +14,7 @@ import ./harvest_routes
 import ./name_routes
 import ./plot_routes
 import ./record_routes
+import ./report_routes
 import ./state { database, owner_role }
 import ./tank_routes
 
@@ -24,6 +25,7 @@ fn add_routes(edit router: http.Router<Text>) {
   harvest_routes.add_routes(edit router)
   tank_routes.add_routes(edit router)
   record_routes.add_routes(edit router)
+  report_routes.add_routes(edit router)
   router.health("/healthz", () => true)
 }
 

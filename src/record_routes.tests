@@ -1,22 +1,10 @@
 import tasks
-import server/scenarios { TestClient }
+import server/scenarios
 import ./scene {
-  add_tank, blend, declassify, fill, harvest, hire, log_in, lose, press, set_plot, with_server,
+  add_tank, blend, declassify, fill, harvest, hire, log_in, lose, new_winery, press, with_server,
 }
 
 with scenarios
-
-// Returns a hand in a winery that has the plots alta and bassa, the names riserva and rosso, and
-// the empty tanks a and b.
-fn new_winery() -> TestClient {
-  (owner, hand) = (log_in("owner"), hire("gino"))
-  _ = set_plot(owner, "alta", "sangiovese", "1")
-  _ = set_plot(owner, "bassa", "merlot", "1")
-  _ = owner.put("/names/riserva", `{"rank":1,"plots":["alta"],"liters_per_hectare":5400}`)
-  _ = owner.put("/names/rosso", `{"rank":2,"plots":["alta","bassa"],"liters_per_hectare":null}`)
-  for tank in ["a", "b"] { expect add_tank(hand, tank).status() == 201 }
-  hand
-}
 
 test "a pressing is shared among its plots by the weight of their grapes" {
   with_server(() => {

@@ -59,3 +59,15 @@ pub fn lose(client: TestClient, tank: Str, liters: Int, reason: Str = "lees") ->
 pub fn declassify(client: TestClient, tank: Str, name: Str) -> Reply {
   client.post("/declassifications", json.object().put("tank", tank).put("name", name).finish())
 }
+
+// Returns a hand in a winery that has the plots alta and bassa, the names riserva and rosso, and
+// the empty tanks a and b.
+pub fn new_winery() -> TestClient {
+  (owner, hand) = (log_in("owner"), hire("gino"))
+  _ = set_plot(owner, "alta", "sangiovese", "1")
+  _ = set_plot(owner, "bassa", "merlot", "1")
+  _ = owner.put("/names/riserva", `{"rank":1,"plots":["alta"],"liters_per_hectare":5400}`)
+  _ = owner.put("/names/rosso", `{"rank":2,"plots":["alta","bassa"],"liters_per_hectare":null}`)
+  for tank in ["a", "b"] { expect add_tank(hand, tank).status() == 201 }
+  hand
+}

@@ -4,13 +4,13 @@ import server/store
 import ./batch { Batch }
 import ./names { Name }
 import ./records { Record }
-import ./vineyard { Harvest, Plot }
+import ./vineyard { Harvest, Plots }
 
 // Cellar hands have role 0.
 pub const owner_role = 1
 
 pub type State {
-  pub plots: store.Table<Text, Plot> = store.Table(),
+  pub plots: Plots = store.Table(),
   pub names: store.Table<Text, Name> = store.Table(),
   pub harvests: store.Table<Text, Harvest> = store.Table(),
   pub tanks: store.Table<Text, Batch> = store.Table(),

@@ -1,6 +1,7 @@
 // These tests break each rule in `State.rules` on purpose. The routes never do, so nothing else
 // would notice if a rule were weakened or removed.
 
+import ./vineyard { Plot }
 import ./wine
 
 fn name_at(rank: names.Rank) -> Name {

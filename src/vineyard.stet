@@ -1,4 +1,5 @@
 // The land that the wine comes from.
+import server/store
 
 // What the winery calls a plot, a grape variety, a name or a tank, such as "vigna-alta". There's
 // only one way to spell each, so "Merlot" can't slip past a limit on "merlot".
@@ -14,6 +15,7 @@ pub type Area = Hectares where 0 < it <= 100_000
 
 // A plot grows one variety. A mixed vineyard is entered as a plot for each.
 pub data Plot { variety: Id, hectares: Area }
+pub type Plots = store.Table<Text, Plot>
 
 pub type Vintage = Int where 1800 <= it <= 9999
 
