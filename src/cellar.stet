@@ -1,13 +1,16 @@
 // What the winery's people can do to the stored data. A function that fails may have made some of
 // its edits, and relies on the store to discard them.
 import error
+import json { Json }
 import time
 import server/saved_state { Tx }
 import server/store
+import ./allowance
 import ./batch { Batch }
 import ./liters
-import ./names { Name }
-import ./records { Blend, Declassification, Event, Grapes, Loss, Pressing, Record }
+import ./names { Name, Rank }
+import ./qualifying { Obstacle }
+import ./records { Blend, BottleSize, Declassification, Event, Grapes, Loss, Pressing, Record }
 import ./state { State }
 import ./vineyard { Harvest, Kilograms, Vintage }
 import ./wine { Lot, Part, Wine }
@@ -170,4 +173,37 @@ pub fn declassify(edit state: State, stamp: Stamp, tank_id: Str, name_id: Str) -
   state.tanks.put(tank_id, tank)
   event = Event.declassification(Declassification { name: name_id })
   write_down(edit state, stamp, tank_id, tank.wine, event)
+}
+
+// What a tank's wine may be bottled as, under one name.
+pub data Offer {
+  name: Text,
+  rank: Rank,
+  qualifies: Bool,
+  obstacles: List<Obstacle>,
+  bottles: Int,
+  limited_by: Lot?,  // the lot whose allowance runs out before the tank does
+}
+
+pub Offer is Json
+
+pub fn offer(state: State, tank: Batch, name_id: Str, bottle_ml: BottleSize) -> Offer {
+  name = find_name(state, name_id)
+  obstacles = qualifying.obstacles(name, state.plots, tank)
+  qualifies = obstacles.is_empty()
+  room = if qualifies {
+    allowance.room_for(tank.wine, name, state.plots, state.bottled_as(name_id))
+  } else {
+    allowance.Room { volume: 0, limited_by: none }
+  }
+
+  bottles = room.volume / (bottle_ml * wine.milliliter)
+  Offer {
+    name: name_id,
+    rank: name.rank,
+    qualifies,
+    obstacles,
+    bottles,
+    limited_by: room.limited_by,
+  }
 }

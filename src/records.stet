@@ -25,3 +25,6 @@ pub fn Event.direction(self) -> Int {
     :loss(_) => -1
   }
 }
+
+pub type BottleSize = Int where 1 <= it <= 100_000  // in milliliters
+pub const usual_bottle: BottleSize = 750

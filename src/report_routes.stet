@@ -3,9 +3,9 @@ import error
 import json { Json }
 import server/http { Request, SignedIn }
 import server/verbs { Verbs }
+import ./cellar { Offer }
 import ./liters { Liters }
-import ./names { Rank }
-import ./qualifying { Obstacle }
+import ./records { BottleSize }
 import ./state { database }
 import ./vineyard { Id }
 
@@ -13,25 +13,18 @@ pub fn add_routes(edit router: http.Router<Text>) {
   router.read("GET /tanks/:id/names", report_names)
 }
 
-data NameOption is Json { name: Text, rank: Rank, qualifies: Bool, obstacles: List<Obstacle> }
-data NameOptions is Json { tank: Text, liters: Liters, names: List<NameOption> }
+data Bottle is http.Query { bottle_ml: BottleSize = records.usual_bottle }
+data NameOptions is Json { tank: Text, liters: Liters, bottle_ml: BottleSize, names: List<Offer> }
 
-fn report_names(_: SignedIn<Text>, request: Request, id: Id) -> NameOptions {
+fn report_names(_: SignedIn<Text>, request: Request, id: Id, bottle: Bottle) -> NameOptions {
   database.read(request, state => {
     tank = error.found(state.tanks.get(id))
-    var options = List<NameOption>()
-    for row in state.names.all() {
-      name = row.value()
-      obstacles = qualifying.obstacles(name, state.plots, tank)
-      options.push(NameOption {
-        name: row.key(),
-        rank: name.rank,
-        qualifies: obstacles.is_empty(),
-        obstacles,
-      })
+    offers = state.names.all().keys().map(name => cellar.offer(state, tank, name, bottle.bottle_ml))
+    NameOptions {
+      tank: id,
+      liters: liters.of(tank.wine.volume),
+      bottle_ml: bottle.bottle_ml,
+      names: offers.sorted_by(offer => offer.rank),
     }
-
-    options.sort_by(option => option.rank)
-    NameOptions { tank: id, liters: liters.of(tank.wine.volume), names: options }
   })
 }

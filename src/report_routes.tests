@@ -31,3 +31,19 @@ test "the report lists the names best first, with all that stands in the way of 
         + `{"kind":"mixed_vintages","main_vintage_percent":66.67}]`
   })
 }
+
+test "the report counts the whole bottles that each name allows" {
+  with_server(() => {
+    hand = new_winery()
+    fill(hand, "a", "alta", 7_000)
+    expect hand.get("/tanks/a/names").json_at("names")
+      == `[{"name":"riserva","rank":1,"qualifies":true,"obstacles":[],"bottles":7200,`
+        + `"limited_by":{"plot":"alta","vintage":2026}},`
+        + `{"name":"rosso","rank":2,"qualifies":true,"obstacles":[],"bottles":9333}]`
+    expect hand.get("/tanks/a/names?bottle_ml=1500").int_at("names.0.bottles") == 3_600
+    expect hand.get("/tanks/a/names?bottle_ml=0").status() == 400
+
+    fill(hand, "a", "bassa", 1)
+    expect hand.get("/tanks/a/names").int_at("names.0.bottles") == 0
+  })
+}

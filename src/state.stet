@@ -5,6 +5,7 @@ import ./batch { Batch }
 import ./names { Name }
 import ./records { Record }
 import ./vineyard { Harvest, Plots }
+import ./wine { Wine }
 
 // Cellar hands have role 0.
 pub const owner_role = 1
@@ -15,9 +16,12 @@ pub type State {
   pub harvests: store.Table<Text, Harvest> = store.Table(),
   pub tanks: store.Table<Text, Batch> = store.Table(),
   pub records: store.Table<Text, Record> = store.Table(),
+  pub bottled: store.Table<Text, Wine> = store.Table(),  // all that carries each name
 }
 
 pub State is store.Tables
+
+pub fn State.bottled_as(self, name_id: Str) -> Wine { @bottled.get(name_id) else Wine() }
 
 pub const database = saved_state.Database<State>.new()
 
@@ -27,7 +31,7 @@ pub State is saved_state.Stored {
   // This runs after every change, whichever route made it. If a rule is broken, nothing is saved.
   fn rules(before: State, after: State, edit tx: Tx) {
     // A new table won't compile until it's listed here.
-    State { plots, names, harvests, tanks, records } = after
+    State { plots, names, harvests, tanks, records, bottled: _ } = after
 
     terms_are_same = plots.all_changes(before.plots, (_, _, _) => false)
       and names.all_changes(before.names, (_, _, _) => false)

@@ -1,5 +1,6 @@
 // A quantity of wine that knows which plots and vintages it came from.
 import decimal
+import json { Json }
 import server/store
 import ./vineyard { Vintage }
 
@@ -12,6 +13,7 @@ pub const liter = 1_000_000
 
 // The wine of one plot in one vintage. Allowances are kept by lot.
 pub data Lot { plot: Text, vintage: Vintage }
+pub Lot is Json
 
 // A lot that's used up is left out, so that it can't keep a tank from qualifying for a name.
 pub type Part = Int where it >= 1
