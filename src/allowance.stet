@@ -28,6 +28,17 @@ pub spec fn allows(name: Name, plots: Plots, lot: Lot, microliters: Int) -> Bool
   }
 }
 
+// Whether each lot of what's been bottled under the name is within its allowance.
+pub fn covers(name: Name, plots: Plots, bottled: Wine) -> Bool {
+  claim result == every lot, part in bottled.parts { allows(name, plots, lot, part) }
+
+  for lot, part in bottled.parts {
+    if for_lot(name, plots, lot) is some(allowed) and part > allowed { return false }
+  }
+
+  true
+}
+
 // The most of a wine that may still be bottled. `limited_by` is the lot whose allowance runs out
 // first, or none if all of the wine may be.
 pub data Room { volume: Volume, limited_by: Lot? }

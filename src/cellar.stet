@@ -10,9 +10,11 @@ import ./batch { Batch }
 import ./liters
 import ./names { Name, Rank }
 import ./qualifying { Obstacle }
-import ./records { Blend, BottleSize, Declassification, Event, Grapes, Loss, Pressing, Record }
+import ./records {
+  Blend, BottleSize, Bottling, Declassification, Event, Grapes, Loss, Pressing, Record,
+}
 import ./state { State }
-import ./vineyard { Harvest, Kilograms, Vintage }
+import ./vineyard { Harvest, Kilograms, Plot, Vintage }
 import ./wine { Lot, Part, Wine }
 
 // The id of a new record, and when and by whom it's made.
@@ -28,6 +30,15 @@ fn unknown(kind: Literal) -> error.Error {
   error.new(422, "There's no such {kind}.", code: "unknown_{kind}")
 }
 
+fn already_bottled() -> error.Error {
+  error.conflict("More has been bottled than that would allow.", code: "already_bottled")
+}
+
+pub fn set_plot(edit state: State, id: Str, plot: Plot) {
+  state.plots.put(id, plot)
+  if not state.is_within_every_allowance() { fail already_bottled() }
+}
+
 pub fn set_name(edit state: State, id: Str, name: Name) {
   if not name.plots.all(plot => state.plots.has(plot)) { fail unknown("plot") }
 
@@ -36,6 +47,7 @@ pub fn set_name(edit state: State, id: Str, name: Name) {
   }
 
   state.names.put(id, name)
+  if not state.is_within_every_allowance() { fail already_bottled() }
 }
 
 pub fn add_harvest(
@@ -161,13 +173,9 @@ pub fn lose(edit state: State, stamp: Stamp, tank_id: Str, volume: Part, reason:
 pub fn declassify(edit state: State, stamp: Stamp, tank_id: Str, name_id: Str) -> Record {
   var tank = find_tank(state, tank_id)
   rank = find_name(state, name_id).rank
-  if tank.wine.volume == 0 {
-    fail error.conflict("The tank is empty.", code: "not_enough_wine")
-  }
+  if tank.wine.volume == 0 { fail refusal(:empty) }
 
-  if rank < tank.best_rank {
-    fail error.conflict("The wine has been moved to a humbler name.", code: "moved_down")
-  }
+  if rank < tank.best_rank { fail refusal(:moved_down) }
 
   tank.move_down(rank)
   state.tanks.put(tank_id, tank)
@@ -205,5 +213,42 @@ pub fn offer(state: State, tank: Batch, name_id: Str, bottle_ml: BottleSize) -> 
     obstacles,
     bottles,
     limited_by: room.limited_by,
+  }
+}
+
+// This goes by `offer`, so that it can't disagree with the report.
+pub fn bottle(edit state: State, stamp: Stamp, tank_id: Str, bottling: Bottling) -> Record {
+  offered = offer(state, find_tank(state, tank_id), bottling.name, bottling.bottle_ml)
+  if offered.obstacles.first() is some(obstacle) { fail refusal(obstacle) }
+  if bottling.bottles > offered.bottles {
+    if offered.limited_by is none {
+      fail error.conflict(
+        "There's wine for only {offered.bottles} bottles.",
+        code: "not_enough_wine",
+      )
+    }
+
+    fail error.conflict(
+      "The name allows only {offered.bottles} more bottles.",
+      code: "over_allowance",
+    )
+  }
+
+  drawn = draw_from(edit state, tank_id, bottling.bottles * bottling.bottle_ml * wine.milliliter)
+  var bottled = state.bottled_as(bottling.name)
+  bottled.add(drawn.wine)
+  state.bottled.put(bottling.name, bottled)
+  write_down(edit state, stamp, tank_id, drawn.wine, :bottling(bottling))
+}
+
+fn refusal(obstacle: Obstacle) -> error.Error {
+  match obstacle {
+    :empty => error.conflict("The tank is empty.", code: "not_enough_wine")
+    :moved_down => error.conflict("The wine has been moved to a humbler name.", code: "moved_down")
+    :outside_plots(_) =>
+      error.conflict("Some of the wine is from other plots.", code: "outside_plots")
+    :blend(_) => error.conflict("The wine misses a blend requirement.", code: "blend")
+    :mixed_vintages(_) =>
+      error.conflict("Too little of the wine is from one vintage.", code: "mixed_vintages")
   }
 }

@@ -4,7 +4,7 @@ import server/access_test { Customer }
 import server/request_search
 import server/scenarios
 import ./scene {
-  add_tank, blend, declassify, harvest, hire, log_in, lose, press, set_plot, with_server,
+  add_tank, blend, bottle, declassify, harvest, hire, log_in, lose, press, set_plot, with_server,
 }
 
 with scenarios
@@ -24,6 +24,7 @@ fn set_up(name: Str) -> Customer {
   humbler = json.object().put("rank", 2).put("plots", [name]).put("liters_per_hectare", 9).finish()
   expect owner.put("/names/{name}-2", humbler).status() == 200
   expect declassify(owner, "{name}-2", "{name}-2").status() == 201
+  expect bottle(hand, name, name, 2).status() == 201
   Customer {
     people: [owner, hand],
     refused: [

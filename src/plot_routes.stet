@@ -2,6 +2,7 @@
 import json { Json }
 import server/http { Request, Response, SignedIn, Staff }
 import server/verbs { Verbs }
+import ./cellar
 import ./paging
 import ./state { database }
 import ./vineyard { Area, Id, Plot }
@@ -21,7 +22,7 @@ fn view(id: Str, plot: Plot) -> PlotView {
 fn put_plot(owner: Staff<Text>, request: Request, id: Id, body: PlotBody) -> Response {
   plot = Plot { variety: body.variety, hectares: body.hectares }
   database.write(request, owner, (state, _) => {
-    state.plots.put(id, plot)
+    cellar.set_plot(edit state, id, plot)
     http.json_of(200, view(id, plot))
   })
 }

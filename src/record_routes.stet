@@ -6,7 +6,7 @@ import server/verbs { Verbs }
 import ./cellar
 import ./liters { Amount, Liters, LotView }
 import ./paging
-import ./records { Event, Grapes, Record }
+import ./records { BottleCount, BottleSize, Bottling, Event, Grapes, Record }
 import ./state { database }
 import ./vineyard { Id }
 
@@ -15,6 +15,7 @@ pub fn add_routes(edit router: http.Router<Text>) {
   router.write("POST /blends", post_blend)
   router.write("POST /losses", post_loss)
   router.write("POST /declassifications", post_declassification)
+  router.write("POST /bottlings", post_bottling)
   router.read("GET /records", list_records)
 }
 
@@ -91,5 +92,20 @@ fn post_declassification(
   database.write(request, owner, (state, tx) => {
     stamp = cellar.stamp(edit tx)
     created(stamp, cellar.declassify(edit state, stamp, new.tank, new.name))
+  })
+}
+
+data NewBottling is Json {
+  tank: Id,
+  name: Id,
+  bottles: BottleCount,
+  bottle_ml: BottleSize = records.usual_bottle,
+}
+
+fn post_bottling(caller: SignedIn<Text>, request: Request, new: NewBottling) -> Response {
+  bottling = Bottling { name: new.name, bottles: new.bottles, bottle_ml: new.bottle_ml }
+  database.write(request, caller, (state, tx) => {
+    stamp = cellar.stamp(edit tx)
+    created(stamp, cellar.bottle(edit state, stamp, new.tank, bottling))
   })
 }

@@ -1,7 +1,8 @@
 import tasks
 import server/scenarios
 import ./scene {
-  add_tank, blend, declassify, fill, harvest, hire, log_in, lose, new_winery, press, with_server,
+  add_tank, blend, bottle, declassify, fill, harvest, hire, log_in, lose, new_winery, press,
+  set_plot, with_server,
 }
 
 with scenarios
@@ -139,5 +140,68 @@ test "a tank that has been emptied starts afresh" {
     fill(hand, "a", "alta", 100)
     expect hand.get("/tanks/a").int_at("best_rank") == 1
     expect hand.get("/tanks/b").int_at("best_rank") == 2
+  })
+}
+
+test "the surplus has to take a humbler name, whichever tank it's in" {
+  with_server(() => {
+    hand = new_winery()
+    for tank in ["a", "b"] { fill(hand, tank, "alta", 3_000) }
+    expect bottle(hand, "a", "riserva", 4_001).text_at("error") == "not_enough_wine"
+    expect bottle(hand, "a", "riserva", 4_000).json_at("liters") == "3000.000000"
+    expect bottle(hand, "b", "riserva", 3_201).text_at("message")
+      == "The name allows only 3200 more bottles."
+    expect bottle(hand, "b", "riserva", 3_200).status() == 201
+    expect bottle(hand, "b", "riserva", 1).text_at("error") == "over_allowance"
+    expect bottle(hand, "b", "rosso", 800).status() == 201
+
+    // Another vintage has its own allowance.
+    fill(hand, "a", "alta", 3_000, vintage: 2025)
+    expect bottle(hand, "a", "riserva", 4_000).status() == 201
+  })
+}
+
+test "wine that doesn't qualify isn't bottled" {
+  with_server(() => {
+    hand = new_winery()
+    expect bottle(hand, "a", "rosso", 1).text_at("error") == "not_enough_wine"
+    fill(hand, "a", "bassa", 10)
+    expect bottle(hand, "a", "riserva", 1).text_at("error") == "outside_plots"
+    expect bottle(hand, "a", "other", 1).text_at("error") == "unknown_name"
+    fill(hand, "b", "alta", 10)
+    _ = declassify(log_in("owner"), "b", "rosso")
+    expect bottle(hand, "b", "riserva", 1).text_at("error") == "moved_down"
+  })
+}
+
+test "the owner can't lower an allowance below what's been bottled" {
+  with_server(() => {
+    (hand, owner) = (new_winery(), log_in("owner"))
+    fill(hand, "a", "alta", 2_700)
+    _ = bottle(hand, "a", "riserva", 3_600)
+    expect set_plot(owner, "alta", "sangiovese", "0.4999").text_at("error") == "already_bottled"
+    for terms in [
+      `"plots":["alta"],"liters_per_hectare":2699}`,
+      `"plots":["bassa"],"liters_per_hectare":null}`,
+      `"plots":["alta"],"liters_per_hectare":null,`
+        + `"vintage_limits":[{"vintage":2026,"liters_per_hectare":2699}]}`,
+    ] {
+      expect owner.put("/names/riserva", `{"rank":1,` + terms).text_at("error") == "already_bottled"
+    }
+
+    expect set_plot(owner, "alta", "sangiovese", "0.5").status() == 200
+  })
+}
+
+test "when two hands bottle from one allowance at once, it isn't exceeded" {
+  with_server(() => {
+    hands = [new_winery(), hire("pia")]
+    tanks = ["a", "b"]
+    for tank in tanks { fill(hands[0], tank, "alta", 3_000) }
+    statuses = simulate(only: [], () => {
+      tasks.map_index(2, i => bottle(hands[i], tanks[i], "riserva", 4_000).status())
+    })
+
+    expect statuses.has(201) and statuses.has(409)
   })
 }

@@ -3,6 +3,10 @@ import json { Json }
 import ./vineyard { Kilograms }
 import ./wine { Wine }
 
+pub type BottleCount = Int where 1 <= it <= 10_000_000
+pub type BottleSize = Int where 1 <= it <= 100_000  // in milliliters
+pub const usual_bottle: BottleSize = 750
+
 pub data Grapes { harvest: Text, kilograms: Kilograms }
 pub Grapes is Json
 
@@ -10,8 +14,15 @@ pub data Pressing { grapes: List<Grapes> }
 pub data Blend { into: Text }
 pub data Loss { reason: Text }
 pub data Declassification { name: Text }
+pub data Bottling { name: Text, bottles: BottleCount, bottle_ml: BottleSize }
 
-pub type Event = pressing(Pressing) | blend(Blend) | loss(Loss) | declassification(Declassification)
+pub type Event =
+  | pressing(Pressing)
+  | blend(Blend)
+  | loss(Loss)
+  | declassification(Declassification)
+  | bottling(Bottling)
+
 pub Event is Json { tag = :member("kind") }
 
 // `wine` is what the event put into `tank`, took out of it or moved down.
@@ -22,9 +33,11 @@ pub fn Event.direction(self) -> Int {
   match self {
     :pressing(_) => 1
     :blend(_) | :declassification(_) => 0
-    :loss(_) => -1
+    :loss(_) | :bottling(_) => -1
   }
 }
 
-pub type BottleSize = Int where 1 <= it <= 100_000  // in milliliters
-pub const usual_bottle: BottleSize = 750
+// Returns the name that the wine was bottled under, or "" if this isn't a bottling.
+pub fn Event.bottled_as(self) -> Text {
+  if self is :bottling(bottling) { bottling.name } else { "" }
+}

@@ -71,3 +71,8 @@ pub fn new_winery() -> TestClient {
   for tank in ["a", "b"] { expect add_tank(hand, tank).status() == 201 }
   hand
 }
+
+pub fn bottle(client: TestClient, tank: Str, name: Str, bottles: Int) -> Reply {
+  body = json.object().put("tank", tank).put("name", name).put("bottles", bottles)
+  client.post("/bottlings", body.finish())
+}

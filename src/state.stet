@@ -1,6 +1,7 @@
 // The stored data, and the rules that every change to it has to follow.
 import server/saved_state { Tx }
 import server/store
+import ./allowance
 import ./batch { Batch }
 import ./names { Name }
 import ./records { Record }
@@ -23,6 +24,15 @@ pub State is store.Tables
 
 pub fn State.bottled_as(self, name_id: Str) -> Wine { @bottled.get(name_id) else Wine() }
 
+pub fn State.is_within_allowance(self, name_id: Str) -> Bool {
+  bottled = @bottled.get(name_id) else return true
+  @names.get(name_id) is some(name) and allowance.covers(name, @plots, bottled)
+}
+
+pub fn State.is_within_every_allowance(self) -> Bool {
+  @bottled.all().keys().all(name_id => @is_within_allowance(name_id))
+}
+
 pub const database = saved_state.Database<State>.new()
 
 pub State is saved_state.Stored {
@@ -31,7 +41,7 @@ pub State is saved_state.Stored {
   // This runs after every change, whichever route made it. If a rule is broken, nothing is saved.
   fn rules(before: State, after: State, edit tx: Tx) {
     // A new table won't compile until it's listed here.
-    State { plots, names, harvests, tanks, records, bottled: _ } = after
+    State { plots, names, harvests, tanks, records, bottled } = after
 
     terms_are_same = plots.all_changes(before.plots, (_, _, _) => false)
       and names.all_changes(before.names, (_, _, _) => false)
@@ -64,6 +74,25 @@ pub State is saved_state.Stored {
     })
 
     tx.guard_rule("wine never moves back up", stays_down)
+
+    bottlings_add_up = records.totals_match(
+      before.records,
+      key: record => record.event.bottled_as(),
+      amount: record => if record.event is :bottling(_) { record.wine.volume } else { 0 },
+      totals: bottled,
+      totals_before: before.bottled,
+      total: wine => wine.volume,
+    )
+    tx.guard_rule("every bottling counts against its name", bottlings_add_up)
+
+    // New terms can lower an allowance below what has already been bottled.
+    within_allowance = if terms_are_same {
+      bottled.all_changes(before.bottled, (name_id, _, _) => after.is_within_allowance(name_id))
+    } else {
+      after.is_within_every_allowance()
+    }
+
+    tx.guard_rule("no name is over its allowance", within_allowance)
   }
 }
 
@@ -78,9 +107,15 @@ fn is_no_better(tank: Batch?, source: Batch) -> Bool {
   tank is some(batch) and batch.best_rank >= source.best_rank
 }
 
-// Any tank that gained wine in this change may have had it from `source`.
+// Any tank or name that gained wine in this change may have had it from `source`.
 fn receivers_are_no_better(before: State, after: State, source: Batch) -> Bool {
-  after.tanks.all_changes(before.tanks, (_, was, now) => {
+  tanks_are_no_better = after.tanks.all_changes(before.tanks, (_, was, now) => {
     volume_in(now) <= volume_in(was) or is_no_better(now, source)
   })
+
+  names_are_no_better = after.bottled.all_changes(before.bottled, (name_id, _, _) => {
+    after.names.get(name_id) is some(name) and name.rank >= source.best_rank
+  })
+
+  tanks_are_no_better and names_are_no_better
 }

@@ -29,6 +29,7 @@ fn record(tank: Str, count: Int, event: records.Event) -> Record {
 
 const pressing = records.Event.pressing(records.Pressing { grapes: [] })
 
+// Tank a ends up with 30 liters, and rosso has 5 of the 10 that it allows.
 fn sample() -> State {
   var state = State {}
   state.plots.put("alta", Plot { variety: "sangiovese", hectares: 1 })
@@ -43,9 +44,20 @@ fn sample() -> State {
     recorded_by: "gino",
   })
 
-  state.records.put("first", record("a", 30, pressing))
-  state.tanks.put("a", tank_of(30))
+  state.records.put("first", record("a", 35, pressing))
+  state.tanks.put("a", tank_of(35))
+  bottle(edit state, "earlier", "rosso", 5)
   state
+}
+
+// Moves wine from tank a into bottles, with no checks.
+fn bottle(edit state: State, id: Str, name: Str, count: Int) {
+  _ = state.tanks.update("a", tank => { _ = tank.draw(count * wine.liter) })
+  var bottled = state.bottled_as(name)
+  bottled.add(liters(count))
+  state.bottled.put(name, bottled)
+  bottling = records.Bottling { name, bottles: count, bottle_ml: 1_000 }
+  state.records.put(id, record("a", count, :bottling(bottling)))
 }
 
 // Returns the name of the rule that this edit to the sample breaks, if there is one.
@@ -85,7 +97,7 @@ test "a harvest changes only by being pressed" {
 
 test "a record never changes" {
   rule = "a record never changes"
-  expect broken_rule(state => state.records.put("first", record("b", 30, pressing))) == rule
+  expect broken_rule(state => state.records.put("first", record("b", 35, pressing))) == rule
   expect broken_rule(state => state.records.remove("first")) == rule
 }
 
@@ -124,4 +136,28 @@ test "wine never moves back up" {
   })
 
   expect if rank == 1 { broken == rule } else { broken is none }
+}
+
+test "wine isn't bottled under a name that it has been moved down from" {
+  expect broken_rule(state => bottle(edit state, "new", "riserva", 1)) == "wine never moves back up"
+}
+
+test "every bottling counts against its name" {
+  rule = "every bottling counts against its name"
+  expect broken_rule(state => state.bottled.remove("rosso")) == rule
+  expect broken_rule(state => {
+    bottle(edit state, "new", "rosso", 1)
+    state.bottled.put("rosso", liters(5))
+  }) == rule
+}
+
+test "no name is over its allowance" {
+  rule = "no name is over its allowance"
+  expect broken_rule(state => bottle(edit state, "new", "rosso", 5)) is none
+  expect broken_rule(state => bottle(edit state, "new", "rosso", 6)) == rule
+
+  smaller = Plot { variety: "sangiovese", hectares: 0.4999 }
+  expect broken_rule(state => state.plots.put("alta", smaller)) == rule
+  stricter = Name { ..name_at(2), liters_per_hectare: 4 }
+  expect broken_rule(state => state.names.put("rosso", stricter)) == rule
 }
