@@ -1,5 +1,5 @@
 import server/scenarios
-import ./scene { blend, declassify, fill, log_in, new_winery, with_server }
+import ./scene { blend, bottle, declassify, fill, log_in, lose, new_winery, with_server }
 
 with scenarios
 
@@ -45,5 +45,38 @@ test "the report counts the whole bottles that each name allows" {
 
     fill(hand, "a", "bassa", 1)
     expect hand.get("/tanks/a/names").int_at("names.0.bottles") == 0
+  })
+}
+
+test "a name's allowance shows what each plot has left in a vintage" {
+  with_server(() => {
+    hand = new_winery()
+    fill(hand, "a", "alta", 1_000)
+    _ = bottle(hand, "a", "riserva", 400)
+    expect hand.get("/names/riserva/allowance?vintage=2026").json_at("plots")
+      == `[{"plot":"alta","allowed":5400.000000,"bottled":300.000000,"left":5100.000000}]`
+    expect hand.get("/names/riserva/allowance?vintage=2025").json_at("plots.0.left")
+      == "5400.000000"
+    expect hand.get("/names/rosso/allowance?vintage=2026").json_at("plots.0")
+      == `{"plot":"alta","allowed":null,"bottled":0.000000,"left":null}`
+    expect hand.get("/names/other/allowance?vintage=2026").status() == 404
+  })
+}
+
+test "the balance shows where each lot's liters are" {
+  with_server(() => {
+    hand = new_winery()
+    fill(hand, "b", "bassa", 300)
+    fill(hand, "a", "alta", 800)
+    _ = blend(hand, "b", "a", 200)
+    _ = lose(hand, "a", 50)
+    _ = bottle(hand, "a", "rosso", 400)
+
+    balance = hand.get("/balance")
+    expect balance.json_at("total")
+      == `{"pressed":1100.000000,"in_tanks":750.000000,"bottled":300.000000,"lost":50.000000}`
+    expect balance.json_at("lots.1")
+      == `{"plot":"bassa","vintage":2026,`
+        + `"pressed":300.000000,"in_tanks":230.000000,"bottled":60.000000,"lost":10.000000}`
   })
 }
