@@ -43,16 +43,36 @@ pub fn covers(name: Name, plots: Plots, bottled: Wine) -> Bool {
 // first, or none if all of the wine may be.
 pub data Room { volume: Volume, limited_by: Lot? }
 
+// Each lot's exact share of this much of the wine fits in what that lot has left.
+pub spec fn fits(volume: Int, wine: Wine, name: Name, plots: Plots, bottled: Wine) -> Bool {
+  every lot, part in wine.parts {
+    if for_lot(name, plots, lot) is some(allowed) {
+      part * volume <= (allowed - bottled.amount(lot)) * wine.volume
+    }
+  }
+}
+
+// Rounding can't take a lot over its allowance, since both are whole microliters.
+pub proof fn fair_draw_is_allowed(
+  name: Name,
+  plots: Plots,
+  bottled: Wine,
+  wine: Wine,
+  most: Int,
+  drawn: Wine,
+) {
+  require fits(most, wine, name, plots, bottled), drawn.volume <= most, wine.volume > 0
+  require every lot: Lot {
+    (drawn.amount(lot) - 1) * wine.volume < wine.amount(lot) * drawn.volume
+  }
+
+  claim every lot, part in drawn.parts { allows(name, plots, lot, bottled.amount(lot) + part) }
+}
+
 // `bottled` is all that already carries the name.
 pub fn room_for(wine: Wine, name: Name, plots: Plots, bottled: Wine) -> Room {
   claim result.volume <= wine.volume
-
-  // Each lot's exact share of the room fits in what it has left.
-  claim every lot, part in wine.parts {
-    if for_lot(name, plots, lot) is some(allowed) {
-      part * result.volume <= (allowed - bottled.amount(lot)) * wine.volume
-    }
-  }
+  claim fits(result.volume, wine, name, plots, bottled)
 
   // Nothing is held back without cause.
   claim match result.limited_by {

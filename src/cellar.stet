@@ -196,6 +196,13 @@ pub data Offer {
 pub Offer is Json
 
 pub fn offer(state: State, tank: Batch, name_id: Str, bottle_ml: BottleSize) -> Offer {
+  spec bottled = state.bottled_as(name_id)
+  claim if succeeds { result.bottles * bottle_ml * 1_000 <= tank.wine.volume }
+  claim if succeeds and result.bottles > 0 {
+    state.names.row(name_id) is some(terms)
+      and allowance.fits(result.bottles * bottle_ml * 1_000, tank.wine, terms, state.plots, bottled)
+  }
+
   name = find_name(state, name_id)
   obstacles = qualifying.obstacles(name, state.plots, tank)
   qualifies = obstacles.is_empty()
@@ -236,6 +243,14 @@ pub fn bottle(edit state: State, stamp: Stamp, tank_id: Str, bottling: Bottling)
 
   drawn = draw_from(edit state, tank_id, bottling.bottles * bottling.bottle_ml * wine.milliliter)
   var bottled = state.bottled_as(bottling.name)
+  proof allowance.fair_draw_is_allowed(
+    find_name(state, bottling.name),
+    state.plots,
+    bottled,
+    find_tank(old state, tank_id).wine,
+    offered.bottles * bottling.bottle_ml * 1_000,
+    drawn.wine,
+  )
   bottled.add(drawn.wine)
   state.bottled.put(bottling.name, bottled)
   write_down(edit state, stamp, tank_id, drawn.wine, :bottling(bottling))

@@ -6,7 +6,7 @@ import ./batch { Batch }
 import ./names { Name }
 import ./records { Record }
 import ./vineyard { Harvest, Plots }
-import ./wine { Wine }
+import ./wine { Lot, Wine }
 
 // Cellar hands have role 0.
 pub const owner_role = 1
@@ -50,7 +50,8 @@ pub State is saved_state.Stored {
     // Otherwise wine could move up by having its name promoted.
     ranks_are_fixed =
       names.all_changes(before.names, (_, was, now) => was is none or was?.rank == now?.rank)
-    tx.guard_rule("a name keeps its rank", ranks_are_fixed)
+    kept_ranks_are_fixed = tx.keeps_rule("a name keeps its rank", ranks_are_fixed)
+    proved require kept_ranks_are_fixed
 
     harvests_are_kept = harvests.all_changes(before.harvests, (_, was, now) => match (was, now) {
       (none, _) => true
@@ -58,14 +59,18 @@ pub State is saved_state.Stored {
       (some(earlier), some(later)) => is_same_or_more_pressed(earlier, later)
     })
 
-    tx.guard_rule("a harvest changes only by being pressed", harvests_are_kept)
+    kept_harvests_are_kept =
+      tx.keeps_rule("a harvest changes only by being pressed", harvests_are_kept)
+    proved require kept_harvests_are_kept
 
     records_are_kept = records.all_old_rows(before.records, _ => false)
-    tx.guard_rule("a record never changes", records_are_kept)
+    kept_records_are_kept = tx.keeps_rule("a record never changes", records_are_kept)
+    proved require kept_records_are_kept
 
     recorded = records.total_change(before.records, it => it.event.direction() * it.wine.volume)
     in_tanks = tanks.total_change(before.tanks, tank => tank.wine.volume)
-    tx.guard_rule("every pressed liter is accounted for", recorded == in_tanks)
+    kept_accounts = tx.keeps_rule("every pressed liter is accounted for", recorded == in_tanks)
+    proved require kept_accounts
 
     stays_down = tanks.all_changes(before.tanks, (_, was, now) => {
       source = was else return true
@@ -73,7 +78,8 @@ pub State is saved_state.Stored {
         and (volume_in(now) >= source.wine.volume or receivers_are_no_better(before, after, source))
     })
 
-    tx.guard_rule("wine never moves back up", stays_down)
+    kept_stays_down = tx.keeps_rule("wine never moves back up", stays_down)
+    proved require kept_stays_down
 
     bottlings_add_up = records.totals_match(
       before.records,
@@ -83,7 +89,9 @@ pub State is saved_state.Stored {
       totals_before: before.bottled,
       total: wine => wine.volume,
     )
-    tx.guard_rule("every bottling counts against its name", bottlings_add_up)
+    kept_bottlings_add_up =
+      tx.keeps_rule("every bottling counts against its name", bottlings_add_up)
+    proved require kept_bottlings_add_up
 
     // New terms can lower an allowance below what has already been bottled.
     within_allowance = if terms_are_same {
@@ -93,7 +101,54 @@ pub State is saved_state.Stored {
     }
 
     tx.guard_rule("no name is over its allowance", within_allowance)
+
+    // These are only proved. The tests that break a rule on purpose skip them.
+    if not tx.skips_proof {
+      proved require if before.obeys_allowances() { after.obeys_allowances() }
+      proved require every lot: Lot { is_accounted_for(before, after, lot) }
+      proved require every name_id: Text, lot: Lot {
+        is_counted_against(before, after, name_id, lot)
+      }
+    }
   }
+}
+
+// No lot has had more bottled under a name than its plot and vintage allow.
+spec fn State.obeys_allowances(self) -> Bool {
+  every name_id: Text {
+    if @bottled.row(name_id) is some(wine) {
+      @names.row(name_id) is some(name)
+        and every lot, part in wine.parts { allowance.allows(name, @plots, lot, part) }
+    }
+  }
+}
+
+pub proof fn a_new_winery_obeys_allowances() { claim State {}.obeys_allowances() }
+
+// The tanks gain what's pressed of a lot, and lose only what's bottled or recorded as lost.
+spec fn is_accounted_for(before: State, after: State, lot: Lot) -> Bool {
+  after.tanks.sum_change(before.tanks, tank => tank.wine.amount(lot))
+    == after.records.sum_change(before.records, record => match record.event {
+      :pressing(_) => record.wine.amount(lot)
+      :bottling(_) | :loss(_) => -record.wine.amount(lot)
+      :blend(_) | :declassification(_) => 0
+    })
+}
+
+// What's counted against a lot's allowance is just what the records say was bottled.
+spec fn is_counted_against(before: State, after: State, name_id: Text, lot: Lot) -> Bool {
+  after.counted(name_id, lot) - before.counted(name_id, lot)
+    == after.records.sum_change(before.records, record => {
+      if record.event is :bottling(bottling) and bottling.name == name_id {
+        record.wine.amount(lot)
+      } else {
+        0
+      }
+    })
+}
+
+spec fn State.counted(self, name_id: Text, lot: Lot) -> Int {
+  if @bottled.row(name_id) is some(wine) { wine.amount(lot) } else { 0 }
 }
 
 fn is_same_or_more_pressed(earlier: Harvest, later: Harvest) -> Bool {
