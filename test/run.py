@@ -4,8 +4,18 @@ import http.client
 import json
 import os
 import subprocess
+import time
+from decimal import Decimal
 
 OWNER = {"name": "owner", "password": "a long password"}
+
+# Far more than a family has, in the longest ids. All 10,000 lots end up in one tank.
+PLOTS = [f"{number:064}" for number in range(500)]
+VINTAGES = range(2000, 2020)
+NAMES = [f"name-{rank}" for rank in range(1, 31)]
+MOST = 10_000_000  # kilograms in a harvest, and liters in a request
+
+slowest = {}
 
 
 class Server:
@@ -24,18 +34,81 @@ class Server:
         self.process.wait()
 
     def call(self, method, path, body=None, status=200):
+        started = time.monotonic()
         self.connection.request(method, path, body and json.dumps(body), self.headers)
         reply = self.connection.getresponse()
         text = reply.read()
         assert reply.status == status, (method, path, reply.status, text[:500])
-        return json.loads(text)
+        route = method + " /" + path.split("/")[1].split("?")[0]
+        slowest[route] = max(slowest.get(route, 0), time.monotonic() - started)
+        return json.loads(text, parse_float=Decimal)
 
     def log_in(self):
         self.headers["authorization"] = "Bearer " + self.call("POST", "/login", OWNER)["token"]
 
 
+def enter_terms(server):
+    for number, plot in enumerate(PLOTS):
+        server.call("PUT", f"/plots/{plot}", {"variety": f"grape-{number % 9}", "hectares": 100_000})
+
+    blend = [{"varieties": [f"grape-{number}"], "max_percent": 50} for number in range(9)]
+    for rank, name in enumerate(NAMES, 1):
+        limit = 1_000_000 if name == NAMES[-1] else rank
+        terms = {"rank": rank, "plots": PLOTS, "liters_per_hectare": limit, "blend": blend}
+        server.call("PUT", f"/names/{name}", terms)
+
+
+def press_everything(server):
+    for vintage in VINTAGES:
+        grapes = []
+        for number, plot in enumerate(PLOTS):
+            harvest = {"plot": plot, "vintage": vintage, "kilograms": MOST - 997 * number}
+            added = server.call("POST", "/harvests", harvest, 201)
+            grapes.append({"harvest": added["id"], "kilograms": added["kilograms"]})
+        server.call("POST", "/pressings", {"tank": "a", "liters": MOST, "grapes": grapes}, 201)
+
+
+def work_the_cellar(server):
+    for name in NAMES:
+        server.call("POST", "/blends", {"tank": "a", "into": "b", "liters": 1_000_001}, 201)
+        server.call("POST", "/losses", {"tank": "b", "liters": 0.001, "reason": "x" * 2000}, 201)
+        server.call("POST", "/declassifications", {"tank": "b", "name": name}, 201)
+        server.call("POST", "/bottlings", {"tank": "b", "name": name, "bottles": 1_000}, 201)
+
+    bottling = {"tank": "a", "name": NAMES[0], "bottles": MOST, "bottle_ml": 100_000}
+    assert server.call("POST", "/bottlings", bottling, 409)["error"] == "not_enough_wine"
+    server.call("POST", "/bottlings", bottling | {"bottle_ml": 750}, 201)
+
+    # A correction has to look at all that's been bottled.
+    server.call("PUT", f"/plots/{PLOTS[0]}", {"variety": "grape-0", "hectares": 0.0001}, 409)
+    server.call("PUT", f"/plots/{PLOTS[0]}", {"variety": "grape-0", "hectares": 99_999})
+
+
 with Server() as server:
     server.log_in()
-    server.call("PUT", "/plots/alta", {"variety": "sangiovese", "hectares": 1.5})
+    enter_terms(server)
+    for tank in "ab":
+        server.call("POST", "/tanks", {"id": tank}, 201)
+    press_everything(server)
+    work_the_cellar(server)
+
+    for path in ["/plots", "/names", "/harvests", "/tanks", "/records"]:
+        assert server.call("GET", path + "?limit=200")["items"]
+    assert all(name["bottles"] > 0 for name in server.call("GET", "/tanks/a/names")["names"])
+    assert len(server.call("GET", f"/names/{NAMES[0]}/allowance?vintage=2000")["plots"]) == 500
+
+    balance = server.call("GET", "/balance")
+    assert balance["total"]["pressed"] == MOST * len(VINTAGES)
+    assert len(balance["lots"]) == len(PLOTS) * len(VINTAGES)
+    for line in balance["lots"] + [balance["total"]]:
+        assert line["pressed"] == line["in_tanks"] + line["bottled"] + line["lost"], line
+
+# That server was killed, so this shows that its records were on the disk.
+with Server() as server:
+    server.log_in()
+    assert server.call("GET", "/balance") == balance
     server.process.terminate()
-    assert server.process.wait(10) == 0, "the server didn't stop cleanly"
+    assert server.process.wait(30) == 0, "the server didn't stop cleanly"
+
+for route, seconds in slowest.items():
+    print(f"{route}: at most {seconds * 1000:.0f} ms")
