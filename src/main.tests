@@ -1,30 +1,37 @@
 // The tests that find each route by themselves.
-import json
 import server/access_test { Customer }
 import server/request_search
-import server/scenarios
+import server/scenarios { anonymous }
 import ./scene {
   add_tank, blend, bottle, declassify, harvest, hire, log_in, lose, press, set_plot, with_server,
 }
 
 with scenarios
 
+// The limits are small, so that a few requests can reach them.
+fn terms(plot: Str, rank: Int) -> Text {
+  "\{\"rank\":{rank},\"plots\":[\"{plot}\"],\"liters_per_hectare\":6,"
+    + `"vintage_limits":[{"vintage":2024,"liters_per_hectare":3},`
+    + `{"vintage":2025,"liters_per_hectare":4}],`
+    + `"blend":[{"varieties":["sangiovese"],"min_percent":85},`
+    + `{"varieties":["merlot","cabernet"],"max_percent":10}]}`
+}
+
 // Sends each route a request that works, for the tests below to copy and vary.
 fn set_up(name: Str) -> Customer {
   (owner, hand, spare) = (log_in("owner"), hire(name), log_in(name))
   expect set_plot(owner, name, "sangiovese", "1").status() == 200
-  terms = json.object().put("rank", 1).put("plots", [name]).put("liters_per_hectare", 6).finish()
-  expect owner.put("/names/{name}", terms).status() == 200
+  expect owner.put("/names/{name}", terms(name, rank: 1)).status() == 200
+  expect owner.put("/names/{name}-2", terms(name, rank: 2)).status() == 200
+  for tank in ["{name}", "{name}-2"] { expect add_tank(hand, tank).status() == 201 }
+
   grapes = harvest(hand, name, 2026, 30).text_at("id")
-  expect add_tank(hand, name).status() == 201
   expect press(hand, name, "12", [(grapes, 10), (grapes, 10)]).status() == 201
-  expect add_tank(hand, "{name}-2").status() == 201
   expect blend(hand, name, "{name}-2", 2).status() == 201
   expect lose(hand, name, 1).status() == 201
-  humbler = json.object().put("rank", 2).put("plots", [name]).put("liters_per_hectare", 9).finish()
-  expect owner.put("/names/{name}-2", humbler).status() == 200
   expect declassify(owner, "{name}-2", "{name}-2").status() == 201
   expect bottle(hand, name, name, 2).status() == 201
+
   Customer {
     people: [owner, hand],
     refused: [
@@ -42,4 +49,21 @@ test "each route refuses those who may not use it" {
 
 test "no sequence of requests breaks a rule" (seed: request_search.Seed) {
   request_search.run(with_server, seed, set_up)
+}
+
+test "a stranger can't see or record anything" {
+  with_server(() => {
+    _ = set_up("gino")
+    for path in ["/plots", "/names", "/harvests", "/tanks", "/records", "/balance", "/hands"] {
+      expect anonymous().get(path).status() == 401
+    }
+
+    for path in ["/tanks/gino", "/tanks/gino/names", "/names/gino/allowance?vintage=2026"] {
+      expect anonymous().get(path).status() == 401
+    }
+
+    for path in ["/harvests", "/tanks", "/pressings", "/blends", "/losses", "/bottlings"] {
+      expect anonymous().post(path, `{}`).status() == 401
+    }
+  })
 }
