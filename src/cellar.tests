@@ -3,37 +3,71 @@
 import ./names { BlendRule }
 import ./state { owner_role }
 
-table Field | variety: Str | square_meters: Int {
-  alta      | "sangiovese" | 300
-  bassa     | "sangiovese" | 70
-  est       | "merlot"     | 110
-}
-
-table Label | rank: Int | limit: Int? | limit_in_2025: Int? | min_sangiovese: Int
-    | takes_est: Bool {
-  riserva | 1 | 5_400 | 3_000 | 0  | false
-  rosso   | 2 | 6_300 | 6_300 | 60 | true
-  tavola  | 3 | none  | none  | 0  | true
-}
-
+type Grape = sangiovese | merlot | cabernet
+type Field = alta | bassa | est | ovest
 type Vat = a | b
 type Year = Int where 2025 <= it <= 2026
-type Pressed = Int where 1 <= it <= 200
 type Eighths = Int where 1 <= it <= 8
 
+table Label | rank: Int {
+  riserva   | 1
+  vigna     | 1
+  rosso     | 2
+  tavola    | 3
+}
+
+table Format | milliliters: Int {
+  piccolo    | 187
+  usual      | 750
+  magnum     | 1_500
+}
+
+type SquareMeters = Int where 1 <= it <= 400
+data Land { grape: Grape, square_meters: SquareMeters }
+
+type Limit = Int where 0 <= it <= 7_000
+type WholePercent = Int where 0 <= it <= 100
+type SomeGrapes = List<Grape> where 1 <= it.size <= 3
+type Bound = at_least(SomeGrapes, WholePercent) | at_most(SomeGrapes, WholePercent)
+type Bounds = List<Bound> where it.size <= 2
+
+data Terms {
+  limit: Limit? = none,
+  limit_in_2025: Limit? = none,
+  left_out: Field? = none,
+  bounds: Bounds = [],
+  min_vintage: WholePercent = 0,
+}
+
+type Weight = Int where 1 <= it <= 300
+data Load { field: Field, year: Year, kilograms: Weight }
+type Loads = List<Load> where 1 <= it.size <= 3
+
 type Step =
-  | fill(Vat, Field, Year, Pressed)
+  | fill(Vat, Loads, Eighths)
   | pour(Vat, Eighths)
   | spill(Vat, Eighths)
   | move_down(Vat, Label)
-  | fill_bottles(Vat, Label, Eighths)
+  | fill_bottles(Vat, Label, Format, Eighths)
+  | set_land(Field, Land)
+  | set_terms(Label, Terms)
 
 // More than the microliters that a run can round away, and far less than a bottle.
 const slack = 0.001
 
+// Each field has one harvest of this many kilograms in each year.
+const crop = 2_000
+
 type Source = (Field, Int)
 data ModelVat { liters: Map<Source, F64> = Map(), rank: Int = 1 }
-data Model { vats: List<ModelVat>, bottled: Map<(Label, Source), F64> = Map() }
+
+data Model {
+  vats: List<ModelVat> = [ModelVat {}, ModelVat {}],
+  lands: Map<Field, Land> = Map(),
+  terms: Map<Label, Terms> = Map(),
+  unpressed: Map<Source, Int> = Map(),
+  bottled: Map<(Label, Source), F64> = Map(),
+}
 
 fn ModelVat.total(self) -> F64 { @liters.values().sum() }
 
@@ -45,73 +79,178 @@ fn ModelVat.remove(edit self, milliliters: Int) -> Map<Source, F64> {
   taken
 }
 
-fn allowed_liters(label: Label, source: Source) -> F64 {
-  (field, year) = source
-  if field is :est and not label.takes_est { return 0.0 }
-  limit = (if year == 2025 { label.limit_in_2025 } else { label.limit }) else return F64.infinity()
-  F64(limit * field.square_meters) / 10_000.0
+// `doubt` is given to the wine wherever rounding could decide. It's +1 or -1.
+fn ModelVat.percent(self, doubt: F64, is_counted: fn(Source) -> Bool) -> F64 {
+  counted = @liters.filter_map((source, liters) => if is_counted(source) { liters } else { none })
+  if counted.is_empty() { return 0.0 }
+  if counted.size == @liters.size { return 100.0 }
+  100.0 * (counted.sum() + doubt * slack) / @total() + doubt * 0.01
 }
 
-// `doubt` is given to the wine wherever rounding could decide. It's +1 or -1.
-fn Model.bottles(self, vat: Vat, label: Label, doubt: F64) -> Int {
+fn Model.allowed_liters(self, label: Label, source: Source) -> F64 {
+  ((field, year), terms) = (source, @terms[label])
+  if terms.left_out == field { return 0.0 }
+  special = if year == 2025 { terms.limit_in_2025 } else { none }
+  limit = (special else terms.limit) else return F64.infinity()
+  F64(limit * @lands[field].square_meters) / 10_000.0
+}
+
+fn Model.meets_terms(self, held: ModelVat, terms: Terms, doubt: F64) -> Bool {
+  is_blended_well = terms.bounds.all(bound => match bound {
+    :at_least(grapes, percent) =>
+      percent == 0 or held.percent(doubt, it => grapes.has(@lands[it.0].grape)) >= F64(percent)
+    :at_most(grapes, percent) =>
+      percent == 100 or held.percent(-doubt, it => grapes.has(@lands[it.0].grape)) <= F64(percent)
+  })
+
+  is_blended_well
+    and [2025, 2026].any(year => held.percent(doubt, it => it.1 == year) >= F64(terms.min_vintage))
+}
+
+fn Model.bottles(self, vat: Vat, label: Label, format: Format, doubt: F64) -> Int {
   held = @vats[Int(vat)]
   total = held.total()
   if total == 0.0 or label.rank < held.rank { return 0 }
+  if not @meets_terms(held, @terms[label], doubt) { return 0 }
 
-  var most = total + doubt * slack / 2.0, sangiovese = 0.0
+  var most = total + doubt * slack / 2.0
   for source, liters in held.liters {
-    if source.0.variety == "sangiovese" { sangiovese += liters }
-    left = allowed_liters(label, source) - (@bottled.get((label, source)) else 0.0)
+    left = @allowed_liters(label, source) - (@bottled.get((label, source)) else 0.0)
     if liters > doubt * slack {
       most = min(most, (left + doubt * slack) / (liters - doubt * slack) * total)
     }
   }
 
-  percent = 100.0 * sangiovese / total + doubt * 0.01
-  if label.min_sangiovese > 0 and percent < F64(label.min_sangiovese) { return 0 }
-  (max(most, 0.0) / 0.75).floor().to_int() else panic("a vat is small")
+  bottles = max(most, 0.0) * 1_000.0 / F64(format.milliliters)
+  bottles.floor().to_int() else panic("a vat is small")
 }
 
-fn sample_winery() -> State {
-  var state = State {}
-  for field in Field.all {
-    hectares = vineyard.Hectares.units(field.square_meters)
-    set_plot(edit state, field.name, Plot { variety: field.variety, hectares })
+// Whether the `proposed` terms would lower an allowance below what has been bottled.
+fn Model.is_undercut_by(self, proposed: Model, doubt: F64) -> Bool {
+  @bottled.any(((label, source), liters) => {
+    allowed = proposed.allowed_liters(label, source)
+    allowed < @allowed_liters(label, source) and liters > allowed + doubt * slack
+  })
+}
+
+fn plot_of(land: Land) -> Plot {
+  Plot { variety: land.grape.name, hectares: vineyard.Hectares.units(land.square_meters) }
+}
+
+fn varieties_of(grapes: SomeGrapes) -> names.Varieties {
+  grapes.map(grape => vineyard.Id(grape.name))
+}
+
+fn name_of(label: Label, terms: Terms) -> Name {
+  var name = Name {
+    rank: label.rank,
+    plots: Set.of(Field.all.filter(field => terms.left_out != field).map(it => Text(it.name))),
+    liters_per_hectare: terms.limit.map(limit => names.LitersPerHectare(limit)),
+    blend: terms.bounds.map(bound => match bound {
+      :at_least(grapes, percent) => BlendRule {
+        varieties: varieties_of(grapes),
+        min_percent: names.Percent(percent),
+      }
+      :at_most(grapes, percent) => BlendRule {
+        varieties: varieties_of(grapes),
+        max_percent: names.Percent(percent),
+      }
+    }),
+    min_vintage_percent: names.Percent(terms.min_vintage),
   }
 
-  for label in Label.all {
-    fields = Field.all.filter(field => field is not :est or label.takes_est)
-    rule = BlendRule { varieties: ["sangiovese"], min_percent: names.Percent(label.min_sangiovese) }
-    var name = Name {
-      rank: label.rank,
-      plots: Set.of(fields.map(field => Text(field.name))),
-      liters_per_hectare: label.limit.map(limit => names.LitersPerHectare(limit)),
-      blend: [rule],
-    }
+  if terms.limit_in_2025 is some(limit) { name.vintage_limits[2025] = limit }
+  name
+}
 
-    if label.limit_in_2025 is some(limit) { name.vintage_limits[2025] = limit }
-    set_name(edit state, label.name, name)
+fn harvest_id(source: Source) -> Text { "{source.0.name}-{source.1}" }
+
+const now = Moment.from_seconds(1_800_000_000)
+
+fn sample_winery() -> (State, Model) {
+  var state = State {}, model = Model {}
+  for (field, land) in [
+    (Field.alta, Land { grape: :sangiovese, square_meters: 300 }),
+    (Field.bassa, Land { grape: :sangiovese, square_meters: 70 }),
+    (Field.est, Land { grape: :merlot, square_meters: 110 }),
+    (Field.ovest, Land { grape: :cabernet, square_meters: 40 }),
+  ] {
+    model.lands[field] = land
+    set_plot(edit state, field.name, plot_of(land))
+    for year in [2025, 2026] {
+      model.unpressed[(field, year)] = crop
+      made = Stamp { id: harvest_id((field, year)), at: now, by: "gino" }
+      _ = add_harvest(edit state, made, field.name, year, crop)
+    }
+  }
+
+  for (label, terms) in [
+    (Label.riserva, Terms { limit: 5_400, limit_in_2025: 3_000, left_out: :est }),
+    (Label.vigna, Terms { limit: 4_900, bounds: [:at_most([:merlot], 15)], min_vintage: 85 }),
+    (Label.rosso, Terms { limit: 6_300, bounds: [:at_least([:sangiovese], 60)] }),
+    (Label.tavola, Terms {}),
+  ] {
+    model.terms[label] = terms
+    set_name(edit state, label.name, name_of(label, terms))
   }
 
   for vat in Vat.all { add_tank(edit state, vat.name) }
-  state
+  (state, model)
 }
 
-fn offered(state: State, vat: Vat, label: Label) -> Int {
-  offer(state, find_tank(state, vat.name), label.name, 750).bottles
+fn offered(state: State, vat: Vat, label: Label, format: Format) -> Int {
+  offer(state, find_tank(state, vat.name), label.name, format.milliliters).bottles
 }
 
 fn milliliters_of(state: State, vat: Vat, eighths: Eighths) -> Int {
   find_tank(state, vat.name).wine.volume / 1_000 * eighths / 8
 }
 
+// Returns the code of the refusal, if there is one, and then discards the edits as the store would.
+fn refusal_of(edit state: State, change: fn(edit State) fails error.Error) -> Text? {
+  var changed = copy state
+  change(edit changed) catch e { return Text(e.code) }
+  state = changed
+  none
+}
+
+fn change_terms(
+  edit state: State,
+  edit model: Model,
+  proposed: Model,
+  change: fn(edit State) fails error.Error,
+) {
+  if refusal_of(edit state, change) is some(code) {
+    expect code == "already_bottled" and model.is_undercut_by(proposed, -1.0)
+  } else {
+    expect not model.is_undercut_by(proposed, 1.0)
+    model = proposed
+  }
+}
+
 fn take_step(edit state: State, edit model: Model, made: Stamp, step: Step) {
   match step {
-    :fill(vat, field, year, pressed) => {
-      _ = add_harvest(edit state, made, field.name, year, 300)
-      grapes = [Grapes { harvest: made.id, kilograms: 300 }]
-      _ = press(edit state, made, vat.name, pressed * 1_000_000, grapes)
-      model.vats[Int(vat)].liters.get_or_insert((field, year), 0.0) += F64(pressed)
+    :fill(vat, loads, eighths) => {
+      grapes = loads.map(load => {
+        Grapes { harvest: harvest_id((load.field, load.year)), kilograms: load.kilograms }
+      })
+
+      // The grapes give this many eighths of a liter for each kilogram.
+      volume = loads.sum(load => Int(load.kilograms)) * eighths * 125_000
+      refused = refusal_of(edit state, it => { _ = press(edit it, made, vat.name, volume, grapes) })
+      var pressed = copy model
+      for Load { field, year, kilograms } in loads {
+        pressed.unpressed[(field, year)] -= kilograms
+        liters = F64(kilograms * eighths) / 8.0
+        pressed.vats[Int(vat)].liters.get_or_insert((field, year), 0.0) += liters
+      }
+
+      if pressed.unpressed.any((_, left) => left < 0) {
+        expect refused == "not_enough_grapes"
+      } else {
+        expect refused is none
+        model = pressed
+      }
     }
     :pour(vat, eighths) => {
       (other, milliliters) = (Vat.all[1 - Int(vat)], milliliters_of(state, vat, eighths))
@@ -141,16 +280,30 @@ fn take_step(edit state: State, edit model: Model, made: Stamp, step: Step) {
         held.rank = label.rank
       }
     }
-    :fill_bottles(vat, label, eighths) => {
-      most = offered(state, vat, label)
-      too_many = Bottling { name: label.name, bottles: most + 1, bottle_ml: 750 }
+    :fill_bottles(vat, label, format, eighths) => {
+      most = offered(state, vat, label, format)
+      too_many = Bottling { name: label.name, bottles: most + 1, bottle_ml: format.milliliters }
       expect bottle(edit state, made, vat.name, too_many) fails error.Error { status: 409, .. }
 
       bottles = most * eighths / 8
       if bottles == 0 { return }
       _ = bottle(edit state, made, vat.name, Bottling { ..too_many, bottles })
-      drawn = model.vats[Int(vat)].remove(bottles * 750)
+      drawn = model.vats[Int(vat)].remove(bottles * format.milliliters)
       for source, liters in drawn { model.bottled.get_or_insert((label, source), 0.0) += liters }
+    }
+    :set_land(field, land) => {
+      var proposed = copy model
+      proposed.lands[field] = land
+      change_terms(edit state, edit model, proposed, it => {
+        set_plot(edit it, field.name, plot_of(land))
+      })
+    }
+    :set_terms(label, terms) => {
+      var proposed = copy model
+      proposed.terms[label] = terms
+      change_terms(edit state, edit model, proposed, it => {
+        set_name(edit it, label.name, name_of(label, terms))
+      })
     }
   }
 }
@@ -167,28 +320,33 @@ fn compare(state: State, model: Model) {
     expect (F64(tank.wine.volume) / 1_000_000.0 - held.total()).abs() < slack
     for source, liters in held.liters { expect is_close(tank.wine, source, liters) }
     for label in Label.all {
-      bottles = offered(state, vat, label)
-      expect model.bottles(vat, label, -1.0) <= bottles <= model.bottles(vat, label, 1.0)
+      for format in Format.all {
+        fewest = model.bottles(vat, label, format, -1.0)
+        expect fewest
+          <= offered(state, vat, label, format)
+          <= model.bottles(vat, label, format, 1.0)
+      }
     }
+  }
+
+  for source, kilograms in model.unpressed {
+    expect state.harvests.get(harvest_id(source))?.unpressed_kilograms == kilograms
   }
 
   for (label, source), liters in model.bottled {
     expect is_close(state.bottled_as(label.name), source, liters)
-    expect liters < allowed_liters(label, source) + slack
+    expect liters < model.allowed_liters(label, source) + slack
   }
 }
 
-type Steps = List<Step> where it.size <= 60
-
-test "the cellar agrees with the model, and breaks no rule" (steps: Steps) {
-  var state = sample_winery(), model = Model { vats: [ModelVat {}, ModelVat {}] }
-  now = Moment.from_seconds(1_800_000_000)
+fn run(steps: [Step]) {
+  var (state, model) = sample_winery()
 
   // Starting with wine in both vats gives the first steps something to work on.
   start: List<Step> = [
-    :fill(:a, :alta, 2026, 190),
-    :fill(:a, :bassa, 2025, 23),
-    :fill(:b, :est, 2026, 77),
+    :fill(:a, [Load { field: :alta, year: 2026, kilograms: 300 }], 5),
+    :fill(:a, [Load { field: :bassa, year: 2025, kilograms: 37 }], 5),
+    :fill(:b, [Load { field: :est, year: 2026, kilograms: 123 }], 5),
   ]
   for i, step in start + steps {
     before = copy state
@@ -199,4 +357,24 @@ test "the cellar agrees with the model, and breaks no rule" (steps: Steps) {
     saved_state.run_rules(before, state, edit tx)
     expect tx.broken_rule is none
   }
+}
+
+type Steps = List<Step> where it.size <= 60
+
+test "the cellar agrees with the model, and breaks no rule" (steps: Steps) { run(steps) }
+
+// Here every run has a bottling for its new terms to undercut.
+test "the cellar agrees with the model when terms change after a bottling" (
+  label: Label,
+  format: Format,
+  eighths: Eighths,
+  terms: Terms,
+  land: Land,
+) {
+  run([
+    :fill_bottles(:a, label, format, eighths),
+    :set_terms(label, terms),
+    :set_land(:bassa, land),
+    :fill_bottles(:a, label, format, 8),
+  ])
 }
