@@ -75,7 +75,7 @@ pub State is saved_state.Stored {
     stays_down = tanks.all_changes(before.tanks, (_, was, now) => {
       source = was else return true
       (volume_in(now) == 0 or is_no_better(now, source))
-        and (volume_in(now) >= source.wine.volume or receivers_are_no_better(before, after, source))
+        and (has_all_of(now, was) or receivers_are_no_better(before, after, source))
     })
 
     kept_stays_down = tx.keeps_rule("wine never moves back up", stays_down)
@@ -158,6 +158,14 @@ fn is_same_or_more_pressed(earlier: Harvest, later: Harvest) -> Bool {
 
 fn volume_in(tank: Batch?) -> Int { tank?.wine.volume else 0 }
 
+// This goes by lot, since a tank that swaps some of its wine keeps its volume.
+fn has_all_of(tank: Batch?, other: Batch?) -> Bool {
+  wanted = other else return true
+  held = tank else return wanted.wine.volume == 0
+  held.wine.volume >= wanted.wine.volume
+    and every lot, part in wanted.wine.parts { held.wine.amount(lot) >= part }
+}
+
 fn is_no_better(tank: Batch?, source: Batch) -> Bool {
   tank is some(batch) and batch.best_rank >= source.best_rank
 }
@@ -165,7 +173,7 @@ fn is_no_better(tank: Batch?, source: Batch) -> Bool {
 // Any tank or name that gained wine in this change may have had it from `source`.
 fn receivers_are_no_better(before: State, after: State, source: Batch) -> Bool {
   tanks_are_no_better = after.tanks.all_changes(before.tanks, (_, was, now) => {
-    volume_in(now) <= volume_in(was) or is_no_better(now, source)
+    is_no_better(now, source) or has_all_of(was, now)
   })
 
   names_are_no_better = after.bottled.all_changes(before.bottled, (name_id, _, _) => {

@@ -10,15 +10,18 @@ fn name_at(rank: names.Rank) -> Name {
 
 const alta = wine.Lot { plot: "alta", vintage: 2026 }
 
-fn liters(count: Int) -> wine.Wine {
+const older = wine.Lot { plot: "alta", vintage: 2025 }
+
+fn liters(count: Int, of_older: Int = 0) -> wine.Wine {
   var made = wine.Wine()
   made.add_lot(alta, count * wine.liter)
+  made.add_lot(older, of_older * wine.liter)
   made
 }
 
 // The sample's wine has been moved down to rank 2.
-fn tank_of(count: Int, rank: names.Rank = 2) -> Batch {
-  var batch = Batch(liters(count))
+fn tank_of(count: Int, rank: names.Rank = 2, of_older: Int = 0) -> Batch {
+  var batch = Batch(liters(count, of_older))
   batch.move_down(rank)
   batch
 }
@@ -29,7 +32,8 @@ fn record(tank: Str, count: Int, event: records.Event) -> Record {
 
 const pressing = records.Event.pressing(records.Pressing { grapes: [] })
 
-// Tank a ends up with 30 liters, and rosso has 5 of the 10 that it allows.
+// Tank a ends up with 30 liters, and rosso has 5 of the 10 that it allows. Tank b is empty, and
+// tank c has 20 liters of two vintages, which haven't been moved down.
 fn sample() -> State {
   var state = State {}
   state.plots.put("alta", Plot { variety: "sangiovese", hectares: 1 })
@@ -46,6 +50,8 @@ fn sample() -> State {
 
   state.records.put("first", record("a", 35, pressing))
   state.tanks.put("a", tank_of(35))
+  state.tanks.put("b", Batch())
+  state.tanks.put("c", tank_of(10, rank: 1, of_older: 10))
   bottle(edit state, "earlier", "rosso", 5)
   state
 }
@@ -136,6 +142,13 @@ test "wine never moves back up" {
   })
 
   expect if rank == 1 { broken == rule } else { broken is none }
+}
+
+test "wine doesn't move back up by being swapped for as much of another" {
+  expect broken_rule(state => {
+    state.tanks.put("a", tank_of(25, rank: 2, of_older: 5))
+    state.tanks.put("c", tank_of(15, rank: 1, of_older: 5))
+  }) == "wine never moves back up"
 }
 
 test "wine isn't bottled under a name that it has been moved down from" {
