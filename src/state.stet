@@ -2,6 +2,7 @@
 import server/saved_state { Tx }
 import server/store
 import ./allowance
+import ./audit
 import ./batch { Batch }
 import ./names { Name }
 import ./records { Record }
@@ -93,6 +94,11 @@ pub State is saved_state.Stored {
       tx.keeps_rule("every bottling counts against its name", bottlings_add_up)
     proved require kept_bottlings_add_up
 
+    bottles_are_full = all_new_records(before, after, record => audit.fills_its_bottles(record))
+    kept_bottles_are_full =
+      tx.keeps_rule("a bottling takes what its bottles hold", bottles_are_full)
+    proved require kept_bottles_are_full
+
     // New terms can lower an allowance below what has already been bottled.
     within_allowance = if terms_are_same {
       bottled.all_changes(before.bottled, (name_id, _, _) => after.is_within_allowance(name_id))
@@ -149,6 +155,10 @@ spec fn is_counted_against(before: State, after: State, name_id: Text, lot: Lot)
 
 spec fn State.counted(self, name_id: Text, lot: Lot) -> Int {
   if @bottled.row(name_id) is some(wine) { wine.amount(lot) } else { 0 }
+}
+
+inline fn all_new_records(before: State, after: State, rule: fn(Record) -> Bool) -> Bool {
+  after.records.all_changes(before.records, (_, _, now) => now is some(record) and rule(record))
 }
 
 fn is_same_or_more_pressed(earlier: Harvest, later: Harvest) -> Bool {

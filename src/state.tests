@@ -164,6 +164,27 @@ test "every bottling counts against its name" {
   }) == rule
 }
 
+test "a bottling takes what its bottles hold" {
+  for (bottles, bottle_ml, is_allowed) in [
+    (2, 500, true),
+    (1_000, 750, false),
+    (1, 1_001, false),
+    (1, 999, false),
+  ] {
+    broken = broken_rule(state => {
+      bottle(edit state, "new", "rosso", 1)
+      bottling = records.Bottling { name: "rosso", bottles, bottle_ml }
+      state.records.put("new", record("a", 1, :bottling(bottling)))
+    })
+
+    expect if is_allowed {
+      broken is none
+    } else {
+      broken == "a bottling takes what its bottles hold"
+    }
+  }
+}
+
 test "no name is over its allowance" {
   rule = "no name is over its allowance"
   expect broken_rule(state => bottle(edit state, "new", "rosso", 5)) is none
