@@ -1,6 +1,36 @@
 // Whether a change did just what its record says. `State.rules` asks these of every change. They
 // judge the work of cellar.stet, so they mustn't call it.
 import ./records { Record }
+import ./state { State }
+import ./wine { Lot, Wine }
+
+// Whether the record is about this tank.
+pub fn mentions(record: Record, tank_id: Str) -> Bool {
+  record.tank == tank_id or (record.event is :blend(blend) and blend.into == tank_id)
+}
+
+// Each tank that the record mentions gains or loses just the record's wine, lot for lot.
+pub fn moves_its_wine(before: State, after: State, record: Record) -> Bool {
+  was = before.tanks.get(record.tank) else return false
+  now = after.tanks.get(record.tank) else return false
+  record.wine.volume > 0 and match record.event {
+    :pressing(_) => is_sum(now.wine, was.wine, record.wine)
+    :loss(_) | :bottling(_) => is_sum(was.wine, now.wine, record.wine)
+    :blend(blend) => is_sum(was.wine, now.wine, record.wine)
+      and before.tanks.get(blend.into) is some(into)
+      and after.tanks.get(blend.into) is some(filled)
+      and is_sum(filled.wine, into.wine, record.wine)
+    :declassification(_) => now.wine == was.wine and record.wine == was.wine
+  }
+}
+
+fn is_sum(whole: Wine, first: Wine, second: Wine) -> Bool {
+  claim result == every lot: Lot { whole.amount(lot) == first.amount(lot) + second.amount(lot) }
+
+  every lot, part in whole.parts { part == first.amount(lot) + second.amount(lot) }
+    and every lot, _ in first.parts { whole.parts.has(lot) }
+    and every lot, _ in second.parts { whole.parts.has(lot) }
+}
 
 // A bottling takes just the wine that its bottles hold.
 pub fn fills_its_bottles(record: Record) -> Bool {

@@ -94,6 +94,24 @@ pub State is saved_state.Stored {
       tx.keeps_rule("every bottling counts against its name", bottlings_add_up)
     proved require kept_bottlings_add_up
 
+    // The rules below hold each record to account for the whole change.
+    is_one_event = records.total_change(before.records, _ => 1) <= 1
+    kept_is_one_event = tx.keeps_rule("a change makes at most one record", is_one_event)
+    proved require kept_is_one_event
+
+    tanks_are_recorded = tanks.all_changes(before.tanks, (id, was, now) => {
+      (was is none and volume_in(now) == 0)
+        or any_new_record(before, after, record => audit.mentions(record, id))
+    })
+
+    kept_tanks_are_recorded = tx.keeps_rule("a tank changes only with a record", tanks_are_recorded)
+    proved require kept_tanks_are_recorded
+
+    wine_follows =
+      all_new_records(before, after, record => audit.moves_its_wine(before, after, record))
+    kept_wine_follows = tx.keeps_rule("wine goes where its record says", wine_follows)
+    proved require kept_wine_follows
+
     bottles_are_full = all_new_records(before, after, record => audit.fills_its_bottles(record))
     kept_bottles_are_full =
       tx.keeps_rule("a bottling takes what its bottles hold", bottles_are_full)
@@ -159,6 +177,10 @@ spec fn State.counted(self, name_id: Text, lot: Lot) -> Int {
 
 inline fn all_new_records(before: State, after: State, rule: fn(Record) -> Bool) -> Bool {
   after.records.all_changes(before.records, (_, _, now) => now is some(record) and rule(record))
+}
+
+inline fn any_new_record(before: State, after: State, rule: fn(Record) -> Bool) -> Bool {
+  not all_new_records(before, after, record => not rule(record))
 }
 
 fn is_same_or_more_pressed(earlier: Harvest, later: Harvest) -> Bool {

@@ -31,6 +31,9 @@ fn record(tank: Str, count: Int, event: records.Event) -> Record {
 }
 
 const pressing = records.Event.pressing(records.Pressing { grapes: [] })
+const loss = records.Event.loss(records.Loss { reason: "lees" })
+
+fn blend_into(into: Str) -> records.Event { :blend(records.Blend { into }) }
 
 // Tank a ends up with 30 liters, and rosso has 5 of the 10 that it allows. Tank b is empty, and
 // tank c has 20 liters of two vintages, which haven't been moved down.
@@ -39,6 +42,7 @@ fn sample() -> State {
   state.plots.put("alta", Plot { variety: "sangiovese", hectares: 1 })
   state.names.put("riserva", name_at(1))
   state.names.put("rosso", name_at(2))
+  state.names.put("tavola", name_at(3))
   state.harvests.put("first", Harvest {
     plot: "alta",
     vintage: 2026,
@@ -64,6 +68,14 @@ fn bottle(edit state: State, id: Str, name: Str, count: Int) {
   state.bottled.put(name, bottled)
   bottling = records.Bottling { name, bottles: count, bottle_ml: 1_000 }
   state.records.put(id, record("a", count, :bottling(bottling)))
+}
+
+// Records that a tank was moved down to a name, and gives it any rank.
+fn declassify(edit state: State, tank: Str, name: Str, rank: names.Rank) {
+  _ = state.tanks.update(tank, batch => batch.move_down(rank))
+  held = state.tanks.get(tank)?.wine else panic("the sample has that tank")
+  event = records.Event.declassification(records.Declassification { name })
+  state.records.put("new", Record { ..record(tank, 1, event), wine: held })
 }
 
 // Returns the name of the rule that this edit to the sample breaks, if there is one.
@@ -119,7 +131,6 @@ test "every pressed liter is accounted for" {
 }
 
 test "wine leaves the tanks only with a record of as much" {
-  loss = records.Event.loss(records.Loss { reason: "lees" })
   for (lost, is_allowed) in [(1, false), (2, true), (3, false)] {
     broken = broken_rule(state => {
       state.records.put("new", record("a", lost, loss))
@@ -133,10 +144,11 @@ test "wine leaves the tanks only with a record of as much" {
 test "wine never moves back up" {
   rule = "wine never moves back up"
   expect broken_rule(state => state.tanks.put("a", tank_of(30, rank: 1))) == rule
-  expect broken_rule(state => state.tanks.put("a", tank_of(30, rank: 3))) is none
+  expect broken_rule(state => declassify(edit state, "a", "tavola", rank: 3)) is none
 
   rank: names.Rank = each(1, 2)
   broken = broken_rule(state => {
+    state.records.put("new", record("a", 30, blend_into("b")))
     state.tanks.put("a", Batch())
     state.tanks.put("b", tank_of(30, rank))
   })
@@ -162,6 +174,66 @@ test "every bottling counts against its name" {
     bottle(edit state, "new", "rosso", 1)
     state.bottled.put("rosso", liters(5))
   }) == rule
+}
+
+test "a change makes at most one record" {
+  rule = "a change makes at most one record"
+  expect broken_rule(state => {
+    for id in ["new", "again"] { state.records.put(id, record("a", 5, blend_into("b"))) }
+    state.tanks.put("a", tank_of(25))
+    state.tanks.put("b", tank_of(5))
+  }) == rule
+
+  // A swap of wine from one lot leaves the tanks as they were, so only its records show it.
+  expect broken_rule(state => {
+    state.records.put("there", record("a", 5, blend_into("c")))
+    state.records.put("back", record("c", 5, blend_into("a")))
+  }) == rule
+}
+
+test "a tank changes only with a record" {
+  rule = "a tank changes only with a record"
+  expect broken_rule(state => state.tanks.put("new", Batch())) is none
+  expect broken_rule(state => state.tanks.remove("b")) == rule
+  expect broken_rule(state => state.tanks.put("a", tank_of(30, rank: 3))) == rule
+  expect broken_rule(state => {
+    state.tanks.put("a", tank_of(25))
+    state.tanks.put("b", tank_of(5))
+  }) == rule
+
+  expect broken_rule(state => {
+    state.records.put("new", record("c", 5, loss))
+    state.tanks.put("a", tank_of(25))
+  }) == rule
+}
+
+test "wine goes where its record says" {
+  rule = "wine goes where its record says"
+  for event in [blend_into("b"), blend_into("a"), blend_into("nowhere")] {
+    expect broken_rule(state => state.records.put("new", record("a", 5, event))) == rule
+  }
+
+  expect broken_rule(state => state.records.put("new", record("a", 0, loss))) == rule
+
+  // A blend of five liters, whose wine may leave or arrive as another vintage.
+  (left, arrived) = (each(0, 1), each(0, 1))
+  broken = broken_rule(state => {
+    state.records.put("new", record("a", 5, blend_into("b")))
+    state.tanks.put("a", tank_of(25 - left, of_older: left))
+    state.tanks.put("b", tank_of(5 - arrived, of_older: arrived))
+  })
+
+  expect if left + arrived == 0 { broken is none } else { broken == rule }
+}
+
+test "a pressing, a loss or a declassification doesn't change wine's vintage" {
+  declassification = records.Event.declassification(records.Declassification { name: "rosso" })
+  for (event, recorded, left) in [(pressing, 1, 30), (loss, 1, 28), (declassification, 30, 29)] {
+    expect broken_rule(state => {
+      state.records.put("new", record("a", recorded, event))
+      state.tanks.put("a", tank_of(left, of_older: 1))
+    }) == "wine goes where its record says"
+  }
 }
 
 test "a bottling takes what its bottles hold" {
