@@ -1,5 +1,6 @@
 // Whether a change did just what its record says. `State.rules` asks these of every change. They
 // judge the work of cellar.stet, so they mustn't call it.
+import ./names { Rank }
 import ./records { Record }
 import ./state { State }
 import ./wine { Lot, Wine }
@@ -36,4 +37,23 @@ fn is_sum(whole: Wine, first: Wine, second: Wine) -> Bool {
 pub fn fills_its_bottles(record: Record) -> Bool {
   :bottling(bottling) = record.event else return true
   record.wine.volume == bottling.bottles * bottling.bottle_ml * 1_000
+}
+
+// A declassification gives its tank the name's rank, and a blend gives the tank that it fills the
+// humbler of the two. Any other tank that still has wine keeps its rank.
+pub fn sets_its_rank(before: State, after: State, record: Record) -> Bool {
+  was = rank_of(before, record.tank) else return false
+  now = rank_of(after, record.tank) else return false
+  is_kept = now == was or after.tanks.read(record.tank, tank => tank.wine.volume) == 0
+  match record.event {
+    :pressing(_) | :loss(_) | :bottling(_) => is_kept
+    :blend(blend) => is_kept
+      and rank_of(before, blend.into) is some(other)
+      and rank_of(after, blend.into) == max(was, other)
+    :declassification(moved) => before.names.read(moved.name, name => name.rank) == now
+  }
+}
+
+fn rank_of(state: State, tank_id: Str) -> Rank? {
+  state.tanks.read(tank_id, tank => tank.best_rank)
 }

@@ -112,6 +112,11 @@ pub State is saved_state.Stored {
     kept_wine_follows = tx.keeps_rule("wine goes where its record says", wine_follows)
     proved require kept_wine_follows
 
+    ranks_follow =
+      all_new_records(before, after, record => audit.sets_its_rank(before, after, record))
+    kept_ranks_follow = tx.keeps_rule("a tank has the rank that its record gives it", ranks_follow)
+    proved require kept_ranks_follow
+
     bottles_are_full = all_new_records(before, after, record => audit.fills_its_bottles(record))
     kept_bottles_are_full =
       tx.keeps_rule("a bottling takes what its bottles hold", bottles_are_full)

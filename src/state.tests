@@ -236,6 +236,34 @@ test "a pressing, a loss or a declassification doesn't change wine's vintage" {
   }
 }
 
+test "a declassification gives its tank the name's rank" {
+  rule = "a tank has the rank that its record gives it"
+  rank: names.Rank = each(1, 2, 3)
+  broken = broken_rule(state => declassify(edit state, "c", "rosso", rank))
+  expect if rank == 2 { broken is none } else { broken == rule }
+  expect broken_rule(state => declassify(edit state, "c", "unknown", rank)) == rule
+}
+
+test "a blend or a loss doesn't move wine further down" {
+  rule = "a tank has the rank that its record gives it"
+  expect broken_rule(state => {
+    state.records.put("new", record("a", 5, blend_into("b")))
+    state.tanks.put("a", tank_of(25))
+    state.tanks.put("b", tank_of(5, rank: 3))
+  }) == rule
+
+  expect broken_rule(state => {
+    state.records.put("new", record("a", 5, blend_into("b")))
+    state.tanks.put("a", tank_of(25, rank: 3))
+    state.tanks.put("b", tank_of(5))
+  }) == rule
+
+  expect broken_rule(state => {
+    state.records.put("new", record("a", 5, loss))
+    state.tanks.put("a", tank_of(25, rank: 3))
+  }) == rule
+}
+
 test "a bottling takes what its bottles hold" {
   for (bottles, bottle_ml, is_allowed) in [
     (2, 500, true),
