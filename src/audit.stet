@@ -57,3 +57,27 @@ pub fn sets_its_rank(before: State, after: State, record: Record) -> Bool {
 fn rank_of(state: State, tank_id: Str) -> Rank? {
   state.tanks.read(tank_id, tank => tank.best_rank)
 }
+
+// A blend, a loss or a bottling can't pick its lots, such as those that have some allowance left.
+pub fn draws_evenly(before: State, record: Record) -> Bool {
+  match record.event {
+    :pressing(_) | :declassification(_) => true
+    :blend(_) | :loss(_) | :bottling(_) =>
+      before.tanks.get(record.tank) is some(tank) and is_even_share(record.wine, tank.wine)
+  }
+}
+
+// Whether `drawn` has its exact share of each lot of `whole`, to within a microliter, and no other.
+fn is_even_share(drawn: Wine, whole: Wine) -> Bool {
+  claim result
+    == (0 < drawn.volume <= whole.volume and every lot: Lot {
+      (drawn.amount(lot) - 1) * whole.volume < whole.amount(lot) * drawn.volume
+        and whole.amount(lot) * drawn.volume < (drawn.amount(lot) + 1) * whole.volume
+    })
+
+  if not 0 < drawn.volume <= whole.volume { return false }
+  every lot, _ in drawn.parts { whole.parts.has(lot) } and every lot, part in whole.parts {
+    error = i128(drawn.amount(lot)) * i128(whole.volume) - i128(part) * i128(drawn.volume)
+    -i128(whole.volume) < error < i128(whole.volume)
+  }
+}

@@ -117,6 +117,10 @@ pub State is saved_state.Stored {
     kept_ranks_follow = tx.keeps_rule("a tank has the rank that its record gives it", ranks_follow)
     proved require kept_ranks_follow
 
+    draws_are_even = all_new_records(before, after, record => audit.draws_evenly(before, record))
+    kept_draws_are_even = tx.keeps_rule("wine leaves a tank evenly mixed", draws_are_even)
+    proved require kept_draws_are_even
+
     bottles_are_full = all_new_records(before, after, record => audit.fills_its_bottles(record))
     kept_bottles_are_full =
       tx.keeps_rule("a bottling takes what its bottles hold", bottles_are_full)

@@ -35,6 +35,10 @@ const loss = records.Event.loss(records.Loss { reason: "lees" })
 
 fn blend_into(into: Str) -> records.Event { :blend(records.Blend { into }) }
 
+fn bottling_of(name: Str, bottles: Int, bottle_ml: Int = 1_000) -> records.Event {
+  :bottling(records.Bottling { name, bottles, bottle_ml })
+}
+
 // Tank a ends up with 30 liters, and rosso has 5 of the 10 that it allows. Tank b is empty, and
 // tank c has 20 liters of two vintages, which haven't been moved down.
 fn sample() -> State {
@@ -66,8 +70,7 @@ fn bottle(edit state: State, id: Str, name: Str, count: Int) {
   var bottled = state.bottled_as(name)
   bottled.add(liters(count))
   state.bottled.put(name, bottled)
-  bottling = records.Bottling { name, bottles: count, bottle_ml: 1_000 }
-  state.records.put(id, record("a", count, :bottling(bottling)))
+  state.records.put(id, record("a", count, bottling_of(name, count)))
 }
 
 // Records that a tank was moved down to a name, and gives it any rank.
@@ -264,6 +267,22 @@ test "a blend or a loss doesn't move wine further down" {
   }) == rule
 }
 
+test "wine leaves a tank evenly mixed" {
+  // Tank c has as much of one vintage as of the other, and this takes four liters of it.
+  (event, of_older) = (each(loss, blend_into("b"), bottling_of("rosso", 4)), each(0, 1, 2, 3))
+  drawn = liters(4 - of_older, of_older)
+  broken = broken_rule(state => {
+    state.records.put("new", Record { ..record("c", 4, event), wine: drawn })
+    state.tanks.put("c", tank_of(6 + of_older, rank: 1, of_older: 10 - of_older))
+    if event is :blend(_) { state.tanks.put("b", Batch(drawn)) }
+    if event is :bottling(_) {
+      _ = state.bottled.update("rosso", bottled => bottled.add(drawn))
+    }
+  })
+
+  expect if of_older == 2 { broken is none } else { broken == "wine leaves a tank evenly mixed" }
+}
+
 test "a bottling takes what its bottles hold" {
   for (bottles, bottle_ml, is_allowed) in [
     (2, 500, true),
@@ -273,8 +292,7 @@ test "a bottling takes what its bottles hold" {
   ] {
     broken = broken_rule(state => {
       bottle(edit state, "new", "rosso", 1)
-      bottling = records.Bottling { name: "rosso", bottles, bottle_ml }
-      state.records.put("new", record("a", 1, :bottling(bottling)))
+      state.records.put("new", record("a", 1, bottling_of("rosso", bottles, bottle_ml)))
     })
 
     expect if is_allowed {
