@@ -1,7 +1,7 @@
 // Whether a change did just what its record says. `State.rules` asks these of every change. They
 // judge the work of cellar.stet, so they mustn't call it.
 import ./names { Rank }
-import ./records { Record }
+import ./records { Grapes, Record }
 import ./state { State }
 import ./wine { Lot, Wine }
 
@@ -80,4 +80,34 @@ fn is_even_share(drawn: Wine, whole: Wine) -> Bool {
     error = i128(drawn.amount(lot)) * i128(whole.volume) - i128(part) * i128(drawn.volume)
     -i128(whole.volume) < error < i128(whole.volume)
   }
+}
+
+// Each harvest that a pressing lists loses just the kilograms that are listed, and no other does.
+pub fn uses_its_grapes(before: State, after: State, record: Record) -> Bool {
+  :pressing(pressing) = record.event else return true
+  others_are_same = after.harvests.all_changes(before.harvests, (id, was, _) => {
+    was is none or pressing.grapes.any(used => used.harvest == id)
+  })
+
+  others_are_same and pressing.grapes.all(used => {
+    before.harvests.get(used.harvest) is some(was)
+      and after.harvests.get(used.harvest) is some(now)
+      and i128(was.unpressed_kilograms - now.unpressed_kilograms)
+        == kilograms_from(used.harvest, pressing.grapes)
+  })
+}
+
+fn kilograms_from(harvest_id: Str, grapes: [Grapes]) -> i128 {
+  claim never panics
+  claim result == records.weight_from(harvest_id, grapes)
+
+  var total: i128 = 0
+  for done, used in grapes {
+    invariant total == records.weight_from(harvest_id, grapes[..done])
+    invariant 0 <= total <= done * 10_000_000
+
+    if used.harvest == harvest_id { total += i128(used.kilograms) }
+  }
+
+  total
 }

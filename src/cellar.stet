@@ -125,7 +125,16 @@ pub fn press(
   // Grapes can't give more than a liter for each kilogram. Drawing from that much shares the
   // pressing among its lots by weight.
   var most = Wine()
-  for used in grapes {
+  for done, used in grapes {
+    invariant every i in 0..done { (old state).harvests.row(grapes[i].harvest) is not none }
+    invariant every id: Text {
+      match ((old state).harvests.row(id), state.harvests.row(id)) {
+        (some(was), some(now)) => was.unpressed_kilograms - now.unpressed_kilograms
+          == records.weight_from(id, grapes[..done])
+        (was, now) => was is none and now is none
+      }
+    }
+
     most.add_lot(use_grapes(edit state.harvests, used), used.kilograms * wine.liter)
   }
 

@@ -10,6 +10,11 @@ pub const usual_bottle: BottleSize = 750
 pub data Grapes { harvest: Text, kilograms: Kilograms }
 pub Grapes is Json
 
+// The kilograms that are listed from one harvest, which may be listed more than once.
+pub spec fn weight_from(harvest_id: Str, grapes: [Grapes]) -> Int {
+  grapes.sum(used => if used.harvest == harvest_id { used.kilograms } else { 0 })
+}
+
 pub data Pressing { grapes: List<Grapes> }
 pub data Blend { into: Text }
 pub data Loss { reason: Text }

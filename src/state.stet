@@ -117,6 +117,15 @@ pub State is saved_state.Stored {
     kept_ranks_follow = tx.keeps_rule("a tank has the rank that its record gives it", ranks_follow)
     proved require kept_ranks_follow
 
+    grapes_are_used = if any_new_record(before, after, record => record.event is :pressing(_)) {
+      all_new_records(before, after, record => audit.uses_its_grapes(before, after, record))
+    } else {
+      harvests.all_old_rows(before.harvests, _ => false)
+    }
+
+    kept_grapes_are_used = tx.keeps_rule("harvests lose just what's pressed", grapes_are_used)
+    proved require kept_grapes_are_used
+
     draws_are_even = all_new_records(before, after, record => audit.draws_evenly(before, record))
     kept_draws_are_even = tx.keeps_rule("wine leaves a tank evenly mixed", draws_are_even)
     proved require kept_draws_are_even

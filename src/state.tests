@@ -30,13 +30,30 @@ fn record(tank: Str, count: Int, event: records.Event) -> Record {
   Record { at: Moment.epoch(), by: "gino", tank, wine: liters(count), event }
 }
 
-const pressing = records.Event.pressing(records.Pressing { grapes: [] })
+// Each of `grapes` is a harvest's id and the kilograms from it.
+fn pressing_of(grapes: [(Str, Int)]) -> records.Event {
+  listed = grapes.map(((harvest, kilograms)) => records.Grapes { harvest, kilograms })
+  :pressing(records.Pressing { grapes: listed })
+}
+
+const pressing = pressing_of([("first", 10)])
 const loss = records.Event.loss(records.Loss { reason: "lees" })
 
 fn blend_into(into: Str) -> records.Event { :blend(records.Blend { into }) }
 
 fn bottling_of(name: Str, bottles: Int, bottle_ml: Int = 1_000) -> records.Event {
   :bottling(records.Bottling { name, bottles, bottle_ml })
+}
+
+fn harvest_of(lot: wine.Lot, unpressed_kilograms: Int = 100) -> Harvest {
+  Harvest {
+    plot: lot.plot,
+    vintage: lot.vintage,
+    kilograms: 100,
+    unpressed_kilograms,
+    recorded_at: Moment.epoch(),
+    recorded_by: "gino",
+  }
 }
 
 // Tank a ends up with 30 liters, and rosso has 5 of the 10 that it allows. Tank b is empty, and
@@ -47,16 +64,9 @@ fn sample() -> State {
   state.names.put("riserva", name_at(1))
   state.names.put("rosso", name_at(2))
   state.names.put("tavola", name_at(3))
-  state.harvests.put("first", Harvest {
-    plot: "alta",
-    vintage: 2026,
-    kilograms: 100,
-    unpressed_kilograms: 50,
-    recorded_at: Moment.epoch(),
-    recorded_by: "gino",
-  })
-
-  state.records.put("first", record("a", 35, pressing))
+  state.harvests.put("first", harvest_of(alta, unpressed_kilograms: 50))
+  state.harvests.put("older", harvest_of(older, unpressed_kilograms: 50))
+  state.records.put("first", record("a", 35, pressing_of([("first", 50)])))
   state.tanks.put("a", tank_of(35))
   state.tanks.put("b", Batch())
   state.tanks.put("c", tank_of(10, rank: 1, of_older: 10))
@@ -71,6 +81,15 @@ fn bottle(edit state: State, id: Str, name: Str, count: Int) {
   bottled.add(liters(count))
   state.bottled.put(name, bottled)
   state.records.put(id, record("a", count, bottling_of(name, count)))
+}
+
+// Records a pressing into tank b, and takes these kilograms out of their harvests, with no checks.
+fn press(edit state: State, pressed: wine.Wine, event: records.Event, taken: [(Str, Int)]) {
+  state.records.put("new", Record { ..record("b", 1, event), wine: pressed })
+  state.tanks.put("b", Batch(pressed))
+  for (id, kilograms) in taken {
+    _ = state.harvests.update(id, harvest => harvest.unpressed_kilograms -= kilograms)
+  }
 }
 
 // Records that a tank was moved down to a name, and gives it any rank.
@@ -110,7 +129,7 @@ fn rule_broken_by_harvest(change: fn(edit Harvest)) -> Text? {
 
 test "a harvest changes only by being pressed" {
   rule = "a harvest changes only by being pressed"
-  expect rule_broken_by_harvest(harvest => harvest.unpressed_kilograms = 49) is none
+  expect broken_rule(state => press(edit state, liters(1), pressing, [("first", 10)])) is none
   expect rule_broken_by_harvest(harvest => harvest.unpressed_kilograms = 51) == rule
   expect rule_broken_by_harvest(harvest => harvest.vintage = 2025) == rule
   expect broken_rule(state => state.harvests.remove("first")) == rule
@@ -128,8 +147,10 @@ test "every pressed liter is accounted for" {
   expect broken_rule(state => state.tanks.remove("a")) == rule
   expect broken_rule(state => state.records.put("new", record("a", 1, pressing))) == rule
   expect broken_rule(state => {
+    press(edit state, liters(1), pressing, [("first", 10)])
     state.records.put("new", record("a", 1, pressing))
     state.tanks.put("a", tank_of(31))
+    state.tanks.put("b", Batch())
   }) is none
 }
 
@@ -265,6 +286,20 @@ test "a blend or a loss doesn't move wine further down" {
     state.records.put("new", record("a", 5, loss))
     state.tanks.put("a", tank_of(25, rank: 3))
   }) == rule
+}
+
+test "harvests lose just what's pressed" {
+  rule = "harvests lose just what's pressed"
+  expect rule_broken_by_harvest(harvest => harvest.unpressed_kilograms = 49) == rule
+
+  // The pressing lists 10 kilograms of the first harvest.
+  (event, of_first, of_older) =
+    (each(pressing, pressing_of([("first", 5), ("first", 5)])), each(0, 5, 10, 11), each(0, 5, 10))
+  broken = broken_rule(state => {
+    press(edit state, liters(1), event, [("first", of_first), ("older", of_older)])
+  })
+
+  expect if of_first == 10 and of_older == 0 { broken is none } else { broken == rule }
 }
 
 test "wine leaves a tank evenly mixed" {
