@@ -111,3 +111,54 @@ fn kilograms_from(harvest_id: Str, grapes: [Grapes]) -> i128 {
 
   total
 }
+
+// A pressing's wine is shared among its grapes' lots by weight, at up to a liter for each kilogram.
+pub fn is_from_its_grapes(before: State, record: Record) -> Bool {
+  claim result
+    == if record.event is :pressing(pressing) {
+      is_shared_by_weight(record.wine, before, pressing.grapes)
+    } else {
+      true
+    }
+
+  :pressing(pressing) = record.event else return true
+  most_wine(before, pressing.grapes) is some(most) and is_even_share(record.wine, most)
+}
+
+pub spec fn is_shared_by_weight(pressed: Wine, state: State, grapes: [Grapes]) -> Bool {
+  most = 1_000_000 * grapes.sum(used => used.kilograms)
+  grapes.all(used => state.harvests.row(used.harvest) is not none)
+    and 0 < pressed.volume <= most
+    and every lot: Lot {
+      of_lot = 1_000_000 * grapes.sum(used => weight_in(lot, state, used))
+      (pressed.amount(lot) - 1) * most < of_lot * pressed.volume < (pressed.amount(lot) + 1) * most
+    }
+}
+
+// Returns a liter for each kilogram, or none if a harvest is unknown.
+fn most_wine(state: State, grapes: [Grapes]) -> Wine? {
+  claim (result is not none) == grapes.all(used => state.harvests.row(used.harvest) is not none)
+  claim if result is some(most) { is_most_wine(most, state, grapes) }
+
+  var most = Wine()
+  for done, used in grapes {
+    invariant is_most_wine(most, state, grapes[..done])
+
+    harvest = try state.harvests.get(used.harvest)
+    most.add_lot(Lot { plot: harvest.plot, vintage: harvest.vintage }, used.kilograms * 1_000_000)
+  }
+
+  most
+}
+
+// Whether each lot of `most` has a liter for each kilogram of that plot's grapes in that vintage.
+pub spec fn is_most_wine(most: Wine, state: State, grapes: [Grapes]) -> Bool {
+  most.volume == 1_000_000 * grapes.sum(used => used.kilograms) and every lot: Lot {
+    most.amount(lot) == 1_000_000 * grapes.sum(used => weight_in(lot, state, used))
+  }
+}
+
+spec fn weight_in(lot: Lot, state: State, used: Grapes) -> Int {
+  harvest = state.harvests.row(used.harvest) else return 0
+  if harvest.plot == lot.plot and harvest.vintage == lot.vintage { used.kilograms } else { 0 }
+}

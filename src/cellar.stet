@@ -6,6 +6,7 @@ import time
 import server/saved_state { Tx }
 import server/store
 import ./allowance
+import ./audit
 import ./batch { Batch }
 import ./liters
 import ./names { Name, Rank }
@@ -122,15 +123,19 @@ pub fn press(
   volume: Part,
   grapes: [Grapes],
 ) -> Record {
+  claim if succeeds { audit.is_shared_by_weight(result.wine, old state, grapes) }
+
   // Grapes can't give more than a liter for each kilogram. Drawing from that much shares the
   // pressing among its lots by weight.
   var most = Wine()
   for done, used in grapes {
+    invariant audit.is_most_wine(most, old state, grapes[..done])
     invariant every i in 0..done { (old state).harvests.row(grapes[i].harvest) is not none }
     invariant every id: Text {
       match ((old state).harvests.row(id), state.harvests.row(id)) {
-        (some(was), some(now)) => was.unpressed_kilograms - now.unpressed_kilograms
-          == records.weight_from(id, grapes[..done])
+        (some(was), some(now)) => (now.plot, now.vintage) == (was.plot, was.vintage)
+          and was.unpressed_kilograms - now.unpressed_kilograms
+            == records.weight_from(id, grapes[..done])
         (was, now) => was is none and now is none
       }
     }

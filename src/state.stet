@@ -126,6 +126,11 @@ pub State is saved_state.Stored {
     kept_grapes_are_used = tx.keeps_rule("harvests lose just what's pressed", grapes_are_used)
     proved require kept_grapes_are_used
 
+    wine_has_grapes =
+      all_new_records(before, after, record => audit.is_from_its_grapes(before, record))
+    kept_wine_has_grapes = tx.keeps_rule("pressed wine comes from its grapes", wine_has_grapes)
+    proved require kept_wine_has_grapes
+
     draws_are_even = all_new_records(before, after, record => audit.draws_evenly(before, record))
     kept_draws_are_even = tx.keeps_rule("wine leaves a tank evenly mixed", draws_are_even)
     proved require kept_draws_are_even

@@ -302,6 +302,26 @@ test "harvests lose just what's pressed" {
   expect if of_first == 10 and of_older == 0 { broken is none } else { broken == rule }
 }
 
+test "pressed wine comes from its grapes" {
+  rule = "pressed wine comes from its grapes"
+  expect broken_rule(state => press(edit state, liters(500), pressing_of([]), [])) == rule
+
+  grapes = [("first"[..], 30), ("older"[..], 10)]
+  for (count, of_older, is_allowed) in [
+    (30, 10, true),
+    (3, 1, true),
+    (33, 11, false),
+    (4, 0, false),
+    (2, 2, false),
+  ] {
+    pressed = liters(count, of_older)
+    broken = broken_rule(state => press(edit state, pressed, pressing_of(grapes), grapes))
+    expect if is_allowed { broken is none } else { broken == rule }
+  }
+
+  expect broken_rule(state => press(edit state, liters(0, 1), pressing, [("first", 10)])) == rule
+}
+
 test "wine leaves a tank evenly mixed" {
   // Tank c has as much of one vintage as of the other, and this takes four liters of it.
   (event, of_older) = (each(loss, blend_into("b"), bottling_of("rosso", 4)), each(0, 1, 2, 3))
