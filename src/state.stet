@@ -1,4 +1,5 @@
 // The stored data, and the rules that every change to it has to follow.
+import time
 import server/saved_state { Tx }
 import server/store
 import ./allowance
@@ -53,6 +54,24 @@ pub State is saved_state.Stored {
       names.all_changes(before.names, (_, was, now) => was is none or was?.rank == now?.rank)
     kept_ranks_are_fixed = tx.keeps_rule("a name keeps its rank", ranks_are_fixed)
     proved require kept_ranks_are_fixed
+
+    // A wine's blend is worked out from its plots.
+    plots_are_kept = plots.all_changes(before.plots, (_, _, now) => now is not none)
+    kept_plots_are_kept = tx.keeps_rule("a plot is never removed", plots_are_kept)
+    proved require kept_plots_are_kept
+
+    // Otherwise this year's surplus could be bottled under next year's allowance.
+    this_year = time.date(tx.now).year
+    harvests_are_real = harvests.all_changes(before.harvests, (_, was, now) => match (was, now) {
+      (none, some(new)) => plots.has(new.plot)
+        and new.vintage <= this_year
+        and new.unpressed_kilograms == new.kilograms
+      else => true
+    })
+
+    kept_harvests_are_real =
+      tx.keeps_rule("a new harvest is unpressed, of a plot and a begun vintage", harvests_are_real)
+    proved require kept_harvests_are_real
 
     harvests_are_kept = harvests.all_changes(before.harvests, (_, was, now) => match (was, now) {
       (none, _) => true

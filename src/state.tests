@@ -100,10 +100,12 @@ fn declassify(edit state: State, tank: Str, name: Str, rank: names.Rank) {
   state.records.put("new", Record { ..record(tank, 1, event), wine: held })
 }
 
+const in_2027 = Moment.from_seconds(1_800_000_000)
+
 // Returns the name of the rule that this edit to the sample breaks, if there is one.
 fn broken_rule(make_edit: fn(edit State), role: Int = owner_role) -> Text? {
   before = sample()
-  var after = copy before, tx = saved_state.fake_tx("someone", Moment.epoch(), role)
+  var after = copy before, tx = saved_state.fake_tx("someone", in_2027, role)
   make_edit(edit after)
   saved_state.run_rules(before, after, edit tx)
   tx.broken_rule.map(rule => "{rule}")
@@ -121,6 +123,23 @@ test "only the owner sets plots and names" {
 test "a name keeps its rank" {
   expect broken_rule(state => state.names.put("rosso", name_at(1))) == "a name keeps its rank"
   expect broken_rule(state => state.names.remove("rosso")) == "a name keeps its rank"
+}
+
+test "a plot is never removed" {
+  expect broken_rule(state => state.plots.remove("alta")) == "a plot is never removed"
+}
+
+test "a new harvest is unpressed, of a plot and a begun vintage" {
+  rule = "a new harvest is unpressed, of a plot and a begun vintage"
+  fair = Harvest { ..harvest_of(alta), vintage: 2027 }
+  expect broken_rule(state => state.harvests.put("new", fair)) is none
+
+  unfair = each(
+    Harvest { ..fair, vintage: 2028 },
+    Harvest { ..fair, plot: "nowhere" },
+    Harvest { ..fair, unpressed_kilograms: 99 },
+  )
+  expect broken_rule(state => state.harvests.put("new", unfair)) == rule
 }
 
 fn rule_broken_by_harvest(change: fn(edit Harvest)) -> Text? {
