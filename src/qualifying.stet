@@ -1,9 +1,9 @@
 // Whether a tank's wine is fit to carry a name. How much of it may is in allowance.stet.
 import json { Json }
 import ./batch { Batch }
-import ./names { BlendRule, Name, Percent }
+import ./names { BlendRule, Name, Percent, Share }
 import ./vineyard { Plots, Vintage }
-import ./wine { Part, Volume, Wine }
+import ./wine { Lot, Part, Volume, Wine }
 
 // A reason why a wine can't carry a name.
 pub type Obstacle =
@@ -19,12 +19,86 @@ pub data OutsidePlots { plots: List<Text> }
 pub data MissedRule { rule: BlendRule, percent: Percent }
 pub data MixedVintages { main_vintage_percent: Percent }
 
+// What a name asks of a wine, for the claims. It shares no code with `obstacles`.
+pub spec fn is_fit_for(name: Name, plots: Plots, batch: Batch) -> Bool {
+  wine = batch.wine
+  wine.volume > 0
+    and name.rank >= batch.best_rank
+    and every lot, _ in wine.parts { name.plots.has(lot.plot) }
+    and every rule in name.blend { meets(rule, plots, wine) }
+    and any lot, _ in wine.parts {
+      is_at_least(name.min_vintage_percent, of_vintage(lot.vintage, wine), wine.volume)
+    }
+}
+
+spec fn meets(rule: BlendRule, plots: Plots, wine: Wine) -> Bool {
+  part = of_varieties(rule, plots, wine)
+  is_at_least(rule.min_percent, part, wine.volume)
+    and is_at_most(rule.max_percent, part, wine.volume)
+}
+
+spec fn of_varieties(rule: BlendRule, plots: Plots, wine: Wine) -> Int {
+  claim every lot, part in wine.parts {
+    if grows_any(rule, plots, lot) { result >= part } else { result <= wine.volume - part }
+  }
+
+  prove wine.volume
+    == wine.parts.entry_list().sum(it => if grows_any(rule, plots, it.key) { it.value } else { 0 })
+      + wine.parts.entry_list().sum(it => if grows_any(rule, plots, it.key) { 0 } else { it.value })
+
+  wine.parts.entry_list().sum(it => if grows_any(rule, plots, it.key) { it.value } else { 0 })
+}
+
+spec fn grows_any(rule: BlendRule, plots: Plots, lot: Lot) -> Bool {
+  plots.row(lot.plot) is some(plot) and rule.varieties.any(listed => listed == plot.variety)
+}
+
+spec fn of_vintage(vintage: Int, wine: Wine) -> Int {
+  wine.parts.entry_list().sum(it => if it.key.vintage == vintage { it.value } else { 0 })
+}
+
+// A share is judged to the nearest 0.01%, except that only none is 0% and only all is 100%.
+spec fn is_at_least(bound: Share, part: Int, whole: Int) -> Bool {
+  match bound.units {
+    1 => part > 0
+    10_000 => part == whole
+    else => 20_000 * part >= (2 * bound.units - 1) * whole
+  }
+}
+
+spec fn is_at_most(bound: Share, part: Int, whole: Int) -> Bool {
+  match bound.units {
+    0 => part == 0
+    9_999 => part < whole
+    else => 20_000 * part < (2 * bound.units + 1) * whole
+  }
+}
+
 // The wine qualifies if this returns nothing.
 pub fn obstacles(name: Name, plots: Plots, batch: Batch) -> List<Obstacle> {
-  // These say what a buyer relies on. The blend requirements are left to the tests.
+  claim result.is_empty() == is_fit_for(name, plots, batch)
+
+  // These say what a buyer relies on.
   claim if result.is_empty() { batch.wine.volume > 0 and name.rank >= batch.best_rank }
   claim if result.is_empty() {
     every lot, _ in batch.wine.parts { name.plots.has(lot.plot) }
+  }
+
+  // No share is as much as 0.01% outside its bounds, and a forbidden variety leaves no trace.
+  claim if result.is_empty() {
+    every rule in name.blend {
+      (rule.min_percent.units - 1) * batch.wine.volume
+        < 10_000 * of_varieties(rule, plots, batch.wine)
+        < (rule.max_percent.units + 1) * batch.wine.volume
+    }
+  }
+
+  claim if result.is_empty() {
+    every rule in name.blend {
+      every lot, _ in batch.wine.parts {
+        if grows_any(rule, plots, lot) { rule.max_percent > 0 } else { rule.min_percent < 100 }
+      }
+    }
   }
 
   whole = Part.of(batch.wine.volume) else return [:empty]
@@ -37,7 +111,12 @@ pub fn obstacles(name: Name, plots: Plots, batch: Batch) -> List<Obstacle> {
   }
 
   by_variety = volumes_by_variety(batch.wine, plots)
-  for rule in name.blend {
+  spec found_so_far = found.size
+  for done, rule in name.blend {
+    invariant found.size >= found_so_far
+    invariant (found.size == found_so_far)
+      == every i in 0..done { meets(name.blend[i], plots, batch.wine) }
+
     percent = percent_of(volume_under(rule, by_variety), whole)
     if not rule.min_percent <= percent <= rule.max_percent {
       found.push(:blend(MissedRule { rule, percent }))
@@ -53,8 +132,16 @@ pub fn obstacles(name: Name, plots: Plots, batch: Batch) -> List<Obstacle> {
 }
 
 fn volumes_by_variety(wine: Wine, plots: Plots) -> Map<Text, Volume> {
+  claim every rule: BlendRule { listed_in(rule, result) == of_varieties(rule, plots, wine) }
+
   var volumes = Map<Text, Volume>()
   for lot, part in wine.parts {
+    invariant every rule: BlendRule {
+      listed_in(rule, volumes)
+          + _rest.entry_list().sum(it => if grows_any(rule, plots, it.key) { it.value } else { 0 })
+        == of_varieties(rule, plots, wine)
+    }
+
     plot = plots.get(lot.plot) else panic("a plot is never removed")
     volumes.get_or_insert(plot.variety, 0) += part
   }
@@ -63,6 +150,8 @@ fn volumes_by_variety(wine: Wine, plots: Plots) -> Map<Text, Volume> {
 }
 
 fn volume_under(rule: BlendRule, by_variety: Map<Text, Volume>) -> Volume {
+  claim result == listed_in(rule, by_variety)
+
   var total: Volume = 0
   for variety, volume in by_variety {
     if rule.varieties.any(listed => listed == variety) { total += volume }
@@ -71,9 +160,30 @@ fn volume_under(rule: BlendRule, by_variety: Map<Text, Volume>) -> Volume {
   total
 }
 
+spec fn listed_in(rule: BlendRule, by_variety: Map<Text, Volume>) -> Int {
+  by_variety.entry_list()
+    .sum(it => if rule.varieties.any(listed => listed == it.key) { it.value } else { 0 })
+}
+
 fn main_vintage_volume(wine: Wine) -> Volume {
+  claim every lot, _ in wine.parts { of_vintage(lot.vintage, wine) <= result }
+  claim any lot, _ in wine.parts { of_vintage(lot.vintage, wine) == result }
+
   var volumes = Map<Vintage, Volume>()
-  for lot, part in wine.parts { volumes.get_or_insert(lot.vintage, 0) += part }
+  for lot, part in wine.parts {
+    invariant every vintage: Vintage {
+      (volumes.get(vintage) else 0)
+          + _rest.entry_list().sum(it => if it.key.vintage == vintage { it.value } else { 0 })
+        == of_vintage(vintage, wine)
+    }
+
+    invariant every vintage, _ in volumes {
+      any other, _ in wine.parts { other.vintage == vintage }
+    }
+
+    volumes.get_or_insert(lot.vintage, 0) += part
+  }
+
   volumes.values().max() else panic("there's some wine")
 }
 
@@ -85,6 +195,8 @@ fn percent_of(part: Volume, whole: Part) -> Percent {
 
   claim (result == 0) == (part == 0) and (result == 100) == (part == whole)
   claim (result.units - 1) * whole < part * 10_000 < (result.units + 1) * whole
+  claim every bound: Share { (result >= bound) == is_at_least(bound, part, whole) }
+  claim every bound: Share { (result <= bound) == is_at_most(bound, part, whole) }
 
   hundredths = 10_000.mul_div(part, whole, :half_up) else panic("a share is at most the whole")
   Percent.units(if 0 < part < whole { hundredths.clamp(1, 9_999) } else { hundredths })
