@@ -1,6 +1,7 @@
 // Whether a change did just what its record says. `State.rules` asks these of every change. They
 // judge the work of cellar.stet, so they mustn't call it.
 import ./names { Rank }
+import ./qualifying
 import ./records { Grapes, Record }
 import ./state { State }
 import ./wine { Lot, Wine }
@@ -37,6 +38,23 @@ fn is_sum(whole: Wine, first: Wine, second: Wine) -> Bool {
 pub fn fills_its_bottles(record: Record) -> Bool {
   :bottling(bottling) = record.event else return true
   record.wine.volume == bottling.bottles * bottling.bottle_ml * 1_000
+}
+
+// The tank is judged and not the record, whose lots are rounded. `draws_evenly` ties the two.
+pub fn earns_its_name(before: State, record: Record) -> Bool {
+  claim result
+    == if record.event is :bottling(bottling) {
+      before.names.row(bottling.name) is some(name)
+        and before.tanks.row(record.tank) is some(tank)
+        and qualifying.is_fit_for(name, before.plots, tank)
+    } else {
+      true
+    }
+
+  :bottling(bottling) = record.event else return true
+  before.names.get(bottling.name) is some(name)
+    and before.tanks.get(record.tank) is some(tank)
+    and qualifying.obstacles(name, before.plots, tank).is_empty()
 }
 
 // A declassification gives its tank the name's rank, and a blend gives the tank that it fills the

@@ -168,6 +168,11 @@ pub State is saved_state.Stored {
 
     tx.guard_rule("no name is over its allowance", within_allowance)
 
+    names_are_earned =
+      all_new_records(before, after, record => audit.earns_its_name(before, record))
+    kept_names_are_earned = tx.keeps_rule("bottled wine qualifies for its name", names_are_earned)
+    proved require kept_names_are_earned
+
     // These are only proved. The tests that break a rule on purpose skip them.
     if not tx.skips_proof {
       proved require if before.obeys_allowances() { after.obeys_allowances() }

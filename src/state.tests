@@ -104,7 +104,10 @@ const in_2027 = Moment.from_seconds(1_800_000_000)
 
 // Returns the name of the rule that this edit to the sample breaks, if there is one.
 fn broken_rule(make_edit: fn(edit State), role: Int = owner_role) -> Text? {
-  before = sample()
+  broken_rule_from(sample(), make_edit, role)
+}
+
+fn broken_rule_from(before: State, make_edit: fn(edit State), role: Int = owner_role) -> Text? {
   var after = copy before, tx = saved_state.fake_tx("someone", in_2027, role)
   make_edit(edit after)
   saved_state.run_rules(before, after, edit tx)
@@ -386,4 +389,28 @@ test "no name is over its allowance" {
   expect broken_rule(state => state.plots.put("alta", smaller)) == rule
   stricter = Name { ..name_at(2), liters_per_hectare: 4 }
   expect broken_rule(state => state.names.put("rosso", stricter)) == rule
+}
+
+test "bottled wine qualifies for its name" {
+  // Tank c is all sangiovese, and half of it is from each of two vintages.
+  plain = name_at(1)
+  at_most = names.BlendRule { varieties: ["sangiovese"], max_percent: 99 }
+  at_least = names.BlendRule { varieties: ["merlot"], min_percent: 1 }
+  for (terms, is_allowed) in [
+    (Name { ..plain, min_vintage_percent: 50 }, true),
+    (Name { ..plain, min_vintage_percent: 50.01 }, false),
+    (Name { ..plain, blend: [at_most] }, false),
+    (Name { ..plain, blend: [at_least] }, false),
+  ] {
+    var before = sample()
+    before.names.put("riserva", terms)
+    broken = broken_rule_from(before, state => {
+      drawn = liters(1, of_older: 1)
+      state.records.put("new", Record { ..record("c", 2, bottling_of("riserva", 2)), wine: drawn })
+      state.tanks.put("c", tank_of(9, rank: 1, of_older: 9))
+      state.bottled.put("riserva", drawn)
+    })
+
+    expect if is_allowed { broken is none } else { broken == "bottled wine qualifies for its name" }
+  }
 }
