@@ -77,8 +77,13 @@ pub fn room_for(wine: Wine, name: Name, plots: Plots, bottled: Wine) -> Room {
   // Nothing is held back without cause.
   claim match result.limited_by {
     none => result.volume == wine.volume
-    some(lot) => for_lot(name, plots, lot) is some(allowed)
+    some(lot) => wine.parts.has(lot)
+      and for_lot(name, plots, lot) is some(allowed)
       and wine.amount(lot) * (result.volume + 1) > (allowed - bottled.amount(lot)) * wine.volume
+  }
+
+  claim every volume in 0..=wine.volume {
+    fits(volume, wine, name, plots, bottled) == (volume <= result.volume)
   }
 
   var room = Room { volume: wine.volume, limited_by: none }

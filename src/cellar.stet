@@ -209,7 +209,29 @@ pub data Offer {
 
 pub Offer is Json
 
+// The wine is fit for the name, there's enough of it, and each lot's share has allowance left.
+spec fn may_bottle(state: State, tank: Batch, name_id: Str, microliters: Int) -> Bool {
+  state.names.row(name_id) is some(name)
+    and qualifying.is_fit_for(name, state.plots, tank)
+    and microliters <= tank.wine.volume
+    and allowance.fits(microliters, tank.wine, name, state.plots, state.bottled_as(name_id))
+}
+
 pub fn offer(state: State, tank: Batch, name_id: Str, bottle_ml: BottleSize) -> Offer {
+  claim match state.names.row(name_id) {
+    none => fails
+    some(terms) => succeeds and result.qualifies == qualifying.is_fit_for(terms, state.plots, tank)
+  }
+
+  // Any number of bottles up to the one that's reported may be filled, and none beyond it.
+  claim if succeeds {
+    result.bottles >= 0 and every count: Int {
+      if count >= 1 {
+        (count <= result.bottles) == may_bottle(state, tank, name_id, count * bottle_ml * 1_000)
+      }
+    }
+  }
+
   spec bottled = state.bottled_as(name_id)
   claim if succeeds { result.bottles * bottle_ml * 1_000 <= tank.wine.volume }
   claim if succeeds and result.bottles > 0 {
@@ -239,6 +261,14 @@ pub fn offer(state: State, tank: Batch, name_id: Str, bottle_ml: BottleSize) -> 
 
 // This goes by `offer`, so that it can't disagree with the report.
 pub fn bottle(edit state: State, stamp: Stamp, tank_id: Str, bottling: Bottling) -> Record {
+  spec microliters = bottling.bottles * bottling.bottle_ml * 1_000
+  claim succeeds
+    == ((old state).tanks.row(tank_id) is some(tank)
+      and may_bottle(old state, tank, bottling.name, microliters))
+  claim if succeeds {
+    result.tank == tank_id and result.event == :bottling(bottling)
+  }
+
   offered = offer(state, find_tank(state, tank_id), bottling.name, bottling.bottle_ml)
   if offered.obstacles.first() is some(obstacle) { fail refusal(obstacle) }
   if bottling.bottles > offered.bottles {

@@ -24,7 +24,12 @@ pub type State {
 
 pub State is store.Tables
 
-pub fn State.bottled_as(self, name_id: Str) -> Wine { @bottled.get(name_id) else Wine() }
+pub fn State.bottled_as(self, name_id: Str) -> Wine {
+  // The code and its claims both call this, so only this claim would notice a mistake in it.
+  claim every lot: Lot { result.amount(lot) == @counted(name_id, lot) }
+
+  @bottled.get(name_id) else Wine()
+}
 
 pub fn State.is_within_allowance(self, name_id: Str) -> Bool {
   bottled = @bottled.get(name_id) else return true
@@ -176,6 +181,7 @@ pub State is saved_state.Stored {
     // These are only proved. The tests that break a rule on purpose skip them.
     if not tx.skips_proof {
       proved require if before.obeys_allowances() { after.obeys_allowances() }
+      proved require if before.obeys_allowances() { within_allowance }
       proved require every lot: Lot { is_accounted_for(before, after, lot) }
       proved require every name_id: Text, lot: Lot {
         is_counted_against(before, after, name_id, lot)
@@ -218,7 +224,7 @@ spec fn is_counted_against(before: State, after: State, name_id: Text, lot: Lot)
     })
 }
 
-spec fn State.counted(self, name_id: Text, lot: Lot) -> Int {
+spec fn State.counted(self, name_id: Str, lot: Lot) -> Int {
   if @bottled.row(name_id) is some(wine) { wine.amount(lot) } else { 0 }
 }
 
