@@ -116,6 +116,21 @@ fn write_down(edit state: State, stamp: Stamp, tank: Str, wine: Wine, event: Eve
   record
 }
 
+spec fn is_saved(state: State, stamp: Stamp, record: Record) -> Bool {
+  state.records.row(stamp.id) is some(saved) and identical(saved, record)
+}
+
+spec fn has_grapes(state: State, grapes: [Grapes]) -> Bool {
+  every used in grapes {
+    state.harvests.row(used.harvest) is some(harvest)
+      and records.weight_from(used.harvest, grapes) <= harvest.unpressed_kilograms
+  }
+}
+
+spec fn has_wine(state: State, tank_id: Str, volume: Int) -> Bool {
+  state.tanks.row(tank_id) is some(tank) and tank.wine.volume >= volume
+}
+
 pub fn press(
   edit state: State,
   stamp: Stamp,
@@ -123,6 +138,18 @@ pub fn press(
   volume: Part,
   grapes: [Grapes],
 ) -> Record {
+  claim succeeds
+    == ((old state).tanks.row(tank_id) is not none
+      and has_grapes(old state, grapes)
+      and volume <= 1_000_000 * grapes.sum(used => used.kilograms))
+  claim if succeeds {
+    is_saved(state, stamp, result)
+      and result.tank == tank_id
+      and result.wine.volume == volume
+      and result.event is :pressing(pressing)
+      and pressing.grapes == grapes
+  }
+
   claim if succeeds { audit.is_shared_by_weight(result.wine, old state, grapes) }
 
   // Grapes can't give more than a liter for each kilogram. Drawing from that much shares the
@@ -168,6 +195,16 @@ fn use_grapes(edit harvests: store.Table<Text, Harvest>, grapes: Grapes) -> Lot 
 }
 
 pub fn blend(edit state: State, stamp: Stamp, from: Str, into: Str, volume: Part) -> Record {
+  claim succeeds
+    == (from != into and has_wine(old state, from, volume) and has_wine(old state, into, 0))
+  claim if succeeds {
+    is_saved(state, stamp, result)
+      and result.tank == from
+      and result.wine.volume == volume
+      and result.event is :blend(moved)
+      and moved.into == into
+  }
+
   if from == into {
     fail error.new(422, "A blend takes two tanks.", code: "same_tank")
   }
@@ -178,6 +215,15 @@ pub fn blend(edit state: State, stamp: Stamp, from: Str, into: Str, volume: Part
 }
 
 pub fn lose(edit state: State, stamp: Stamp, tank_id: Str, volume: Part, reason: Str) -> Record {
+  claim succeeds == has_wine(old state, tank_id, volume)
+  claim if succeeds {
+    is_saved(state, stamp, result)
+      and result.tank == tank_id
+      and result.wine.volume == volume
+      and result.event is :loss(loss)
+      and loss.reason == reason
+  }
+
   lost = draw_from(edit state, tank_id, volume)
   write_down(edit state, stamp, tank_id, lost.wine, :loss(Loss { reason }))
 }
@@ -185,6 +231,18 @@ pub fn lose(edit state: State, stamp: Stamp, tank_id: Str, volume: Part, reason:
 // Moves all of a tank's wine down to a name's rank. It needn't qualify for that name yet, since it
 // may still be blended.
 pub fn declassify(edit state: State, stamp: Stamp, tank_id: Str, name_id: Str) -> Record {
+  claim succeeds
+    == ((old state).tanks.row(tank_id) is some(held)
+      and (old state).names.row(name_id) is some(name)
+      and held.wine.volume > 0
+      and name.rank >= held.best_rank)
+  claim if succeeds {
+    is_saved(state, stamp, result)
+      and result.tank == tank_id
+      and result.event is :declassification(moved)
+      and moved.name == name_id
+  }
+
   var tank = find_tank(state, tank_id)
   rank = find_name(state, name_id).rank
   if tank.wine.volume == 0 { fail refusal(:empty) }
@@ -266,7 +324,9 @@ pub fn bottle(edit state: State, stamp: Stamp, tank_id: Str, bottling: Bottling)
     == ((old state).tanks.row(tank_id) is some(tank)
       and may_bottle(old state, tank, bottling.name, microliters))
   claim if succeeds {
-    result.tank == tank_id and result.event == :bottling(bottling)
+    is_saved(state, stamp, result)
+      and result.tank == tank_id
+      and result.event == :bottling(bottling)
   }
 
   offered = offer(state, find_tank(state, tank_id), bottling.name, bottling.bottle_ml)
