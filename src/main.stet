@@ -19,6 +19,13 @@ import ./state { database, owner_role }
 import ./tank_routes
 
 fn add_routes(edit router: http.Router<Text>) {
+  // A route that's added later can't be left open to strangers by mistake.
+  claim before http.Router.adds(_, route, _) {
+    route.entry is :credential | :staff
+      or route.text == "POST /login"
+      or route.text == "GET /healthz"
+  }
+
   accounts.add_routes(edit router)
   plot_routes.add_routes(edit router)
   name_routes.add_routes(edit router)

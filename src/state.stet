@@ -54,6 +54,16 @@ pub State is saved_state.Stored {
       and names.all_changes(before.names, (_, _, _) => false)
     tx.guard_rule("only the owner sets plots and names", tx.role >= owner_role or terms_are_same)
 
+    // The rules below tie all other changes to the tanks and the bottles to a record.
+    nothing_is_added = harvests.all_changes(before.harvests, (_, _, _) => false)
+      and records.all_changes(before.records, (_, _, _) => false)
+      and tanks.size() == before.tanks.size()
+    tx.guard_rule("only the winery's people record anything", tx.user_id != "" or nothing_is_added)
+
+    may_record = tx.role >= owner_role
+      or not any_new_record(before, after, record => record.event is :declassification(_))
+    tx.guard_rule("only the owner declassifies", may_record)
+
     // Otherwise wine could move up by having its name promoted.
     ranks_are_fixed =
       names.all_changes(before.names, (_, was, now) => was is none or was?.rank == now?.rank)

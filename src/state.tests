@@ -107,8 +107,13 @@ fn broken_rule(make_edit: fn(edit State), role: Int = owner_role) -> Text? {
   broken_rule_from(sample(), make_edit, role)
 }
 
-fn broken_rule_from(before: State, make_edit: fn(edit State), role: Int = owner_role) -> Text? {
-  var after = copy before, tx = saved_state.fake_tx("someone", in_2027, role)
+fn broken_rule_from(
+  before: State,
+  make_edit: fn(edit State),
+  role: Int = owner_role,
+  who: Str = "someone",
+) -> Text? {
+  var after = copy before, tx = saved_state.fake_tx(who, in_2027, role)
   make_edit(edit after)
   saved_state.run_rules(before, after, edit tx)
   tx.broken_rule.map(rule => "{rule}")
@@ -121,6 +126,26 @@ test "only the owner sets plots and names" {
   expect broken_rule(state => state.plots.put("new", plot), role: 0) == rule
   expect broken_rule(state => state.names.put("new", name_at(1))) is none
   expect broken_rule(state => state.names.put("new", name_at(1)), role: 0) == rule
+}
+
+test "only the winery's people record anything" {
+  (who, change) = (each("gino", ""), each(0..3))
+  broken = broken_rule_from(sample(), role: 0, who: who, state => match change {
+    0 => state.harvests.put("new", harvest_of(alta))
+    1 => state.tanks.put("new", Batch())
+    else => bottle(edit state, "new", "rosso", 1)
+  })
+
+  expect if who == "" {
+    broken == "only the winery's people record anything"
+  } else {
+    broken is none
+  }
+}
+
+test "only the owner declassifies" {
+  expect broken_rule(state => declassify(edit state, "c", "rosso", rank: 2), role: 0)
+    == "only the owner declassifies"
 }
 
 test "a name keeps its rank" {
