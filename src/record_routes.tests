@@ -1,3 +1,4 @@
+import json
 import tasks
 import server/scenarios
 import ./scene {
@@ -113,6 +114,40 @@ test "whatever fails, an acknowledged blend is kept and a retry doesn't repeat i
   })
 }
 
+type Work = harvesting | pressing | losing | declassifying | bottling
+
+test "whatever fails, any other work that's sent twice at once and then retried is recorded once" {
+  set_time_limit(5m)
+  work = each(Work.all)
+  with_server(() => {
+    owner = log_in("owner")
+    fill(new_winery(), "a", "alta", 100)
+    grapes = [(harvest(owner, "alta", 2026, 100).text_at("id"), 10)]
+    client = owner.with_header("idempotency-key", "once")
+    replies = simulate(() => tasks.map_index(2, _ => send(client, work, grapes)))
+
+    retried = send(client, work, grapes)
+    expect retried.status() == 201
+    for reply in replies {
+      if reply.end is :status(201) { expect reply.body == retried.body }
+    }
+
+    (listed, earlier) = if work is :harvesting { ("/harvests", 2) } else { ("/records", 1) }
+    saved = owner.get(listed)
+    expect saved.int_at("items.size") == earlier + 1 and saved.json_at("items.0") == retried.body
+  })
+}
+
+fn send(client: scenarios.TestClient, work: Work, grapes: [(Text, Int)]) -> scenarios.Reply {
+  match work {
+    :harvesting => harvest(client, "alta", 2026, 10)
+    :pressing => press(client, "a", "7", grapes)
+    :losing => lose(client, "a", 1)
+    :declassifying => declassify(client, "a", "rosso")
+    :bottling => bottle(client, "a", "riserva", 4)
+  }
+}
+
 test "wine that's moved down stays down, and takes with it what it's blended into" {
   with_server(() => {
     (hand, owner) = (new_winery(), log_in("owner"))
@@ -171,6 +206,60 @@ test "wine that doesn't qualify isn't bottled" {
     fill(hand, "b", "alta", 10)
     _ = declassify(log_in("owner"), "b", "rosso")
     expect bottle(hand, "b", "riserva", 1).text_at("error") == "moved_down"
+  })
+}
+
+test "wine that misses a blend or vintage requirement is bottled only once it's blended to meet it" {
+  with_server(() => {
+    (hand, owner) = (new_winery(), log_in("owner"))
+    terms = `{"rank":1,"plots":["alta","bassa"],"liters_per_hectare":null,`
+      + `"blend":[{"varieties":["merlot"],"max_percent":20}],"min_vintage_percent":85}`
+    expect owner.put("/names/vigna", terms).status() == 200
+    fill(hand, "a", "bassa", 15, vintage: 2025)
+    fill(hand, "a", "alta", 59)
+    expect bottle(hand, "a", "vigna", 1).text_at("error") == "blend"
+    fill(hand, "a", "alta", 1)
+    expect bottle(hand, "a", "vigna", 1).text_at("error") == "mixed_vintages"
+    fill(hand, "a", "alta", 25)
+    expect bottle(hand, "a", "vigna", 1).status() == 201
+  })
+}
+
+test "the reported number of bottles can be filled in any size, and not one more" {
+  with_server(() => {
+    hand = new_winery()
+    fill(hand, "a", "alta", 7_000)
+    (bottle_ml, bottles) = each((187, 28_877), (1_500, 3_600), (100_000, 54))
+    expect hand.get("/tanks/a/names?bottle_ml={bottle_ml}").int_at("names.0.bottles") == bottles
+
+    order = json.object().put("tank", "a").put("name", "riserva").put("bottle_ml", bottle_ml)
+    too_many = hand.post("/bottlings", order.put("bottles", bottles + 1).finish())
+    expect too_many.text_at("error") == "over_allowance"
+    filled = hand.post("/bottlings", order.put("bottles", bottles).finish())
+    expect filled.int_at("bottles") == bottles and filled.int_at("bottle_ml") == bottle_ml
+    expect filled.json_at("liters") == if bottle_ml == 187 { "5399.999000" } else { "5400.000000" }
+  })
+}
+
+test "when wine is bottled just as it's moved down, it gets the better name only if it was first" {
+  with_server(() => {
+    (hand, owner) = (new_winery(), log_in("owner"))
+    fill(hand, "a", "alta", 100)
+    statuses = simulate(only: [], () => tasks.map_index(2, i => {
+      reply = if i == 0 {
+        bottle(hand, "a", "riserva", 40)
+      } else {
+        declassify(owner, "a", "rosso")
+      }
+
+      reply.status()
+    }))
+
+    newest = hand.get("/records")
+    expect statuses[1] == 201 and newest.text_at("items.0.kind") == "declassification"
+    moved_down = newest.json_at("items.0.liters")
+    expect (statuses[0] == 201 and moved_down == "70.000000")
+      or (statuses[0] == 409 and moved_down == "100.000000")
   })
 }
 
