@@ -54,7 +54,7 @@ pub State is saved_state.Stored {
       and names.all_changes(before.names, (_, _, _) => false)
     tx.guard_rule("only the owner sets plots and names", tx.role >= owner_role or terms_are_same)
 
-    // The rules below tie all other changes to the tanks and the bottles to a record.
+    // Any other change to the tanks or the bottles needs a record, by the rules below.
     nothing_is_added = harvests.all_changes(before.harvests, (_, _, _) => false)
       and records.all_changes(before.records, (_, _, _) => false)
       and tanks.size() == before.tanks.size()
@@ -128,7 +128,7 @@ pub State is saved_state.Stored {
       tx.keeps_rule("every bottling counts against its name", bottlings_add_up)
     proved require kept_bottlings_add_up
 
-    // The rules below hold each record to account for the whole change.
+    // The rules below compare a record with the whole change, so it has to be the only one.
     is_one_event = records.total_change(before.records, _ => 1) <= 1
     kept_is_one_event = tx.keeps_rule("a change makes at most one record", is_one_event)
     proved require kept_is_one_event

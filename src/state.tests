@@ -278,6 +278,38 @@ test "a tank changes only with a record" {
   }) == rule
 }
 
+test "a record doesn't cover a tank that it doesn't mention" {
+  (event, other) = (each(loss, blend_into("b")), each("c", "new"))
+  expect broken_rule(state => {
+    // One more liter than the record says leaves tank a, for the other tank.
+    state.records.put("new", record("a", 5, event))
+    state.tanks.put("a", tank_of(24))
+    if event is :blend(_) { state.tanks.put("b", tank_of(5)) }
+    state.tanks.put(other, if other == "c" { tank_of(11, of_older: 10) } else { tank_of(1) })
+  }) == "a tank changes only with a record"
+}
+
+test "a record is about a tank that's there before and after it" {
+  rule = "wine goes where its record says"
+  expect broken_rule(state => {
+    state.records.put("new", record("new", 1, pressing))
+    state.tanks.put("new", tank_of(1, rank: 1))
+  }) == rule
+
+  expect broken_rule(state => {
+    state.records.put("new", record("a", 30, loss))
+    state.tanks.remove("a")
+  }) == rule
+}
+
+test "a declassification records all of its tank's wine" {
+  declassification = records.Event.declassification(records.Declassification { name: "tavola" })
+  expect broken_rule(state => {
+    state.records.put("new", record("a", 29, declassification))
+    state.tanks.put("a", tank_of(30, rank: 3))
+  }) == "wine goes where its record says"
+}
+
 test "wine goes where its record says" {
   rule = "wine goes where its record says"
   for event in [blend_into("b"), blend_into("a"), blend_into("nowhere")] {
