@@ -19,6 +19,8 @@
 5. If I'm told that a name allows so many bottles, I can fill that many, and not one more.
 6. Only the owner sets plots and names, and only the winery's own people see or record anything.
 7. What has been recorded in the cellar is never lost, changed or recorded twice by a retry.
+8. Each record says just what happened: the grapes that were pressed, the wine that moved, the rank
+   that it took and the bottles that were filled. No tank's wine changes without a record.
 
 ## Other rules
 - Changing a plot or a name applies to every vintage, past ones included. So enter a plot that's
@@ -40,8 +42,9 @@
   names of the same rank, and needn't yet qualify for the name that it's moved down to.
 - Blend and vintage shares are judged to the nearest 0.01%, but 0% and 100% are exact. A variety
   that no rule lists is unrestricted.
-- Shares are rounded to a microliter, so a blend that's bottled in several runs may allow a bottle
-  more or fewer than the first report said.
+- Shares are rounded to a microliter, so a blend that's bottled in several runs may allow more or
+  fewer bottles than the first report said, but never more of a lot than its allowance.
+- A name's requirements are judged on the tank, and not on a bottling record's rounded lots.
 - A removed hand's records keep their name. A hand who forgets their password is removed and added
   again. An owner who does starts the server with a new `OWNER_NAME`, which adds another owner.
 - A request may have 64 KiB. It may give up to 10,000,000 liters, kilograms or bottles, 100,000

@@ -72,26 +72,48 @@ Ids and varieties have lower-case letters, digits and hyphens. A refusal has an 
 `message`, and saves nothing. To retry a write safely, send it with an `Idempotency-Key` header.
 
 ## What's proved, and what's tested
-Proved, for every route, given that the store's library works as it says:
+The proofs take the store's and the server's libraries to work as they say. They don't rule out a
+panic, which fails its request and saves nothing.
+
+Proved for every route, including any that's added later (`State.rules` in src/state.stet):
 - No lot has more bottled under a name than its plot's hectares and its vintage's limit allow, even
   after the owner changes those. What's counted is exactly what the bottling records say.
-- A tank's `best_rank` never improves while it has wine, and the tank or name that the wine goes to
-  is never of a better rank. A name's rank never changes.
+- A tank's `best_rank` never improves while it has wine, and the tank or name that any of its wine
+  goes to is never of a better rank. A name's rank never changes.
 - For each lot, the tanks gain just what's recorded as pressed, and lose just what's recorded as
   bottled or lost. A record is never changed or removed, and nor is a harvest, except by pressing.
+- A new tank is empty. It then changes only with a record that mentions it, and by just that
+  record's wine, lot for lot. Each change makes at most one record.
+- A declassification gives its tank the name's rank, and a blend gives the tank that it fills the
+  humbler of the two ranks. Nothing else moves wine down.
+- A pressing takes just the kilograms that it lists from its harvests. Its wine is shared among
+  their lots by weight, to within a microliter, and is at most a liter for each kilogram.
+- A blend, a loss or a bottling takes each lot's share of its tank, to within a microliter.
+- A bottling takes exactly what its bottles hold. Its tank's wine is all from the name's plots, and
+  meets the blend and vintage requirements that the name has then, as NOTES.md rounds them.
+- A new harvest is unpressed, and is of a known plot and a vintage that has begun. No plot or tank
+  is removed.
+- Every route but `POST /login` and `GET /healthz` asks for a signed-in caller.
 
-Proved of the calculations, whose callers are only tested:
-- Wine that's drawn has each lot's exact share, to within a microliter.
-- The volume that a name still allows from a tank is the most at which every lot's share fits.
-- A wine qualifies only if it's all from the name's plots.
+Proved of the functions that the routes call (src/cellar.stet):
+- A tank is reported to qualify for a name exactly when it meets the name's terms.
+- Any number of bottles up to the one that's reported is accepted, and no more, if nothing has
+  changed since. That's the most for which there's wine and each lot's share has allowance left.
+- A pressing, a blend, a loss or a declassification is accepted exactly when its tanks and name
+  exist, there's enough wine or grapes, a blend has two tanks, and the name's rank is no better.
+- Each of those, and a bottling, saves a record with the tanks, name and amounts that it was given.
 
-Checked at every change: only the owner sets plots and names.
+Checked at every change, and not proved: only the owner sets plots and names or declassifies, and
+only someone with an account records anything.
 
 Only tested:
-- Blend and vintage requirements, and that a wine which meets a name's terms isn't refused.
-- That a record has the liters, bottles and plots that were asked for, and that a declassification
-  takes its name's rank.
-- The reports, including that just the reported number of bottles can be filled. The count is
-  compared with a plain model on generated sequences of work.
-- Who may use each route, hands who work at the same time, and retries after crashes and disk faults.
+- That a route passes on what the request says, and that its reply shows what was worked out. That
+  includes the balance, the allowance report, and which obstacles or error code a refusal gives.
+- That a harvest or a tank is saved as it was entered, and that a change to a plot or a name is
+  accepted unless it breaks a rule above or lists an unknown plot.
+- Logging in and out, which routes are the owner's, and that a removed hand is shut out.
+- People who work at the same time, and that a retry after a crash or a disk fault is recorded once.
 - The built server, with 10,000 lots in one tank and 30 names.
+
+The cellar is also compared with a plain model, on generated work and changes of terms
+(src/cellar.tests). And src/state.tests makes bad changes by hand, to see that the rules refuse them.
