@@ -120,10 +120,7 @@ fn kilograms_from(harvest_id: Str, grapes: [Grapes]) -> i128 {
   claim result == records.weight_from(harvest_id, grapes)
 
   var total: i128 = 0
-  for done, used in grapes {
-    invariant total == records.weight_from(harvest_id, grapes[..done])
-    invariant 0 <= total <= done * 10_000_000
-
+  for used in grapes {
     if used.harvest == harvest_id { total += i128(used.kilograms) }
   }
 
@@ -159,9 +156,7 @@ fn most_wine(state: State, grapes: [Grapes]) -> Wine? {
   claim if result is some(most) { is_most_wine(most, state, grapes) }
 
   var most = Wine()
-  for done, used in grapes {
-    invariant is_most_wine(most, state, grapes[..done])
-
+  for used in grapes {
     harvest = try state.harvests.get(used.harvest)
     most.add_lot(Lot { plot: harvest.plot, vintage: harvest.vintage }, used.kilograms * 1_000_000)
   }

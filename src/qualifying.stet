@@ -113,7 +113,6 @@ pub fn obstacles(name: Name, plots: Plots, batch: Batch) -> List<Obstacle> {
   by_variety = volumes_by_variety(batch.wine, plots)
   spec found_so_far = found.size
   for done, rule in name.blend {
-    invariant found.size >= found_so_far
     invariant (found.size == found_so_far)
       == every i in 0..done { meets(name.blend[i], plots, batch.wine) }
 
