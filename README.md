@@ -99,6 +99,7 @@ Proved of the functions that the routes call (src/cellar.stet):
 - A tank is reported to qualify for a name exactly when it meets the name's terms.
 - Any number of bottles up to the one that's reported is accepted, and no more, if nothing has
   changed since. That's the most for which there's wine and each lot's share has allowance left.
+  A count that's over NOTES.md's limit for one request has to be split.
 - A pressing, a blend, a loss or a declassification is accepted exactly when its tanks and name
   exist, there's enough wine or grapes, a blend has two tanks, and the name's rank is no better.
 - Each of those, and a bottling, saves a record with the tanks, name and amounts that it was given.
