@@ -114,6 +114,20 @@ test "whatever fails, an acknowledged blend is kept and a retry doesn't repeat i
   })
 }
 
+test "a Friday's bottling that's retried on Monday is recorded once" {
+  with_server(() => {
+    hand = new_winery()
+    fill(hand, "a", "alta", 7_000)
+    client = hand.with_header("idempotency-key", "friday")
+    first = bottle(client, "a", "riserva", 3_600)
+
+    scenarios.wait(3 * 24h)
+    retried = bottle(client, "a", "riserva", 3_600)
+    expect hand.get("/tanks/a/names").int_at("names.0.bottles") == 3_600
+    expect retried.status() == 201 and retried.body == first.body
+  })
+}
+
 type Work = harvesting | pressing | losing | declassifying | bottling
 
 test "whatever fails, any other work that's sent twice at once and then retried is recorded once" {
