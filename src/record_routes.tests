@@ -128,9 +128,9 @@ test "a Friday's bottling that's retried on Monday is recorded once" {
   })
 }
 
-type Work = harvesting | pressing | losing | declassifying | bottling
+type Work = harvesting | pressing | blending | losing | declassifying | bottling
 
-test "whatever fails, any other work that's sent twice at once and then retried is recorded once" {
+test "whatever fails, any work that's sent twice at once and then retried is recorded once" {
   set_time_limit(5m)
   work = each(Work.all)
   with_server(() => {
@@ -152,10 +152,54 @@ test "whatever fails, any other work that's sent twice at once and then retried 
   })
 }
 
+// Three of the longest delays make about 30 years.
+type Days = Int where 0 <= it <= 3_650
+type Interlude = days_pass(Days) | power_cut | new_build
+type Interludes = List<Interlude> where it.size <= 3
+
+test "whatever comes between any work and its retry, the retry adds nothing" (
+  work: Work,
+  interludes: Interludes,
+) {
+  set_time_limit(5m)
+  with_server(() => {
+    owner = log_in("owner")
+    fill(new_winery(), "a", "alta", 100)
+    grapes = [(harvest(owner, "alta", 2026, 100).text_at("id"), 10)]
+    first = send(owner.with_header("idempotency-key", "once"), work, grapes)
+    expect first.status() == 201
+    book = cellar_book(owner)
+
+    for i, interlude in interludes {
+      match interlude {
+        :days_pass(days) => {
+          scenarios.move_clock(days * 24h)
+          scenarios.wait(1h, jumps: 5)  // so that the server sweeps out what has expired
+        }
+        :power_cut => {
+          scenarios.power_loss()
+          scenarios.start([])
+        }
+        :new_build => scenarios.start_build(i + 1, [])
+      }
+    }
+
+    returned = log_in("owner")
+    retried = send(returned.with_header("idempotency-key", "once"), work, grapes)
+    expect cellar_book(returned) == book
+    expect retried.status() == 201 and retried.body == first.body
+  })
+}
+
+fn cellar_book(client: scenarios.TestClient) -> List<Text> {
+  ["/harvests", "/records", "/tanks"].map(path => Text(client.get(path).body))
+}
+
 fn send(client: scenarios.TestClient, work: Work, grapes: [(Text, Int)]) -> scenarios.Reply {
   match work {
     :harvesting => harvest(client, "alta", 2026, 10)
     :pressing => press(client, "a", "7", grapes)
+    :blending => blend(client, "a", "b", 10)
     :losing => lose(client, "a", 1)
     :declassifying => declassify(client, "a", "rosso")
     :bottling => bottle(client, "a", "riserva", 4)
