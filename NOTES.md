@@ -47,5 +47,7 @@
 - A name's requirements are judged on the tank, and not on a bottling record's rounded lots.
 - A removed hand's records keep their name. A hand who forgets their password is removed and added
   again. An owner who does starts the server with a new `OWNER_NAME`, which adds another owner.
+- A write that reuses an `Idempotency-Key` gets the first reply, or 409 `key_reused` if it's a
+  different request. A hand who's removed and added again has a new account, without the old keys.
 - A request may have 64 KiB. It may give up to 10,000,000 liters, kilograms or bottles, 100,000
   hectares, 1,000,000 liters a hectare, 100 liters a bottle, and 2,000 bytes for a loss's reason.

@@ -69,7 +69,9 @@ A name's terms are:
 - `min_vintage_percent` (optional): how much of the wine has to be from a single vintage.
 
 Ids and varieties have lower-case letters, digits and hyphens. A refusal has an `error` code and a
-`message`, and saves nothing. To retry a write safely, send it with an `Idempotency-Key` header.
+`message`, and saves nothing. To retry a write safely, send it with an `Idempotency-Key` header, and
+repeat it from the same account. A key is remembered for about 30 years, so give each new write a
+new one, such as a UUID.
 
 ## What's proved, and what's tested
 The proofs take the store's and the server's libraries to work as they say. They don't rule out a
@@ -113,7 +115,8 @@ Only tested:
 - That a harvest or a tank is saved as it was entered, and that a change to a plot or a name is
   accepted unless it breaks a rule above or lists an unknown plot.
 - Logging in and out, which routes are the owner's, and that a removed hand is shut out.
-- People who work at the same time, and that a retry after a crash or a disk fault is recorded once.
+- People who work at the same time, and that a retry is recorded once, even after a crash, a disk
+  fault or years of delay.
 - The built server, with 10,000 lots in one tank and 30 names.
 
 The cellar is also compared with a plain model, on generated work and changes of terms

@@ -40,6 +40,13 @@ fn sign_in(request: http.SignInRequest) -> auth.SignIn<Text> {
   members.identify_caller(request, database.members())
 }
 
+// A record can't be undone, so a retry has to be recognized however late it comes. Keys that are
+// kept for good can't be capped, or a busy hand would one day be refused for good.
+const store_options = saved_state.Options {
+  idempotency_key_ttl: forever,
+  max_idempotency_keys_per_caller: system.no_limit,
+}
+
 fn main() {
   system.private_file_modes()  // so that this machine's other users can't read what it saves
   host = settings.host("HOST") else "127.0.0.1"
@@ -48,7 +55,7 @@ fn main() {
 
   // Check the settings first, since opening the data may upgrade it, and that can't be undone.
   http_config.validate(host)
-  with saved_state.Store = database.open() {
+  with saved_state.Store = database.open(store_options) {
     members.add_admin_from_env("OWNER_NAME", "OWNER_PASSWORD", database, role: owner_role)
     cores.each(config.core_count(port), _ => {
       http.serve(
