@@ -87,21 +87,24 @@ Proved for every route, including any that's added later (`State.rules` in src/s
 - A new tank is empty. It then changes only with a record that mentions it, and by just that
   record's wine, lot for lot. Each change makes at most one record.
 - A declassification gives its tank the name's rank, and a blend gives the tank that it fills the
-  humbler of the two ranks. Nothing else moves wine down.
+  humbler of the two ranks. A pressing keeps its tank's rank, so new wine is moved down if it joins
+  any that was, however little. Nothing else moves wine down.
 - A pressing takes just the kilograms that it lists from its harvests. Its wine is shared among
   their lots by weight, to within a microliter, and is at most a liter for each kilogram.
 - A blend, a loss or a bottling takes each lot's share of its tank, to within a microliter.
 - A bottling takes exactly what its bottles hold. Its tank's wine is all from the name's plots, and
-  meets the blend and vintage requirements that the name has then, as NOTES.md rounds them.
-- A new harvest is unpressed, and is of a known plot and a vintage that has begun. No plot or tank
-  is removed.
+  meets the blend and vintage requirements that the name has then, as NOTES.md rounds them. Each
+  lot counts as the variety that its plot has then, and not the one that it had at the harvest.
+- A new harvest is unpressed, and is of a known plot and of this calendar year or any earlier one.
+  No plot or tank is removed.
 - Every route but `POST /login` and `GET /healthz` asks for a signed-in caller.
 
 Proved of the functions that the routes call (src/cellar.stet):
 - A tank is reported to qualify for a name exactly when it meets the name's terms.
 - Any number of bottles up to the one that's reported is accepted, and no more, if nothing has
   changed since. That's the most for which there's wine and each lot's share has allowance left.
-  A count that's over NOTES.md's limit for one request has to be split.
+  This is about one run: split into several, the last bottle may be refused. A count that's over
+  NOTES.md's limit for one request has to be split.
 - A pressing, a blend, a loss or a declassification is accepted exactly when its tanks and name
   exist, there's enough wine or grapes, a blend has two tanks, and the name's rank is no better.
 - Each of those, and a bottling, saves a record with the tanks, name and amounts that it was given.
@@ -112,8 +115,10 @@ only someone with an account records anything.
 Only tested:
 - That a route passes on what the request says, and that its reply shows what was worked out. That
   includes the balance, the allowance report, and which obstacles or error code a refusal gives.
-- That a harvest or a tank is saved as it was entered, and that a change to a plot or a name is
-  accepted unless it breaks a rule above or lists an unknown plot.
+- That a plot, a name, a harvest or a tank is saved as it was entered, and that a record names the
+  person who made it.
+- That a change to a plot or a name is accepted unless it breaks a rule above or lists an unknown
+  plot.
 - Logging in and out, which routes are the owner's, and that a removed hand is shut out.
 - People who work at the same time, and that a retry is recorded once, even after a crash, a disk
   fault or years of delay.
