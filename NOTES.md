@@ -8,7 +8,36 @@
 2. **May one plot use another's spare allowance?** Here it may not. Each plot and vintage is capped
    by itself, which is the stricter reading.
 3. **How should a mistyped record be put right?** Nothing can be undone, since an undo could move
-   wine back up. Liters that were never there are written off as a loss, with the reason.
+   wine back up. Liters that were never there can be written off as a loss, but that's only right
+   if the tank held nothing else, since a loss takes from every lot. If 700 liters of sangiovese
+   join 300 of merlot and are typed as 7,000, writing off 6,300 leaves a 70% wine on the books as
+   96%. A mistyped bottling keeps its allowance. The alternative is to let the owner void a tank's
+   latest record.
+4. **Should a tank's dregs decide the fate of the next wine?** Here they do, for good, and neither
+   the reply nor the record warns of it. Whole bottles usually leave a little behind. If 0.25 liters
+   have been moved down or have no allowance left, 5,000 liters pressed onto them can't take the
+   name either. A hand's blend can do the same, though only the owner declassifies. So record the
+   dregs as a loss first. The alternative is to refuse such work until the owner confirms it.
+5. **Should a harvest's vintage be tied to the day it's entered?** Here any year from 1800 to this
+   one is accepted, so that old stock can be entered, and each has a full allowance. So a surplus
+   that's entered under an unused year, or under the new one in January, gets the best name. The
+   alternative is for the owner to open and close each vintage.
+6. **Should changing a plot change wine that's already made?** Here it does, so that a typo can be
+   put right. But if a replanted plot is changed from merlot to sangiovese, its merlot that's still
+   in a tank qualifies as sangiovese, and more hectares raise past vintages' allowances. The
+   alternative is to keep each vintage's variety and hectares as they were at its harvest.
+7. **Should a blend requirement be allowed to list a variety that no plot grows?** Here it may, as a
+   regulation does. So a limit on a misspelled "merlo" limits nothing, and pure merlot passes it.
+   The alternative is to refuse varieties that the owner hasn't entered.
+8. **Is the rounding acceptable?** A wine of 84.995% passes for 85%, which is half a liter in
+   10,000. A finer tolerance is possible, if the regulation needs it. And a blend that's bottled in
+   several runs may lose a bottle: 6,000 and 1,000 liters from two plots are told 8,400, but after
+   151 only 8,248 are left. Avoiding that would let a lot pass its allowance by some microliters, or
+   draw from the tank less evenly.
+9. **Should a new owner's account replace the old one?** Here it doesn't. Starting the server with a
+   new `OWNER_NAME` leaves the old account and its sessions with full rights, and no route lists or
+   removes it. So whoever steals and changes an owner's password can't be shut out. The alternative
+   is to disable every owner but the one who's named at the start.
 
 ## What must always hold
 1. I never bottle more under a name than each plot's hectares and that vintage's limit allow.
@@ -16,15 +45,17 @@
 3. Every liter that I pressed is in a tank, a bottle or a recorded loss, under the plot and vintage
    that it came from.
 4. A bottle only gets a name if its wine is from that name's plots and meets its blend requirements.
-5. If I'm told that a name allows so many bottles, I can fill that many, and not one more.
+5. If I'm told that a name allows so many bottles, I can fill that many in one run, and no more.
 6. Only the owner sets plots and names, and only the winery's own people see or record anything.
 7. What has been recorded in the cellar is never lost, changed or recorded twice by a retry.
-8. Each record says just what happened: the grapes that were pressed, the wine that moved, the rank
-   that it took and the bottles that were filled. No tank's wine changes without a record.
+8. Each record says just what happened: the grapes that were pressed, the wine that moved, the name
+   that it was declassified to and the bottles that were filled. No tank's wine changes without a
+   record.
 
 ## Other rules
 - Changing a plot or a name applies to every vintage, past ones included. So enter a plot that's
   replanted or resized as a new plot, and put one year's limit in `vintage_limits`.
+- Putting a name replaces all of its terms, so an optional one that's left out is lifted.
 - A change to a plot or a name is refused if more has been bottled than it would allow. Past
   bottlings aren't judged again by a new variety or blend requirement.
 - Plots, names and tanks can't be removed. A tank has no capacity.
@@ -36,8 +67,8 @@
   one lot's allowance is used up, none of the tank can take that name.
 - An allowance is used only by bottling. A loss doesn't use any, and two tanks that hold the same
   lot are each shown all that's left of it.
-- Blending in any wine that has been moved down moves the whole tank down. An emptied tank starts
-  afresh. To move part of a tank down, first move that part to another tank.
+- Wine that's blended with any that has been moved down, or pressed onto it, is moved down too. An
+  emptied tank starts afresh. To move part of a tank down, first move that part to another tank.
 - Bottling some of a tank under a humbler name doesn't move the rest down. Wine may go between
   names of the same rank, and needn't yet qualify for the name that it's moved down to.
 - Blend and vintage shares are judged to the nearest 0.01%, but 0% and 100% are exact. A variety
