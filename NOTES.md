@@ -32,8 +32,8 @@
 8. **Is the rounding acceptable?** A wine of 84.995% passes for 85%, which is half a liter in
    10,000. A finer tolerance is possible, if the regulation needs it. And a blend that's bottled in
    several runs may lose a bottle: 6,000 and 1,000 liters from two plots are told 8,400, but after
-   151 only 8,248 are left. Avoiding that would let a lot pass its allowance by some microliters, or
-   draw from the tank less evenly.
+   151 only 8,248 are left. Ruling that out for every blend would mean drawing from the tank less
+   evenly, or letting a lot pass its allowance by some microliters.
 9. **Should a new owner's account replace the old one?** Here it doesn't. Starting the server with a
    new `OWNER_NAME` leaves the old account and its sessions with full rights, and no route lists or
    removes it. So whoever steals and changes an owner's password can't be shut out. The alternative
