@@ -2,7 +2,7 @@ import json
 import tasks
 import server/scenarios
 import ./scene {
-  add_tank, blend, bottle, declassify, fill, harvest, hire, log_in, lose, new_winery, press,
+  add_tank, blend, bottle, cellar_book, declassify, fill, harvest, hire, log_in, lose, new_winery, press,
   set_plot, with_server,
 }
 
@@ -189,10 +189,6 @@ test "whatever comes between any work and its retry, the retry adds nothing" (
     expect cellar_book(returned) == book
     expect retried.status() == 201 and retried.body == first.body
   })
-}
-
-fn cellar_book(client: scenarios.TestClient) -> List<Text> {
-  ["/harvests", "/records", "/tanks"].map(path => Text(client.get(path).body))
 }
 
 fn send(client: scenarios.TestClient, work: Work, grapes: [(Text, Int)]) -> scenarios.Reply {

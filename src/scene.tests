@@ -76,3 +76,40 @@ pub fn bottle(client: TestClient, tank: Str, name: Str, bottles: Int) -> Reply {
   body = json.object().put("tank", tank).put("name", name).put("bottles", bottles)
   client.post("/bottlings", body.finish())
 }
+
+// Like `new_winery`, with the names brunello and toscana, and the empty tanks t1 and t2.
+pub fn brunello_winery() -> TestClient {
+  (owner, hand) = (log_in("owner"), hire("gino"))
+  _ = set_plot(owner, "alta", "sangiovese", "1")
+  _ = set_plot(owner, "bassa", "merlot", "1")
+  brunello = `{"rank":1,"plots":["alta"],"liters_per_hectare":5400,`
+    + `"blend":[{"varieties":["sangiovese"],"min_percent":100}]}`
+  _ = owner.put("/names/brunello", brunello)
+  _ = owner.put("/names/toscana", `{"rank":5,"plots":["alta","bassa"],"liters_per_hectare":null}`)
+  for tank in ["t1", "t2"] { expect add_tank(hand, tank).status() == 201 }
+  hand
+}
+
+// Records a harvest of 10,000 kilograms, and returns all of it for `press`.
+pub fn crop(client: TestClient, plot: Str, vintage: Int) -> List<(Text, Int)> {
+  [(harvest(client, plot, vintage, 10_000).text_at("id"), 10_000)]
+}
+
+// Returns how many bottles of a name a tank is offered.
+pub fn offered(client: TestClient, tank: Str, name: Str) -> Int {
+  report = client.get("/tanks/{tank}/names")
+  for i in 0..report.int_at("names.size") {
+    if report.text_at("names.{i}.name") == name { return report.int_at("names.{i}.bottles") }
+  }
+
+  panic("the report lists every name")
+}
+
+pub fn cellar_book(client: TestClient) -> List<Text> {
+  ["/harvests", "/records", "/tanks"].map(path => Text(client.get(path).body))
+}
+
+// Returns a refusal's status and code, as in "409 taken".
+pub fn refusal(reply: Reply) -> Text {
+  if reply.status() < 400 { "accepted" } else { "{reply.status()} {reply.text_at("error")}" }
+}
