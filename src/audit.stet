@@ -72,6 +72,22 @@ pub fn sets_its_rank(before: State, after: State, record: Record) -> Bool {
   }
 }
 
+// Whether a pressing or a blend leaves both the wine that's poured and any that it joins at the
+// rank that they had.
+pub fn moves_neither_down(before: State, after: State, record: Record) -> Bool {
+  match record.event {
+    :pressing(_) => keeps_both_ranks(before, after, record.tank, poured: 1)
+    :blend(blend) => keeps_both_ranks(before, after, blend.into, rank_of(before, record.tank))
+    :loss(_) | :declassification(_) | :bottling(_) => true
+  }
+}
+
+fn keeps_both_ranks(before: State, after: State, tank_id: Str, poured: Rank?) -> Bool {
+  held = before.tanks.get(tank_id) else return false
+  mixed = rank_of(after, tank_id)
+  mixed == poured and (held.wine.volume == 0 or mixed == held.best_rank)
+}
+
 fn rank_of(state: State, tank_id: Str) -> Rank? {
   state.tanks.read(tank_id, tank => tank.best_rank)
 }

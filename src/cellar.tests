@@ -79,6 +79,12 @@ fn ModelVat.remove(edit self, milliliters: Int) -> Map<Source, F64> {
   taken
 }
 
+fn ModelVat.mixed_with(self, poured: ModelVat) -> ModelVat {
+  var mixed = ModelVat { liters: @liters, rank: max(@rank, poured.rank) }
+  for source, liters in poured.liters { mixed.liters.get_or_insert(source, 0.0) += liters }
+  mixed
+}
+
 // `doubt` is given to the wine wherever rounding could decide. It's +1 or -1.
 fn ModelVat.percent(self, doubt: F64, is_counted: fn(Source) -> Bool) -> F64 {
   counted = @liters.filter_map((source, liters) => if is_counted(source) { liters } else { none })
@@ -107,8 +113,7 @@ fn Model.meets_terms(self, held: ModelVat, terms: Terms, doubt: F64) -> Bool {
     and [2025, 2026].any(year => held.percent(doubt, it => it.1 == year) >= F64(terms.min_vintage))
 }
 
-fn Model.bottles(self, vat: Vat, label: Label, format: Format, doubt: F64) -> Int {
-  held = @vats[Int(vat)]
+fn Model.bottles(self, held: ModelVat, label: Label, format: Format, doubt: F64) -> Int {
   total = held.total()
   if total == 0.0 or label.rank < held.rank { return 0 }
   if not @meets_terms(held, @terms[label], doubt) { return 0 }
@@ -123,6 +128,14 @@ fn Model.bottles(self, vat: Vat, label: Label, format: Format, doubt: F64) -> In
 
   bottles = max(most, 0.0) * 1_000.0 / F64(format.milliliters)
   bottles.floor().to_int() else panic("a vat is small")
+}
+
+// Whether mixing two wines leaves every name within a bottle of what each allowed alone.
+fn Model.mixes_well(self, held: ModelVat, poured: ModelVat, doubt: F64) -> Bool {
+  mixed = held.mixed_with(poured)
+  Label.all.all(label => [held, poured].all(alone => {
+    @bottles(mixed, label, :usual, doubt) >= @bottles(alone, label, :usual, -doubt) - 1
+  }))
 }
 
 // Whether the `proposed` terms would lower an allowance below what has been bottled.
@@ -228,6 +241,23 @@ fn change_terms(
   }
 }
 
+// `work` is a pressing or a blend, which pours this wine into this vat.
+fn mix(
+  edit state: State,
+  edit model: Model,
+  vat: Vat,
+  poured: ModelVat,
+  work: fn(edit State) fails error.Error,
+) {
+  held = copy model.vats[Int(vat)]
+  if refusal_of(edit state, work) is not none { return }
+
+  // Work that's accepted without a word has done neither wine any harm.
+  expect held.liters.is_empty() or held.rank == poured.rank
+  expect model.mixes_well(held, poured, 1.0)
+  model.vats[Int(vat)] = held.mixed_with(poured)
+}
+
 fn take_step(edit state: State, edit model: Model, made: Stamp, step: Step) {
   match step {
     :fill(vat, loads, eighths) => {
@@ -237,30 +267,31 @@ fn take_step(edit state: State, edit model: Model, made: Stamp, step: Step) {
 
       // The grapes give this many eighths of a liter for each kilogram.
       volume = loads.sum(load => Int(load.kilograms)) * eighths * 125_000
-      refused = refusal_of(edit state, it => { _ = press(edit it, made, vat.name, volume, grapes) })
-      var pressed = copy model
+      var unpressed = copy model.unpressed, pressed = ModelVat {}
       for Load { field, year, kilograms } in loads {
-        pressed.unpressed[(field, year)] -= kilograms
-        liters = F64(kilograms * eighths) / 8.0
-        pressed.vats[Int(vat)].liters.get_or_insert((field, year), 0.0) += liters
+        unpressed[(field, year)] -= kilograms
+        pressed.liters.get_or_insert((field, year), 0.0) += F64(kilograms * eighths) / 8.0
       }
 
-      if pressed.unpressed.any((_, left) => left < 0) {
-        expect refused == "not_enough_grapes"
-      } else {
-        expect refused is none
-        model = pressed
+      if unpressed.any((_, left) => left < 0) {
+        expect refusal_of(edit state, it => { _ = press(edit it, made, vat.name, volume, grapes) })
+          == "not_enough_grapes"
+        return
       }
+
+      model.unpressed = unpressed
+      mix(edit state, edit model, vat, pressed, it => {
+        _ = press(edit it, made, vat.name, volume, grapes)
+      })
     }
     :pour(vat, eighths) => {
       (other, milliliters) = (Vat.all[1 - Int(vat)], milliliters_of(state, vat, eighths))
       if milliliters == 0 { return }
-      _ = blend(edit state, made, vat.name, other.name, milliliters * 1_000)
-      model.vats[Int(other)].rank = max(model.vats[0].rank, model.vats[1].rank)
-      moved = model.vats[Int(vat)].remove(milliliters)
-      for source, liters in moved {
-        model.vats[Int(other)].liters.get_or_insert(source, 0.0) += liters
-      }
+      rank = model.vats[Int(vat)].rank
+      moved = ModelVat { liters: model.vats[Int(vat)].remove(milliliters), rank }
+      mix(edit state, edit model, other, moved, it => {
+        _ = blend(edit it, made, vat.name, other.name, milliliters * 1_000)
+      })
     }
     :spill(vat, eighths) => {
       milliliters = milliliters_of(state, vat, eighths)
@@ -321,10 +352,10 @@ fn compare(state: State, model: Model) {
     for source, liters in held.liters { expect is_close(tank.wine, source, liters) }
     for label in Label.all {
       for format in Format.all {
-        fewest = model.bottles(vat, label, format, -1.0)
+        fewest = model.bottles(held, label, format, -1.0)
         expect fewest
           <= offered(state, vat, label, format)
-          <= model.bottles(vat, label, format, 1.0)
+          <= model.bottles(held, label, format, 1.0)
       }
     }
   }

@@ -151,6 +151,11 @@ pub State is saved_state.Stored {
     kept_ranks_follow = tx.keeps_rule("a tank has the rank that its record gives it", ranks_follow)
     proved require kept_ranks_follow
 
+    may_mix = tx.role >= owner_role
+      or all_new_records(before, after, record => audit.moves_neither_down(before, after, record))
+    kept_may_mix = tx.keeps_rule("only the owner moves wine down by mixing it", may_mix)
+    proved require kept_may_mix
+
     grapes_are_used = if any_new_record(before, after, record => record.event is :pressing(_)) {
       all_new_records(before, after, record => audit.uses_its_grapes(before, after, record))
     } else {

@@ -148,6 +148,30 @@ test "only the owner declassifies" {
     == "only the owner declassifies"
 }
 
+test "only the owner moves wine down by mixing it" {
+  // Five liters are pressed or blended into tank a, which has 30 or none.
+  (role, is_pressing, held) = (each(0, owner_role), each(true, false), each(0, 30))
+  held_rank: names.Rank = if held == 0 { 1 } else { each(1, 2) }
+  poured_rank: names.Rank = if is_pressing { 1 } else { each(1, 2) }
+  var before = sample()
+  before.tanks.put("a", if held == 0 { Batch() } else { tank_of(held, held_rank) })
+  before.tanks.put("b", if is_pressing { Batch() } else { tank_of(5, poured_rank) })
+
+  broken = broken_rule_from(before, role: role, state => {
+    if is_pressing { press(edit state, liters(5), pressing, [("first", 10)]) }
+    made = if is_pressing { record("a", 5, pressing) } else { record("b", 5, blend_into("a")) }
+    state.records.put("new", made)
+    state.tanks.put("a", tank_of(held + 5, max(held_rank, poured_rank)))
+    state.tanks.put("b", Batch())
+  })
+
+  expect if role == owner_role or held == 0 or held_rank == poured_rank {
+    broken is none
+  } else {
+    broken == "only the owner moves wine down by mixing it"
+  }
+}
+
 test "a name keeps its rank" {
   expect broken_rule(state => state.names.put("rosso", name_at(1))) == "a name keeps its rank"
   expect broken_rule(state => state.names.remove("rosso")) == "a name keeps its rank"
