@@ -13,11 +13,6 @@
    join 300 of merlot and are typed as 7,000, writing off 6,300 leaves a 70% wine on the books as
    96%. A mistyped bottling keeps its allowance. The alternative is to let the owner void a tank's
    latest record.
-4. **Should a tank's dregs decide the fate of the next wine?** Here they do, for good, and neither
-   the reply nor the record warns of it. Whole bottles usually leave a little behind. If 0.25 liters
-   have been moved down or have no allowance left, 5,000 liters pressed onto them can't take the
-   name either. A hand's blend can do the same, though only the owner declassifies. So record the
-   dregs as a loss first. The alternative is to refuse such work until the owner confirms it.
 5. **Should a harvest's vintage be tied to the day it's entered?** Here any year from 1800 to this
    one is accepted, so that old stock can be entered, and each has a full allowance. So a surplus
    that's entered under an unused year, or under the new one in January, gets the best name. The
@@ -51,6 +46,9 @@
 8. Each record says just what happened: the grapes that were pressed, the wine that moved, the name
    that it was declassified to and the bottles that were filled. No tank's wine changes without a
    record.
+9. Only the owner moves wine down, whether by declassifying, blending or pressing.
+10. Unless someone confirms it, mixing never leaves a name more than one bottle below what either
+    wine allowed alone.
 
 ## Other rules
 - Changing a plot or a name applies to every vintage, past ones included. So enter a plot that's
@@ -67,8 +65,10 @@
   one lot's allowance is used up, none of the tank can take that name.
 - An allowance is used only by bottling. A loss doesn't use any, and two tanks that hold the same
   lot are each shown all that's left of it.
-- Wine that's blended with any that has been moved down, or pressed onto it, is moved down too. An
-  emptied tank starts afresh. To move part of a tank down, first move that part to another tank.
+- A mixture of two ranks takes the humbler, however little there is of that wine. An emptied tank
+  starts afresh. To move part of a tank down, first move that part to another tank.
+- One `confirm` covers both checks on a mixture, so an owner who confirms `would_move_down` isn't
+  then told of `costs_bottles`. A record doesn't say whether its work was confirmed.
 - Bottling some of a tank under a humbler name doesn't move the rest down. Wine may go between
   names of the same rank, and needn't yet qualify for the name that it's moved down to.
 - Blend and vintage shares are judged to the nearest 0.01%, but 0% and 100% are exact. A variety

@@ -48,8 +48,8 @@ All but `POST /login` and `GET /healthz` need the bearer token. Those marked * a
 | `PUT /names/:id`* | A name's terms, as below |
 | `POST /tanks` | `id` |
 | `POST /harvests` | `plot`, `vintage`, `kilograms` |
-| `POST /pressings` | `tank`, `liters`, `grapes`: a list of `harvest` and `kilograms` |
-| `POST /blends` | `tank`, `into`, `liters`. Moves wine from one tank into another |
+| `POST /pressings` | `tank`, `liters`, `grapes`: a list of `harvest` and `kilograms`. May take `confirm` |
+| `POST /blends` | `tank`, `into`, `liters`. Moves wine from one tank into another. May take `confirm` |
 | `POST /losses` | `tank`, `liters`, `reason` |
 | `POST /declassifications`* | `tank`, `name`. Moves all of a tank's wine down to that name's rank |
 | `POST /bottlings` | `tank`, `name`, `bottles`, and `bottle_ml` if it isn't 750 |
@@ -73,6 +73,18 @@ Ids and varieties have lower-case letters, digits and hyphens. A refusal has an 
 repeat it from the same account. A key is remembered for about 30 years, so give each new write a
 new one, such as a UUID.
 
+### Mixing two wines
+A pressing or a blend into a tank that isn't empty mixes two wines, for good. If nothing else is
+wrong with it, it's still refused in these cases, unless it has `"confirm": true`:
+
+| 409 | When | Who may confirm |
+|-|-|-|
+| `would_move_down` | The two differ in `best_rank`. Newly pressed wine has 1 | The owner. A hand gets 403 |
+| `costs_bottles` | Under some name, the mixture would be offered more than one 750 ml bottle fewer than either wine alone | Anyone |
+
+If dregs are the cause, record them as a loss first. The count can't foresee a name that a wine
+would reach only by a later blend, so a mixture that spoils that chance isn't refused.
+
 ## What's proved, and what's tested
 The proofs take the store's and the server's libraries to work as they say. They don't rule out a
 panic, which fails its request and saves nothing.
@@ -89,6 +101,7 @@ Proved for every route, including any that's added later (`State.rules` in src/s
 - A declassification gives its tank the name's rank, and a blend gives the tank that it fills the
   humbler of the two ranks. A pressing keeps its tank's rank, so new wine is moved down if it joins
   any that was, however little. Nothing else moves wine down.
+- A hand's pressing or blend moves neither of its wines down.
 - A pressing takes just the kilograms that it lists from its harvests. Its wine is shared among
   their lots by weight, to within a microliter, and is at most a liter for each kilogram.
 - A blend, a loss or a bottling takes each lot's share of its tank, to within a microliter.
@@ -99,22 +112,25 @@ Proved for every route, including any that's added later (`State.rules` in src/s
   No plot or tank is removed.
 - Every route but `POST /login` and `GET /healthz` asks for a signed-in caller.
 
-Proved of the functions that the routes call (src/cellar.stet):
+Proved of the functions that the routes call (src/cellar.stet and src/mixing.stet):
 - A tank is reported to qualify for a name exactly when it meets the name's terms.
 - Any number of bottles up to the one that's reported is accepted, and no more, if nothing has
   changed since. That's the most for which there's wine and each lot's share has allowance left.
   This is about one run: split into several, the last bottle may be refused. A count that's over
   NOTES.md's limit for one request has to be split.
 - A pressing, a blend, a loss or a declassification is accepted exactly when its tanks and name
-  exist, there's enough wine or grapes, a blend has two tanks, and the name's rank is no better.
+  exist, there's enough wine or grapes, a blend has two tanks, the name's rank is no better, and a
+  pressing or a blend then passes the check on mixing.
 - Each of those, and a bottling, saves a record with the tanks, name and amounts that it was given.
+- The check on mixing refuses just what the table above says. Wine that's poured onto other wine
+  unconfirmed leaves every name within a 750 ml bottle of what either allowed alone.
 
 Checked at every change, and not proved: only the owner sets plots and names or declassifies, and
 only someone with an account records anything.
 
 Only tested:
 - That a route passes on what the request says, and that its reply shows what was worked out. That
-  includes the balance, the allowance report, and which obstacles or error code a refusal gives.
+  includes the balance, the allowance report, `confirm`, and what a refusal says.
 - That a plot, a name, a harvest or a tank is saved as it was entered, and that a record names the
   person who made it.
 - That a change to a plot or a name is accepted unless it breaks a rule above or lists an unknown

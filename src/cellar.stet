@@ -9,6 +9,7 @@ import ./allowance
 import ./audit
 import ./batch { Batch }
 import ./liters
+import ./mixing { Confirmation }
 import ./names { Name, Rank }
 import ./qualifying { Obstacle }
 import ./records {
@@ -90,10 +91,20 @@ fn find_tank(state: State, id: Str) -> Batch { state.tanks.get(id) else fail unk
 
 fn find_name(state: State, id: Str) -> Name { state.names.get(id) else fail unknown("name") }
 
-fn pour_into(edit state: State, tank_id: Str, poured: Batch) {
-  var tank = find_tank(state, tank_id)
-  tank.add(poured)
-  state.tanks.put(tank_id, tank)
+// This is the only way that wine gets into a tank.
+fn pour_into(edit state: State, tank_id: Str, poured: Batch, confirmed: Confirmation) {
+  claim if succeeds and confirmed is :unconfirmed and has_wine(old state, tank_id, 1) {
+    (old state).tanks.row(tank_id) is some(was)
+      and state.tanks.row(tank_id) is some(now)
+      and mixing.keeps_bottles(old state, was, now)
+      and mixing.keeps_bottles(old state, poured, now)
+  }
+
+  held = find_tank(state, tank_id)
+  var mixed = copy held
+  mixed.add(poured)
+  mixing.check(state, held, poured, mixed, confirmed)
+  state.tanks.put(tank_id, mixed)
 }
 
 fn draw_from(edit state: State, tank_id: Str, volume: Part) -> Batch {
@@ -137,11 +148,14 @@ pub fn press(
   tank_id: Str,
   volume: Part,
   grapes: [Grapes],
+  confirmed: Confirmation,
 ) -> Record {
-  claim succeeds
-    == ((old state).tanks.row(tank_id) is not none
-      and has_grapes(old state, grapes)
-      and volume <= 1_000_000 * grapes.sum(used => used.kilograms))
+  // Only `mixing.check` can refuse a pressing that's possible, and it comes last.
+  spec is_possible = (old state).tanks.row(tank_id) is not none
+    and has_grapes(old state, grapes)
+    and volume <= 1_000_000 * grapes.sum(used => used.kilograms)
+  claim is_possible == (mixing.check called)
+  claim succeeds == (is_possible and mixing.check(confirmed: confirmed) returned _)
   claim if succeeds {
     is_saved(state, stamp, result)
       and result.tank == tank_id
@@ -175,7 +189,7 @@ pub fn press(
   }
 
   pressed = most.draw(volume)
-  pour_into(edit state, tank_id, Batch(pressed))
+  pour_into(edit state, tank_id, Batch(pressed), confirmed)
   write_down(edit state, stamp, tank_id, pressed, :pressing(Pressing { grapes }))
 }
 
@@ -194,9 +208,19 @@ fn use_grapes(edit harvests: store.Table<Text, Harvest>, grapes: Grapes) -> Lot 
   Lot { plot: harvest.plot, vintage: harvest.vintage }
 }
 
-pub fn blend(edit state: State, stamp: Stamp, from: Str, into: Str, volume: Part) -> Record {
-  claim succeeds
-    == (from != into and has_wine(old state, from, volume) and has_wine(old state, into, 0))
+pub fn blend(
+  edit state: State,
+  stamp: Stamp,
+  from: Str,
+  into: Str,
+  volume: Part,
+  confirmed: Confirmation,
+) -> Record {
+  // Only `mixing.check` can refuse a blend that's possible, and it comes last.
+  spec is_possible =
+    from != into and has_wine(old state, from, volume) and has_wine(old state, into, 0)
+  claim is_possible == (mixing.check called)
+  claim succeeds == (is_possible and mixing.check(confirmed: confirmed) returned _)
   claim if succeeds {
     is_saved(state, stamp, result)
       and result.tank == from
@@ -210,7 +234,7 @@ pub fn blend(edit state: State, stamp: Stamp, from: Str, into: Str, volume: Part
   }
 
   moved = draw_from(edit state, from, volume)
-  pour_into(edit state, into, moved)
+  pour_into(edit state, into, moved, confirmed)
   write_down(edit state, stamp, from, moved.wine, :blend(Blend { into }))
 }
 
@@ -268,7 +292,7 @@ pub data Offer {
 pub Offer is Json
 
 // The wine is fit for the name, there's enough of it, and each lot's share has allowance left.
-spec fn may_bottle(state: State, tank: Batch, name_id: Str, microliters: Int) -> Bool {
+pub spec fn may_bottle(state: State, tank: Batch, name_id: Str, microliters: Int) -> Bool {
   state.names.row(name_id) is some(name)
     and qualifying.is_fit_for(name, state.plots, tank)
     and microliters <= tank.wine.volume

@@ -241,21 +241,37 @@ fn change_terms(
   }
 }
 
-// `work` is a pressing or a blend, which pours this wine into this vat.
+// `work` is a pressing or a blend, which pours this wine into this vat. It's tried with each
+// confirmation, and has to do the same whenever it's accepted.
 fn mix(
   edit state: State,
   edit model: Model,
   vat: Vat,
   poured: ModelVat,
-  work: fn(edit State) fails error.Error,
+  work: fn(edit State, Confirmation) fails error.Error,
 ) {
-  held = copy model.vats[Int(vat)]
-  if refusal_of(edit state, work) is not none { return }
-
-  // Work that's accepted without a word has done neither wine any harm.
-  expect held.liters.is_empty() or held.rank == poured.rank
-  expect model.mixes_well(held, poured, 1.0)
+  (before, held) = (copy state, copy model.vats[Int(vat)])
+  expect refusal_of(edit state, it => work(edit it, :by_owner)) is none
   model.vats[Int(vat)] = held.mixed_with(poured)
+
+  for confirmed in [Confirmation.unconfirmed, Confirmation.by_hand] {
+    var tried = copy before
+    refused = refusal_of(edit tried, it => work(edit it, confirmed))
+    if not held.liters.is_empty() and held.rank != poured.rank {
+      expect refused == if confirmed is :by_hand { "forbidden" } else { "would_move_down" }
+    } else if refused is some(code) {
+      expect code == "costs_bottles" and confirmed is :unconfirmed and not held.liters.is_empty()
+      expect not model.mixes_well(held, poured, -1.0)
+    } else {
+      expect confirmed is :by_hand or model.mixes_well(held, poured, 1.0)
+      expect tried.tanks.all().values() == state.tanks.all().values()
+      expect tried.records.all().values() == state.records.all().values()
+
+      var tx = saved_state.fake_tx("gino", now)
+      saved_state.run_rules(before, tried, edit tx)
+      expect tx.broken_rule is none
+    }
+  }
 }
 
 fn take_step(edit state: State, edit model: Model, made: Stamp, step: Step) {
@@ -274,14 +290,17 @@ fn take_step(edit state: State, edit model: Model, made: Stamp, step: Step) {
       }
 
       if unpressed.any((_, left) => left < 0) {
-        expect refusal_of(edit state, it => { _ = press(edit it, made, vat.name, volume, grapes) })
-          == "not_enough_grapes"
+        refused = refusal_of(edit state, it => {
+          _ = press(edit it, made, vat.name, volume, grapes, :unconfirmed)
+        })
+
+        expect refused == "not_enough_grapes"
         return
       }
 
       model.unpressed = unpressed
-      mix(edit state, edit model, vat, pressed, it => {
-        _ = press(edit it, made, vat.name, volume, grapes)
+      mix(edit state, edit model, vat, pressed, (it, confirmed) => {
+        _ = press(edit it, made, vat.name, volume, grapes, confirmed)
       })
     }
     :pour(vat, eighths) => {
@@ -289,8 +308,8 @@ fn take_step(edit state: State, edit model: Model, made: Stamp, step: Step) {
       if milliliters == 0 { return }
       rank = model.vats[Int(vat)].rank
       moved = ModelVat { liters: model.vats[Int(vat)].remove(milliliters), rank }
-      mix(edit state, edit model, other, moved, it => {
-        _ = blend(edit it, made, vat.name, other.name, milliliters * 1_000)
+      mix(edit state, edit model, other, moved, (it, confirmed) => {
+        _ = blend(edit it, made, vat.name, other.name, milliliters * 1_000, confirmed)
       })
     }
     :spill(vat, eighths) => {

@@ -1,7 +1,8 @@
+import tasks
 import server/scenarios
 import ./scene {
-  blend, bottle, brunello_winery, cellar_book, crop, declassify, log_in, offered, press, refusal,
-  with_server,
+  blend, bottle, brunello_winery, cellar_book, crop, declassify, fill, hire, log_in, offered, press,
+  refusal, with_server,
 }
 
 with scenarios
@@ -28,7 +29,7 @@ test "dregs whose allowance is spent don't take the next wine's name" {
   })
 }
 
-test "declassified dregs don't move the next wine down" {
+test "declassified dregs move the next wine down only if the owner confirms it" {
   with_server(() => {
     (hand, owner) = (brunello_winery(), log_in("owner"))
     _ = press(hand, "t1", "7000", crop(hand, "alta", 2025))
@@ -45,7 +46,12 @@ test "declassified dregs don't move the next wine down" {
           + "Mixing them moves the better one down, which only the owner can confirm."
     }
 
+    expect press(hand, "t1", "5000", alta, confirm: true).status() == 403
     expect cellar_book(hand) == book
+
+    expect press(owner, "t1", "5000", alta, confirm: true).status() == 201
+    expect hand.get("/tanks/t1").int_at("best_rank") == 5
+    expect offered(hand, "t1", "brunello") == 0 and offered(hand, "t1", "toscana") == 6_667
   })
 }
 
@@ -64,5 +70,75 @@ test "topping up from the wrong tank is refused, if it costs either wine more th
     expect refusal(poured) == "409 costs_bottles"
     expect poured.contains(" 2 bottles of brunello alone, but the mixture would allow 0.")
     expect blend(hand, "t1", "t2", 1).status() == 201
+  })
+}
+
+test "a hand may confirm a mixture that costs bottles" {
+  with_server(() => {
+    hand = brunello_winery()
+    expect scene.set_plot(log_in("owner"), "alta", "sangiovese", "1.0003").status() == 200
+    _ = press(hand, "t1", "7000", crop(hand, "alta", 2025))
+    _ = bottle(hand, "t1", "brunello", 7_202)
+    _ = bottle(hand, "t1", "toscana", 2_131)
+    grapes = crop(hand, "alta", 2026)
+
+    refused = press(hand, "t1", "5000", grapes)
+    expect refusal(refused) == "409 costs_bottles"
+    expect refused.contains("6666 bottles of brunello alone, but the mixture would allow 3200.")
+    expect press(hand, "t1", "5000", grapes, confirm: true).status() == 201
+    expect offered(hand, "t1", "brunello") == 3_200
+  })
+}
+
+test "mixing that costs nothing needs no confirmation" {
+  with_server(() => {
+    hand = brunello_winery()
+    for liters in ["5000", "2000"] {
+      expect press(hand, "t1", liters, crop(hand, "alta", 2026)).status() == 201
+    }
+
+    expect offered(hand, "t1", "brunello") == 7_200
+    _ = declassify(log_in("owner"), "t1", "toscana")
+    for liters in [3_000, 1_000] { expect blend(hand, "t1", "t2", liters).status() == 201 }
+    expect hand.get("/tanks/t2").int_at("best_rank") == 5
+  })
+}
+
+test "only the owner blends wines of different ranks, whichever is poured, and even all of it" {
+  ((from, into), liters) = (each(("t1", "t2"), ("t2", "t1")), each(1, 100))
+  with_server(() => {
+    (hand, owner) = (brunello_winery(), log_in("owner"))
+    for tank in ["t1", "t2"] { fill(hand, tank, "alta", 100) }
+    _ = declassify(owner, "t1", "toscana")
+    expect refusal(blend(owner, from, into, liters)) == "409 would_move_down"
+    expect refusal(blend(hand, from, into, 101, confirm: true)) == "409 not_enough_wine"
+    expect blend(hand, from, into, liters, confirm: true).status() == 403
+    expect blend(owner, from, into, liters, confirm: true).status() == 201
+    expect hand.get("/tanks/{into}").int_at("best_rank") == 5
+  })
+}
+
+test "a refusal gives the best of the names that would lose bottles, and breaks a tie by id" {
+  with_server(() => {
+    (hand, owner) = (brunello_winery(), log_in("owner"))
+    for (name, rank) in [("c", 2), ("a", 3), ("b", 2)] {
+      terms = "\{\"rank\":{rank},\"plots\":[\"bassa\"],\"liters_per_hectare\":null}"
+      expect owner.put("/names/{name}", terms).status() == 200
+    }
+
+    fill(hand, "t1", "bassa", 75)
+    expect press(hand, "t1", "1", crop(hand, "alta", 2026)).contains("100 bottles of b alone")
+  })
+}
+
+test "when two hands press different wines into one empty tank at once, the second is refused" {
+  with_server(() => {
+    hands = [brunello_winery(), hire("pia")]
+    grapes = ["alta", "bassa"].map(plot => crop(hands[0], plot, 2026))
+    replies = simulate(only: [], () => {
+      tasks.map_index(2, i => refusal(press(hands[i], "t1", "5000", grapes[i])))
+    })
+
+    expect replies.sorted() == ["409 costs_bottles", "accepted"]
   })
 }

@@ -5,14 +5,20 @@ import server/http { Created, Reply, Request, Response, SignedIn, Staff }
 import server/verbs { Verbs }
 import ./cellar
 import ./liters { Amount, Liters, LotView }
+import ./mixing
 import ./paging
 import ./records { BottleCount, BottleSize, Bottling, Event, Grapes, Record }
 import ./state { database }
 import ./vineyard { Id }
 
 pub fn add_routes(edit router: http.Router<Text>) {
-  router.write("POST /pressings", post_pressing)
-  router.write("POST /blends", post_blend)
+  // These count three wines' bottles under every name, which for a tank of 10,000 lots comes close
+  // to the second that a change usually gets.
+  router.with(http.Options { cpu: 5s }, group => {
+    group.write("POST /pressings", post_pressing)
+    group.write("POST /blends", post_blend)
+  })
+
   router.write("POST /losses", post_loss)
   router.write("POST /declassifications", post_declassification)
   router.write("POST /bottlings", post_bottling)
@@ -52,21 +58,24 @@ fn list_records(_: SignedIn<Text>, request: Request, wanted: paging.Wanted) -> R
   }))
 }
 
-data NewPressing is Json { tank: Id, liters: Amount, grapes: List<Grapes> }
+data NewPressing is Json { tank: Id, liters: Amount, grapes: List<Grapes>, confirm: Bool = false }
 
 fn post_pressing(caller: SignedIn<Text>, request: Request, new: NewPressing) -> Response {
   database.write(request, caller, (state, tx) => {
     stamp = cellar.stamp(edit tx)
-    created(stamp, cellar.press(edit state, stamp, new.tank, new.liters.units, new.grapes))
+    confirmed = mixing.confirmation(tx, new.confirm)
+    record = cellar.press(edit state, stamp, new.tank, new.liters.units, new.grapes, confirmed)
+    created(stamp, record)
   })
 }
 
-data NewBlend is Json { tank: Id, into: Id, liters: Amount }
+data NewBlend is Json { tank: Id, into: Id, liters: Amount, confirm: Bool = false }
 
 fn post_blend(caller: SignedIn<Text>, request: Request, new: NewBlend) -> Response {
   database.write(request, caller, (state, tx) => {
     stamp = cellar.stamp(edit tx)
-    created(stamp, cellar.blend(edit state, stamp, new.tank, new.into, new.liters.units))
+    confirmed = mixing.confirmation(tx, new.confirm)
+    created(stamp, cellar.blend(edit state, stamp, new.tank, new.into, new.liters.units, confirmed))
   })
 }
 

@@ -2,8 +2,8 @@ import json
 import tasks
 import server/scenarios
 import ./scene {
-  add_tank, blend, bottle, cellar_book, declassify, fill, harvest, hire, log_in, lose, new_winery, press,
-  set_plot, with_server,
+  add_tank, blend, bottle, cellar_book, declassify, fill, harvest, hire, log_in, lose, new_winery,
+  press, set_plot, with_server,
 }
 
 with scenarios
@@ -54,7 +54,7 @@ test "blends and losses carry each plot's share" {
     hand = new_winery()
     fill(hand, "a", "alta", 900)
     fill(hand, "b", "bassa", 400, vintage: 2025)
-    expect blend(hand, "b", "a", 100).text_at("into") == "a"
+    expect blend(hand, "b", "a", 100, confirm: true).text_at("into") == "a"
     expect hand.get("/tanks/b").json_at("liters") == "300.000000"
 
     expect lose(hand, "a", 50).json_at("lots")
@@ -212,10 +212,10 @@ test "wine that's moved down stays down, and takes with it what it's blended int
     expect declassify(owner, "a", "rosso").text_at("name") == "rosso"
     expect declassify(owner, "a", "riserva").text_at("error") == "moved_down"
 
-    fill(hand, "a", "alta", 9_000)
+    fill(owner, "a", "alta", 9_000, confirm: true)
     expect hand.get("/tanks/a").int_at("best_rank") == 2
     expect hand.get("/tanks/b").int_at("best_rank") == 1
-    _ = blend(hand, "a", "b", 1)
+    _ = blend(owner, "a", "b", 1, confirm: true)
     expect hand.get("/tanks/b").int_at("best_rank") == 2
   })
 }
@@ -270,11 +270,11 @@ test "wine that misses a blend or vintage requirement is bottled only once it's 
       + `"blend":[{"varieties":["merlot"],"max_percent":20}],"min_vintage_percent":85}`
     expect owner.put("/names/vigna", terms).status() == 200
     fill(hand, "a", "bassa", 15, vintage: 2025)
-    fill(hand, "a", "alta", 59)
+    fill(hand, "a", "alta", 59, confirm: true)
     expect bottle(hand, "a", "vigna", 1).text_at("error") == "blend"
     fill(hand, "a", "alta", 1)
     expect bottle(hand, "a", "vigna", 1).text_at("error") == "mixed_vintages"
-    fill(hand, "a", "alta", 25)
+    fill(hand, "a", "alta", 25, confirm: true)
     expect bottle(hand, "a", "vigna", 1).status() == 201
   })
 }

@@ -19,7 +19,7 @@ test "the report lists the names best first, with all that stands in the way of 
 
     fill(hand, "b", "bassa", 100, vintage: 2025)
     _ = declassify(owner, "b", "rosso")
-    _ = blend(hand, "b", "a", 100)
+    _ = blend(owner, "b", "a", 100, confirm: true)
     report = hand.get("/tanks/a/names")
     expect report.text_at("names.2.name") == "rosso"
     expect report.json_at("names.2.qualifies") == "true"
@@ -43,7 +43,7 @@ test "the report counts the whole bottles that each name allows" {
     expect hand.get("/tanks/a/names?bottle_ml=1500").int_at("names.0.bottles") == 3_600
     expect hand.get("/tanks/a/names?bottle_ml=0").status() == 400
 
-    fill(hand, "a", "bassa", 1)
+    fill(hand, "a", "bassa", 1, confirm: true)
     expect hand.get("/tanks/a/names").int_at("names.0.bottles") == 0
   })
 }
@@ -68,7 +68,7 @@ test "the balance shows where each lot's liters are" {
     hand = new_winery()
     fill(hand, "b", "bassa", 300)
     fill(hand, "a", "alta", 800)
-    _ = blend(hand, "b", "a", 200)
+    _ = blend(hand, "b", "a", 200, confirm: true)
     _ = lose(hand, "a", 50)
     _ = bottle(hand, "a", "rosso", 400)
 

@@ -21,6 +21,11 @@ pub fn hire(name: Str) -> TestClient {
   log_in(name)
 }
 
+// Adds `confirm` to a body if it's true, and otherwise leaves it out.
+fn with_confirm(body: Str, confirm: Bool) -> Text {
+  if confirm { `{"confirm":true,` + body[1..] } else { body }
+}
+
 pub fn set_plot(client: TestClient, id: Str, variety: Str, hectares: Str) -> Reply {
   client.put("/plots/{id}", "\{\"variety\":\"{variety}\",\"hectares\":{hectares}}")
 }
@@ -35,20 +40,40 @@ pub fn add_tank(client: TestClient, id: Str) -> Reply {
 }
 
 // Each of `grapes` is a harvest's id and the kilograms to press from it.
-pub fn press(client: TestClient, tank: Str, liters: Str, grapes: [(Text, Int)]) -> Reply {
+pub fn press(
+  client: TestClient,
+  tank: Str,
+  liters: Str,
+  grapes: [(Text, Int)],
+  confirm: Bool = false,
+) -> Reply {
   listed = grapes.map(((id, weight)) => "\{\"harvest\":\"{id}\",\"kilograms\":{weight}}").join(",")
-  client.post("/pressings", "\{\"tank\":\"{tank}\",\"liters\":{liters},\"grapes\":[{listed}]}")
+  body = "\{\"tank\":\"{tank}\",\"liters\":{liters},\"grapes\":[{listed}]}"
+  client.post("/pressings", with_confirm(body, confirm))
 }
 
 // Harvests and presses this much of one plot's wine.
-pub fn fill(client: TestClient, tank: Str, plot: Str, liters: Int, vintage: Int = 2026) {
+pub fn fill(
+  client: TestClient,
+  tank: Str,
+  plot: Str,
+  liters: Int,
+  vintage: Int = 2026,
+  confirm: Bool = false,
+) {
   grapes = harvest(client, plot, vintage, 2 * liters).text_at("id")
-  expect press(client, tank, "{liters}", [(grapes, 2 * liters)]).status() == 201
+  expect press(client, tank, "{liters}", [(grapes, 2 * liters)], confirm).status() == 201
 }
 
-pub fn blend(client: TestClient, tank: Str, into: Str, liters: Int) -> Reply {
+pub fn blend(
+  client: TestClient,
+  tank: Str,
+  into: Str,
+  liters: Int,
+  confirm: Bool = false,
+) -> Reply {
   body = json.object().put("tank", tank).put("into", into).put("liters", liters)
-  client.post("/blends", body.finish())
+  client.post("/blends", with_confirm(body.finish(), confirm))
 }
 
 pub fn lose(client: TestClient, tank: Str, liters: Int, reason: Str = "lees") -> Reply {

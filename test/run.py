@@ -69,8 +69,13 @@ def press_everything(server):
 
 
 def work_the_cellar(server):
+    # The second of these weighs two wines of 10,000 lots, and their mixture, under every name.
+    blend = {"tank": "a", "into": "b", "liters": 1_000_001}
+    for _ in range(2):
+        server.call("POST", "/blends", blend, 201)
+
     for name in NAMES:
-        server.call("POST", "/blends", {"tank": "a", "into": "b", "liters": 1_000_001}, 201)
+        server.call("POST", "/blends", blend | {"confirm": True}, 201)
         server.call("POST", "/losses", {"tank": "b", "liters": 0.001, "reason": "x" * 2000}, 201)
         server.call("POST", "/declassifications", {"tank": "b", "name": name}, 201)
         server.call("POST", "/bottlings", {"tank": "b", "name": name, "bottles": 1_000}, 201)
