@@ -1,5 +1,5 @@
 import server/scenarios { anonymous }
-import ./scene { log_in, set_plot, with_server }
+import ./scene { brunello_winery, crop, log_in, offered, press, refusal, set_plot, with_server }
 
 with scenarios
 
@@ -32,5 +32,21 @@ test "plots are listed a page at a time" {
     expect first.int_at("items.size") == 2 and first.text_at("items.0.id") == "a"
     expect owner.get("/plots?from={first.text_at("next")}").body
       == `{"items":[{"id":"c","variety":"merlot","hectares":1.0000}],"next":null}`
+  })
+}
+
+test "a harvested plot isn't resized or replanted under its wine" {
+  with_server(() => {
+    (hand, owner) = (brunello_winery(), log_in("owner"))
+    _ = press(hand, "t1", "7000", crop(hand, "alta", 2025))
+    expect set_plot(owner, "alta", "sangiovese", "1").status() == 200
+
+    for (variety, hectares) in [("sangiovese", "1.5"), ("merlot", "1")] {
+      refused = set_plot(owner, "alta", variety, hectares)
+      expect offered(hand, "t1", "brunello") == 7_200
+      expect refusal(refused) == "409 plot_harvested"
+      expect refused.text_at("message")
+        == "Enter a replanted or resized plot as a new one, or confirm that you're correcting a typo."
+    }
   })
 }
