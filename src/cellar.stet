@@ -37,6 +37,16 @@ fn already_bottled() -> error.Error {
 }
 
 pub fn set_plot(edit state: State, id: Str, plot: Plot) {
+  // Every harvest's plot stays as it was.
+  claim if succeeds {
+    every harvest_id: Text {
+      if state.harvests.row(harvest_id) is some(harvest)
+          and (old state).plots.row(harvest.plot) is some(was) {
+        state.plots.row(harvest.plot) == was
+      }
+    }
+  }
+
   state.plots.put(id, plot)
   if not state.is_within_every_allowance() { fail already_bottled() }
 }
