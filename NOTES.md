@@ -17,10 +17,6 @@
    one is accepted, so that old stock can be entered, and each has a full allowance. So a surplus
    that's entered under an unused year, or under the new one in January, gets the best name. The
    alternative is for the owner to open and close each vintage.
-6. **Should changing a plot change wine that's already made?** Here it does, so that a typo can be
-   put right. But if a replanted plot is changed from merlot to sangiovese, its merlot that's still
-   in a tank qualifies as sangiovese, and more hectares raise past vintages' allowances. The
-   alternative is to keep each vintage's variety and hectares as they were at its harvest.
 7. **Should a blend requirement be allowed to list a variety that no plot grows?** Here it may, as a
    regulation does. So a limit on a misspelled "merlo" limits nothing, and pure merlot passes it.
    The alternative is to refuse varieties that the owner hasn't entered.
@@ -49,10 +45,11 @@
 9. Only the owner moves wine down, whether by declassifying, blending or pressing.
 10. Unless someone confirms it, mixing never leaves a name more than one bottle below what either
     wine allowed alone.
+11. Unless the owner confirms it, a harvested plot never changes.
 
 ## Other rules
-- Changing a plot or a name applies to every vintage, past ones included. So enter a plot that's
-  replanted or resized as a new plot, and put one year's limit in `vintage_limits`.
+- Changing a name applies to every vintage, past ones included. So put one year's limit in
+  `vintage_limits`.
 - Putting a name replaces all of its terms, so an optional one that's left out is lifted.
 - A change to a plot or a name is refused if more has been bottled than it would allow. Past
   bottlings aren't judged again by a new variety or blend requirement.

@@ -44,7 +44,7 @@ All but `POST /login` and `GET /healthz` need the bearer token. Those marked * a
 | `POST /login`, `POST /logout` | Logging in takes `name` and `password`, and returns a `token` |
 | `POST /password` | `password`, `new_password` |
 | `POST /hands`*, `GET /hands`*, `DELETE /hands/:id`* | Adding a cellar hand takes `name` and `password` |
-| `PUT /plots/:id`* | `variety`, `hectares` |
+| `PUT /plots/:id`* | `variety`, `hectares`. May take `confirm` |
 | `PUT /names/:id`* | A name's terms, as below |
 | `POST /tanks` | `id` |
 | `POST /harvests` | `plot`, `vintage`, `kilograms` |
@@ -85,6 +85,11 @@ wrong with it, it's still refused in these cases, unless it has `"confirm": true
 If dregs are the cause, record them as a loss first. The count can't foresee a name that a wine
 would reach only by a later blend, so a mixture that spoils that chance isn't refused.
 
+### Changing a plot
+Once a plot has any harvest, a change to its hectares or variety gets 409 `plot_harvested`. Enter a
+replanted or resized plot as a new one. To correct a typo, send `"confirm": true`, and the change
+applies to every vintage. `already_bottled` comes first, and can't be confirmed away.
+
 ## What's proved, and what's tested
 The proofs take the store's and the server's libraries to work as they say. They don't rule out a
 panic, which fails its request and saves nothing.
@@ -124,6 +129,7 @@ Proved of the functions that the routes call (src/cellar.stet and src/mixing.ste
 - Each of those, and a bottling, saves a record with the tanks, name and amounts that it was given.
 - The check on mixing refuses just what the table above says. Wine that's poured onto other wine
   unconfirmed leaves every name within a 750 ml bottle of what either allowed alone.
+- Setting a plot, unconfirmed, never changes one that has a harvest.
 
 Checked at every change, and not proved: only the owner sets plots and names or declassifies, and
 only someone with an account records anything.

@@ -36,9 +36,9 @@ fn already_bottled() -> error.Error {
   error.conflict("More has been bottled than that would allow.", code: "already_bottled")
 }
 
-pub fn set_plot(edit state: State, id: Str, plot: Plot) {
-  // Every harvest's plot stays as it was.
-  claim if succeeds {
+pub fn set_plot(edit state: State, id: Str, plot: Plot, is_confirmed: Bool = false) {
+  // Unless the owner confirms a correction, every harvest's plot stays as it was.
+  claim if succeeds and not is_confirmed {
     every harvest_id: Text {
       if state.harvests.row(harvest_id) is some(harvest)
           and (old state).plots.row(harvest.plot) is some(was) {
@@ -47,8 +47,20 @@ pub fn set_plot(edit state: State, id: Str, plot: Plot) {
     }
   }
 
+  is_change = state.plots.get(id) is some(earlier) and earlier != plot
   state.plots.put(id, plot)
   if not state.is_within_every_allowance() { fail already_bottled() }
+
+  if is_change and not is_confirmed and is_harvested(state, id) {
+    fail error.conflict(
+      "Enter a replanted or resized plot as a new one, or confirm that you're correcting a typo.",
+      code: "plot_harvested",
+    )
+  }
+}
+
+fn is_harvested(state: State, plot_id: Str) -> Bool {
+  state.harvests.all().values().any(harvest => harvest.plot == plot_id)
 }
 
 pub fn set_name(edit state: State, id: Str, name: Name) {

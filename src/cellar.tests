@@ -344,8 +344,13 @@ fn take_step(edit state: State, edit model: Model, made: Stamp, step: Step) {
     :set_land(field, land) => {
       var proposed = copy model
       proposed.lands[field] = land
+
+      // Every field has been harvested.
+      refused = refusal_of(edit state, it => set_plot(edit it, field.name, plot_of(land)))
+      expect (refused is none) == (land == model.lands[field])
+
       change_terms(edit state, edit model, proposed, it => {
-        set_plot(edit it, field.name, plot_of(land))
+        set_plot(edit it, field.name, plot_of(land), is_confirmed: true)
       })
     }
     :set_terms(label, terms) => {

@@ -12,7 +12,7 @@ pub fn add_routes(edit router: http.Router<Text>) {
   router.read("GET /plots", list_plots)
 }
 
-data PlotBody is Json { variety: Id, hectares: Area }
+data PlotBody is Json { variety: Id, hectares: Area, confirm: Bool = false }
 data PlotView is Json { id: Text, variety: Text, hectares: Area }
 
 fn view(id: Str, plot: Plot) -> PlotView {
@@ -22,7 +22,7 @@ fn view(id: Str, plot: Plot) -> PlotView {
 fn put_plot(owner: Staff<Text>, request: Request, id: Id, body: PlotBody) -> Response {
   plot = Plot { variety: body.variety, hectares: body.hectares }
   database.write(request, owner, (state, _) => {
-    cellar.set_plot(edit state, id, plot)
+    cellar.set_plot(edit state, id, plot, is_confirmed: body.confirm)
     http.json_of(200, view(id, plot))
   })
 }

@@ -1,5 +1,7 @@
 import server/scenarios { anonymous }
-import ./scene { brunello_winery, crop, log_in, offered, press, refusal, set_plot, with_server }
+import ./scene {
+  bottle, brunello_winery, crop, log_in, offered, press, refusal, set_plot, with_server,
+}
 
 with scenarios
 
@@ -35,7 +37,7 @@ test "plots are listed a page at a time" {
   })
 }
 
-test "a harvested plot isn't resized or replanted under its wine" {
+test "a harvested plot isn't resized or replanted under its wine, unless that's confirmed" {
   with_server(() => {
     (hand, owner) = (brunello_winery(), log_in("owner"))
     _ = press(hand, "t1", "7000", crop(hand, "alta", 2025))
@@ -48,5 +50,25 @@ test "a harvested plot isn't resized or replanted under its wine" {
       expect refused.text_at("message")
         == "Enter a replanted or resized plot as a new one, or confirm that you're correcting a typo."
     }
+
+    expect set_plot(owner, "alta", "sangiovese", "1.1", confirm: true).status() == 200
+    expect offered(hand, "t1", "brunello") == 7_920
+    expect bottle(hand, "t1", "brunello", 7_920).status() == 201
+    for confirm in [false, true] {
+      expect refusal(set_plot(owner, "alta", "sangiovese", "1", confirm)) == "409 already_bottled"
+    }
+  })
+}
+
+test "a plot changes freely until its own first harvest, pressed or not" {
+  with_server(() => {
+    (hand, owner) = (brunello_winery(), log_in("owner"))
+    _ = crop(hand, "alta", 2025)
+    expect set_plot(owner, "bassa", "cabernet", "2").status() == 200
+
+    _ = crop(hand, "bassa", 2025)
+    expect set_plot(owner, "bassa", "cabernet", "2.0000").status() == 200
+    expect refusal(set_plot(owner, "bassa", "cabernet", "1.9999")) == "409 plot_harvested"
+    expect set_plot(hand, "bassa", "cabernet", "1.9999", confirm: true).status() == 403
   })
 }

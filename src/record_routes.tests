@@ -332,7 +332,7 @@ test "the owner can't lower an allowance below what's been bottled" {
       expect owner.put("/names/riserva", `{"rank":1,` + terms).text_at("error") == "already_bottled"
     }
 
-    expect set_plot(owner, "alta", "sangiovese", "0.5").status() == 200
+    expect set_plot(owner, "alta", "sangiovese", "0.5", confirm: true).status() == 200
   })
 }
 

@@ -26,8 +26,15 @@ fn with_confirm(body: Str, confirm: Bool) -> Text {
   if confirm { `{"confirm":true,` + body[1..] } else { body }
 }
 
-pub fn set_plot(client: TestClient, id: Str, variety: Str, hectares: Str) -> Reply {
-  client.put("/plots/{id}", "\{\"variety\":\"{variety}\",\"hectares\":{hectares}}")
+pub fn set_plot(
+  client: TestClient,
+  id: Str,
+  variety: Str,
+  hectares: Str,
+  confirm: Bool = false,
+) -> Reply {
+  body = "\{\"variety\":\"{variety}\",\"hectares\":{hectares}}"
+  client.put("/plots/{id}", with_confirm(body, confirm))
 }
 
 pub fn harvest(client: TestClient, plot: Str, vintage: Int, kilograms: Int) -> Reply {

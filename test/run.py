@@ -85,8 +85,10 @@ def work_the_cellar(server):
     server.call("POST", "/bottlings", bottling | {"bottle_ml": 750}, 201)
 
     # A correction has to look at all that's been bottled.
-    server.call("PUT", f"/plots/{PLOTS[0]}", {"variety": "grape-0", "hectares": 0.0001}, 409)
-    server.call("PUT", f"/plots/{PLOTS[0]}", {"variety": "grape-0", "hectares": 99_999})
+    path, plot = f"/plots/{PLOTS[0]}", {"variety": "grape-0", "hectares": 99_999}
+    assert server.call("PUT", path, plot | {"hectares": 0.0001}, 409)["error"] == "already_bottled"
+    assert server.call("PUT", path, plot, 409)["error"] == "plot_harvested"
+    server.call("PUT", path, plot | {"confirm": True})
 
 
 with Server() as server:
