@@ -37,3 +37,24 @@ test "a hand replaces the password that the owner chose" {
     expect renewed.get("/plots").status() == 401
   })
 }
+
+fn restart_as(name: Str) {
+  scenarios.start(["OWNER_NAME={name}", "OWNER_PASSWORD={name} password"])
+}
+
+test "a new owner shuts the old one out, and no later start undoes that" {
+  with_server(() => {
+    (hand, first) = (scene.brunello_winery(), scene.log_in("owner"))
+    _ = scene.press(first, "t1", "7000", scene.crop(first, "alta", 2025))
+
+    // An empty setting is the same as none.
+    for i, name in ["second", "", "gino", "owner"] {
+      restart_as(name)
+      expect first.get("/tanks").status() == 401
+      expect anonymous().post("/login", login_of("owner")).status() == 401
+      expect set_plot(scene.log_in("second"), "new-{i}", "merlot", "1").status() == 200
+      expect set_plot(hand, "other", "merlot", "1").status() == 403
+      expect hand.get("/records").text_at("items.0.recorded_by") == "owner"
+    }
+  })
+}
