@@ -1,4 +1,4 @@
-import server/scenarios { anonymous }
+import server/scenarios { TestClient, anonymous }
 import ./scene { hire, login_of, set_plot, with_server }
 
 with scenarios
@@ -57,4 +57,110 @@ test "a new owner shuts the old one out, and no later start undoes that" {
       expect hand.get("/records").text_at("items.0.recorded_by") == "owner"
     }
   })
+}
+
+type Person = owner | second | third | gino
+
+type Step =
+  | start_as(Person)
+  | start_in_capitals(Person)
+  | start_with_short_password(Person)
+  | start_unset
+  | hire_or_remove(Person)
+
+type Steps = List<Step> where it.size <= 8
+
+// Who should have access, and the sessions to try it with.
+data People {
+  owner: Person,
+  hands: Set<Person>,
+  replaced: Set<Person> = Set(),
+  sessions: Map<Person, TestClient>,
+  ended_sessions: List<TestClient> = [],
+}
+
+fn People.name_owner(edit self, named: Person) {
+  if named == @owner or @hands.has(named) or @replaced.has(named) { return }
+  @replaced.add(@owner)
+  @ended_sessions.push(@sessions[@owner])
+  @owner = named
+  @sessions[named] = scene.log_in(named.name)
+}
+
+fn People.take_step(edit self, step: Step) {
+  if step is not :hire_or_remove(_) { scenarios.power_loss() }
+  match step {
+    :start_as(person) => {
+      restart_as(person.name)
+      @name_owner(person)
+    }
+    :start_in_capitals(person) => {
+      scenarios.start([
+        "OWNER_NAME={person.name.upper_ascii()}",
+        "OWNER_PASSWORD={person.name} password",
+      ])
+      @name_owner(person)
+    }
+    :start_with_short_password(person) =>
+      scenarios.start(["OWNER_NAME={person.name}", "OWNER_PASSWORD=x"])
+    :start_unset => restart_as("")
+    :hire_or_remove(person) => {
+      owner = copy @sessions[@owner]
+      if @hands.has(person) {
+        id = anonymous().post("/login", login_of(person.name)).text_at("id")
+        expect owner.delete("/hands/{id}").status() == 204
+        _ = @hands.swap_remove(person)
+        @ended_sessions.push(@sessions[person])
+      } else if person != @owner {
+        expect owner.post("/hands", login_of(person.name)).status() == 201
+        @hands.add(person)
+        @sessions[person] = scene.log_in(person.name)
+      }
+    }
+  }
+}
+
+fn People.check_access(self) {
+  expect @sessions[@owner].get("/hands").int_at("items.size") == @hands.size
+  for hand in @hands { expect @sessions[hand].get("/hands").status() == 403 }
+  for session in @ended_sessions { expect session.get("/tanks").status() == 401 }
+  for person in Person.all {
+    status = anonymous().post("/login", login_of(person.name)).status()
+    expect status == if person == @owner or @hands.has(person) { 200 } else { 401 }
+  }
+}
+
+fn run(steps: [Step]) {
+  with_server(() => {
+    sessions = Map.of_pairs([(Person.owner, scene.log_in("owner")), (Person.gino, hire("gino"))])
+    var people = People { owner: :owner, hands: Set.of([Person.gino]), sessions }
+    for step in steps {
+      people.take_step(step)
+      people.check_access()
+    }
+  })
+}
+
+test "after any starts, the one owner is the last working one who was named" (steps: Steps) {
+  set_time_limit(5m)
+  run(steps)
+}
+
+test "a replaced owner's name can go to a hand, but never to an owner again" {
+  run([
+    :start_as(:second),
+    :start_in_capitals(:owner),
+    :hire_or_remove(:owner),
+    :start_as(:owner),
+    :hire_or_remove(:owner),
+    :start_as(:owner),
+  ])
+}
+
+test "a name that gave no owner at one start can give one later" {
+  run([:start_with_short_password(:second), :start_as(:second)])
+}
+
+test "a removed hand's name can give a new owner" {
+  run([:start_as(:gino), :hire_or_remove(:gino), :start_as(:gino)])
 }
