@@ -25,10 +25,6 @@
    several runs may lose a bottle: 6,000 and 1,000 liters from two plots are told 8,400, but after
    151 only 8,248 are left. Ruling that out for every blend would mean drawing from the tank less
    evenly, or letting a lot pass its allowance by some microliters.
-9. **Should a new owner's account replace the old one?** Here it doesn't. Starting the server with a
-   new `OWNER_NAME` leaves the old account and its sessions with full rights, and no route lists or
-   removes it. So whoever steals and changes an owner's password can't be shut out. The alternative
-   is to disable every owner but the one who's named at the start.
 
 ## What must always hold
 1. I never bottle more under a name than each plot's hectares and that vintage's limit allow.
@@ -46,6 +42,8 @@
 10. Unless someone confirms it, mixing never leaves a name more than one bottle below what either
     wine allowed alone.
 11. Unless the owner confirms it, a harvested plot never changes.
+12. A replaced owner can see and do nothing, and no start leaves a winery that had an owner without
+    one.
 
 ## Other rules
 - Changing a name applies to every vintage, past ones included. So put one year's limit in
@@ -74,7 +72,9 @@
   fewer bottles than the first report said, but never more of a lot than its allowance.
 - A name's requirements are judged on the tank, and not on a bottling record's rounded lots.
 - A removed hand's records keep their name. A hand who forgets their password is removed and added
-  again. An owner who does starts the server with a new `OWNER_NAME`, which adds another owner.
+  again.
+- `OWNER_NAME` ignores case. A hand's name that's tried there can't later become an owner's, even
+  once that hand is removed. A replaced owner's name may be given to a new hand.
 - A write that reuses an `Idempotency-Key` gets the first reply, or 409 `key_reused` if it's a
   different request. A hand who's removed and added again has a new account, without the old keys.
 - A request may have 64 KiB. It may give up to 10,000,000 liters, kilograms or bottles, 100,000

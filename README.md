@@ -14,6 +14,13 @@ still allows. NOTES.md has the open questions and the finer rules.
 It listens on `HOST` and `PORT` (127.0.0.1:8080), and keeps its data in the folder `DATA` (data).
 The owner's account is made at the first start. Once it's deployed, list its host names in `HOSTS`.
 
+To replace the owner, as after a lost or stolen password, start with a new `OWNER_NAME` and
+`OWNER_PASSWORD`. A start never changes an existing account's password. Whenever the name gives a
+working owner, every other owner is shut out for good before any request is served. Their records
+keep their name. Hands are untouched, so look in `GET /hands` for any that a thief added. If the name
+is unset or gives no working owner, as with a hand's name, a replaced owner's or a password that's
+refused, nobody is shut out or let back in. So check that the new owner can log in.
+
 This presses 7,000 liters from a hectare that may give 5,400 under its best name:
 
 ```sh
@@ -142,6 +149,7 @@ Only tested:
 - That a change to a plot or a name is accepted unless it breaks a rule above or lists an unknown
   plot.
 - Logging in and out, which routes are the owner's, and that a removed hand is shut out.
+- That a replaced owner is shut out for good, and that no start leaves the winery without an owner.
 - People who work at the same time, and that a retry is recorded once, even after a crash, a disk
   fault or years of delay.
 - The built server, with 10,000 lots in one tank and 30 names.

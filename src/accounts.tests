@@ -1,4 +1,6 @@
+import server/saved_state
 import server/scenarios { TestClient, anonymous }
+import ./main
 import ./scene { hire, login_of, set_plot, with_server }
 
 with scenarios
@@ -74,14 +76,16 @@ type Steps = List<Step> where it.size <= 8
 data People {
   owner: Person,
   hands: Set<Person>,
-  replaced: Set<Person> = Set(),
+  used_names: Set<Person> = Set.of([Person.owner]),
   sessions: Map<Person, TestClient>,
   ended_sessions: List<TestClient> = [],
 }
 
 fn People.name_owner(edit self, named: Person) {
-  if named == @owner or @hands.has(named) or @replaced.has(named) { return }
-  @replaced.add(@owner)
+  is_new = not @used_names.has(named) and not @hands.has(named)
+  @used_names.add(named)
+  if not is_new { return }
+
   @ended_sessions.push(@sessions[@owner])
   @owner = named
   @sessions[named] = scene.log_in(named.name)
@@ -101,8 +105,10 @@ fn People.take_step(edit self, step: Step) {
       ])
       @name_owner(person)
     }
-    :start_with_short_password(person) =>
+    :start_with_short_password(person) => {
       scenarios.start(["OWNER_NAME={person.name}", "OWNER_PASSWORD=x"])
+      if @hands.has(person) { @used_names.add(person) }
+    }
     :start_unset => restart_as("")
     :hire_or_remove(person) => {
       owner = copy @sessions[@owner]
@@ -161,6 +167,52 @@ test "a name that gave no owner at one start can give one later" {
   run([:start_with_short_password(:second), :start_as(:second)])
 }
 
-test "a removed hand's name can give a new owner" {
+test "a removed hand's name gives a new owner" { run([:hire_or_remove(:gino), :start_as(:gino)]) }
+
+test "removing a hand doesn't make a start with the same settings replace the owner" {
   run([:start_as(:gino), :hire_or_remove(:gino), :start_as(:gino)])
+}
+
+test "whatever fails while an owner is replaced, just one of the two is left" {
+  set_time_limit(5m)
+  with_server(() => {
+    simulate(() => {
+      restart_as("second")
+      restart_as("")
+    })
+
+    statuses = ["owner", "second"].map(name => anonymous().post("/login", login_of(name)).status())
+    expect statuses.sorted() == [200, 401]
+  })
+}
+
+// Adds an owner and keeps the others, as earlier releases did.
+fn earlier_release(_program: Str) -> u8 {
+  {
+    with saved_state.Store = database.open() {
+      members.add_admin_from_env("OWNER_NAME", "OWNER_PASSWORD", database, role: owner_role)
+    }
+  } catch _ {
+    return 1
+  }
+
+  0
+}
+
+test "of the owners that an earlier release left, only the one who's named stays" {
+  (kept, other) = each(("owner", "second"), ("second", "owner"))
+  scenarios.run(main.main, autostart: false, other_programs: earlier_release, () => {
+    restart_as("owner")
+    scenarios.kill()
+    settings = "OWNER_NAME=second OWNER_PASSWORD='second password'"
+    expect scenarios.run_command(settings, program: "earlier").exit_code == 0
+
+    restart_as("")
+    (staying, leaving) = (scene.log_in(kept), scene.log_in(other))
+    for owner in [staying, leaving] { expect owner.get("/hands").status() == 200 }
+
+    scenarios.start(["OWNER_NAME={each("", " ")}{kept.upper_ascii()}", "OWNER_PASSWORD="])
+    expect staying.get("/hands").status() == 200 and leaving.get("/tanks").status() == 401
+    expect anonymous().post("/login", login_of(other)).status() == 401
+  })
 }

@@ -12,6 +12,7 @@ import server/saved_state
 import ./accounts
 import ./harvest_routes
 import ./name_routes
+import ./owner
 import ./plot_routes
 import ./record_routes
 import ./report_routes
@@ -56,7 +57,7 @@ fn main() {
   // Check the settings first, since opening the data may upgrade it, and that can't be undone.
   http_config.validate(host)
   with saved_state.Store = database.open(store_options) {
-    members.add_admin_from_env("OWNER_NAME", "OWNER_PASSWORD", database, role: owner_role)
+    owner.appoint_from_env()
     cores.each(config.core_count(port), _ => {
       http.serve(
         host,

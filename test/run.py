@@ -19,10 +19,14 @@ slowest = {}
 
 
 class Server:
+    def __init__(self, owner=None):
+        self.settings = {}
+        if owner:
+            self.settings = {"OWNER_NAME": owner["name"], "OWNER_PASSWORD": owner["password"]}
+
     def __enter__(self):
-        settings = {"OWNER_NAME": OWNER["name"], "OWNER_PASSWORD": OWNER["password"]}
         self.process = subprocess.Popen(
-            [os.environ["PROGRAM"]], env=os.environ | settings, stdout=subprocess.PIPE
+            [os.environ["PROGRAM"]], env=os.environ | self.settings, stdout=subprocess.PIPE
         )
         assert self.process.stdout.readline(), "the server didn't start"
         self.connection = http.client.HTTPConnection("127.0.0.1", int(os.environ["PORT"]))
@@ -91,7 +95,7 @@ def work_the_cellar(server):
     server.call("PUT", path, plot | {"confirm": True})
 
 
-with Server() as server:
+with Server(OWNER) as server:
     server.log_in()
     enter_terms(server)
     for tank in "ab":
@@ -110,7 +114,8 @@ with Server() as server:
     for line in balance["lots"] + [balance["total"]]:
         assert line["pressed"] == line["in_tanks"] + line["bottled"] + line["lost"], line
 
-# That server was killed, so this shows that its records were on the disk.
+# That server was killed, so this shows that its records were on the disk. This start names no
+# owner, which leaves the one that there is.
 with Server() as server:
     server.log_in()
     assert server.call("GET", "/balance") == balance
