@@ -1,30 +1,7 @@
 # Notes
 
 ## Open questions for the owner
-1. **Does wine bottled under a better name also use up a humbler name's limit?** Here it doesn't.
-   Each name has its own allowance, so a hectare with limits of 5,400 and 6,300 liters may give
-   5,400 under the first and 6,300 more under the second. Some regulations count the two together,
-   or take the name from a whole crop that's far over its limit. The spec asks for neither.
-2. **May one plot use another's spare allowance?** Here it may not. Each plot and vintage is capped
-   by itself, which is the stricter reading.
-3. **How should a mistyped record be put right?** Nothing can be undone, since an undo could move
-   wine back up. Liters that were never there can be written off as a loss, but that's only right
-   if the tank held nothing else, since a loss takes from every lot. If 700 liters of sangiovese
-   join 300 of merlot and are typed as 7,000, writing off 6,300 leaves a 70% wine on the books as
-   96%. A mistyped bottling keeps its allowance. The alternative is to let the owner void a tank's
-   latest record.
-5. **Should a harvest's vintage be tied to the day it's entered?** Here any year from 1800 to this
-   one is accepted, so that old stock can be entered, and each has a full allowance. So a surplus
-   that's entered under an unused year, or under the new one in January, gets the best name. The
-   alternative is for the owner to open and close each vintage.
-7. **Should a blend requirement be allowed to list a variety that no plot grows?** Here it may, as a
-   regulation does. So a limit on a misspelled "merlo" limits nothing, and pure merlot passes it.
-   The alternative is to refuse varieties that the owner hasn't entered.
-8. **Is the rounding acceptable?** A wine of 84.995% passes for 85%, which is half a liter in
-   10,000. A finer tolerance is possible, if the regulation needs it. And a blend that's bottled in
-   several runs may lose a bottle: 6,000 and 1,000 liters from two plots are told 8,400, but after
-   151 only 8,248 are left. Ruling that out for every blend would mean drawing from the tank less
-   evenly, or letting a lot pass its allowance by some microliters.
+None.
 
 ## What must always hold
 1. I never bottle more under a name than each plot's hectares and that vintage's limit allow.
@@ -46,6 +23,10 @@
     one.
 
 ## Other rules
+- Each name has its own allowance. A hectare with limits of 5,400 and 6,300 liters may give 5,400
+  under the first name and 6,300 more under the second.
+- Each plot and vintage is capped by itself, and can't use another's spare allowance.
+- A record is final, even if it was mistyped. A mistyped bottling keeps the allowance that it used.
 - Changing a name applies to every vintage, past ones included. So put one year's limit in
   `vintage_limits`.
 - Putting a name replaces all of its terms, so an optional one that's left out is lifted.
@@ -53,7 +34,8 @@
   bottlings aren't judged again by a new variety or blend requirement.
 - Plots, names and tanks can't be removed. A tank has no capacity.
 - A plot grows one variety. A mixed vineyard is entered as a plot for each.
-- A harvest's vintage can't be after the current year, in UTC.
+- A harvest's vintage may be any year from 1800 to the current one, in UTC, whenever it's entered.
+  Each has a full allowance.
 - A pressing is shared among its plots by the weight of their grapes, and can't give more than a
   liter for each kilogram.
 - A tank is evenly mixed, so a blend, a loss or a bottling takes from each lot in proportion. Once
@@ -66,8 +48,10 @@
   then told of `costs_bottles`. A record doesn't say whether its work was confirmed.
 - Bottling some of a tank under a humbler name doesn't move the rest down. Wine may go between
   names of the same rank, and needn't yet qualify for the name that it's moved down to.
-- Blend and vintage shares are judged to the nearest 0.01%, but 0% and 100% are exact. A variety
-  that no rule lists is unrestricted.
+- Blend and vintage shares are judged to the nearest 0.01%, but 0% and 100% are exact. So 84.995%
+  passes for 85%. A variety that no rule lists is unrestricted.
+- A blend requirement may list a variety that no plot grows, so a limit on a misspelled one limits
+  nothing.
 - Shares are rounded to a microliter, so a blend that's bottled in several runs may allow more or
   fewer bottles than the first report said, but never more of a lot than its allowance.
 - A name's requirements are judged on the tank, and not on a bottling record's rounded lots.

@@ -97,6 +97,12 @@ Once a plot has any harvest, a change to its hectares or variety gets 409 `plot_
 replanted or resized plot as a new one. To correct a typo, send `"confirm": true`, and the change
 applies to every vintage. `already_bottled` comes first, and can't be confirmed away.
 
+### Mistyped records
+Records are final, and **a loss doesn't mend a typo in a mixed tank**, since it takes from every
+lot. If 700 liters of sangiovese join 300 of merlot and are typed as 7,000, writing off 6,300 leaves
+a 70% wine on the books as 96%. Write off liters that were never there only if the tank held
+nothing else.
+
 ## What's proved, and what's tested
 The proofs take the store's and the server's libraries to work as they say. They don't rule out a
 panic, which fails its request and saves nothing.
