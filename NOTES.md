@@ -5,28 +5,38 @@ None.
 
 ## What must always hold
 1. I never bottle more under a name than each plot's hectares and that vintage's limit allow.
-2. Wine that has been moved to a humbler name never moves back up, even by way of another tank.
+2. Wine that has been moved to a humbler name never moves back up, even by way of another tank, a
+   void, or a run of voids and new entries.
 3. Every liter that I pressed is in a tank, a bottle or a recorded loss, under the plot and vintage
    that it came from.
 4. A bottle only gets a name if its wine is from that name's plots and meets its blend requirements.
 5. If I'm told that a name allows so many bottles, I can fill that many in one run, and no more.
 6. Only the owner sets plots and names, and only the winery's own people see or record anything.
-7. What has been recorded in the cellar is never lost, changed or recorded twice by a retry.
+7. What has been recorded in the cellar is never lost, changed or recorded twice by a retry. Only the
+   owner voids, and a voided entry stays in the book for good, unchanged but for who voided it, when
+   and why.
 8. Each record says just what happened: the grapes that were pressed, the wine that moved, the name
    that it was declassified to and the bottles that were filled. No tank's wine changes without a
-   record.
+   record, or the voiding of one.
 9. Only the owner moves wine down, whether by declassifying, blending or pressing.
 10. Unless someone confirms it, mixing never leaves a name more than one bottle below what either
     wine allowed alone.
-11. Unless the owner confirms it, a harvested plot never changes.
+11. Unless the owner confirms it, a plot that has a standing harvest never changes.
 12. A replaced owner can see and do nothing, and no start leaves a winery that had an owner without
     one.
+13. After any work and voids, every tank, allowance and balance, and each standing harvest's
+    unpressed kilograms, is just what the standing entries alone make it, to the microliter.
 
 ## Other rules
 - Each name has its own allowance. A hectare with limits of 5,400 and 6,300 liters may give 5,400
   under the first name and 6,300 more under the second.
 - Each plot and vintage is capped by itself, and can't use another's spare allowance.
-- A record is final, even if it was mistyped. A mistyped bottling keeps the allowance that it used.
+- A declassification is final even if its name has the rank that the wine already had. Wine that's
+  poured into an empty tank mixes no ranks.
+- A pressing that lists a voided harvest gets `voided` ahead of any refusal about its other grapes
+  or its tank. A voided harvest still shows all its kilograms as unpressed.
+- A void doesn't undo a change of terms, so wine that comes back is judged by today's.
+- A blank `?tank=` lists every record.
 - Changing a name applies to every vintage, past ones included. So put one year's limit in
   `vintage_limits`.
 - Putting a name replaces all of its terms, so an optional one that's left out is lifted.
@@ -62,4 +72,5 @@ None.
 - A write that reuses an `Idempotency-Key` gets the first reply, or 409 `key_reused` if it's a
   different request. A hand who's removed and added again has a new account, without the old keys.
 - A request may have 64 KiB. It may give up to 10,000,000 liters, kilograms or bottles, 100,000
-  hectares, 1,000,000 liters a hectare, 100 liters a bottle, and 2,000 bytes for a loss's reason.
+  hectares, 1,000,000 liters a hectare, 100 liters a bottle, and 2,000 bytes for the reason for a loss
+  or a void.
