@@ -17,19 +17,30 @@ import ./records {
 }
 import ./state { State }
 import ./vineyard { Harvest, Kilograms, Plot, Vintage }
+import ./voids { Void }
 import ./wine { Lot, Part, Wine }
 
 // The id of a new record, and when and by whom it's made.
 pub data Stamp { id: Text, at: Moment, by: Text }
 
-// This keeps the caller's name and not their id, since a record outlasts their account.
-pub fn stamp(edit tx: Tx) -> Stamp {
+pub fn stamp(edit tx: Tx) -> Stamp { Stamp { id: tx.new_id(), at: tx.now, by: caller_name(tx) } }
+
+pub fn void_mark(tx: Tx, reason: Str) -> Void {
+  Void { reason, recorded_at: tx.now, recorded_by: caller_name(tx) }
+}
+
+// An entry keeps the caller's name and not their id, since it outlasts their account.
+fn caller_name(tx: Tx) -> Text {
   member = tx.members.get(tx.user_id) else panic("the store has checked the caller")
-  Stamp { id: tx.new_id(), at: tx.now, by: member.name }
+  member.name
 }
 
 fn unknown(kind: Literal) -> error.Error {
   error.new(422, "There's no such {kind}.", code: "unknown_{kind}")
+}
+
+fn voided(kind: Literal) -> error.Error {
+  error.conflict("The {kind} has been voided.", code: "voided")
 }
 
 fn already_bottled() -> error.Error {
@@ -37,10 +48,11 @@ fn already_bottled() -> error.Error {
 }
 
 pub fn set_plot(edit state: State, id: Str, plot: Plot, is_confirmed: Bool = false) {
-  // Unless the owner confirms a correction, every harvest's plot stays as it was.
+  // Unless the owner confirms a correction, every standing harvest's plot stays as it was.
   claim if succeeds and not is_confirmed {
     every harvest_id: Text {
       if state.harvests.row(harvest_id) is some(harvest)
+          and harvest.voided is none
           and (old state).plots.row(harvest.plot) is some(was) {
         state.plots.row(harvest.plot) == was
       }
@@ -60,7 +72,7 @@ pub fn set_plot(edit state: State, id: Str, plot: Plot, is_confirmed: Bool = fal
 }
 
 fn is_harvested(state: State, plot_id: Str) -> Bool {
-  state.harvests.all().values().any(harvest => harvest.plot == plot_id)
+  state.harvests.all().values().any(harvest => harvest.plot == plot_id and harvest.voided is none)
 }
 
 pub fn set_name(edit state: State, id: Str, name: Name) {
@@ -98,6 +110,25 @@ pub fn add_harvest(
   }
 
   state.harvests.insert(stamp.id, harvest)
+  harvest
+}
+
+pub fn void_harvest(edit state: State, id: Str, void: Void) -> Harvest {
+  claim succeeds
+    == ((old state).harvests.row(id) is some(was)
+      and was.voided is none
+      and was.unpressed_kilograms == was.kilograms)
+  claim if succeeds { state.harvests.row(id) == result and result.voided == void }
+
+  var harvest = error.found(state.harvests.get(id))
+  if harvest.voided is not none { fail voided("harvest") }
+
+  if harvest.unpressed_kilograms < harvest.kilograms {
+    fail error.conflict("A standing pressing uses some of that harvest.", code: "already_pressed")
+  }
+
+  harvest.voided = void
+  state.harvests.put(id, harvest)
   harvest
 }
 
@@ -156,6 +187,7 @@ spec fn is_saved(state: State, stamp: Stamp, record: Record) -> Bool {
 spec fn has_grapes(state: State, grapes: [Grapes]) -> Bool {
   every used in grapes {
     state.harvests.row(used.harvest) is some(harvest)
+      and harvest.voided is none
       and records.weight_from(used.harvest, grapes) <= harvest.unpressed_kilograms
   }
 }
@@ -187,6 +219,10 @@ pub fn press(
   }
 
   claim if succeeds { audit.is_shared_by_weight(result.wine, old state, grapes) }
+
+  if grapes.any(used => state.harvests.get(used.harvest)?.voided is not none) {
+    fail voided("harvest")
+  }
 
   // Grapes can't give more than a liter for each kilogram. Drawing from that much shares the
   // pressing among its lots by weight.

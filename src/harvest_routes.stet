@@ -1,14 +1,16 @@
 // The routes for harvests.
 import json { Json }
-import server/http { Created, Reply, Request, Response, SignedIn }
+import server/http { Created, Reply, Request, Response, SignedIn, Staff }
 import server/verbs { Verbs }
 import ./cellar
 import ./paging
 import ./state { database }
 import ./vineyard { Harvest, Id, Kilograms, Vintage }
+import ./voids { NewVoid, Void }
 
 pub fn add_routes(edit router: http.Router<Text>) {
   router.write("POST /harvests", post_harvest)
+  router.write("POST /harvests/:id/void", post_void)
   router.read("GET /harvests", list_harvests)
 }
 
@@ -22,11 +24,22 @@ data HarvestView is Json {
   unpressed_kilograms: Int,
   recorded_at: Moment,
   recorded_by: Text,
+  voided: Void?,
 }
 
 fn view(id: Str, harvest: Harvest) -> HarvestView {
-  Harvest { plot, vintage, kilograms, unpressed_kilograms, recorded_at, recorded_by } = harvest
-  HarvestView { id, plot, vintage, kilograms, unpressed_kilograms, recorded_at, recorded_by }
+  Harvest { plot, vintage, kilograms, unpressed_kilograms, recorded_at, recorded_by, voided } =
+    harvest
+  HarvestView {
+    id,
+    plot,
+    vintage,
+    kilograms,
+    unpressed_kilograms,
+    recorded_at,
+    recorded_by,
+    voided,
+  }
 }
 
 fn post_harvest(caller: SignedIn<Text>, request: Request, new: NewHarvest) -> Response {
@@ -34,6 +47,13 @@ fn post_harvest(caller: SignedIn<Text>, request: Request, new: NewHarvest) -> Re
     stamp = cellar.stamp(edit tx)
     harvest = cellar.add_harvest(edit state, stamp, new.plot, new.vintage, new.kilograms)
     Created(view(stamp.id, harvest)).respond()
+  })
+}
+
+fn post_void(owner: Staff<Text>, request: Request, id: Id, new: NewVoid) -> Response {
+  database.write(request, owner, (state, tx) => {
+    void = cellar.void_mark(tx, new.reason)
+    http.json_of(200, view(id, cellar.void_harvest(edit state, id, void)))
   })
 }
 

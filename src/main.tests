@@ -3,7 +3,8 @@ import server/access_test { Customer }
 import server/request_search
 import server/scenarios { anonymous }
 import ./scene {
-  add_tank, blend, bottle, declassify, harvest, hire, log_in, lose, press, set_plot, with_server,
+  add_tank, blend, bottle, declassify, harvest, hire, log_in, lose, press, set_plot, void_harvest,
+  with_server,
 }
 
 with scenarios
@@ -31,12 +32,14 @@ fn set_up(name: Str) -> Customer {
   expect lose(hand, name, 1).status() == 201
   expect declassify(owner, "{name}-2", "{name}-2").status() == 201
   expect bottle(hand, name, name, 2).status() == 201
+  expect void_harvest(owner, harvest(hand, name, 2026, 300).text_at("id")).status() == 200
 
   Customer {
     people: [owner, hand],
     refused: [
       (hand, "PUT /plots/:id /names/:id"),
       (hand, "GET POST DELETE /hands/* /declassifications"),
+      (hand, "POST /harvests/:id/void"),
     ],
     leavers: [(spare, spare.new_request("POST", "/logout", ""))],
   }

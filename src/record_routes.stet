@@ -10,6 +10,7 @@ import ./paging
 import ./records { BottleCount, BottleSize, Bottling, Event, Grapes, Record }
 import ./state { database }
 import ./vineyard { Id }
+import ./voids { Reason }
 
 pub fn add_routes(edit router: http.Router<Text>) {
   // These count three wines' bottles under every name, which for a tank of 10,000 lots comes close
@@ -78,9 +79,6 @@ fn post_blend(caller: SignedIn<Text>, request: Request, new: NewBlend) -> Respon
     created(stamp, cellar.blend(edit state, stamp, new.tank, new.into, new.liters.units, confirmed))
   })
 }
-
-type Reason = Text
-  where not it.is_blank() and it.size <= 2_000, "must have 1 to 2,000 bytes of text"
 
 data NewLoss is Json { tank: Id, liters: Amount, reason: Reason }
 

@@ -42,6 +42,10 @@ pub fn harvest(client: TestClient, plot: Str, vintage: Int, kilograms: Int) -> R
   client.post("/harvests", body.finish())
 }
 
+pub fn void_harvest(client: TestClient, id: Str, reason: Str = "typo") -> Reply {
+  client.post("/harvests/{id}/void", json.object().put("reason", reason).finish())
+}
+
 pub fn add_tank(client: TestClient, id: Str) -> Reply {
   client.post("/tanks", json.object().put("id", id).finish())
 }

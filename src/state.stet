@@ -64,6 +64,10 @@ pub State is saved_state.Stored {
       or not any_new_record(before, after, record => record.event is :declassification(_))
     tx.guard_rule("only the owner declassifies", may_record)
 
+    nothing_is_voided =
+      harvests.all_changes(before.harvests, (_, was, now) => was?.voided == now?.voided)
+    tx.guard_rule("only the owner voids", tx.role >= owner_role or nothing_is_voided)
+
     // Otherwise wine could move up by having its name promoted.
     ranks_are_fixed =
       names.all_changes(before.names, (_, was, now) => was is none or was?.rank == now?.rank)
@@ -81,6 +85,7 @@ pub State is saved_state.Stored {
       (none, some(new)) => plots.has(new.plot)
         and new.vintage <= this_year
         and new.unpressed_kilograms == new.kilograms
+        and new.voided is none
       else => true
     })
 
@@ -91,11 +96,12 @@ pub State is saved_state.Stored {
     harvests_are_kept = harvests.all_changes(before.harvests, (_, was, now) => match (was, now) {
       (none, _) => true
       (some(_), none) => false
-      (some(earlier), some(later)) => is_same_or_more_pressed(earlier, later)
+      (some(earlier), some(later)) => earlier.voided is none
+        and (is_same_or_more_pressed(earlier, later) or is_voided_unpressed(earlier, later))
     })
 
     kept_harvests_are_kept =
-      tx.keeps_rule("a harvest changes only by being pressed", harvests_are_kept)
+      tx.keeps_rule("a harvest changes only by being pressed or voided", harvests_are_kept)
     proved require kept_harvests_are_kept
 
     records_are_kept = records.all_old_rows(before.records, _ => false)
@@ -159,7 +165,9 @@ pub State is saved_state.Stored {
     grapes_are_used = if any_new_record(before, after, record => record.event is :pressing(_)) {
       all_new_records(before, after, record => audit.uses_its_grapes(before, after, record))
     } else {
-      harvests.all_old_rows(before.harvests, _ => false)
+      harvests.all_changes(before.harvests, (_, was, now) => {
+        was is none or was?.unpressed_kilograms == now?.unpressed_kilograms
+      })
     }
 
     kept_grapes_are_used = tx.keeps_rule("harvests lose just what's pressed", grapes_are_used)
@@ -254,6 +262,11 @@ inline fn any_new_record(before: State, after: State, rule: fn(Record) -> Bool) 
 fn is_same_or_more_pressed(earlier: Harvest, later: Harvest) -> Bool {
   later.unpressed_kilograms <= earlier.unpressed_kilograms
     and later == Harvest { ..earlier, unpressed_kilograms: later.unpressed_kilograms }
+}
+
+fn is_voided_unpressed(earlier: Harvest, later: Harvest) -> Bool {
+  earlier.unpressed_kilograms == earlier.kilograms
+    and later == Harvest { ..earlier, voided: later.voided }
 }
 
 fn volume_in(tank: Batch?) -> Int { tank?.wine.volume else 0 }

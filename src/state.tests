@@ -2,6 +2,7 @@
 // would notice if a rule were weakened or removed.
 
 import ./vineyard { Plot }
+import ./voids
 import ./wine
 
 fn name_at(rank: names.Rank) -> Name {
@@ -100,6 +101,8 @@ fn declassify(edit state: State, tank: Str, name: Str, rank: names.Rank) {
   state.records.put("new", Record { ..record(tank, 1, event), wine: held })
 }
 
+const typo = voids.Void { reason: "typo", recorded_at: Moment.epoch(), recorded_by: "owner" }
+
 const in_2027 = Moment.from_seconds(1_800_000_000)
 
 // Returns the name of the rule that this edit to the sample breaks, if there is one.
@@ -190,6 +193,7 @@ test "a new harvest is unpressed, of a plot and a begun vintage" {
     Harvest { ..fair, vintage: 2028 },
     Harvest { ..fair, plot: "nowhere" },
     Harvest { ..fair, unpressed_kilograms: 99 },
+    Harvest { ..fair, voided: typo },
   )
   expect broken_rule(state => state.harvests.put("new", unfair)) == rule
 }
@@ -198,12 +202,36 @@ fn rule_broken_by_harvest(change: fn(edit Harvest)) -> Text? {
   broken_rule(state => { _ = state.harvests.update("first", change) })
 }
 
-test "a harvest changes only by being pressed" {
-  rule = "a harvest changes only by being pressed"
+test "a harvest changes only by being pressed or voided" {
+  rule = "a harvest changes only by being pressed or voided"
   expect broken_rule(state => press(edit state, liters(1), pressing, [("first", 10)])) is none
   expect rule_broken_by_harvest(harvest => harvest.unpressed_kilograms = 51) == rule
   expect rule_broken_by_harvest(harvest => harvest.vintage = 2025) == rule
   expect broken_rule(state => state.harvests.remove("first")) == rule
+}
+
+test "a harvest is voided only by the owner, only while it's unpressed, and for good" {
+  rule = "a harvest changes only by being pressed or voided"
+  expect rule_broken_by_harvest(harvest => harvest.voided = typo) == rule
+
+  var before = sample()
+  voided = Harvest { ..harvest_of(alta), voided: typo }
+  before.harvests.put("spare", harvest_of(alta))
+  expect broken_rule_from(before, state => state.harvests.put("spare", voided)) is none
+  expect broken_rule_from(before, state => state.harvests.put("spare", voided), role: 0)
+    == "only the owner voids"
+
+  rewritten = Harvest { ..voided, vintage: 2025 }
+  expect broken_rule_from(before, state => state.harvests.put("spare", rewritten)) == rule
+
+  before.harvests.put("spare", voided)
+  for later in [
+    harvest_of(alta),
+    Harvest { ..voided, voided: voids.Void { ..typo, reason: "other" } },
+    Harvest { ..voided, unpressed_kilograms: 90 },
+  ] {
+    expect broken_rule_from(before, state => state.harvests.put("spare", later)) == rule
+  }
 }
 
 test "a record never changes" {

@@ -1,5 +1,6 @@
 // The land that the wine comes from.
 import server/store
+import ./voids { Void }
 
 // What the winery calls a plot, a grape variety, a name or a tank, such as "vigna-alta". There's
 // only one way to spell each, so "Merlot" can't slip past a limit on "merlot".
@@ -29,4 +30,5 @@ pub data Harvest {
   unpressed_kilograms: Int,
   recorded_at: Moment,
   recorded_by: Text,
+  voided: Void? = none,
 } where 0 <= unpressed_kilograms <= kilograms
