@@ -1,4 +1,5 @@
 // The routes that record what's done in the cellar. Each write responds with its record.
+import error
 import format
 import json { Json }
 import server/http { Created, Reply, Request, Response, SignedIn, Staff }
@@ -52,10 +53,22 @@ fn created(stamp: cellar.Stamp, record: Record) -> Response {
   Created(view(stamp.id, record)).respond()
 }
 
-fn list_records(_: SignedIn<Text>, request: Request, wanted: paging.Wanted) -> Response {
+data Filter is http.Query { tank: Text? }
+
+fn list_records(
+  _: SignedIn<Text>,
+  request: Request,
+  filter: Filter,
+  wanted: paging.Wanted,
+) -> Response {
   paging.respond(database.read(request, state => {
+    if filter.tank is some(tank) and not state.tanks.has(tank) { fail error.not_found() }
+
     newest_first = state.records.all().reversed()
-    newest_first.page(wanted.from, wanted.limit, (id, record) => view(id, record))
+    newest_first.page(wanted.from, wanted.limit, (id, record) => {
+      if filter.tank is some(tank) and not record.tanks().has(tank) { return none }
+      view(id, record)
+    })
   }))
 }
 

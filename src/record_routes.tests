@@ -3,7 +3,7 @@ import tasks
 import server/scenarios
 import ./scene {
   add_tank, blend, bottle, cellar_book, declassify, fill, harvest, hire, log_in, lose, new_winery,
-  press, set_plot, with_server,
+  press, set_plot, with_server, chianti_winery, six_records, ids_in, refusal,
 }
 
 with scenarios
@@ -346,5 +346,25 @@ test "when two hands bottle from one allowance at once, it isn't exceeded" {
     })
 
     expect statuses.has(201) and statuses.has(409)
+  })
+}
+
+test "the records that mention one tank are listed newest first, a page at a time" {
+  with_server(() => {
+    hand = chianti_winery()
+    expect hand.get("/records?tank=t1").body == `{"items":[],"next":null}`
+
+    (a, b, c, d, e, f) = six_records(hand)
+    expect ids_in(hand.get("/records?tank=t1")) == [d, a]
+    expect ids_in(hand.get("/records?tank=t2")) == [e, d, c, b]
+    expect ids_in(hand.get("/records?tank=")) == [f, e, d, c, b, a]
+
+    first = hand.get("/records?tank=t2&limit=2")
+    last = hand.get("/records?tank=t2&limit=2&from={first.text_at("next")}")
+    expect ids_in(first) == [e, d] and ids_in(last) == [c, b] and last.json_at("next") == "null"
+
+    for unknown in ["t4"[..], "T1", "t".repeat(10_000)] {
+      expect refusal(hand.get("/records?tank={unknown}")) == "404 not_found"
+    }
   })
 }

@@ -33,6 +33,11 @@ pub Event is Json { tag = :member("kind") }
 // `wine` is what the event put into `tank`, took out of it or moved down.
 pub data Record { at: Moment, by: Text, tank: Text, wine: Wine, event: Event }
 
+// Returns the tanks that the record mentions, which for a blend are two.
+pub fn Record.tanks(self) -> List<Text> {
+  if @event is :blend(blend) { [@tank, blend.into] } else { [@tank] }
+}
+
 // Returns 1 if the event's wine is new to the tanks, -1 if it has left them, and otherwise 0.
 pub fn Event.direction(self) -> Int {
   match self {

@@ -149,3 +149,34 @@ pub fn cellar_book(client: TestClient) -> List<Text> {
 pub fn refusal(reply: Reply) -> Text {
   if reply.status() < 400 { "accepted" } else { "{reply.status()} {reply.text_at("error")}" }
 }
+
+// Like `brunello_winery`, with the name chianti and a third tank, t3.
+pub fn chianti_winery() -> TestClient {
+  hand = brunello_winery()
+  chianti = `{"rank":3,"plots":["alta","bassa"],"liters_per_hectare":null,`
+    + `"blend":[{"varieties":["sangiovese"],"min_percent":80}]}`
+  expect log_in("owner").put("/names/chianti", chianti).status() == 200
+  expect add_tank(hand, "t3").status() == 201
+  hand
+}
+
+// Presses all of a new harvest, and returns the record's id.
+pub fn press_crop(client: TestClient, tank: Str, plot: Str, liters: Int) -> Text {
+  press(client, tank, "{liters}", crop(client, plot, 2026)).text_at("id")
+}
+
+// Records some work in `chianti_winery`, of which one blend joins t1 to t2. Returns the ids.
+pub fn six_records(hand: TestClient) -> (Text, Text, Text, Text, Text, Text) {
+  (
+    press_crop(hand, "t1", "alta", 5_000),
+    press_crop(hand, "t2", "bassa", 1_000),
+    lose(hand, "t2", 10).text_at("id"),
+    blend(hand, "t1", "t2", 3_000, confirm: true).text_at("id"),
+    bottle(hand, "t2", "toscana", 400).text_at("id"),
+    press_crop(hand, "t3", "bassa", 500),
+  )
+}
+
+pub fn ids_in(page: Reply) -> List<Text> {
+  List.filled_by(page.int_at("items.size"), i => page.text_at("items.{i}.id"))
+}
