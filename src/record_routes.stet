@@ -5,6 +5,7 @@ import json { Json }
 import server/http { Created, Reply, Request, Response, SignedIn, Staff }
 import server/verbs { Verbs }
 import ./cellar
+import ./history
 import ./liters { Amount, Liters, LotView }
 import ./mixing
 import ./paging
@@ -25,6 +26,7 @@ pub fn add_routes(edit router: http.Router<Text>) {
   router.write("POST /declassifications", post_declassification)
   router.write("POST /bottlings", post_bottling)
   router.read("GET /records", list_records)
+  router.read("GET /records/:id", show_record)
 }
 
 data RecordView is Json {
@@ -70,6 +72,16 @@ fn list_records(
       view(id, record)
     })
   }))
+}
+
+data RecordDetail is Json { record: format.Flat<RecordView>, final: Bool, followers: List<Text> }
+
+fn show_record(_: SignedIn<Text>, request: Request, id: Id) -> RecordDetail {
+  database.read(request, state => {
+    record = format.Flat(view(id, error.found(state.records.get(id))))
+    traced = history.trace(state, id)
+    RecordDetail { record, final: traced.is_final, followers: traced.followers }
+  })
 }
 
 data NewPressing is Json { tank: Id, liters: Amount, grapes: List<Grapes>, confirm: Bool = false }

@@ -180,3 +180,12 @@ pub fn six_records(hand: TestClient) -> (Text, Text, Text, Text, Text, Text) {
 pub fn ids_in(page: Reply) -> List<Text> {
   List.filled_by(page.int_at("items.size"), i => page.text_at("items.{i}.id"))
 }
+
+pub fn followers(client: TestClient, id: Str) -> List<Text> {
+  shown = client.get("/records/{id}")
+  List.filled_by(shown.int_at("followers.size"), i => shown.text_at("followers.{i}"))
+}
+
+pub fn is_final(client: TestClient, id: Str) -> Bool {
+  client.get("/records/{id}").json_at("final") == "true"
+}

@@ -1,0 +1,81 @@
+// What the cellar book says of a record's place among the others. A record doesn't keep its wine's
+// rank, and an emptied tank forgets it, so ranks are found by going through the book from its
+// start.
+import ./names { Rank }
+import ./records { Record }
+import ./state { State }
+import ./wine { Volume }
+
+// A tank without its lots, which ranks don't depend on. The defaults are an empty tank's.
+data Level { volume: Volume = 0, rank: Rank = 1 }
+
+// The tanks at some point in the book.
+type Levels { by_tank: Map<Text, Level> = Map() }
+
+fn Levels.of(self, tank_id: Str) -> Level { @by_tank.get(tank_id) else Level {} }
+
+// Does a record's work, and returns whether it's a move down.
+fn Levels.replay(edit self, state: State, record: Record) -> Bool {
+  (held, volume) = (@of(record.tank), record.wine.volume)
+  match record.event {
+    :pressing(_) => @pour(record.tank, Level { volume })
+    :blend(blend) => {
+      @draw(record.tank, volume)
+      @pour(blend.into, Level { volume, rank: held.rank })
+    }
+    :loss(_) | :bottling(_) => {
+      @draw(record.tank, volume)
+      false
+    }
+    :declassification(moved) => {
+      rank = state.names.read(moved.name, name => name.rank) else panic("a name is never removed")
+      @by_tank[record.tank] = Level { volume, rank }
+      true
+    }
+  }
+}
+
+// Returns whether this mixes two ranks.
+fn Levels.pour(edit self, tank_id: Str, poured: Level) -> Bool {
+  held = @of(tank_id)
+  @by_tank[tank_id] = Level {
+    volume: held.volume + poured.volume,
+    rank: max(held.rank, poured.rank),
+  }
+
+  held.volume > 0 and held.rank != poured.rank
+}
+
+fn Levels.draw(edit self, tank_id: Str, volume: Volume) {
+  held = @of(tank_id)
+  left = Volume.of(held.volume - volume) else panic("a record takes only wine that's there")
+  @by_tank[tank_id] = if left == 0 { Level {} } else { Level { ..held, volume: left } }
+}
+
+pub data Trace {
+  followers: List<Text> = [],  // newest first
+  is_final: Bool = false,
+}
+
+// Follows a record's work through the rest of the book.
+pub fn trace(state: State, record_id: Str) -> Trace {
+  var levels = Levels {}, reached = Set<Text>(), found = Trace {}
+
+  // Ids sort in the order that their records were made.
+  for row in state.records.all() {
+    id = row.key()
+    row.read(record => {
+      moves_down = levels.replay(state, record)
+      is_follower = record.tanks().any(tank => reached.has(tank))
+      if is_follower { found.followers.push(id) }
+
+      if is_follower or id == record_id {
+        reached.extend(record.tanks())
+        if moves_down { found.is_final = true }
+      }
+    })
+  }
+
+  found.followers.reverse()
+  found
+}
