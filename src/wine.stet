@@ -85,3 +85,44 @@ pub fn Wine.draw(edit self, volume: Volume) -> Wine {
   self = left
   drawn
 }
+
+// Undoes `add`. The lots that this uses up are those that `add` put last, so the rest keep their
+// order.
+pub fn Wine.take_back(edit self, added: Wine) {
+  require every lot, part in added.parts { part <= @amount(lot) }
+
+  claim @volume == old @volume - added.volume
+  claim every lot: Lot { @amount(lot) == (old self).amount(lot) - added.amount(lot) }
+
+  for lot, part in added.parts {
+    invariant @volume - _rest.entry_list().sum(entry => entry.value) == old @volume - added.volume
+
+    left = @amount(lot) - part
+    if left == 0 { _ = @parts.swap_remove(lot) } else { @parts[lot] = left }
+    @volume -= part
+  }
+}
+
+// Undoes `draw`. Unlike `add`, this gives a lot that was used up its old place, because the order
+// of the lots decides which gets the odd microliter in a later draw.
+pub fn Wine.put_back(edit self, drawn: Wine) {
+  claim @volume == old @volume + drawn.volume
+  claim every lot: Lot { @amount(lot) == (old self).amount(lot) + drawn.amount(lot) }
+
+  // Both wines have their lots in the old order, so this merges them. A draw can use up one lot and
+  // take none of another only if the two were tied, and a tie goes to the earlier. So the one that
+  // was used up comes first.
+  kept = @parts.entry_list()
+  var whole = Wine {}, next = 0
+  for lot, part in drawn.parts {
+    while @parts.has(lot) and not whole.parts.has(lot) {
+      whole.add_lot(kept[next].key, kept[next].value)
+      next += 1
+    }
+
+    whole.add_lot(lot, part)
+  }
+
+  for entry in kept[next..] { whole.add_lot(entry.key, entry.value) }
+  self = whole
+}

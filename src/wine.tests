@@ -32,3 +32,34 @@ test "what's drawn and poured back is the same wine" (a: u32, b: u32, volume: u3
   wine.add(drawn)
   expect wine == blend(a, b)
 }
+
+// Lots this small are often tied, used up or passed over.
+type Drops = Int where 0 <= it <= 3
+type Cuvee = List<Drops> where it.size <= 8
+
+fn of_drops(cuvee: Cuvee) -> Wine {
+  var wine = Wine {}
+  for i, drops in cuvee { wine.add_lot(Lot { ..alta, vintage: 2026 - i }, drops) }
+  wine
+}
+
+test "a draw that's put back leaves the lots as they were, in their order" (cuvee: Cuvee) {
+  was = of_drops(cuvee)
+  for volume in 1..=was.volume {
+    var wine = copy was
+    drawn = wine.draw(volume)
+    wine.put_back(drawn)
+    expect wine == was and wine.parts.keys() == was.parts.keys()
+  }
+}
+
+test "wine that's added and taken back leaves the lots as they were, in their order" (
+  held: Cuvee,
+  poured: Cuvee,
+) {
+  (was, added) = (of_drops(held), of_drops(poured))
+  var wine = copy was
+  wine.add(added)
+  wine.take_back(added)
+  expect wine == was and wine.parts.keys() == was.parts.keys()
+}
