@@ -118,6 +118,15 @@ fn is_even_share(drawn: Wine, whole: Wine) -> Bool {
 
 // Each harvest that a pressing lists loses just the kilograms that are listed, and no other does.
 pub fn uses_its_grapes(before: State, after: State, record: Record) -> Bool {
+  moves_its_grapes(before, after, record, direction: -1)
+}
+
+// Likewise, they gain those kilograms when the pressing is voided.
+pub fn returns_its_grapes(before: State, after: State, record: Record) -> Bool {
+  moves_its_grapes(before, after, record, direction: 1)
+}
+
+inline fn moves_its_grapes(before: State, after: State, record: Record, direction: i128) -> Bool {
   :pressing(pressing) = record.event else return true
   others_are_same = after.harvests.all_changes(before.harvests, (id, was, _) => {
     was is none or pressing.grapes.any(used => used.harvest == id)
@@ -126,8 +135,8 @@ pub fn uses_its_grapes(before: State, after: State, record: Record) -> Bool {
   others_are_same and pressing.grapes.all(used => {
     before.harvests.get(used.harvest) is some(was)
       and after.harvests.get(used.harvest) is some(now)
-      and i128(was.unpressed_kilograms - now.unpressed_kilograms)
-        == kilograms_from(used.harvest, pressing.grapes)
+      and i128(now.unpressed_kilograms - was.unpressed_kilograms)
+        == direction * kilograms_from(used.harvest, pressing.grapes)
   })
 }
 

@@ -40,3 +40,26 @@ pub fn Batch.move_down(edit self, rank: Rank) {
 
   @best_rank = rank
 }
+
+// Undoes an `add` that didn't mix two ranks, and returns what was added.
+pub fn Batch.take_back(edit self, added: Wine) -> Batch {
+  require added.volume > 0
+
+  claim result.best_rank == old @best_rank
+  claim if @wine.volume > 0 { @best_rank == old @best_rank }
+
+  taken = Batch { wine: added, best_rank: @best_rank }
+  @wine.take_back(added)
+  if @wine.volume == 0 { @best_rank = 1 }
+  taken
+}
+
+// Undoes a `draw`.
+pub fn Batch.put_back(edit self, drawn: Batch) {
+  require @wine.volume == 0 or @best_rank == drawn.best_rank
+
+  claim @best_rank == drawn.best_rank
+
+  @wine.put_back(drawn.wine)
+  @best_rank = drawn.best_rank
+}

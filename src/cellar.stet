@@ -8,6 +8,7 @@ import server/store
 import ./allowance
 import ./audit
 import ./batch { Batch }
+import ./history
 import ./liters
 import ./mixing { Confirmation }
 import ./names { Name, Rank }
@@ -144,7 +145,7 @@ fn find_tank(state: State, id: Str) -> Batch { state.tanks.get(id) else fail unk
 
 fn find_name(state: State, id: Str) -> Name { state.names.get(id) else fail unknown("name") }
 
-// This is the only way that wine gets into a tank.
+// This is the only way that wine gets into a tank, except that a void puts it back.
 fn pour_into(edit state: State, tank_id: Str, poured: Batch, confirmed: Confirmation) {
   claim if succeeds and confirmed is :unconfirmed and has_wine(old state, tank_id, 1) {
     (old state).tanks.row(tank_id) is some(was)
@@ -440,6 +441,89 @@ pub fn bottle(edit state: State, stamp: Stamp, tank_id: Str, bottling: Bottling)
   bottled.add(drawn.wine)
   state.bottled.put(bottling.name, bottled)
   write_down(edit state, stamp, tank_id, drawn.wine, :bottling(bottling))
+}
+
+// Undoes a record's work, and strikes it through.
+pub fn void_record(edit state: State, id: Str, void: Void) -> Record {
+  claim if succeeds { state.records.row(id) == result and result.voided == void }
+
+  var record = error.found(state.records.get(id))
+  if record.voided is not none { fail voided("record") }
+
+  traced = history.trace(state, id)
+  if traced.is_final {
+    fail error.conflict(
+      "Wine was moved down by that record or by work that follows it.",
+      code: "moved_down",
+    )
+  }
+
+  if traced.followers.first() is some(newest) { fail has_followers(traced.followers.size, newest) }
+
+  undo(edit state, record, traced.rank)
+  record.voided = void
+  state.records.put(id, record)
+  record
+}
+
+fn has_followers(count: Int, newest_id: Str) -> error.Error {
+  // The store made this id, so it's safe in a reply or the log.
+  newest = error.any_text("The newest is {newest_id}")
+  error.conflict(
+    "Void the record's followers first, of which it has {count}. {newest}.",
+    code: "has_followers",
+  )
+}
+
+// The record has to be the last work on its tanks, and not a move down. `rank` is what its tank had
+// just before it.
+fn undo(edit state: State, record: Record, rank: Rank) {
+  match record.event {
+    :pressing(pressing) => {
+      _ = take_back(edit state, record.tank, record.wine)
+      for used in pressing.grapes { return_grapes(edit state.harvests, used) }
+    }
+    :blend(blend) => {
+      if blend.into == record.tank { panic("a blend takes two tanks") }
+      moved = take_back(edit state, blend.into, record.wine)
+      put_back(edit state, record.tank, moved)
+    }
+    :loss(_) => put_back(edit state, record.tank, at_rank(record.wine, rank))
+    :bottling(bottling) => {
+      var bottled = state.bottled_as(bottling.name)
+      bottled.take_back(record.wine)
+      state.bottled.put(bottling.name, bottled)
+      put_back(edit state, record.tank, at_rank(record.wine, rank))
+    }
+    :declassification(_) => panic("a declassification is final")
+  }
+}
+
+fn at_rank(wine: Wine, rank: Rank) -> Batch {
+  var batch = Batch(wine)
+  batch.move_down(rank)
+  batch
+}
+
+fn take_back(edit state: State, tank_id: Str, poured: Wine) -> Batch {
+  var tank = state.tanks.get(tank_id) else panic("a tank is never removed")
+  taken = tank.take_back(poured)
+  state.tanks.put(tank_id, tank)
+  taken
+}
+
+fn put_back(edit state: State, tank_id: Str, drawn: Batch) {
+  var tank = state.tanks.get(tank_id) else panic("a tank is never removed")
+  tank.put_back(drawn)
+  state.tanks.put(tank_id, tank)
+}
+
+fn return_grapes(edit harvests: store.Table<Text, Harvest>, grapes: Grapes) {
+  var harvest = harvests.get(grapes.harvest) else panic("a harvest is never removed")
+  if harvest.voided is not none { panic("a harvest that's pressed isn't voided") }
+
+  harvest.unpressed_kilograms += grapes.kilograms
+  harvests.put(grapes.harvest, harvest)
 }
 
 fn refusal(obstacle: Obstacle) -> error.Error {

@@ -55,9 +55,10 @@ fn Levels.draw(edit self, tank_id: Str, volume: Volume) {
 pub data Trace {
   followers: List<Text> = [],  // newest first
   is_final: Bool = false,
+  rank: Rank = 1,  // what the record's tank had just before it
 }
 
-// Follows a record's work through the rest of the book.
+// Follows a record's work through the rest of the book. A voided record has nothing to follow.
 pub fn trace(state: State, record_id: Str) -> Trace {
   var levels = Levels {}, reached = Set<Text>(), found = Trace {}
 
@@ -65,6 +66,9 @@ pub fn trace(state: State, record_id: Str) -> Trace {
   for row in state.records.all() {
     id = row.key()
     row.read(record => {
+      if record.voided is not none { return }
+      if id == record_id { found.rank = levels.of(record.tank).rank }
+
       moves_down = levels.replay(state, record)
       is_follower = record.tanks().any(tank => reached.has(tank))
       if is_follower { found.followers.push(id) }

@@ -4,7 +4,7 @@ import server/request_search
 import server/scenarios { anonymous }
 import ./scene {
   add_tank, blend, bottle, declassify, harvest, hire, log_in, lose, press, set_plot, void_harvest,
-  with_server,
+  void_record, with_server,
 }
 
 with scenarios
@@ -32,6 +32,7 @@ fn set_up(name: Str) -> Customer {
   expect lose(hand, name, 1).status() == 201
   expect declassify(owner, "{name}-2", "{name}-2").status() == 201
   expect bottle(hand, name, name, 2).status() == 201
+  expect void_record(owner, lose(hand, name, 2).text_at("id")).status() == 200
   expect void_harvest(owner, harvest(hand, name, 2026, 300).text_at("id")).status() == 200
 
   Customer {
@@ -39,7 +40,7 @@ fn set_up(name: Str) -> Customer {
     refused: [
       (hand, "PUT /plots/:id /names/:id"),
       (hand, "GET POST DELETE /hands/* /declassifications"),
-      (hand, "POST /harvests/:id/void"),
+      (hand, "POST /harvests/:id/void /records/:id/void"),
     ],
     leavers: [(spare, spare.new_request("POST", "/logout", ""))],
   }

@@ -12,7 +12,7 @@ import ./paging
 import ./records { BottleCount, BottleSize, Bottling, Event, Grapes, Record }
 import ./state { database }
 import ./vineyard { Id }
-import ./voids { Reason }
+import ./voids { NewVoid, Reason, Void }
 
 pub fn add_routes(edit router: http.Router<Text>) {
   // These count three wines' bottles under every name, which for a tank of 10,000 lots comes close
@@ -25,6 +25,7 @@ pub fn add_routes(edit router: http.Router<Text>) {
   router.write("POST /losses", post_loss)
   router.write("POST /declassifications", post_declassification)
   router.write("POST /bottlings", post_bottling)
+  router.write("POST /records/:id/void", post_void)
   router.read("GET /records", list_records)
   router.read("GET /records/:id", show_record)
 }
@@ -37,6 +38,7 @@ data RecordView is Json {
   lots: List<LotView>,
   recorded_at: Moment,
   recorded_by: Text,
+  voided: Void?,
 }
 
 fn view(id: Str, record: Record) -> RecordView {
@@ -48,6 +50,7 @@ fn view(id: Str, record: Record) -> RecordView {
     lots: liters.by_lot(record.wine),
     recorded_at: record.at,
     recorded_by: record.by,
+    voided: record.voided,
   }
 }
 
@@ -139,5 +142,12 @@ fn post_bottling(caller: SignedIn<Text>, request: Request, new: NewBottling) -> 
   database.write(request, caller, (state, tx) => {
     stamp = cellar.stamp(edit tx)
     created(stamp, cellar.bottle(edit state, stamp, new.tank, bottling))
+  })
+}
+
+fn post_void(owner: Staff<Text>, request: Request, id: Id, new: NewVoid) -> Response {
+  database.write(request, owner, (state, tx) => {
+    void = cellar.void_mark(tx, new.reason)
+    http.json_of(200, view(id, cellar.void_record(edit state, id, void)))
   })
 }

@@ -1,6 +1,7 @@
 // The cellar book, which has a record for each thing that was done to a tank.
 import json { Json }
 import ./vineyard { Kilograms }
+import ./voids { Void }
 import ./wine { Wine }
 
 pub type BottleCount = Int where 1 <= it <= 10_000_000
@@ -31,7 +32,12 @@ pub type Event =
 pub Event is Json { tag = :member("kind") }
 
 // `wine` is what the event put into `tank`, took out of it or moved down.
-pub data Record { at: Moment, by: Text, tank: Text, wine: Wine, event: Event }
+pub data Record { at: Moment, by: Text, tank: Text, wine: Wine, event: Event, voided: Void? = none }
+
+// Returns the volume that the record counts for, which is none once it's voided.
+pub fn Record.standing_volume(self) -> Int {
+  if @voided is none { @wine.volume } else { 0 }
+}
 
 // Returns the tanks that the record mentions, which for a blend are two.
 pub fn Record.tanks(self) -> List<Text> {

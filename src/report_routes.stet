@@ -65,6 +65,7 @@ fn whereabouts(state: State) -> Whereabouts {
   for row in state.tanks.all() { found.in_tanks.add(row.value().wine) }
   for row in state.records.all() {
     record = row.value()
+    if record.voided is not none { continue }
     match record.event {
       :pressing(_) => found.pressed.add(record.wine)
       :bottling(_) => found.bottled.add(record.wine)

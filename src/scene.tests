@@ -189,3 +189,17 @@ pub fn followers(client: TestClient, id: Str) -> List<Text> {
 pub fn is_final(client: TestClient, id: Str) -> Bool {
   client.get("/records/{id}").json_at("final") == "true"
 }
+
+pub fn void_record(client: TestClient, id: Str, reason: Str = "typo") -> Reply {
+  client.post("/records/{id}/void", json.object().put("reason", reason).finish())
+}
+
+// Returns a tank's rank and lots, as in "rank 1: 300.000000 of bassa".
+pub fn contents(client: TestClient, tank: Str) -> Text {
+  shown = client.get("/tanks/{tank}")
+  lots = List.filled_by(shown.int_at("lots.size"), i => {
+    "{shown.json_at("lots.{i}.liters")} of {shown.text_at("lots.{i}.plot")}"
+  })
+
+  "rank {shown.int_at("best_rank")}: {if lots.is_empty() { "empty" } else { lots.join(", ") }}"
+}

@@ -64,8 +64,10 @@ pub State is saved_state.Stored {
       or not any_new_record(before, after, record => record.event is :declassification(_))
     tx.guard_rule("only the owner declassifies", may_record)
 
-    nothing_is_voided =
-      harvests.all_changes(before.harvests, (_, was, now) => was?.voided == now?.voided)
+    nothing_is_voided = harvests.all_changes(
+      before.harvests,
+      (_, was, now) => was?.voided == now?.voided,
+    ) and all_voided_records(before, after, _ => false)
     tx.guard_rule("only the owner voids", tx.role >= owner_role or nothing_is_voided)
 
     // Otherwise wine could move up by having its name promoted.
@@ -93,22 +95,33 @@ pub State is saved_state.Stored {
       tx.keeps_rule("a new harvest is unpressed, of a plot and a begun vintage", harvests_are_real)
     proved require kept_harvests_are_real
 
+    voids_a_pressing = any_voided_record(before, after, record => record.event is :pressing(_))
     harvests_are_kept = harvests.all_changes(before.harvests, (_, was, now) => match (was, now) {
       (none, _) => true
       (some(_), none) => false
       (some(earlier), some(later)) => earlier.voided is none
-        and (is_same_or_more_pressed(earlier, later) or is_voided_unpressed(earlier, later))
+        and (is_voided_unpressed(earlier, later)
+          or (later == Harvest { ..earlier, unpressed_kilograms: later.unpressed_kilograms }
+            and (later.unpressed_kilograms <= earlier.unpressed_kilograms or voids_a_pressing)))
     })
 
     kept_harvests_are_kept =
       tx.keeps_rule("a harvest changes only by being pressed or voided", harvests_are_kept)
     proved require kept_harvests_are_kept
 
-    records_are_kept = records.all_old_rows(before.records, _ => false)
-    kept_records_are_kept = tx.keeps_rule("a record never changes", records_are_kept)
+    records_are_kept = records.all_changes(before.records, (_, was, now) => match (was, now) {
+      (_, none) => false
+      (none, some(new)) => new.voided is none
+      (some(earlier), some(later)) => earlier.voided is none
+        and later.voided is not none
+        and later == Record { ..earlier, voided: later.voided }
+    })
+
+    kept_records_are_kept = tx.keeps_rule("a record changes only by being voided", records_are_kept)
     proved require kept_records_are_kept
 
-    recorded = records.total_change(before.records, it => it.event.direction() * it.wine.volume)
+    recorded =
+      records.total_change(before.records, it => it.event.direction() * it.standing_volume())
     in_tanks = tanks.total_change(before.tanks, tank => tank.wine.volume)
     kept_accounts = tx.keeps_rule("every pressed liter is accounted for", recorded == in_tanks)
     proved require kept_accounts
@@ -125,7 +138,7 @@ pub State is saved_state.Stored {
     bottlings_add_up = records.totals_match(
       before.records,
       key: record => record.event.bottled_as(),
-      amount: record => if record.event is :bottling(_) { record.wine.volume } else { 0 },
+      amount: record => if record.event is :bottling(_) { record.standing_volume() } else { 0 },
       totals: bottled,
       totals_before: before.bottled,
       total: wine => wine.volume,
@@ -135,13 +148,15 @@ pub State is saved_state.Stored {
     proved require kept_bottlings_add_up
 
     // The rules below compare a record with the whole change, so it has to be the only one.
-    is_one_event = records.total_change(before.records, _ => 1) <= 1
-    kept_is_one_event = tx.keeps_rule("a change makes at most one record", is_one_event)
+    is_one_event =
+      records.total_change(before.records, it => if it.voided is none { 1 } else { 2 }) <= 1
+    kept_is_one_event = tx.keeps_rule("a change makes or voids at most one record", is_one_event)
     proved require kept_is_one_event
 
     tanks_are_recorded = tanks.all_changes(before.tanks, (id, was, now) => {
       (was is none and volume_in(now) == 0)
         or any_new_record(before, after, record => audit.mentions(record, id))
+        or any_voided_record(before, after, record => audit.mentions(record, id))
     })
 
     kept_tanks_are_recorded = tx.keeps_rule("a tank changes only with a record", tanks_are_recorded)
@@ -151,6 +166,12 @@ pub State is saved_state.Stored {
       all_new_records(before, after, record => audit.moves_its_wine(before, after, record))
     kept_wine_follows = tx.keeps_rule("wine goes where its record says", wine_follows)
     proved require kept_wine_follows
+
+    // Doing the record's work again would give the tanks as they were before the void.
+    wine_returns =
+      all_voided_records(before, after, record => audit.moves_its_wine(after, before, record))
+    kept_wine_returns = tx.keeps_rule("a void takes back just its record's wine", wine_returns)
+    proved require kept_wine_returns
 
     ranks_follow =
       all_new_records(before, after, record => audit.sets_its_rank(before, after, record))
@@ -164,6 +185,8 @@ pub State is saved_state.Stored {
 
     grapes_are_used = if any_new_record(before, after, record => record.event is :pressing(_)) {
       all_new_records(before, after, record => audit.uses_its_grapes(before, after, record))
+    } else if voids_a_pressing {
+      all_voided_records(before, after, record => audit.returns_its_grapes(before, after, record))
     } else {
       harvests.all_changes(before.harvests, (_, was, now) => {
         was is none or was?.unpressed_kilograms == now?.unpressed_kilograms
@@ -229,17 +252,20 @@ pub proof fn a_new_winery_obeys_allowances() { claim State {}.obeys_allowances()
 spec fn is_accounted_for(before: State, after: State, lot: Lot) -> Bool {
   after.tanks.sum_change(before.tanks, tank => tank.wine.amount(lot))
     == after.records.sum_change(before.records, record => match record.event {
+      _ if record.voided is not none => 0
       :pressing(_) => record.wine.amount(lot)
       :bottling(_) | :loss(_) => -record.wine.amount(lot)
       :blend(_) | :declassification(_) => 0
     })
 }
 
-// What's counted against a lot's allowance is just what the records say was bottled.
+// What's counted against a lot's allowance is just what the standing records say was bottled.
 spec fn is_counted_against(before: State, after: State, name_id: Text, lot: Lot) -> Bool {
   after.counted(name_id, lot) - before.counted(name_id, lot)
     == after.records.sum_change(before.records, record => {
-      if record.event is :bottling(bottling) and bottling.name == name_id {
+      if record.event is :bottling(bottling)
+          and bottling.name == name_id
+          and record.voided is none {
         record.wine.amount(lot)
       } else {
         0
@@ -252,16 +278,23 @@ spec fn State.counted(self, name_id: Str, lot: Lot) -> Int {
 }
 
 inline fn all_new_records(before: State, after: State, rule: fn(Record) -> Bool) -> Bool {
-  after.records.all_changes(before.records, (_, _, now) => now is some(record) and rule(record))
+  after.records.all_changes(
+    before.records,
+    (_, was, now) => was is not none or (now is some(record) and rule(record)),
+  )
 }
 
 inline fn any_new_record(before: State, after: State, rule: fn(Record) -> Bool) -> Bool {
   not all_new_records(before, after, record => not rule(record))
 }
 
-fn is_same_or_more_pressed(earlier: Harvest, later: Harvest) -> Bool {
-  later.unpressed_kilograms <= earlier.unpressed_kilograms
-    and later == Harvest { ..earlier, unpressed_kilograms: later.unpressed_kilograms }
+// `rule` is given each record as it was before it was voided.
+inline fn all_voided_records(before: State, after: State, rule: fn(Record) -> Bool) -> Bool {
+  after.records.all_old_rows(before.records, rule)
+}
+
+inline fn any_voided_record(before: State, after: State, rule: fn(Record) -> Bool) -> Bool {
+  not all_voided_records(before, after, record => not rule(record))
 }
 
 fn is_voided_unpressed(earlier: Harvest, later: Harvest) -> Bool {

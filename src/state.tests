@@ -234,8 +234,8 @@ test "a harvest is voided only by the owner, only while it's unpressed, and for 
   }
 }
 
-test "a record never changes" {
-  rule = "a record never changes"
+test "a record changes only by being voided" {
+  rule = "a record changes only by being voided"
   expect broken_rule(state => state.records.put("first", record("b", 35, pressing))) == rule
   expect broken_rule(state => state.records.remove("first")) == rule
 }
@@ -299,8 +299,8 @@ test "every bottling counts against its name" {
   }) == rule
 }
 
-test "a change makes at most one record" {
-  rule = "a change makes at most one record"
+test "a change makes or voids at most one record" {
+  rule = "a change makes or voids at most one record"
   expect broken_rule(state => {
     for id in ["new", "again"] { state.records.put(id, record("a", 5, blend_into("b"))) }
     state.tanks.put("a", tank_of(25))
