@@ -1,5 +1,6 @@
 // Whether a change did just what its record says. `State.rules` asks these of every change. They
 // judge the work of cellar.stet, so they mustn't call it.
+import ./history
 import ./names { Rank }
 import ./qualifying
 import ./records { Grapes, Record }
@@ -86,6 +87,41 @@ fn keeps_both_ranks(before: State, after: State, tank_id: Str, poured: Rank?) ->
   held = before.tanks.get(tank_id) else return false
   mixed = rank_of(after, tank_id)
   mixed == poured and (held.wine.volume == 0 or mixed == held.best_rank)
+}
+
+// In a void, a tank that has wine both before and after keeps its rank, and a blend's wine goes
+// back at the rank of the tank that it was in.
+pub fn void_keeps_ranks(before: State, after: State, record: Record) -> Bool {
+  is_kept = after.tanks.all_changes(before.tanks, (_, was, now) => match (was, now) {
+    (some(earlier), some(later)) =>
+      earlier.wine.volume == 0 or later.wine.volume == 0 or earlier.best_rank == later.best_rank
+    else => true
+  })
+
+  :blend(blend) = record.event else return is_kept
+  is_kept and rank_of(after, record.tank) == rank_of(before, blend.into)
+}
+
+// Whether no standing record after this one mentions any of its tanks.
+pub fn is_last_work(state: State, id: Str, record: Record) -> Bool {
+  for row in state.records.all().after(id) {
+    is_follower = row.read(later => {
+      later.voided is none
+        and (mentions(later, record.tank)
+          or (record.event is :blend(blend) and mentions(later, blend.into)))
+    })
+
+    if is_follower { return false }
+  }
+
+  true
+}
+
+// Whether a voided record's tanks have the ranks that the standing records give them.
+pub fn has_standing_ranks(after: State, record: Record) -> Bool {
+  tank_ids = record.tanks()
+  ranks = history.ranks(after, tank_ids)
+  every i, tank_id in tank_ids { rank_of(after, tank_id) == ranks[i] }
 }
 
 fn rank_of(state: State, tank_id: Str) -> Rank? {

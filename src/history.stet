@@ -52,6 +52,18 @@ fn Levels.draw(edit self, tank_id: Str, volume: Volume) {
   @by_tank[tank_id] = if left == 0 { Level {} } else { Level { ..held, volume: left } }
 }
 
+// Returns the rank that the standing records alone give each of these tanks.
+pub fn ranks(state: State, tank_ids: [Text]) -> List<Rank> {
+  var levels = Levels {}
+  for row in state.records.all() {
+    row.read(record => {
+      if record.voided is none { _ = levels.replay(state, record) }
+    })
+  }
+
+  tank_ids.map(tank_id => levels.of(tank_id).rank)
+}
+
 pub data Trace {
   followers: List<Text> = [],  // newest first
   is_final: Bool = false,

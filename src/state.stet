@@ -224,6 +224,35 @@ pub State is saved_state.Stored {
     kept_names_are_earned = tx.keeps_rule("bottled wine qualifies for its name", names_are_earned)
     proved require kept_names_are_earned
 
+    ranks_stay =
+      all_voided_records(before, after, record => audit.void_keeps_ranks(before, after, record))
+    kept_ranks_stay = tx.keeps_rule("a void changes no wine's rank", ranks_stay)
+    proved require kept_ranks_stay
+
+    stays_declassified =
+      not any_voided_record(before, after, record => record.event is :declassification(_))
+    kept_stays_declassified =
+      tx.keeps_rule("a declassification is never voided", stays_declassified)
+    proved require kept_stays_declassified
+
+    // These three depend on the whole book, of which a proof knows nothing.
+    followers_go_first = records.all_changes(before.records, (id, was, _) => {
+      voided = was else return true
+      audit.is_last_work(before, id, voided)
+    })
+
+    tx.guard_rule("a record is voided only after its followers", followers_go_first)
+
+    // A book that breaks the rules above can't be replayed.
+    ranks_return = records_are_kept
+      and followers_go_first
+      and all_voided_records(before, after, record => audit.has_standing_ranks(after, record))
+    tx.guard_rule("a void leaves the ranks that the standing records give", ranks_return)
+
+    stays_mixed =
+      all_voided_records(before, after, record => audit.moves_neither_down(after, before, record))
+    tx.guard_rule("work that mixed two ranks is never voided", stays_mixed)
+
     // These are only proved. The tests that break a rule on purpose skip them.
     if not tx.skips_proof {
       proved require if before.obeys_allowances() { after.obeys_allowances() }

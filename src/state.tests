@@ -523,3 +523,167 @@ test "bottled wine qualifies for its name" {
     expect if is_allowed { broken is none } else { broken == "bottled wine qualifies for its name" }
   }
 }
+
+// Tank a was pressed (1), moved down to rank 2 (2) and lost whole (3). Tank b was pressed (4), and
+// has had 5 liters bottled (5). Unlike the sample's, these records add up to the tanks.
+fn book() -> State {
+  var state = sample()
+  state.records.clear()
+  state.tanks.put("a", Batch())
+  state.tanks.put("b", tank_of(15, rank: 1))
+  state.tanks.put("c", Batch())
+  state.records.put("1", record("a", 30, pressing_of([("first", 30)])))
+  state.records.put("2", record("a", 30, :declassification(records.Declassification {
+    name: "rosso",
+  })))
+
+  state.records.put("3", record("a", 30, loss))
+  state.records.put("4", record("b", 20, pressing_of([("first", 20)])))
+  state.records.put("5", record("b", 5, bottling_of("rosso", 5)))
+  state
+}
+
+// Marks a record void, and sets these tanks, with no checks.
+fn strike(edit state: State, id: Str, tanks: [(Str, Batch)]) {
+  _ = state.records.update(id, record => record.voided = typo)
+  for (tank_id, batch) in tanks { state.tanks.put(tank_id, batch) }
+}
+
+fn strike_loss(edit state: State) { strike(edit state, "3", [("a", tank_of(30))]) }
+
+fn strike_bottling(edit state: State) {
+  strike(edit state, "5", [("b", tank_of(20, rank: 1))])
+  state.bottled.put("rosso", wine.Wine())
+}
+
+test "only the owner voids a record" {
+  expect broken_rule_from(book(), strike_loss) is none
+  expect broken_rule_from(book(), strike_loss, role: 0) == "only the owner voids"
+}
+
+test "a void changes nothing else of its record, and is for good" {
+  rule = "a record changes only by being voided"
+  expect broken_rule_from(book(), state => {
+    strike_loss(edit state)
+    _ = state.records.update("3", record => record.by = "pia")
+  }) == rule
+
+  var before = book()
+  strike_loss(edit before)
+  mark: voids.Void? = each(none, some(voids.Void { ..typo, reason: "other" }))
+  expect broken_rule_from(before, state => {
+    _ = state.records.update("3", record => record.voided = mark)
+  }) == rule
+
+  born_void = Record { ..record("b", 1, loss), voided: typo }
+  expect broken_rule_from(book(), state => state.records.put("6", born_void)) == rule
+}
+
+test "a void is a change of its own" {
+  expect broken_rule_from(book(), state => {
+    strike_loss(edit state)
+    state.records.put("6", record("a", 30, loss))
+    state.tanks.put("a", Batch())
+  }) == "a change makes or voids at most one record"
+}
+
+test "a void takes back just its record's wine" {
+  expect broken_rule_from(book(), state => strike(edit state, "3", [("a", tank_of(29))]))
+    == "every pressed liter is accounted for"
+  expect broken_rule_from(book(), state => strike(edit state, "3", [("c", tank_of(30))]))
+    == "a tank changes only with a record"
+  expect broken_rule_from(book(), state => strike(edit state, "3", [
+    ("a", tank_of(29, of_older: 1)),
+  ])) == "a void takes back just its record's wine"
+}
+
+test "a voided bottling gives back its allowance" {
+  expect broken_rule_from(book(), strike_bottling) is none
+  expect broken_rule_from(book(), state => strike(edit state, "5", [("b", tank_of(20, rank: 1))]))
+    == "every bottling counts against its name"
+}
+
+test "a voided pressing gives back just its grapes" {
+  var before = book()
+  strike_bottling(edit before)
+  (of_first, of_older) = (each(0, 19, 20, 21), each(0, 1))
+  broken = broken_rule_from(before, state => {
+    strike(edit state, "4", [("b", Batch())])
+    _ = state.harvests.update("first", harvest => harvest.unpressed_kilograms += of_first)
+    _ = state.harvests.update("older", harvest => harvest.unpressed_kilograms += of_older)
+  })
+
+  expect if of_first == 20 and of_older == 0 {
+    broken is none
+  } else {
+    broken == "harvests lose just what's pressed"
+  }
+}
+
+test "a void changes no wine's rank" {
+  expect broken_rule_from(book(), state => {
+    strike_bottling(edit state)
+    state.tanks.put("b", tank_of(20, rank: 2))
+  }) == "a void changes no wine's rank"
+}
+
+test "wine that comes back to an empty tank has the rank that it had" {
+  rank: names.Rank = each(1, 3)
+  expect broken_rule_from(book(), state => strike(edit state, "3", [("a", tank_of(30, rank))]))
+    == "a void leaves the ranks that the standing records give"
+}
+
+test "a move down isn't voided, whichever ranks that leaves" {
+  var before = book()
+  strike_loss(edit before)
+  expect broken_rule_from(before, state => strike(edit state, "2", []))
+    == "a declassification is never voided"
+
+  // All of tank b is blended into tank a, which moves it down.
+  before.records.put("6", record("b", 15, blend_into("a")))
+  before.tanks.put("a", tank_of(45))
+  before.tanks.put("b", Batch())
+  for (rank, rule) in [
+    (1, "wine never moves back up"[..]),
+    (2, "a void leaves the ranks that the standing records give"),
+    (3, "a void changes no wine's rank"),
+  ] {
+    expect broken_rule_from(before, state => {
+      strike(edit state, "6", [("a", tank_of(30)), ("b", tank_of(15, rank))])
+    }) == rule
+  }
+}
+
+test "a pressing onto wine that was moved down isn't voided" {
+  var before = book()
+  strike_loss(edit before)
+  before.records.put("6", record("a", 5, pressing))
+  before.tanks.put("a", tank_of(35))
+  expect broken_rule_from(before, state => {
+    strike(edit state, "6", [("a", tank_of(30))])
+    _ = state.harvests.update("first", harvest => harvest.unpressed_kilograms += 10)
+  }) == "work that mixed two ranks is never voided"
+}
+
+test "a record is voided only after its followers" {
+  // Five liters are blended from tank b into tank c, and then one of the tanks gains a liter.
+  tank = each("a", "b", "c")
+  var before = book()
+  before.records.put("6", record("b", 5, blend_into("c")))
+  before.records.put("7", record(tank, 1, pressing))
+  before.tanks.put("b", tank_of(10, rank: 1))
+  before.tanks.put("c", tank_of(5, rank: 1))
+  _ = before.tanks.update(tank, batch => batch.add(Batch(liters(1))))
+
+  broken = broken_rule_from(before, state => {
+    strike(edit state, "6", [])
+    _ = state.tanks.update("b", batch => batch.add(Batch(liters(5))))
+    _ = state.tanks.update("c", batch => { _ = batch.draw(5 * wine.liter) })
+  })
+
+  expect if tank == "a" {
+    broken is none
+  } else {
+    broken == "a record is voided only after its followers"
+  }
+}
