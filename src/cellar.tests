@@ -51,6 +51,11 @@ type Step =
   | fill_bottles(Vat, Label, Format, Eighths)
   | set_land(Field, Land)
   | set_terms(Label, Terms)
+  | void_work(Age)
+  | void_crop(Field, Year)
+
+// How many entries back from the newest.
+type Age = Int where 0 <= it <= 4
 
 // More than the microliters that a run can round away, and far less than a bottle.
 const slack = 0.001
@@ -61,12 +66,54 @@ const crop = 2_000
 type Source = (Field, Int)
 data ModelVat { liters: Map<Source, F64> = Map(), rank: Int = 1 }
 
+// A record, with all that's needed to undo it.
+data Entry {
+  id: Text,
+  was: Map<Vat, ModelVat>,  // each vat that it mentions, just before it
+  moves_down: Bool = false,
+  loads: List<Load> = [],
+  bottled: Map<(Label, Source), F64> = Map(),
+  is_voided: Bool = false,
+}
+
 data Model {
   vats: List<ModelVat> = [ModelVat {}, ModelVat {}],
   lands: Map<Field, Land> = Map(),
   terms: Map<Label, Terms> = Map(),
   unpressed: Map<Source, Int> = Map(),
   bottled: Map<(Label, Source), F64> = Map(),
+  book: List<Entry> = [],
+  voided_crops: Set<Source> = Set(),
+}
+
+fn Model.entry(self, made: Stamp, vats: [Vat]) -> Entry {
+  Entry { id: made.id, was: Map.of(vats, vat => (vat, @vats[Int(vat)])) }
+}
+
+// The later standing entries that mention any of this one's vats, and their followers in turn.
+fn Model.followers(self, at: Int) -> List<Int> {
+  var found = List<Int>()
+  for later in at + 1..@book.size {
+    follows = ([at] + found).any(i => @book[i].was.any((vat, _) => @book[later].was.has(vat)))
+    if follows and not @book[later].is_voided { found.push(later) }
+  }
+
+  found
+}
+
+fn Model.refusal_to_void(self, at: Int) -> Text? {
+  followers = @followers(at)
+  if @book[at].is_voided { return "voided" }
+  if ([at] + followers).any(i => @book[i].moves_down) { return "moved_down" }
+  if followers.is_empty() { none } else { "has_followers" }
+}
+
+fn Model.void(edit self, at: Int) {
+  entry = copy @book[at]
+  for vat, was in entry.was { @vats[Int(vat)] = was }
+  for load in entry.loads { @unpressed[(load.field, load.year)] += load.kilograms }
+  for key, liters in entry.bottled { @bottled[key] -= liters }
+  @book[at].is_voided = true
 }
 
 fn ModelVat.total(self) -> F64 { @liters.values().sum() }
@@ -179,6 +226,7 @@ fn name_of(label: Label, terms: Terms) -> Name {
 fn harvest_id(source: Source) -> Text { "{source.0.name}-{source.1}" }
 
 const now = Moment.from_seconds(1_800_000_000)
+const typo = Void { reason: "typo", recorded_at: now, recorded_by: "owner" }
 
 fn sample_winery() -> (State, Model) {
   var state = State {}, model = Model {}
@@ -248,11 +296,16 @@ fn mix(
   edit model: Model,
   vat: Vat,
   poured: ModelVat,
+  entry: Entry,
   work: fn(edit State, Confirmation) fails error.Error,
 ) {
   (before, held) = (copy state, copy model.vats[Int(vat)])
   expect refusal_of(edit state, it => work(edit it, :by_owner)) is none
   model.vats[Int(vat)] = held.mixed_with(poured)
+  model.book.push(Entry {
+    ..entry,
+    moves_down: not held.liters.is_empty() and held.rank != poured.rank,
+  })
 
   for confirmed in [Confirmation.unconfirmed, Confirmation.by_hand] {
     var tried = copy before
@@ -289,26 +342,28 @@ fn take_step(edit state: State, edit model: Model, made: Stamp, step: Step) {
         pressed.liters.get_or_insert((field, year), 0.0) += F64(kilograms * eighths) / 8.0
       }
 
-      if unpressed.any((_, left) => left < 0) {
+      is_voided = loads.any(load => model.voided_crops.has((load.field, load.year)))
+      if is_voided or unpressed.any((_, left) => left < 0) {
         refused = refusal_of(edit state, it => {
           _ = press(edit it, made, vat.name, volume, grapes, :unconfirmed)
         })
 
-        expect refused == "not_enough_grapes"
+        expect refused == if is_voided { "voided" } else { "not_enough_grapes" }
         return
       }
 
       model.unpressed = unpressed
-      mix(edit state, edit model, vat, pressed, (it, confirmed) => {
+      entry = Entry { ..model.entry(made, [vat]), loads }
+      mix(edit state, edit model, vat, pressed, entry, (it, confirmed) => {
         _ = press(edit it, made, vat.name, volume, grapes, confirmed)
       })
     }
     :pour(vat, eighths) => {
       (other, milliliters) = (Vat.all[1 - Int(vat)], milliliters_of(state, vat, eighths))
       if milliliters == 0 { return }
-      rank = model.vats[Int(vat)].rank
+      (entry, rank) = (model.entry(made, [vat, other]), model.vats[Int(vat)].rank)
       moved = ModelVat { liters: model.vats[Int(vat)].remove(milliliters), rank }
-      mix(edit state, edit model, other, moved, (it, confirmed) => {
+      mix(edit state, edit model, other, moved, entry, (it, confirmed) => {
         _ = blend(edit it, made, vat.name, other.name, milliliters * 1_000, confirmed)
       })
     }
@@ -316,9 +371,11 @@ fn take_step(edit state: State, edit model: Model, made: Stamp, step: Step) {
       milliliters = milliliters_of(state, vat, eighths)
       if milliliters == 0 { return }
       _ = lose(edit state, made, vat.name, milliliters * 1_000, "spilled")
+      model.book.push(model.entry(made, [vat]))
       _ = model.vats[Int(vat)].remove(milliliters)
     }
     :move_down(vat, label) => {
+      entry = Entry { ..model.entry(made, [vat]), moves_down: true }
       edit held = model.vats[Int(vat)]
       if held.liters.is_empty() or label.rank < held.rank {
         expect declassify(edit state, made, vat.name, label.name) fails error.Error {
@@ -328,6 +385,7 @@ fn take_step(edit state: State, edit model: Model, made: Stamp, step: Step) {
       } else {
         _ = declassify(edit state, made, vat.name, label.name)
         held.rank = label.rank
+        model.book.push(entry)
       }
     }
     :fill_bottles(vat, label, format, eighths) => {
@@ -338,16 +396,22 @@ fn take_step(edit state: State, edit model: Model, made: Stamp, step: Step) {
       bottles = most * eighths / 8
       if bottles == 0 { return }
       _ = bottle(edit state, made, vat.name, Bottling { ..too_many, bottles })
+      var entry = model.entry(made, [vat])
       drawn = model.vats[Int(vat)].remove(bottles * format.milliliters)
-      for source, liters in drawn { model.bottled.get_or_insert((label, source), 0.0) += liters }
+      for source, liters in drawn {
+        model.bottled.get_or_insert((label, source), 0.0) += liters
+        entry.bottled[(label, source)] = liters
+      }
+
+      model.book.push(entry)
     }
     :set_land(field, land) => {
       var proposed = copy model
       proposed.lands[field] = land
 
-      // Every field has been harvested.
+      is_harvested = [2025, 2026].any(year => not model.voided_crops.has((field, year)))
       refused = refusal_of(edit state, it => set_plot(edit it, field.name, plot_of(land)))
-      expect (refused is none) == (land == model.lands[field])
+      expect (refused is none) == (land == model.lands[field] or not is_harvested)
 
       change_terms(edit state, edit model, proposed, it => {
         set_plot(edit it, field.name, plot_of(land), is_confirmed: true)
@@ -359,6 +423,26 @@ fn take_step(edit state: State, edit model: Model, made: Stamp, step: Step) {
       change_terms(edit state, edit model, proposed, it => {
         set_name(edit it, label.name, name_of(label, terms))
       })
+    }
+    :void_work(age) => {
+      at = Size.of(model.book.size - 1 - age) else return
+      id = copy model.book[at].id
+      refused = refusal_of(edit state, it => { _ = void_record(edit it, id, typo) })
+      expect refused == model.refusal_to_void(at)
+      if refused is none { model.void(at) }
+    }
+    :void_crop(field, year) => {
+      source: Source = (field, year)
+      refused =
+        refusal_of(edit state, it => { _ = void_harvest(edit it, harvest_id(source), typo) })
+      if model.voided_crops.has(source) {
+        expect refused == "voided"
+      } else if model.unpressed[source] < crop {
+        expect refused == "already_pressed"
+      } else {
+        expect refused is none
+        model.voided_crops.add(source)
+      }
     }
   }
 }
@@ -394,6 +478,15 @@ fn compare(state: State, model: Model) {
   }
 }
 
+fn compare_book(state: State, model: Model) {
+  for at, entry in model.book {
+    traced = history.trace(state, entry.id)
+    followers = if entry.is_voided { List<Int>() } else { model.followers(at) }
+    expect traced.followers == followers.reversed().map(i => copy model.book[i].id)
+    expect traced.is_final == (model.refusal_to_void(at) == "moved_down")
+  }
+}
+
 fn run(steps: [Step]) {
   var (state, model) = sample_winery()
 
@@ -405,13 +498,15 @@ fn run(steps: [Step]) {
   ]
   for i, step in start + steps {
     before = copy state
-    take_step(edit state, edit model, Stamp { id: "{i}", at: now, by: "gino" }, step)
+    take_step(edit state, edit model, Stamp { id: i.zero_pad(2), at: now, by: "gino" }, step)
     compare(state, model)
 
     var tx = saved_state.fake_tx("owner", now, owner_role)
     saved_state.run_rules(before, state, edit tx)
     expect tx.broken_rule is none
   }
+
+  compare_book(state, model)
 }
 
 type Steps = List<Step> where it.size <= 60
@@ -431,5 +526,107 @@ test "the cellar agrees with the model when terms change after a bottling" (
     :set_terms(label, terms),
     :set_land(:bassa, land),
     :fill_bottles(:a, label, format, 8),
+  ])
+}
+
+// The rest compares the cellar with one in which the voided work was never done. Its wine comes a
+// few microliters at a time, so that tanks are often emptied, and lots are tied or used up.
+type Cask = x | y | z
+type Drops = Int where 1 <= it <= 4
+
+type Work =
+  | press_drops(Cask, Field, Year, Drops)
+  | blend_drops(Cask, Cask, Drops)
+  | lose_drops(Cask, Drops)
+  | move_drops_down(Cask, Label)
+  | bottle_one(Cask, Label)  // of a milliliter, which `top_up` supplies
+  | top_up(Cask, Field)
+
+type Turn = work(Work) | work_and_void(Work) | void(Age)
+type Turns = List<Turn> where it.size <= 60
+
+// Returns whether the work was accepted.
+fn do_work(edit state: State, id: Str, work: Work) -> Bool {
+  made = Stamp { id, at: now, by: "owner" }
+  refused = refusal_of(edit state, it => {
+    _ = match work {
+      :press_drops(cask, field, year, drops) => {
+        grapes = [Grapes { harvest: harvest_id((field, year)), kilograms: 1 }]
+        press(edit it, made, cask.name, drops, grapes, :by_owner)
+      }
+      :top_up(cask, field) => {
+        grapes =
+          [2025, 2026].map(year => Grapes { harvest: harvest_id((field, year)), kilograms: 1 })
+        press(edit it, made, cask.name, 1_000, grapes, :by_owner)
+      }
+      :blend_drops(from, into, drops) =>
+        blend(edit it, made, from.name, into.name, drops, :by_owner)
+      :lose_drops(cask, drops) => lose(edit it, made, cask.name, drops, "spilled")
+      :move_drops_down(cask, label) => declassify(edit it, made, cask.name, label.name)
+      :bottle_one(cask, label) =>
+        bottle(edit it, made, cask.name, Bottling { name: label.name, bottles: 1, bottle_ml: 1 })
+    }
+  })
+
+  refused is none
+}
+
+fn winery_with_casks() -> State {
+  var (state, _) = sample_winery()
+  for cask in Cask.all { add_tank(edit state, cask.name) }
+  state
+}
+
+fn play(turns: [Turn]) {
+  var state = winery_with_casks(), standing = List<(Text, Work)>()
+  for i, turn in turns {
+    if turn is :work(work) | :work_and_void(work) {
+      if not do_work(edit state, i.zero_pad(2), work) { continue }
+      standing.push((i.zero_pad(2), work))
+    }
+
+    age = match turn {
+      :work(_) => continue
+      :work_and_void(_) => 0
+      :void(age) => Int(age)
+    }
+
+    at = Size.of(standing.size - 1 - age) else continue
+    (before, id) = (copy state, copy standing[at].0)
+    if refusal_of(edit state, it => { _ = void_record(edit it, id, typo) }) is not none { continue }
+    expect standing.remove(at).1 is not :move_drops_down(_, _)
+
+    var tx = saved_state.fake_tx("owner", now, owner_role)
+    saved_state.run_rules(before, state, edit tx)
+    expect tx.broken_rule is none
+  }
+
+  var afresh = winery_with_casks()
+  for (id, work) in standing { expect do_work(edit afresh, id, work) }
+  expect state.records.all().values().filter(it => it.voided is none)
+    == afresh.records.all().values()
+  expect state.harvests.all().values() == afresh.harvests.all().values()
+  for label in Label.all {
+    expect state.bottled_as(label.name) == afresh.bottled_as(label.name)
+  }
+
+  for cask in Cask.all {
+    (tank, expected) = (find_tank(state, cask.name), find_tank(afresh, cask.name))
+    expect tank == expected and tank.wine.parts.keys() == expected.wine.parts.keys()
+  }
+}
+
+test "after any work and voids, the cellar is just what the standing records make it" (
+  turns: Turns,
+) {
+  play(turns)
+}
+
+test "a void doesn't change which lot gives the odd microliter of a later draw" {
+  play([
+    :work(:press_drops(:x, :bassa, 2026, 1)),
+    :work(:press_drops(:x, :alta, 2026, 1)),
+    :work_and_void(:lose_drops(:x, 1)),
+    :work(:lose_drops(:x, 1)),
   ])
 }
