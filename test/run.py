@@ -1,54 +1,12 @@
 #!/usr/bin/env python3
 """Tries the built server, for what a simulation can't show: real sockets, files and speed."""
-import http.client
-import json
-import os
-import subprocess
-import time
-from decimal import Decimal
-
-OWNER = {"name": "owner", "password": "a long password"}
+from server import OWNER, Server, print_times
 
 # Far more than a family has, in the longest ids. All 10,000 lots end up in one tank.
 PLOTS = [f"{number:064}" for number in range(500)]
 VINTAGES = range(2000, 2020)
 NAMES = [f"name-{rank}" for rank in range(1, 31)]
 MOST = 10_000_000  # kilograms in a harvest, and liters in a request
-
-slowest = {}
-
-
-class Server:
-    def __init__(self, owner=None):
-        self.settings = {}
-        if owner:
-            self.settings = {"OWNER_NAME": owner["name"], "OWNER_PASSWORD": owner["password"]}
-
-    def __enter__(self):
-        self.process = subprocess.Popen(
-            [os.environ["PROGRAM"]], env=os.environ | self.settings, stdout=subprocess.PIPE
-        )
-        assert self.process.stdout.readline(), "the server didn't start"
-        self.connection = http.client.HTTPConnection("127.0.0.1", int(os.environ["PORT"]))
-        self.headers = {"content-type": "application/json"}
-        return self
-
-    def __exit__(self, *_):
-        self.process.kill()
-        self.process.wait()
-
-    def call(self, method, path, body=None, status=200):
-        started = time.monotonic()
-        self.connection.request(method, path, body and json.dumps(body), self.headers)
-        reply = self.connection.getresponse()
-        text = reply.read()
-        assert reply.status == status, (method, path, reply.status, text[:500])
-        route = method + " /" + path.split("/")[1].split("?")[0]
-        slowest[route] = max(slowest.get(route, 0), time.monotonic() - started)
-        return json.loads(text, parse_float=Decimal)
-
-    def log_in(self):
-        self.headers["authorization"] = "Bearer " + self.call("POST", "/login", OWNER)["token"]
 
 
 def enter_terms(server):
@@ -95,13 +53,38 @@ def work_the_cellar(server):
     server.call("PUT", path, plot | {"confirm": True})
 
 
+def void_some_work(server):
+    # Each of these records has all 10,000 lots, but for the pressing, which has 500 harvests.
+    harvests = [{"plot": plot, "vintage": 2020, "kilograms": MOST} for plot in PLOTS]
+    added = [server.call("POST", "/harvests", harvest, 201) for harvest in harvests]
+    grapes = [{"harvest": harvest["id"], "kilograms": MOST} for harvest in added]
+    tanks, why = server.call("GET", "/tanks"), {"reason": "x" * 2000}
+    work = [
+        server.call("POST", path, {"tank": "a"} | body, 201)["id"]
+        for path, body in [
+            ("/pressings", {"liters": MOST, "grapes": grapes, "confirm": True}),
+            ("/blends", {"into": "c", "liters": MOST}),
+            ("/losses", {"liters": MOST, "reason": "lees"}),
+            ("/bottlings", {"name": NAMES[-1], "bottles": MOST}),
+        ]
+    ]
+
+    assert server.call("GET", f"/records/{work[0]}")["followers"] == work[:0:-1]
+    for record in reversed(work):
+        server.call("POST", f"/records/{record}/void", why)
+    server.call("POST", f"/harvests/{added[0]['id']}/void", why)
+    assert server.call("GET", "/tanks") == tanks
+    assert server.call("GET", "/records?tank=a&limit=200")["items"]
+
+
 with Server(OWNER) as server:
     server.log_in()
     enter_terms(server)
-    for tank in "ab":
+    for tank in "abc":
         server.call("POST", "/tanks", {"id": tank}, 201)
     press_everything(server)
     work_the_cellar(server)
+    void_some_work(server)
 
     for path in ["/plots", "/names", "/harvests", "/tanks", "/records"]:
         assert server.call("GET", path + "?limit=200")["items"]
@@ -122,5 +105,4 @@ with Server() as server:
     server.process.terminate()
     assert server.process.wait(30) == 0, "the server didn't stop cleanly"
 
-for route, seconds in slowest.items():
-    print(f"{route}: at most {seconds * 1000:.0f} ms")
+print_times()
