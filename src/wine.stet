@@ -96,6 +96,10 @@ pub fn Wine.take_back(edit self, added: Wine) {
 
   for lot, part in added.parts {
     invariant @volume - _rest.entry_list().sum(entry => entry.value) == old @volume - added.volume
+    invariant every other: Lot {
+      @amount(other)
+        == (old self).amount(other) - if _rest.has(other) { 0 } else { added.amount(other) }
+    }
 
     left = @amount(lot) - part
     if left == 0 { _ = @parts.swap_remove(lot) } else { @parts[lot] = left }
@@ -115,7 +119,25 @@ pub fn Wine.put_back(edit self, drawn: Wine) {
   kept = @parts.entry_list()
   var whole = Wine {}, next = 0
   for lot, part in drawn.parts {
+    invariant 0 <= next <= kept.size
+    invariant whole.volume + _rest.entry_list().sum(entry => entry.value)
+      == drawn.volume + kept[..next].sum(entry => entry.value)
+    invariant every other: Lot {
+      whole.amount(other)
+        == amount_in(kept[..next], other) + if _rest.has(other) { 0 } else { drawn.amount(other) }
+    }
+
+    spec merged = whole
+    spec from = next
     while @parts.has(lot) and not whole.parts.has(lot) {
+      invariant 0 <= next <= kept.size
+      invariant whole.volume - kept[..next].sum(entry => entry.value)
+        == merged.volume - kept[..from].sum(entry => entry.value)
+      invariant every other: Lot {
+        whole.amount(other) - amount_in(kept[..next], other)
+          == merged.amount(other) - amount_in(kept[..from], other)
+      }
+
       whole.add_lot(kept[next].key, kept[next].value)
       next += 1
     }
@@ -123,6 +145,32 @@ pub fn Wine.put_back(edit self, drawn: Wine) {
     whole.add_lot(lot, part)
   }
 
-  for entry in kept[next..] { whole.add_lot(entry.key, entry.value) }
+  for at in next..kept.size {
+    invariant whole.volume == drawn.volume + kept[..at].sum(entry => entry.value)
+    invariant every lot: Lot {
+      whole.amount(lot) == drawn.amount(lot) + amount_in(kept[..at], lot)
+    }
+
+    whole.add_lot(kept[at].key, kept[at].value)
+  }
+
+  prove every lot: Lot { amount_in(kept, lot) == @amount(lot) } by {
+    lists_each_lot_once(self, lot, kept.size)
+  }
+
   self = whole
+}
+
+spec fn amount_in(entries: [MapEntry<Lot, Part>], lot: Lot) -> Int {
+  entries.sum(entry => if entry.key == lot { entry.value } else { 0 })
+}
+
+proof fn lists_each_lot_once(wine: Wine, lot: Lot, count: Int) {
+  require 0 <= count <= wine.parts.size
+
+  spec listed = wine.parts.entry_list()[..count]
+  claim amount_in(listed, lot)
+    == if listed.any(entry => entry.key == lot) { wine.amount(lot) } else { 0 }
+
+  if count > 0 { lists_each_lot_once(wine, lot, count - 1) }
 }
