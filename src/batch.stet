@@ -47,6 +47,7 @@ pub fn Batch.take_back(edit self, added: Wine) -> Batch {
 
   claim result.best_rank == old @best_rank
   claim if @wine.volume > 0 { @best_rank == old @best_rank }
+  claim every lot, part in @wine.parts { (old @wine).amount(lot) >= part }
 
   taken = Batch { wine: added, best_rank: @best_rank }
   @wine.take_back(added)
@@ -58,7 +59,8 @@ pub fn Batch.take_back(edit self, added: Wine) -> Batch {
 pub fn Batch.put_back(edit self, drawn: Batch) {
   require @wine.volume == 0 or @best_rank == drawn.best_rank
 
-  claim @best_rank == drawn.best_rank
+  claim @best_rank == drawn.best_rank and @best_rank >= old @best_rank
+  claim every lot, part in (old @wine).parts { @wine.amount(lot) >= part }
 
   @wine.put_back(drawn.wine)
   @best_rank = drawn.best_rank

@@ -445,6 +445,11 @@ pub fn bottle(edit state: State, stamp: Stamp, tank_id: Str, bottling: Bottling)
 
 // Undoes a record's work, and strikes it through.
 pub fn void_record(edit state: State, id: Str, void: Void) -> Record {
+  claim succeeds
+    == ((old state).records.row(id) is some(was)
+      and was.voided is none
+      and not history.trace(old state, id).is_final
+      and history.trace(old state, id).followers.is_empty())
   claim if succeeds { state.records.row(id) == result and result.voided == void }
 
   var record = error.found(state.records.get(id))
@@ -481,7 +486,7 @@ fn undo(edit state: State, record: Record, rank: Rank) {
   match record.event {
     :pressing(pressing) => {
       _ = take_back(edit state, record.tank, record.wine)
-      for used in pressing.grapes { return_grapes(edit state.harvests, used) }
+      return_grapes(edit state.harvests, pressing.grapes)
     }
     :blend(blend) => {
       if blend.into == record.tank { panic("a blend takes two tanks") }
@@ -490,9 +495,7 @@ fn undo(edit state: State, record: Record, rank: Rank) {
     }
     :loss(_) => put_back(edit state, record.tank, at_rank(record.wine, rank))
     :bottling(bottling) => {
-      var bottled = state.bottled_as(bottling.name)
-      bottled.take_back(record.wine)
-      state.bottled.put(bottling.name, bottled)
+      return_allowance(edit state, bottling.name, record.wine)
       put_back(edit state, record.tank, at_rank(record.wine, rank))
     }
     :declassification(_) => panic("a declassification is final")
@@ -518,12 +521,45 @@ fn put_back(edit state: State, tank_id: Str, drawn: Batch) {
   state.tanks.put(tank_id, tank)
 }
 
-fn return_grapes(edit harvests: store.Table<Text, Harvest>, grapes: Grapes) {
-  var harvest = harvests.get(grapes.harvest) else panic("a harvest is never removed")
-  if harvest.voided is not none { panic("a harvest that's pressed isn't voided") }
+fn return_allowance(edit state: State, name_id: Str, unbottled: Wine) {
+  claim if (old state).obeys_allowances() { state.obeys_allowances() }
 
-  harvest.unpressed_kilograms += grapes.kilograms
-  harvests.put(grapes.harvest, harvest)
+  var bottled = state.bottled.get(name_id) else panic("every bottling counts against its name")
+  bottled.take_back(unbottled)
+  state.bottled.put(name_id, bottled)
+}
+
+fn return_grapes(edit harvests: store.Table<Text, Harvest>, grapes: [Grapes]) {
+  claim have_regained(old harvests, harvests, grapes)
+
+  for done, used in grapes {
+    invariant have_regained(old harvests, harvests, grapes[..done])
+
+    var harvest = harvests.get(used.harvest) else panic("a harvest is never removed")
+    if harvest.voided is not none { panic("a harvest that's pressed isn't voided") }
+
+    harvest.unpressed_kilograms += used.kilograms
+    harvests.put(used.harvest, harvest)
+  }
+}
+
+// Only the listed harvests differ. They're standing, and have gained just the listed kilograms.
+spec fn have_regained(
+  before: store.Table<Text, Harvest>,
+  after: store.Table<Text, Harvest>,
+  grapes: [Grapes],
+) -> Bool {
+  grapes.all(used => before.row(used.harvest) is not none) and every id: Text {
+    if grapes.any(used => used.harvest == id) {
+      before.row(id) is some(was)
+        and after.row(id) is some(now)
+        and was.voided is none
+        and now == Harvest { ..was, unpressed_kilograms: now.unpressed_kilograms }
+        and now.unpressed_kilograms - was.unpressed_kilograms == records.weight_from(id, grapes)
+    } else {
+      identical(after.row(id), before.row(id))
+    }
+  }
 }
 
 fn refusal(obstacle: Obstacle) -> error.Error {

@@ -266,7 +266,7 @@ pub State is saved_state.Stored {
 }
 
 // No lot has had more bottled under a name than its plot and vintage allow.
-spec fn State.obeys_allowances(self) -> Bool {
+pub spec fn State.obeys_allowances(self) -> Bool {
   every name_id: Text {
     if @bottled.row(name_id) is some(wine) {
       @names.row(name_id) is some(name)
