@@ -60,11 +60,13 @@ All but `POST /login` and `GET /healthz` need the bearer token. Those marked * a
 | `POST /losses` | `tank`, `liters`, `reason` |
 | `POST /declassifications`* | `tank`, `name`. Moves all of a tank's wine down to that name's rank |
 | `POST /bottlings` | `tank`, `name`, `bottles`, and `bottle_ml` if it isn't 750 |
+| `POST /records/:id/void`*, `POST /harvests/:id/void`* | `reason`. Strikes a mistyped entry through, as below |
+| `GET /records/:id` | One record, with whether it's `final`, and its `followers`, newest first |
 | `GET /tanks/:id` | Its liters by lot, and `best_rank`, the best rank that its wine may still take |
 | `GET /tanks/:id/names` | `?bottle_ml=`. Each name, with its `bottles` or the `obstacles` to it |
 | `GET /names/:id/allowance` | `?vintage=`. Each plot's liters allowed, bottled and left |
 | `GET /balance` | Each lot's liters pressed, in tanks, bottled and lost |
-| `GET /plots`, `/names`, `/tanks`, `/harvests`, `/records` | `?limit=`, and `?from=` the last page's `next` |
+| `GET /plots`, `/names`, `/tanks`, `/harvests`, `/records` | `?limit=`, and `?from=` the last page's `next`. `/records?tank=` lists only those that mention that tank |
 
 A name's terms are:
 - `rank`: 1 is the best, and 1,000 the humblest. It can't change later, so leave gaps.
@@ -81,8 +83,8 @@ repeat it from the same account. A key is remembered for about 30 years, so give
 new one, such as a UUID.
 
 ### Mixing two wines
-A pressing or a blend into a tank that isn't empty mixes two wines, for good. If nothing else is
-wrong with it, it's still refused in these cases, unless it has `"confirm": true`:
+A pressing or a blend into a tank that isn't empty mixes two wines. If nothing else is wrong with
+it, it's still refused in these cases, unless it has `"confirm": true`:
 
 | 409 | When | Who may confirm |
 |-|-|-|
@@ -93,15 +95,35 @@ If dregs are the cause, record them as a loss first. The count can't foresee a n
 would reach only by a later blend, so a mixture that spoils that chance isn't refused.
 
 ### Changing a plot
-Once a plot has any harvest, a change to its hectares or variety gets 409 `plot_harvested`. Enter a
-replanted or resized plot as a new one. To correct a typo, send `"confirm": true`, and the change
-applies to every vintage. `already_bottled` comes first, and can't be confirmed away.
+While a plot has a standing harvest, a change to its hectares or variety gets 409 `plot_harvested`.
+Enter a replanted or resized plot as a new one. To correct a typo, send `"confirm": true`, and the
+change applies to every vintage. `already_bottled` comes first, and can't be confirmed away.
 
-### Mistyped records
-Records are final, and **a loss doesn't mend a typo in a mixed tank**, since it takes from every
-lot. If 700 liters of sangiovese join 300 of merlot and are typed as 7,000, writing off 6,300 leaves
-a 70% wine on the books as 96%. Write off liters that were never there only if the tank held
-nothing else.
+### Voiding a mistyped entry
+The owner voids a mistyped record or harvest, and it can then be entered properly. It stays in its
+list for good, with a `voided` that has the `reason`, `recorded_at` and `recorded_by`. Other entries
+are *standing*. Voiding a record undoes exactly its work: its tanks get back their lots and
+`best_rank`, a pressing's kilograms go back to their harvests, a bottling uses no allowance, and the
+balance leaves it out. A retry of the write that made it still gets its first reply.
+
+A record's *followers* are the later standing records that mention any of its tanks, and their
+followers in turn. Find the record with `GET /records?tank=`, void its followers in the order that
+`GET /records/:id` gives, and then void it. An unknown id gets 404, and otherwise a void gets the
+first of these that applies:
+
+| 409 | When |
+|-|-|
+| `voided` | The entry is already voided. A pressing that lists a voided harvest gets this too |
+| `moved_down` | The record is *final*: it or a follower is a declassification, or a pressing or a blend that mixed two ranks |
+| `has_followers` | The record has followers. The message gives how many, and the newest one's id |
+| `already_pressed` | A standing pressing uses some of the harvest |
+
+There are two limits:
+- **The program can't know whether voided work really happened.** If a real bottling is voided, its
+  allowance can be used again though the bottles exist. Only the voided entry is left to show it.
+- **A final record can't be mended,** so check a tank's records before moving its wine down. A loss
+  doesn't mend a typo in a mixed tank, since it takes from every lot. If 700 liters of sangiovese
+  join 300 of merlot and are typed as 7,000, writing off 6,300 leaves a 70% wine on the books as 96%.
 
 ## What's proved, and what's tested
 The proofs take the store's and the server's libraries to work as they say. They don't rule out a
@@ -109,16 +131,21 @@ panic, which fails its request and saves nothing.
 
 Proved for every route, including any that's added later (`State.rules` in src/state.stet):
 - No lot has more bottled under a name than its plot's hectares and its vintage's limit allow, even
-  after the owner changes those. What's counted is exactly what the bottling records say.
+  after the owner changes those. What's counted is exactly what the standing bottlings say.
 - A tank's `best_rank` never improves while it has wine, and the tank or name that any of its wine
   goes to is never of a better rank. A name's rank never changes.
-- For each lot, the tanks gain just what's recorded as pressed, and lose just what's recorded as
-  bottled or lost. A record is never changed or removed, and nor is a harvest, except by pressing.
-- A new tank is empty. It then changes only with a record that mentions it, and by just that
-  record's wine, lot for lot. Each change makes at most one record.
+- For each lot, the tanks gain just what the standing records say was pressed, and lose just what
+  they say was bottled or lost.
+- No entry is removed, and a voided one never changes. Nothing changes in a standing one but its
+  `voided`, and a harvest's unpressed kilograms. A harvest is voided only with all of it unpressed.
+- A new tank is empty. It then changes only when a record that mentions it is made or voided, and by
+  just that record's wine, lot for lot. Each change makes or voids at most one record.
+- A void moves just its record's wine back, and gives a pressing's harvests just the kilograms that
+  it listed. A tank that has wine before and after keeps its rank, and a blend's wine goes back at
+  the rank of the tank that it was in. A declassification is never voided.
 - A declassification gives its tank the name's rank, and a blend gives the tank that it fills the
   humbler of the two ranks. A pressing keeps its tank's rank, so new wine is moved down if it joins
-  any that was, however little. Nothing else moves wine down.
+  any that was, however little. No other record moves wine down.
 - A hand's pressing or blend moves neither of its wines down.
 - A pressing takes just the kilograms that it lists from its harvests. Its wine is shared among
   their lots by weight, to within a microliter, and is at most a liter for each kilogram.
@@ -137,28 +164,39 @@ Proved of the functions that the routes call (src/cellar.stet and src/mixing.ste
   This is about one run: split into several, the last bottle may be refused. A count that's over
   NOTES.md's limit for one request has to be split.
 - A pressing, a blend, a loss or a declassification is accepted exactly when its tanks and name
-  exist, there's enough wine or grapes, a blend has two tanks, the name's rank is no better, and a
-  pressing or a blend then passes the check on mixing.
+  exist, there's enough wine or grapes of standing harvests, a blend has two tanks, the name's rank
+  is no better, and a pressing or a blend then passes the check on mixing.
 - Each of those, and a bottling, saves a record with the tanks, name and amounts that it was given.
 - The check on mixing refuses just what the table above says. Wine that's poured onto other wine
   unconfirmed leaves every name within a 750 ml bottle of what either allowed alone.
-- Setting a plot, unconfirmed, never changes one that has a harvest.
+- Setting a plot, unconfirmed, never changes one that has a standing harvest.
+- A harvest is voided exactly when it's standing and all of it is unpressed. A record is voided
+  exactly when it's standing, and is found to have no followers and not to be final. Finding those
+  is only tested.
 
-Checked at every change, and not proved: only the owner sets plots and names or declassifies, and
-only someone with an account records anything.
+Checked at every change, and not proved:
+- Only the owner sets plots and names, declassifies or voids, and only someone with an account
+  records anything.
+- No record is voided before its followers, and no pressing or blend that mixed two ranks is voided.
+- A void leaves its tanks with the ranks that the standing records give them, so wine that comes
+  back to an emptied tank is as far down as it was. The check and the void work those ranks out with
+  the same code, which is only tested.
 
 Only tested:
 - That a route passes on what the request says, and that its reply shows what was worked out. That
   includes the balance, the allowance report, `confirm`, and what a refusal says.
-- That a plot, a name, a harvest or a tank is saved as it was entered, and that a record names the
-  person who made it.
+- That a plot, a name, a harvest or a tank is saved as it was entered, and that a record or a void
+  names the person who made it.
+- That after any work and voids, the cellar is just as if only the standing entries had been made,
+  down to which lot gets an odd microliter later.
+- That data saved before there were voids opens with the same reports, and can be voided.
 - That a change to a plot or a name is accepted unless it breaks a rule above or lists an unknown
   plot.
 - Logging in and out, which routes are the owner's, and that a removed hand is shut out.
 - That a replaced owner is shut out for good, and that no start leaves the winery without an owner.
 - People who work at the same time, and that a retry is recorded once, even after a crash, a disk
   fault or years of delay.
-- The built server, with 10,000 lots in one tank and 30 names.
+- The built server, with 10,000 lots in one tank and 30 names, and with a book of 20,000 records.
 
-The cellar is also compared with a plain model, on generated work and changes of terms
+The cellar is also compared with a plain model, on generated work, voids and changes of terms
 (src/cellar.tests). And src/state.tests makes bad changes by hand, to see that the rules refuse them.

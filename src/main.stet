@@ -41,8 +41,8 @@ fn sign_in(request: http.SignInRequest) -> auth.SignIn<Text> {
   members.identify_caller(request, database.members())
 }
 
-// A record can't be undone, so a retry has to be recognized however late it comes. Keys that are
-// kept for good can't be capped, or a busy hand would one day be refused for good.
+// Not every record can be voided, so a retry has to be recognized however late it comes. Keys that
+// are kept for good can't be capped, or a busy hand would one day be refused for good.
 const store_options = saved_state.Options {
   idempotency_key_ttl: forever,
   max_idempotency_keys_per_caller: system.no_limit,
