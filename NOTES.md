@@ -1,7 +1,13 @@
 # Notes
 
 ## Open questions for the owner
-None.
+The ticket on removing tanks leaves out two cases, in which wine would end up in no tank. Rule 3
+forbids that, so both are refused. Is that what you want?
+1. **Removing a tank that still has wine** gets 409 `not_empty`. Move or bottle the wine, record it
+   as a loss, or void the work that put it there. The other way would be for the removal to write
+   the wine off, but you asked that it add no record.
+2. **Voiding a record whose wine would go back to a removed tank** gets 409 `tank_removed`. Add the
+   tank again, and the void works. The other way would be for the void to bring the tank back.
 
 ## What must always hold
 1. I never bottle more under a name than each plot's hectares and that vintage's limit allow.
@@ -26,6 +32,8 @@ None.
     one.
 13. After any work and voids, every tank, allowance and balance, and each standing harvest's
     unpressed kilograms, is just what the standing entries alone make it, to the microliter.
+14. Only the owner removes a tank.
+15. Removing a tank changes no other tank, and no record.
 
 ## Other rules
 - Each name has its own allowance. A hectare with limits of 5,400 and 6,300 liters may give 5,400
@@ -42,7 +50,9 @@ None.
 - Putting a name replaces all of its terms, so an optional one that's left out is lifted.
 - A change to a plot or a name is refused if more has been bottled than it would allow. Past
   bottlings aren't judged again by a new variety or blend requirement.
-- Plots, names and tanks can't be removed. A tank has no capacity.
+- Plots and names can't be removed. A tank has no capacity.
+- A tank that's added under a removed one's id is the same tank to the book. So voiding the old
+  barrel's last record puts its wine in the new one, at the rank that it had.
 - A plot grows one variety. A mixed vineyard is entered as a plot for each.
 - A harvest's vintage may be any year from 1800 to the current one, in UTC, whenever it's entered.
   Each has a full allowance.
