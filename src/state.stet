@@ -70,6 +70,9 @@ pub State is saved_state.Stored {
     ) and all_voided_records(before, after, _ => false)
     tx.guard_rule("only the owner voids", tx.role >= owner_role or nothing_is_voided)
 
+    no_tank_is_removed = tanks.all_changes(before.tanks, (_, _, now) => now is not none)
+    tx.guard_rule("only the owner removes a tank", tx.role >= owner_role or no_tank_is_removed)
+
     // Otherwise wine could move up by having its name promoted.
     ranks_are_fixed =
       names.all_changes(before.names, (_, was, now) => was is none or was?.rank == now?.rank)
@@ -153,8 +156,10 @@ pub State is saved_state.Stored {
     kept_is_one_event = tx.keeps_rule("a change makes or voids at most one record", is_one_event)
     proved require kept_is_one_event
 
+    // An empty tank is added or removed without a record.
     tanks_are_recorded = tanks.all_changes(before.tanks, (id, was, now) => {
       (was is none and volume_in(now) == 0)
+        or (now is none and volume_in(was) == 0)
         or any_new_record(before, after, record => audit.mentions(record, id))
         or any_voided_record(before, after, record => audit.mentions(record, id))
     })
@@ -172,6 +177,16 @@ pub State is saved_state.Stored {
       all_voided_records(before, after, record => audit.moves_its_wine(after, before, record))
     kept_wine_returns = tx.keeps_rule("a void takes back just its record's wine", wine_returns)
     proved require kept_wine_returns
+
+    removal_is_alone = tanks.all_changes(before.tanks, (id, _, now) => {
+      now is not none
+        or (tanks.all_changes(before.tanks, (changed, _, _) => changed == id)
+          and records.all_changes(before.records, (_, _, _) => false))
+    })
+
+    kept_removal_is_alone =
+      tx.keeps_rule("removing a tank changes no other tank, and no record", removal_is_alone)
+    proved require kept_removal_is_alone
 
     ranks_follow =
       all_new_records(before, after, record => audit.sets_its_rank(before, after, record))

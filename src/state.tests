@@ -317,7 +317,7 @@ test "a change makes or voids at most one record" {
 test "a tank changes only with a record" {
   rule = "a tank changes only with a record"
   expect broken_rule(state => state.tanks.put("new", Batch())) is none
-  expect broken_rule(state => state.tanks.remove("b")) == rule
+  expect broken_rule(state => state.tanks.remove("b")) is none
   expect broken_rule(state => state.tanks.put("a", tank_of(30, rank: 3))) == rule
   expect broken_rule(state => {
     state.tanks.put("a", tank_of(25))
@@ -328,6 +328,38 @@ test "a tank changes only with a record" {
     state.records.put("new", record("c", 5, loss))
     state.tanks.put("a", tank_of(25))
   }) == rule
+}
+
+test "only the owner removes a tank" {
+  expect broken_rule(state => state.tanks.remove("b"), role: 0) == "only the owner removes a tank"
+}
+
+test "a tank that has wine isn't removed, even if another gains as much" {
+  expect broken_rule(state => {
+    state.tanks.remove("a")
+    state.tanks.put("b", tank_of(30))
+  }) == "a tank changes only with a record"
+}
+
+test "removing a tank changes no other tank, and no record" {
+  // Each of these would be allowed by itself. Tank c is empty, and in no record.
+  (change, removes) = (each(0..4), each(false, true))
+  broken = broken_rule_from(book(), state => {
+    if removes { state.tanks.remove("c") }
+    match change {
+      0 => state.tanks.put("new", Batch())
+      1 => state.tanks.remove("a")
+      2 => strike_loss(edit state)
+      // This keeps the tank's rank, so only the book changes.
+      else => declassify(edit state, "b", "riserva", rank: 1)
+    }
+  })
+
+  expect if removes {
+    broken == "removing a tank changes no other tank, and no record"
+  } else {
+    broken is none
+  }
 }
 
 test "a record doesn't cover a tank that it doesn't mention" {
