@@ -141,6 +141,19 @@ pub fn add_tank(edit state: State, id: Str) {
   state.tanks.insert(id, Batch())
 }
 
+// Its records stay in the book. A tank that has wine is kept, since that wine would be nowhere.
+pub fn remove_tank(edit state: State, id: Str) {
+  claim succeeds == ((old state).tanks.row(id) is some(was) and was.wine.volume == 0)
+  claim if succeeds { state.tanks.row(id) is none }
+
+  volume = error.found(state.tanks.read(id, tank => tank.wine.volume))
+  if volume > 0 {
+    fail error.conflict("The tank still has {liters.of(volume)} liters.", code: "not_empty")
+  }
+
+  state.tanks.remove(id)
+}
+
 fn find_tank(state: State, id: Str) -> Batch { state.tanks.get(id) else fail unknown("tank") }
 
 fn find_name(state: State, id: Str) -> Name { state.names.get(id) else fail unknown("name") }
@@ -449,7 +462,8 @@ pub fn void_record(edit state: State, id: Str, void: Void) -> Record {
     == ((old state).records.row(id) is some(was)
       and was.voided is none
       and not history.trace(old state, id).is_final
-      and history.trace(old state, id).followers.is_empty())
+      and history.trace(old state, id).followers.is_empty()
+      and (old state).tanks.row(was.tank) is not none)
   claim if succeeds { state.records.row(id) == result and result.voided == void }
 
   var record = error.found(state.records.get(id))
@@ -464,6 +478,14 @@ pub fn void_record(edit state: State, id: Str, void: Void) -> Record {
   }
 
   if traced.followers.first() is some(newest) { fail has_followers(traced.followers.size, newest) }
+
+  // A tank that the record poured into still has that wine, so it can't have been removed.
+  if not state.tanks.has(record.tank) {
+    fail error.conflict(
+      "The wine would go back to a tank that has been removed. Add that tank again first.",
+      code: "tank_removed",
+    )
+  }
 
   undo(edit state, record, traced.rank)
   record.voided = void
@@ -509,14 +531,14 @@ fn at_rank(wine: Wine, rank: Rank) -> Batch {
 }
 
 fn take_back(edit state: State, tank_id: Str, poured: Wine) -> Batch {
-  var tank = state.tanks.get(tank_id) else panic("a tank is never removed")
+  var tank = state.tanks.get(tank_id) else panic("a tank that has wine is never removed")
   taken = tank.take_back(poured)
   state.tanks.put(tank_id, tank)
   taken
 }
 
 fn put_back(edit state: State, tank_id: Str, drawn: Batch) {
-  var tank = state.tanks.get(tank_id) else panic("a tank is never removed")
+  var tank = state.tanks.get(tank_id) else panic("a void has checked that its tank is there")
   tank.put_back(drawn)
   state.tanks.put(tank_id, tank)
 }

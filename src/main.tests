@@ -3,8 +3,8 @@ import server/access_test { Customer }
 import server/request_search
 import server/scenarios { anonymous }
 import ./scene {
-  add_tank, blend, bottle, declassify, harvest, hire, log_in, lose, press, set_plot, void_harvest,
-  void_record, with_server,
+  add_tank, blend, bottle, declassify, harvest, hire, log_in, lose, press, remove_tank, set_plot,
+  void_harvest, void_record, with_server,
 }
 
 with scenarios
@@ -35,11 +35,18 @@ fn set_up(name: Str) -> Customer {
   expect void_record(owner, lose(hand, name, 2).text_at("id")).status() == 200
   expect void_harvest(owner, harvest(hand, name, 2026, 300).text_at("id")).status() == 200
 
+  // This leaves a record whose tank is gone, and an empty tank to remove.
+  for tank in ["{name}-3", "{name}-4"] { expect add_tank(hand, tank).status() == 201 }
+  expect press(hand, "{name}-3", "1", [(grapes, 1)]).status() == 201
+  expect lose(hand, "{name}-3", 1).status() == 201
+  expect remove_tank(owner, "{name}-3").status() == 204
+
   Customer {
     people: [owner, hand],
     refused: [
       (hand, "PUT /plots/:id /names/:id"),
       (hand, "GET POST DELETE /hands/* /declassifications"),
+      (hand, "DELETE /tanks/:id"),
       (hand, "POST /harvests/:id/void /records/:id/void"),
     ],
     leavers: [(spare, spare.new_request("POST", "/logout", ""))],

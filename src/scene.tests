@@ -50,6 +50,8 @@ pub fn add_tank(client: TestClient, id: Str) -> Reply {
   client.post("/tanks", json.object().put("id", id).finish())
 }
 
+pub fn remove_tank(client: TestClient, id: Str) -> Reply { client.delete("/tanks/{id}") }
+
 // Each of `grapes` is a harvest's id and the kilograms to press from it.
 pub fn press(
   client: TestClient,

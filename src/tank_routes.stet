@@ -1,7 +1,7 @@
-// The routes that add tanks and show what's in them.
+// The routes that add and remove tanks, and show what's in them.
 import error
 import json { Json }
-import server/http { Created, Reply, Request, Response, SignedIn }
+import server/http { Created, Reply, Request, Response, SignedIn, Staff }
 import server/verbs { Verbs }
 import ./batch { Batch }
 import ./cellar
@@ -13,6 +13,7 @@ import ./vineyard { Id }
 
 pub fn add_routes(edit router: http.Router<Text>) {
   router.write("POST /tanks", post_tank)
+  router.write("DELETE /tanks/:id", delete_tank)
   router.read("GET /tanks", list_tanks)
   router.read("GET /tanks/:id", show_tank)
 }
@@ -33,6 +34,13 @@ fn post_tank(caller: SignedIn<Text>, request: Request, new: NewTank) -> Response
   database.write(request, caller, (state, _) => {
     cellar.add_tank(edit state, new.id)
     Created(view(new.id, Batch())).respond()
+  })
+}
+
+fn delete_tank(owner: Staff<Text>, request: Request, id: Id) -> Response {
+  database.write(request, owner, (state, _) => {
+    cellar.remove_tank(edit state, id)
+    http.empty(204)
   })
 }
 
