@@ -64,6 +64,11 @@ pub fn ranks(state: State, tank_ids: [Text]) -> List<Rank> {
   tank_ids.map(tank_id => levels.of(tank_id).rank)
 }
 
+// Whether any record, standing or voided, mentions this tank.
+pub fn mentions_tank(state: State, tank_id: Str) -> Bool {
+  state.records.all().any(row => row.read(record => record.tanks().has(tank_id)))
+}
+
 pub data Trace {
   followers: List<Text> = [],  // newest first
   is_final: Bool = false,

@@ -67,7 +67,11 @@ fn list_records(
   wanted: paging.Wanted,
 ) -> Response {
   paging.respond(database.read(request, state => {
-    if filter.tank is some(tank) and not state.tanks.has(tank) { fail error.not_found() }
+    // A removed tank is still known by its records.
+    if filter.tank is some(tank)
+        and not (state.tanks.has(tank) or history.mentions_tank(state, tank)) {
+      fail error.not_found()
+    }
 
     newest_first = state.records.all().reversed()
     newest_first.page(wanted.from, wanted.limit, (id, record) => {

@@ -2,8 +2,8 @@
 import tasks
 import server/scenarios { TestClient, anonymous }
 import ./scene {
-  add_tank, blend, bottle, cellar_book, contents, crop, declassify, hire, ids_in, log_in, lose,
-  offered, press, press_crop, refusal, remove_tank, set_plot, void_record, with_server,
+  add_tank, blend, bottle, cellar_book, contents, crop, declassify, followers, hire, ids_in, log_in,
+  lose, offered, press, press_crop, refusal, remove_tank, set_plot, void_record, with_server,
 }
 
 with scenarios
@@ -37,6 +37,62 @@ test "only the owner removes a tank, which is then unknown" {
     }
 
     for id in ["t3", "t9", "T1"] { expect refusal(remove_tank(owner, id)) == "404 not_found" }
+  })
+}
+
+test "a removed tank's records stay in the book as they were" {
+  restarts = each(false, true)
+  with_server(() => {
+    (hand, owner) = barrel_winery()
+    a = press_crop(hand, "t1", "alta", 6_000)
+    b = blend(hand, "t1", "t2", 6_000).text_at("id")
+    paths: List<Text> = [
+      "/records",
+      "/records?tank=t1",
+      "/records/{a}",
+      "/records/{b}",
+      "/tanks/t2",
+    ]
+    shown = paths.map(path => Text(hand.get(path).body))
+    expect remove_tank(owner, "t1").status() == 204
+    if restarts {
+      scenarios.power_loss()
+      scenarios.start([])
+    }
+
+    expect ids_in(hand.get("/tanks")) == ["t2", "t3"]
+    expect paths.map(path => Text(hand.get(path).body)) == shown
+    for path in ["/records", "/records?tank=t1"] { expect ids_in(hand.get(path)) == [b, a] }
+    expect followers(hand, a) == [b]
+    expect contents(hand, "t2") == "rank 1: 6000.000000 of alta"
+    expect offered(hand, "t2", "brunello") == 7_200 and offered(hand, "t2", "toscana") == 8_000
+  })
+}
+
+test "a removed tank is known by a voided record, even one that only blended into it" {
+  with_server(() => {
+    (hand, owner) = barrel_winery()
+    _ = press_crop(hand, "t1", "alta", 100)
+    mistyped = blend(hand, "t1", "t3", 10).text_at("id")
+    expect void_record(owner, mistyped).status() == 200
+    for tank in ["t2", "t3"] { expect remove_tank(owner, tank).status() == 204 }
+
+    expect ids_in(hand.get("/records?tank=t3")) == [mistyped]
+    expect refusal(hand.get("/records?tank=t2")) == "404 not_found"
+  })
+}
+
+test "a list goes on to its next page after a tank on the first is removed" {
+  with_server(() => {
+    (hand, owner) = barrel_winery()
+    pressed = press_crop(hand, "t1", "alta", 100)
+    _ = lose(hand, "t1", 100)
+    next_tank = hand.get("/tanks?limit=1").text_at("next")
+    next_record = hand.get("/records?tank=t1&limit=1").text_at("next")
+    expect remove_tank(owner, "t1").status() == 204
+
+    expect ids_in(hand.get("/tanks?from={next_tank}")) == ["t2", "t3"]
+    expect ids_in(hand.get("/records?tank=t1&from={next_record}")) == [pressed]
   })
 }
 
