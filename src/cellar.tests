@@ -53,6 +53,16 @@ type Step =
   | set_terms(Label, Terms)
   | void_work(Age)
   | void_crop(Field, Year)
+  | remove_or_add(Vat)
+
+// The vats that a step works in.
+fn Step.vats(self) -> List<Vat> {
+  match self {
+    :fill(vat, _, _) | :spill(vat, _) | :move_down(vat, _) | :fill_bottles(vat, _, _, _) => [vat]
+    :pour(_, _) => [:a, :b]
+    :set_land(_, _) | :set_terms(_, _) | :void_work(_) | :void_crop(_, _) | :remove_or_add(_) => []
+  }
+}
 
 // How many entries back from the newest.
 type Age = Int where 0 <= it <= 4
@@ -84,6 +94,7 @@ data Model {
   bottled: Map<(Label, Source), F64> = Map(),
   book: List<Entry> = [],
   voided_crops: Set<Source> = Set(),
+  removed: Set<Vat> = Set(),
 }
 
 fn Model.entry(self, made: Stamp, vats: [Vat]) -> Entry {
@@ -105,7 +116,8 @@ fn Model.refusal_to_void(self, at: Int) -> Text? {
   followers = @followers(at)
   if @book[at].is_voided { return "voided" }
   if ([at] + followers).any(i => @book[i].moves_down) { return "moved_down" }
-  if followers.is_empty() { none } else { "has_followers" }
+  if not followers.is_empty() { return "has_followers" }
+  if @book[at].was.any((vat, _) => @removed.has(vat)) { "tank_removed" } else { none }
 }
 
 fn Model.void(edit self, at: Int) {
@@ -328,6 +340,8 @@ fn mix(
 }
 
 fn take_step(edit state: State, edit model: Model, made: Stamp, step: Step) {
+  if step.vats().any(vat => model.removed.has(vat)) { return }
+
   match step {
     :fill(vat, loads, eighths) => {
       grapes = loads.map(load => {
@@ -444,6 +458,18 @@ fn take_step(edit state: State, edit model: Model, made: Stamp, step: Step) {
         model.voided_crops.add(source)
       }
     }
+    :remove_or_add(vat) => {
+      if model.removed.has(vat) {
+        expect remove_tank(edit state, vat.name) fails error.Error { status: 404, .. }
+        add_tank(edit state, vat.name)
+        model.removed.retain(other => other != vat)
+      } else if model.vats[Int(vat)].liters.is_empty() {
+        remove_tank(edit state, vat.name)
+        model.removed.add(vat)
+      } else {
+        expect refusal_of(edit state, it => remove_tank(edit it, vat.name)) == "not_empty"
+      }
+    }
   }
 }
 
@@ -454,6 +480,11 @@ fn is_close(held: Wine, source: Source, liters: F64) -> Bool {
 
 fn compare(state: State, model: Model) {
   for vat in Vat.all {
+    if model.removed.has(vat) {
+      expect find_tank(state, vat.name) fails error.Error { status: 422, .. }
+      continue
+    }
+
     (tank, held) = (find_tank(state, vat.name), model.vats[Int(vat)])
     expect tank.best_rank == held.rank
     expect (F64(tank.wine.volume) / 1_000_000.0 - held.total()).abs() < slack
@@ -510,6 +541,7 @@ fn run(steps: [Step]) {
 }
 
 type Steps = List<Step> where it.size <= 60
+type FewSteps = List<Step> where it.size <= 6
 
 test "the cellar agrees with the model, and breaks no rule" (steps: Steps) { run(steps) }
 
@@ -529,6 +561,16 @@ test "the cellar agrees with the model when terms change after a bottling" (
   ])
 }
 
+// Here every run empties a vat and removes it, which few of those above do.
+test "the cellar agrees with the model after a vat is removed" (
+  vat: Vat,
+  is_poured: Bool,
+  steps: FewSteps,
+) {
+  emptying = if is_poured { Step.pour(vat, 8) } else { Step.spill(vat, 8) }
+  run([emptying, :remove_or_add(vat)] + steps + [:void_work(0), :remove_or_add(vat), :void_work(0)])
+}
+
 // The rest compares the cellar with one in which the voided work was never done. Its wine comes a
 // few microliters at a time, so that tanks are often emptied, and lots are tied or used up.
 type Cask = x | y | z
@@ -542,7 +584,7 @@ type Work =
   | bottle_one(Cask, Label)  // of a milliliter, which `top_up` supplies
   | top_up(Cask, Field)
 
-type Turn = work(Work) | work_and_void(Work) | void(Age)
+type Turn = work(Work) | work_and_void(Work) | void(Age) | remove_or_add(Cask)
 type Turns = List<Turn> where it.size <= 60
 
 // Returns whether the work was accepted.
@@ -589,6 +631,15 @@ fn play(turns: [Turn]) {
       :work(_) => continue
       :work_and_void(_) => 0
       :void(age) => Int(age)
+      :remove_or_add(cask) => {
+        if state.tanks.has(cask.name) {
+          _ = refusal_of(edit state, it => remove_tank(edit it, cask.name))
+        } else {
+          add_tank(edit state, cask.name)
+        }
+
+        continue
+      }
     }
 
     at = Size.of(standing.size - 1 - age) else continue
@@ -611,12 +662,13 @@ fn play(turns: [Turn]) {
   }
 
   for cask in Cask.all {
-    (tank, expected) = (find_tank(state, cask.name), find_tank(afresh, cask.name))
+    // The standing records have to leave a removed cask empty.
+    (tank, expected) = (state.tanks.get(cask.name) else Batch(), find_tank(afresh, cask.name))
     expect tank == expected and tank.wine.parts.keys() == expected.wine.parts.keys()
   }
 }
 
-test "after any work and voids, the cellar is just what the standing records make it" (
+test "after any work, voids and removals, the cellar is just what the standing records make it" (
   turns: Turns,
 ) {
   play(turns)
