@@ -1,5 +1,5 @@
 #!/usr/bin/env python3
-"""Finds and voids entries in a book of 20,000 records, nearly all of which follow the first."""
+"""Finds, voids and removes in a book of 20,000 records, nearly all of which follow the first."""
 from server import OWNER, Server, print_times
 
 RECORDS = 20_000
@@ -59,6 +59,14 @@ with Server(OWNER) as server:
 
     assert [it["id"] for it in server.call("GET", "/records?tank=c")["items"]] == aside[::-1]
     assert void(aside[0], 409)["error"] == "moved_down"
+
+    # The whole book has to be searched to tell that no record mentions a tank.
+    server.call("DELETE", "/tanks/c", status=204)
+    assert [it["id"] for it in server.call("GET", "/records?tank=c")["items"]] == aside[::-1]
+    server.call("GET", "/records?tank=d", status=404)
+    assert void(aside[2], 409)["error"] == "tank_removed"
+
+    record("tanks", id="c")
     void(aside[2])
     assert server.call("GET", "/tanks/c")["best_rank"] == 5
 

@@ -85,6 +85,9 @@ with Server(OWNER) as server:
     press_everything(server)
     work_the_cellar(server)
     void_some_work(server)
+    assert server.call("DELETE", "/tanks/a", status=409)["error"] == "not_empty"
+    server.call("DELETE", "/tanks/c", status=204)
+    assert len(server.call("GET", "/records?tank=c")["items"]) == 1
 
     for path in ["/plots", "/names", "/harvests", "/tanks", "/records"]:
         assert server.call("GET", path + "?limit=200")["items"]

@@ -39,7 +39,7 @@ class Server:
         assert reply.status == status, (method, path, reply.status, text[:500])
         route = method + " " + re.sub(r"^(/\w+)/[^/]+", r"\1/:id", path.split("?")[0])
         slowest[route] = max(slowest.get(route, 0), time.monotonic() - started)
-        return json.loads(text, parse_float=Decimal)
+        return None if status == 204 else json.loads(text, parse_float=Decimal)
 
     def log_in(self):
         self.headers["authorization"] = "Bearer " + self.call("POST", "/login", OWNER)["token"]
