@@ -54,6 +54,7 @@ All but `POST /login` and `GET /healthz` need the bearer token. Those marked * a
 | `PUT /plots/:id`* | `variety`, `hectares`. May take `confirm` |
 | `PUT /names/:id`* | A name's terms, as below |
 | `POST /tanks` | `id` |
+| `DELETE /tanks/:id`* | Removes an empty tank, as below |
 | `POST /harvests` | `plot`, `vintage`, `kilograms` |
 | `POST /pressings` | `tank`, `liters`, `grapes`: a list of `harvest` and `kilograms`. May take `confirm` |
 | `POST /blends` | `tank`, `into`, `liters`. Moves wine from one tank into another. May take `confirm` |
@@ -116,6 +117,7 @@ first of these that applies:
 | `voided` | The entry is already voided. A pressing that lists a voided harvest gets this too |
 | `moved_down` | The record is *final*: it or a follower is a declassification, or a pressing or a blend that mixed two ranks |
 | `has_followers` | The record has followers. The message gives how many, and the newest one's id |
+| `tank_removed` | The record's wine would go back to a tank that has been removed. Add that tank again first |
 | `already_pressed` | A standing pressing uses some of the harvest |
 
 There are two limits:
@@ -124,6 +126,16 @@ There are two limits:
 - **A final record can't be mended,** so check a tank's records before moving its wine down. A loss
   doesn't mend a typo in a mixed tank, since it takes from every lot. If 700 liters of sangiovese
   join 300 of merlot and are typed as 7,000, writing off 6,300 leaves a 70% wine on the books as 96%.
+
+### Removing a tank
+The owner removes a tank that's gone, or whose id was misspelled, and gets 204. It has to be empty,
+or its wine would be nowhere: one that has any gets 409 `not_empty`. An unknown id gets 404.
+
+A removed tank is like one that there never was, except that its records stay in the book.
+`GET /records?tank=` still lists them, and gets 404 only if there's no such tank and no record,
+standing or voided, mentions the id. `POST /tanks` accepts the id again, and gives an empty tank. The
+book knows a tank only by its id, so the new tank's records are listed with the old one's, and
+follow them. Plots and names can't be removed.
 
 ## What's proved, and what's tested
 The proofs take the store's and the server's libraries to work as they say. They don't rule out a
@@ -138,8 +150,10 @@ Proved for every route, including any that's added later (`State.rules` in src/s
   they say was bottled or lost.
 - No entry is removed, and a voided one never changes. Nothing changes in a standing one but its
   `voided`, and a harvest's unpressed kilograms. A harvest is voided only with all of it unpressed.
-- A new tank is empty. It then changes only when a record that mentions it is made or voided, and by
-  just that record's wine, lot for lot. Each change makes or voids at most one record.
+- A new tank is empty. Until it's removed, it changes only when a record that mentions it is made or
+  voided, and by just that record's wine, lot for lot. Each change makes or voids at most one record.
+- A tank is removed only when it's empty, and that changes no other tank and no record. No record is
+  made or voided while one of its tanks is missing.
 - A void moves just its record's wine back, and gives a pressing's harvests just the kilograms that
   it listed. A tank that has wine before and after keeps its rank, and a blend's wine goes back at
   the rank of the tank that it was in. A declassification is never voided.
@@ -154,7 +168,7 @@ Proved for every route, including any that's added later (`State.rules` in src/s
   meets the blend and vintage requirements that the name has then, as NOTES.md rounds them. Each
   lot counts as the variety that its plot has then, and not the one that it had at the harvest.
 - A new harvest is unpressed, and is of a known plot and of this calendar year or any earlier one.
-  No plot or tank is removed.
+  No plot is removed.
 - Every route but `POST /login` and `GET /healthz` asks for a signed-in caller.
 
 Proved of the functions that the routes call (src/cellar.stet and src/mixing.stet):
@@ -171,12 +185,13 @@ Proved of the functions that the routes call (src/cellar.stet and src/mixing.ste
   unconfirmed leaves every name within a 750 ml bottle of what either allowed alone.
 - Setting a plot, unconfirmed, never changes one that has a standing harvest.
 - A harvest is voided exactly when it's standing and all of it is unpressed. A record is voided
-  exactly when it's standing, and is found to have no followers and not to be final. Finding those
-  is only tested.
+  exactly when it's standing, its `tank` is there, and it's found to have no followers and not to be
+  final. Finding those is only tested.
+- A tank is removed exactly when it's there and empty.
 
 Checked at every change, and not proved:
-- Only the owner sets plots and names, declassifies or voids, and only someone with an account
-  records anything.
+- Only the owner sets plots and names, declassifies, voids or removes a tank, and only someone with
+  an account records anything.
 - No record is voided before its followers, and no pressing or blend that mixed two ranks is voided.
 - A void leaves its tanks with the ranks that the standing records give them, so wine that comes
   back to an emptied tank is as far down as it was. The check and the void work those ranks out with
@@ -189,7 +204,9 @@ Only tested:
   names the person who made it.
 - That after any work and voids, the cellar is just as if only the standing entries had been made,
   down to which lot gets an odd microliter later.
-- That data saved before there were voids opens with the same reports, and can be voided.
+- That data saved before there were voids opens with the same reports, and can be voided. Likewise,
+  that a tank can be removed from data saved before there were removals.
+- That a removed tank's records are still listed, and that its id can be used again.
 - That a change to a plot or a name is accepted unless it breaks a rule above or lists an unknown
   plot.
 - Logging in and out, which routes are the owner's, and that a removed hand is shut out.
@@ -198,5 +215,6 @@ Only tested:
   fault or years of delay.
 - The built server, with 10,000 lots in one tank and 30 names, and with a book of 20,000 records.
 
-The cellar is also compared with a plain model, on generated work, voids and changes of terms
-(src/cellar.tests). And src/state.tests makes bad changes by hand, to see that the rules refuse them.
+The cellar is also compared with a plain model, on generated work, voids, removals and changes of
+terms (src/cellar.tests). And src/state.tests makes bad changes by hand, to see that the rules refuse
+them.
