@@ -145,7 +145,8 @@ Proved for every route, including any that's added later (`State.rules` in src/s
 - No lot has more bottled under a name than its plot's hectares and its vintage's limit allow, even
   after the owner changes those. What's counted is exactly what the standing bottlings say.
 - A tank's `best_rank` never improves while it has wine, and the tank or name that any of its wine
-  goes to is never of a better rank. A name's rank never changes.
+  goes to is never of a better rank. A name's rank never changes. That a void can't otherwise move
+  wine back up is only checked, as below.
 - For each lot, the tanks gain just what the standing records say was pressed, and lose just what
   they say was bottled or lost.
 - No entry is removed, and a voided one never changes. Nothing changes in a standing one but its
@@ -157,9 +158,9 @@ Proved for every route, including any that's added later (`State.rules` in src/s
 - A void moves just its record's wine back, and gives a pressing's harvests just the kilograms that
   it listed. A tank that has wine before and after keeps its rank, and a blend's wine goes back at
   the rank of the tank that it was in. A declassification is never voided.
-- A declassification gives its tank the name's rank, and a blend gives the tank that it fills the
-  humbler of the two ranks. A pressing keeps its tank's rank, so new wine is moved down if it joins
-  any that was, however little. No other record moves wine down.
+- A declassification gives its tank the name's rank. When a pressing or a blend mixes two wines, the
+  mixture takes the humbler rank, however little there is of that wine. No other record moves wine
+  down.
 - A hand's pressing or blend moves neither of its wines down.
 - A pressing takes just the kilograms that it lists from its harvests. Its wine is shared among
   their lots by weight, to within a microliter, and is at most a liter for each kilogram.
@@ -172,17 +173,21 @@ Proved for every route, including any that's added later (`State.rules` in src/s
 - Every route but `POST /login` and `GET /healthz` asks for a signed-in caller.
 
 Proved of the functions that the routes call (src/cellar.stet and src/mixing.stet):
-- A tank is reported to qualify for a name exactly when it meets the name's terms.
+- A tank is reported to qualify for a name exactly when it has wine that meets the name's plots,
+  blend and vintage requirements, and hasn't been moved below its rank. The yield limit plays no
+  part in that, so a tank may qualify and be offered 0 bottles.
 - Any number of bottles up to the one that's reported is accepted, and no more, if nothing has
   changed since. That's the most for which there's wine and each lot's share has allowance left.
-  This is about one run: split into several, the last bottle may be refused. A count that's over
-  NOTES.md's limit for one request has to be split.
-- A pressing, a blend, a loss or a declassification is accepted exactly when its tanks and name
-  exist, there's enough wine or grapes of standing harvests, a blend has two tanks, the name's rank
-  is no better, and a pressing or a blend then passes the check on mixing.
+  This is about one run. Split into several, a blend may allow more or fewer, because of rounding.
+  A count that's over NOTES.md's limit for one request has to be split.
+- A loss is accepted exactly when its tank has enough wine. A declassification is accepted exactly
+  when its tank has wine, and its name exists and is of no better rank.
+- A pressing needs a tank and enough grapes of standing harvests, and a blend needs two tanks and
+  enough wine. Given those, only the check on mixing can refuse it.
 - Each of those, and a bottling, saves a record with the tanks, name and amounts that it was given.
-- The check on mixing refuses just what the table above says. Wine that's poured onto other wine
-  unconfirmed leaves every name within a 750 ml bottle of what either allowed alone.
+- Given two wines, the check on mixing refuses just the cases under "Mixing two wines". Unconfirmed,
+  a mixture is offered at most one 750 ml bottle fewer, under any name, than either wine alone. That
+  the check is given the right two wines, and so refuses no good work, is only tested.
 - Setting a plot, unconfirmed, never changes one that has a standing harvest.
 - A harvest is voided exactly when it's standing and all of it is unpressed. A record is voided
   exactly when it's standing, its `tank` is there, and it's found to have no followers and not to be
@@ -199,7 +204,8 @@ Checked at every change, and not proved:
 
 Only tested:
 - That a route passes on what the request says, and that its reply shows what was worked out. That
-  includes the balance, the allowance report, `confirm`, and what a refusal says.
+  includes the balance, the allowance report, `confirm`, and the reason that's given for a refusal
+  or for not qualifying.
 - That a plot, a name, a harvest or a tank is saved as it was entered, and that a record or a void
   names the person who made it.
 - That after any work and voids, the cellar is just as if only the standing entries had been made,
