@@ -1,14 +1,5 @@
 # Notes
 
-## Open questions for the owner
-The ticket on removing tanks leaves out two cases, in which wine would end up in no tank. Rule 3
-forbids that, so both are refused. Is that what you want?
-1. **Removing a tank that still has wine** gets 409 `not_empty`. Move or bottle the wine, record it
-   as a loss, or void the work that put it there. The other way would be for the removal to write
-   the wine off, but you asked that it add no record.
-2. **Voiding a record whose wine would go back to a removed tank** gets 409 `tank_removed`. Add the
-   tank again, and the void works. The other way would be for the void to bring the tank back.
-
 ## What must always hold
 1. I never bottle more under a name than each plot's hectares and that vintage's limit allow.
 2. Wine that has been moved to a humbler name never moves back up, even by way of another tank, a
@@ -51,6 +42,9 @@ forbids that, so both are refused. Is that what you want?
 - A change to a plot or a name is refused if more has been bottled than it would allow. Past
   bottlings aren't judged again by a new variety or blend requirement.
 - Plots and names can't be removed. A tank has no capacity.
+- Wine is never left without a tank. Removing one that has wine gets `not_empty`, and doesn't write
+  it off. A void whose wine would go back to a removed tank gets `tank_removed`, and doesn't bring
+  the tank back.
 - A tank that's added under a removed one's id is the same tank to the book. So voiding the old
   barrel's last record puts its wine in the new one, at the rank that it had.
 - A plot grows one variety. A mixed vineyard is entered as a plot for each.

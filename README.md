@@ -4,7 +4,7 @@ An HTTP service that tracks how much of one winery's wine may carry each protect
 enters plots, yield limits and blend requirements. Cellar hands record harvests, pressings, blends,
 losses and bottlings, and the service carries each *lot*, which is one plot's wine in one vintage,
 through them. Before bottling, it reports which names a tank qualifies for and how many bottles each
-still allows. NOTES.md has the open questions and the finer rules.
+still allows. NOTES.md has what must always hold, and the finer rules.
 
 ## Running it
 
