@@ -1,6 +1,9 @@
-import server/scenarios { anonymous }
+import json
+import tasks
+import server/scenarios { TestClient, anonymous }
 import ./scene {
-  bottle, brunello_winery, crop, log_in, offered, press, refusal, set_plot, with_server,
+  bottle, brunello_terms, brunello_winery, crop, harvest, log_in, montalcino_winery, offered, press,
+  refusal, set_name, set_plot, void_harvest, with_server,
 }
 
 with scenarios
@@ -70,5 +73,108 @@ test "a plot changes freely until its own first harvest, pressed or not" {
     expect set_plot(owner, "bassa", "cabernet", "2.0000").status() == 200
     expect refusal(set_plot(owner, "bassa", "cabernet", "1.9999")) == "409 plot_harvested"
     expect set_plot(hand, "bassa", "cabernet", "1.9999", confirm: true).status() == 403
+  })
+}
+
+// Puts a hectare of sangiovese with these vintages, and returns the refusal or "accepted".
+fn set_vintages(
+  owner: TestClient,
+  id: Str,
+  first: Int? = none,
+  last: Int? = none,
+  confirm: Bool = false,
+) -> Text {
+  var body = json.object().put("variety", "sangiovese").put("hectares", 1).put("confirm", confirm)
+  if first is some(year) { body = body.put("first_vintage", year) }
+  if last is some(year) { body = body.put("last_vintage", year) }
+  refusal(owner.put("/plots/{id}", body.finish()))
+}
+
+fn plots_of_brunello(client: TestClient, vintage: Int) -> List<Text> {
+  report = client.get("/names/brunello/allowance?vintage={vintage}")
+  List.filled_by(report.int_at("plots.size"), i => report.text_at("plots.{i}.plot"))
+}
+
+test "replanted land has one allowance in each vintage" {
+  with_server(() => {
+    (hand, owner) = (montalcino_winery(), log_in("owner"))
+    _ = press(hand, "t1", "5400", crop(hand, "alta", 2025))
+    expect bottle(hand, "t1", "brunello", 7_200).status() == 201
+
+    for confirm in [false, true] {
+      expect set_vintages(owner, "alta", last: 2024, confirm: confirm) == "409 outside_vintages"
+    }
+
+    expect set_vintages(owner, "alta", last: 2025) == "409 plot_harvested"
+    expect set_vintages(owner, "alta", last: 2025, confirm: true) == "accepted"
+    larger = `{"variety":"sangiovese","hectares":1.5,"first_vintage":2026}`
+    expect owner.put("/plots/alta-2", larger).status() == 200
+    expect set_name(owner, "brunello", brunello_terms(`"alta","colle","alta-2"`)).status() == 200
+    expect press(hand, "t2", "9000", crop(hand, "alta-2", 2026)).status() == 201
+
+    for is_restarted in [false, true] {
+      if is_restarted {
+        scenarios.kill()
+        scenarios.start([])
+      }
+
+      for (plot, vintage) in [("alta", 2026), ("alta-2", 2025), ("alta-2", 1926)] {
+        expect refusal(harvest(hand, plot, vintage, 10_000)) == "409 outside_vintages"
+      }
+
+      expect offered(hand, "t2", "brunello") == 10_800
+      expect plots_of_brunello(hand, 2026) == ["alta-2", "colle"]
+      expect plots_of_brunello(hand, 2025) == ["alta", "colle"]
+      expect set_vintages(owner, "alta") == "409 plot_harvested"
+    }
+  })
+}
+
+test "a plot's vintages are in order, cover its standing harvests, and are shown only when set" {
+  with_server(() => {
+    (hand, owner) = (montalcino_winery(), log_in("owner"))
+    expect set_vintages(owner, "colle", first: 2027, last: 2026).starts_with("400 ")
+
+    id = harvest(hand, "colle", 1926, 10_000).text_at("id")
+    expect set_vintages(owner, "colle", first: 2000) == "409 outside_vintages"
+    expect void_harvest(owner, id).status() == 200
+    expect set_vintages(owner, "colle", first: 2000) == "accepted"
+    expect harvest(hand, "colle", 2000, 10_000).status() == 201
+    expect set_vintages(owner, "est", first: 2026, last: 2026) == "accepted"
+
+    expect hand.get("/plots").json_at("items")
+      == `[{"id":"alta","variety":"sangiovese","hectares":1.0000},`
+        + `{"id":"bassa","variety":"merlot","hectares":1.0000},`
+        + `{"id":"colle","variety":"sangiovese","hectares":1.0000,"first_vintage":2000},`
+        + `{"id":"est","variety":"sangiovese","hectares":1.0000,`
+        + `"first_vintage":2026,"last_vintage":2026}]`
+  })
+}
+
+test "being outside the vintages is a plot's first conflict, and a harvest's last refusal" {
+  with_server(() => {
+    (hand, owner) = (montalcino_winery(), log_in("owner"))
+    _ = press(hand, "t1", "5400", crop(hand, "alta", 2025))
+    _ = bottle(hand, "t1", "brunello", 7_200)
+    smaller = `{"variety":"sangiovese","hectares":0.5,"last_vintage":2024}`
+    expect refusal(owner.put("/plots/alta", smaller)) == "409 outside_vintages"
+
+    expect set_vintages(owner, "colle", last: 2025) == "accepted"
+    expect refusal(harvest(hand, "colle", 2028, 1)) == "422 future_vintage"
+  })
+}
+
+test "when a plot is ended just as it's harvested, only one of the two happens" {
+  with_server(() => {
+    (hand, owner) = (montalcino_winery(), log_in("owner"))
+    outcomes = simulate(only: [], () => tasks.map_index(2, i => {
+      if i == 0 {
+        set_vintages(owner, "alta", last: 2025, confirm: true)
+      } else {
+        refusal(harvest(hand, "alta", 2026, 100))
+      }
+    }))
+
+    expect outcomes.sorted() == ["409 outside_vintages", "accepted"]
   })
 }

@@ -37,6 +37,10 @@ pub fn set_plot(
   client.put("/plots/{id}", with_confirm(body, confirm))
 }
 
+pub fn set_name(client: TestClient, id: Str, terms: Str, confirm: Bool = false) -> Reply {
+  client.put("/names/{id}", with_confirm(terms, confirm))
+}
+
 pub fn harvest(client: TestClient, plot: Str, vintage: Int, kilograms: Int) -> Reply {
   body = json.object().put("plot", plot).put("vintage", vintage).put("kilograms", kilograms)
   client.post("/harvests", body.finish())
@@ -204,4 +208,33 @@ pub fn contents(client: TestClient, tank: Str) -> Text {
   })
 
   "rank {shown.int_at("best_rank")}: {if lots.is_empty() { "empty" } else { lots.join(", ") }}"
+}
+
+// Returns a hand in a winery that has the plots alta, colle and bassa, the names brunello, rosso and
+// toscana, and the empty tanks t1 and t2.
+pub fn montalcino_winery() -> TestClient {
+  (hand, owner) = (brunello_winery(), log_in("owner"))
+  expect set_plot(owner, "colle", "sangiovese", "1").status() == 200
+  for (name, terms) in [
+    ("brunello"[..], brunello_terms()),
+    ("rosso", rosso_terms(rank: 3)),
+    ("toscana", toscana_terms(rank: 5)),
+  ] {
+    expect set_name(owner, name, terms).status() == 200
+  }
+
+  hand
+}
+
+pub fn brunello_terms(plots: Str = `"alta","colle"`) -> Text {
+  "\{\"rank\":1,\"plots\":[{plots}],\"liters_per_hectare\":5400,"
+    + `"blend":[{"varieties":["sangiovese"],"min_percent":100}]}`
+}
+
+pub fn rosso_terms(rank: Int) -> Text {
+  "\{\"rank\":{rank},\"plots\":[\"alta\",\"colle\"],\"liters_per_hectare\":6300}"
+}
+
+pub fn toscana_terms(rank: Int) -> Text {
+  "\{\"rank\":{rank},\"plots\":[\"alta\",\"colle\",\"bassa\"],\"liters_per_hectare\":null}"
 }
