@@ -98,6 +98,17 @@ pub State is saved_state.Stored {
       tx.keeps_rule("a new harvest is unpressed, of a plot and a begun vintage", harvests_are_real)
     proved require kept_harvests_are_real
 
+    // Otherwise replanted land would have an allowance under its old plot and its new one.
+    in_vintages = if plots.all_changes(before.plots, (_, _, _) => false) {
+      harvests.all_changes(before.harvests, (_, was, now) => {
+        was is not none or (now is some(new) and is_in_its_vintages(plots, new))
+      })
+    } else {
+      harvests.all().values().all(harvest => is_in_its_vintages(plots, harvest))
+    }
+
+    tx.guard_rule("no standing harvest is outside its plot's vintages", in_vintages)
+
     voids_a_pressing = any_voided_record(before, after, record => record.event is :pressing(_))
     harvests_are_kept = harvests.all_changes(before.harvests, (_, was, now) => match (was, now) {
       (none, _) => true
@@ -272,6 +283,7 @@ pub State is saved_state.Stored {
     if not tx.skips_proof {
       proved require if before.obeys_allowances() { after.obeys_allowances() }
       proved require if before.obeys_allowances() { within_allowance }
+      proved require if before.obeys_vintages() { after.obeys_vintages() and in_vintages }
       proved require every lot: Lot { is_accounted_for(before, after, lot) }
       proved require every name_id: Text, lot: Lot {
         is_counted_against(before, after, name_id, lot)
@@ -291,6 +303,17 @@ pub spec fn State.obeys_allowances(self) -> Bool {
 }
 
 pub proof fn a_new_winery_obeys_allowances() { claim State {}.obeys_allowances() }
+
+// No plot has a standing harvest outside its vintages.
+spec fn State.obeys_vintages(self) -> Bool {
+  every id: Text {
+    if @harvests.row(id) is some(harvest) and harvest.voided is none {
+      @plots.row(harvest.plot) is some(plot) and plot.has_vintage(harvest.vintage)
+    }
+  }
+}
+
+pub proof fn a_new_winery_obeys_vintages() { claim State {}.obeys_vintages() }
 
 // The tanks gain what's pressed of a lot, and lose only what's bottled or recorded as lost.
 spec fn is_accounted_for(before: State, after: State, lot: Lot) -> Bool {
@@ -339,6 +362,11 @@ inline fn all_voided_records(before: State, after: State, rule: fn(Record) -> Bo
 
 inline fn any_voided_record(before: State, after: State, rule: fn(Record) -> Bool) -> Bool {
   not all_voided_records(before, after, record => not rule(record))
+}
+
+fn is_in_its_vintages(plots: Plots, harvest: Harvest) -> Bool {
+  harvest.voided is not none
+    or (plots.get(harvest.plot) is some(plot) and plot.has_vintage(harvest.vintage))
 }
 
 fn is_voided_unpressed(earlier: Harvest, later: Harvest) -> Bool {

@@ -198,6 +198,25 @@ test "a new harvest is unpressed, of a plot and a begun vintage" {
   expect broken_rule(state => state.harvests.put("new", unfair)) == rule
 }
 
+test "no standing harvest is outside its plot's vintages" {
+  // The sample has harvests of 2025 and 2026.
+  rule = "no standing harvest is outside its plot's vintages"
+  plot = Plot { variety: "sangiovese", hectares: 1, first_vintage: 2025, last_vintage: 2026 }
+  narrower = each(Plot { ..plot, first_vintage: 2026 }, Plot { ..plot, last_vintage: 2025 })
+  expect broken_rule(state => state.plots.put("alta", narrower)) == rule
+
+  var before = sample()
+  before.harvests.put("typo", Harvest { ..harvest_of(alta), vintage: 1926, voided: typo })
+  expect broken_rule_from(before, state => state.plots.put("alta", plot)) is none
+
+  before.plots.put("alta", plot)
+  for (vintage, is_allowed) in [(2024, false), (2025, true), (2026, true), (2027, false)] {
+    added = Harvest { ..harvest_of(alta), vintage }
+    broken = broken_rule_from(before, state => state.harvests.put("new", added))
+    expect if is_allowed { broken is none } else { broken == rule }
+  }
+}
+
 fn rule_broken_by_harvest(change: fn(edit Harvest)) -> Text? {
   broken_rule(state => { _ = state.harvests.update("first", change) })
 }

@@ -15,10 +15,33 @@ pub type Hectares = Decimal(4)
 pub type Area = Hectares where 0 < it <= 100_000
 
 // A plot grows one variety. A mixed vineyard is entered as a plot for each.
-pub data Plot { variety: Id, hectares: Area }
+pub data Plot {
+  variety: Id,
+  hectares: Area,
+  first_vintage: Vintage? = none,
+  last_vintage: Vintage? = none,
+} where are_in_order(first_vintage, last_vintage)
+
 pub type Plots = store.Table<Text, Plot>
 
 pub type Vintage = Int where 1800 <= it <= 9999
+
+pub fn are_in_order(first: Vintage?, last: Vintage?) -> Bool {
+  match (first, last) {
+    (some(from), some(until)) => from <= until
+    else => true
+  }
+}
+
+// Whether the plot may be harvested in this vintage.
+pub fn Plot.has_vintage(self, vintage: Vintage) -> Bool {
+  // The code and its claims both call this, so only this claim would notice a mistake in it.
+  claim result
+    == not ((@first_vintage is some(first) and vintage < first)
+      or (@last_vintage is some(last) and vintage > last))
+
+  are_in_order(@first_vintage, vintage) and are_in_order(vintage, @last_vintage)
+}
 
 pub type Kilograms = Int where 1 <= it <= 10_000_000
 
