@@ -25,6 +25,7 @@
     unpressed kilograms, is just what the standing entries alone make it, to the microliter.
 14. Only the owner removes a tank.
 15. Removing a tank changes no other tank, and no record.
+16. No plot has a standing harvest outside its vintages.
 
 ## Other rules
 - Each name has its own allowance. A hectare with limits of 5,400 and 6,300 liters may give 5,400
@@ -48,8 +49,10 @@
 - A tank that's added under a removed one's id is the same tank to the book. So voiding the old
   barrel's last record puts its wine in the new one, at the rank that it had.
 - A plot grows one variety. A mixed vineyard is entered as a plot for each.
-- A harvest's vintage may be any year from 1800 to the current one, in UTC, whenever it's entered.
-  Each has a full allowance.
+- Putting a plot replaces all of it, so a first or last vintage that's left out or null is lifted.
+  Either may be in the future.
+- A harvest's vintage may be any of its plot's from 1800 to the current year, in UTC, whenever it's
+  entered. Each has a full allowance.
 - A pressing is shared among its plots by the weight of their grapes, and can't give more than a
   liter for each kilogram.
 - A tank is evenly mixed, so a blend, a loss or a bottling takes from each lot in proportion. Once

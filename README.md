@@ -51,7 +51,7 @@ All but `POST /login` and `GET /healthz` need the bearer token. Those marked * a
 | `POST /login`, `POST /logout` | Logging in takes `name` and `password`, and returns a `token` |
 | `POST /password` | `password`, `new_password` |
 | `POST /hands`*, `GET /hands`*, `DELETE /hands/:id`* | Adding a cellar hand takes `name` and `password` |
-| `PUT /plots/:id`* | `variety`, `hectares`. May take `confirm` |
+| `PUT /plots/:id`* | `variety`, `hectares`. May take `first_vintage`, `last_vintage` and `confirm` |
 | `PUT /names/:id`* | A name's terms, as below |
 | `POST /tanks` | `id` |
 | `DELETE /tanks/:id`* | Removes an empty tank, as below |
@@ -65,7 +65,7 @@ All but `POST /login` and `GET /healthz` need the bearer token. Those marked * a
 | `GET /records/:id` | One record, with whether it's `final`, and its `followers`, newest first |
 | `GET /tanks/:id` | Its liters by lot, and `best_rank`, the best rank that its wine may still take |
 | `GET /tanks/:id/names` | `?bottle_ml=`. Each name, with its `bottles` or the `obstacles` to it |
-| `GET /names/:id/allowance` | `?vintage=`. Each plot's liters allowed, bottled and left |
+| `GET /names/:id/allowance` | `?vintage=`. The liters allowed, bottled and left of each plot that has that vintage |
 | `GET /balance` | Each lot's liters pressed, in tanks, bottled and lost |
 | `GET /plots`, `/names`, `/tanks`, `/harvests`, `/records` | `?limit=`, and `?from=` the last page's `next`. `/records?tank=` lists only those that mention that tank |
 
@@ -96,9 +96,22 @@ If dregs are the cause, record them as a loss first. The count can't foresee a n
 would reach only by a later blend, so a mixture that spoils that chance isn't refused.
 
 ### Changing a plot
-While a plot has a standing harvest, a change to its hectares or variety gets 409 `plot_harvested`.
-Enter a replanted or resized plot as a new one. To correct a typo, send `"confirm": true`, and the
-change applies to every vintage. `already_bottled` comes first, and can't be confirmed away.
+A plot may have a `first_vintage` and a `last_vintage`, both inclusive, which are shown only when
+they're set. A first that's after the last gets 400, and a harvest outside them 409
+`outside_vintages`. A change to a plot gets the first of these that applies:
+
+| 409 | When |
+|-|-|
+| `outside_vintages` | It would leave a standing harvest outside the plot's vintages |
+| `already_bottled` | More has been bottled than it would allow |
+| `plot_harvested` | The plot has a standing harvest, and the change doesn't have `"confirm": true` |
+
+Confirm a change to correct a typo, or to set the vintages. New hectares or a new variety apply to
+every vintage. So when land is replanted or resized, give its plot a `last_vintage`, enter a new plot
+whose `first_vintage` is later, and add that to its names.
+
+**The program can't know that two plots are the same land.** In any vintage that both of them have,
+each has a full allowance.
 
 ### Voiding a mistyped entry
 The owner voids a mistyped record or harvest, and it can then be entered properly. It stays in its
@@ -169,7 +182,7 @@ Proved for every route, including any that's added later (`State.rules` in src/s
   meets the blend and vintage requirements that the name has then, as NOTES.md rounds them. Each
   lot counts as the variety that its plot has then, and not the one that it had at the harvest.
 - A new harvest is unpressed, and is of a known plot and of this calendar year or any earlier one.
-  No plot is removed.
+  No plot is removed, or has a standing harvest outside its vintages.
 - Every route but `POST /login` and `GET /healthz` asks for a signed-in caller.
 
 Proved of the functions that the routes call (src/cellar.stet and src/mixing.stet):
@@ -211,7 +224,7 @@ Only tested:
 - That after any work and voids, the cellar is just as if only the standing entries had been made,
   down to which lot gets an odd microliter later.
 - That data saved before there were voids opens with the same reports, and can be voided. Likewise,
-  that a tank can be removed from data saved before there were removals.
+  that a tank can be removed, and a plot given a last vintage, in data saved before that was possible.
 - That a removed tank's records are still listed, and that its id can be used again.
 - That a change to a plot or a name is accepted unless it breaks a rule above or lists an unknown
   plot.

@@ -60,20 +60,24 @@ pub fn set_plot(edit state: State, id: Str, plot: Plot, is_confirmed: Bool = fal
     }
   }
 
+  harvested = state.harvests.all().values().filter(it => it.plot == id and it.voided is none)
+  if harvested.first_where(it => not plot.has_vintage(it.vintage)) is some(outside) {
+    fail error.conflict(
+      "The plot has a standing harvest of {outside.vintage}, which is outside those vintages.",
+      code: "outside_vintages",
+    )
+  }
+
   is_change = state.plots.get(id) is some(earlier) and earlier != plot
   state.plots.put(id, plot)
   if not state.is_within_every_allowance() { fail already_bottled() }
 
-  if is_change and not is_confirmed and is_harvested(state, id) {
+  if is_change and not is_confirmed and not harvested.is_empty() {
     fail error.conflict(
       "Enter a replanted or resized plot as a new one, or confirm that you're correcting a typo.",
       code: "plot_harvested",
     )
   }
-}
-
-fn is_harvested(state: State, plot_id: Str) -> Bool {
-  state.harvests.all().values().any(harvest => harvest.plot == plot_id and harvest.voided is none)
 }
 
 pub fn set_name(edit state: State, id: Str, name: Name) {
@@ -94,11 +98,15 @@ pub fn add_harvest(
   vintage: Vintage,
   kilograms: Kilograms,
 ) -> Harvest {
-  if not state.plots.has(plot) { fail unknown("plot") }
+  land = state.plots.get(plot) else fail unknown("plot")
 
   // Otherwise this year's surplus could be bottled under next year's allowance.
   if vintage > time.date(stamp.at).year {
     fail error.new(422, "That vintage hasn't begun.", code: "future_vintage")
+  }
+
+  if not land.has_vintage(vintage) {
+    fail error.conflict("That's outside the plot's vintages.", code: "outside_vintages")
   }
 
   harvest = Harvest {

@@ -23,7 +23,17 @@ table Format | milliliters: Int {
 }
 
 type SquareMeters = Int where 1 <= it <= 400
-data Land { grape: Grape, square_meters: SquareMeters }
+type Span = any_year | since(Year) | until(Year) | just(Year)
+data Land { grape: Grape, square_meters: SquareMeters, span: Span = :any_year }
+
+fn Span.has(self, year: Int) -> Bool {
+  match self {
+    :any_year => true
+    :since(first) => year >= first
+    :until(last) => year <= last
+    :just(only) => year == only
+  }
+}
 
 type Limit = Int where 0 <= it <= 7_000
 type WholePercent = Int where 0 <= it <= 100
@@ -206,7 +216,12 @@ fn Model.is_undercut_by(self, proposed: Model, doubt: F64) -> Bool {
 }
 
 fn plot_of(land: Land) -> Plot {
-  Plot { variety: land.grape.name, hectares: vineyard.Hectares.units(land.square_meters) }
+  Plot {
+    variety: land.grape.name,
+    hectares: vineyard.Hectares.units(land.square_meters),
+    first_vintage: if land.span is :since(year) | :just(year) { Vintage(year) } else { none },
+    last_vintage: if land.span is :until(year) | :just(year) { Vintage(year) } else { none },
+  }
 }
 
 fn varieties_of(grapes: SomeGrapes) -> names.Varieties {
@@ -423,13 +438,33 @@ fn take_step(edit state: State, edit model: Model, made: Stamp, step: Step) {
       var proposed = copy model
       proposed.lands[field] = land
 
-      is_harvested = [2025, 2026].any(year => not model.voided_crops.has((field, year)))
+      harvested = [2025, 2026].filter(year => not model.voided_crops.has((field, year)))
       refused = refusal_of(edit state, it => set_plot(edit it, field.name, plot_of(land)))
-      expect (refused is none) == (land == model.lands[field] or not is_harvested)
+      expect (refused is none) == (land == model.lands[field] or harvested.is_empty())
+
+      if harvested.any(year => not land.span.has(year)) {
+        expect refused == "outside_vintages"
+        expect refused == refusal_of(edit state, it => {
+          set_plot(edit it, field.name, plot_of(land), is_confirmed: true)
+        })
+
+        return
+      }
 
       change_terms(edit state, edit model, proposed, it => {
         set_plot(edit it, field.name, plot_of(land), is_confirmed: true)
       })
+
+      for year in 2024..=2027 {
+        var tried = copy state
+        outcome =
+          refusal_of(edit tried, it => { _ = add_harvest(edit it, made, field.name, year, 1) })
+        expect if model.lands[field].span.has(year) {
+          outcome is none
+        } else {
+          outcome == "outside_vintages"
+        }
+      }
     }
     :set_terms(label, terms) => {
       var proposed = copy model
@@ -556,6 +591,7 @@ test "the cellar agrees with the model when terms change after a bottling" (
   run([
     :fill_bottles(:a, label, format, eighths),
     :set_terms(label, terms),
+    :void_crop(:bassa, 2026),  // so that the plot's vintages may end before it
     :set_land(:bassa, land),
     :fill_bottles(:a, label, format, 8),
   ])

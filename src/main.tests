@@ -3,7 +3,7 @@ import server/access_test { Customer }
 import server/request_search
 import server/scenarios { anonymous }
 import ./scene {
-  add_tank, blend, bottle, declassify, harvest, hire, log_in, lose, press, remove_tank, set_plot,
+  add_tank, blend, bottle, declassify, harvest, hire, log_in, lose, press, remove_tank,
   void_harvest, void_record, with_server,
 }
 
@@ -21,7 +21,8 @@ fn terms(plot: Str, rank: Int) -> Text {
 // Sends each route a request that works, for the tests below to copy and vary.
 fn set_up(name: Str) -> Customer {
   (owner, hand, spare) = (log_in("owner"), hire(name), log_in(name))
-  expect set_plot(owner, name, "sangiovese", "1").status() == 200
+  plot = `{"variety":"sangiovese","hectares":1,"first_vintage":2024,"last_vintage":2026}`
+  expect owner.put("/plots/{name}", plot).status() == 200
   expect owner.put("/names/{name}", terms(name, rank: 1)).status() == 200
   expect owner.put("/names/{name}-2", terms(name, rank: 2)).status() == 200
   for tank in ["{name}", "{name}-2"] { expect add_tank(hand, tank).status() == 201 }

@@ -46,7 +46,12 @@ fn report_allowance(_: SignedIn<Text>, request: Request, id: Id, wanted: OneVint
   database.read(request, state => {
     name = error.found(state.names.get(id))
     all_bottled = state.bottled_as(id)
-    plots = name.plots.keys().sorted().map(plot => {
+    in_vintage = name.plots.keys().filter(plot_id => {
+      plot = state.plots.get(plot_id) else panic("a plot is never removed")
+      plot.has_vintage(wanted.vintage)
+    })
+
+    plots = in_vintage.sorted().map(plot => {
       lot = Lot { plot, vintage: wanted.vintage }
       allowed = allowance.for_lot(name, state.plots, lot).map(volume => liters.of(volume))
       bottled = liters.of(all_bottled.amount(lot))

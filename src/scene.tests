@@ -210,8 +210,8 @@ pub fn contents(client: TestClient, tank: Str) -> Text {
   "rank {shown.int_at("best_rank")}: {if lots.is_empty() { "empty" } else { lots.join(", ") }}"
 }
 
-// Returns a hand in a winery that has the plots alta, colle and bassa, the names brunello, rosso and
-// toscana, and the empty tanks t1 and t2.
+// Returns a hand in a winery that has the plots alta, colle and bassa, the names brunello, rosso
+// and toscana, and the empty tanks t1 and t2.
 pub fn montalcino_winery() -> TestClient {
   (hand, owner) = (brunello_winery(), log_in("owner"))
   expect set_plot(owner, "colle", "sangiovese", "1").status() == 200
