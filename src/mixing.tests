@@ -2,7 +2,7 @@ import tasks
 import server/scenarios
 import ./scene {
   blend, bottle, brunello_winery, cellar_book, crop, declassify, fill, hire, log_in, offered, press,
-  refusal, with_server,
+  refusal, with_server, harvest, montalcino_winery, press_crop, set_name,
 }
 
 with scenarios
@@ -140,5 +140,93 @@ test "when two hands press different wines into one empty tank at once, the seco
     })
 
     expect replies.sorted() == ["409 costs_bottles", "accepted"]
+  })
+}
+
+// What a refusal says of each name, given its bottles apart and mixed.
+fn costs(counts: [(Str, Int, Int)]) -> Text {
+  counts
+    .map(((name, apart, mixed)) => {
+      "For {name}, the wines allow {apart} bottles apart and {mixed} mixed."
+    })
+    .join(" ")
+}
+
+test "mixing is weighed against what both wines would fill apart" {
+  with_server(() => {
+    hand = montalcino_winery()
+    _ = press_crop(hand, "t1", "alta", 7_000)
+    _ = press_crop(hand, "t2", "colle", 5_000)
+    grapes = crop(hand, "colle", 2026)
+    book = cellar_book(hand)
+
+    for refused in [blend(hand, "t2", "t1", 5_000), press(hand, "t1", "5000", grapes)] {
+      expect refusal(refused) == "409 costs_bottles"
+      expect refused.text_at("message")
+        == costs([("brunello", 13_866, 12_342), ("rosso", 15_066, 14_400)])
+          + " The tank already has 7000.000000 liters. Confirm to mix them anyway."
+    }
+
+    expect cellar_book(hand) == book
+    expect blend(hand, "t2", "t1", 5_000, confirm: true).status() == 201
+    expect offered(hand, "t1", "brunello") == 12_342
+  })
+}
+
+test "two wines that share an allowance aren't each counted all of it" {
+  with_server(() => {
+    hand = montalcino_winery()
+    for tank in ["t1", "t2"] { _ = press_crop(hand, tank, "alta", 5_000) }
+    expect blend(hand, "t2", "t1", 5_000).status() == 201
+    expect offered(hand, "t1", "brunello") == 7_200 and offered(hand, "t1", "rosso") == 8_400
+  })
+}
+
+test "two wines are counted in the order that fills more, whichever is poured" {
+  (from, into) = each(("t1", "t2"), ("t2", "t1"))
+  with_server(() => {
+    hand = montalcino_winery()
+    _ = press_crop(hand, "t1", "alta", 5_400)
+    grapes = ["alta", "colle"].map(plot => (harvest(hand, plot, 2026, 5_000).text_at("id"), 5_000))
+    expect press(hand, "t2", "5400", grapes).status() == 201
+
+    refused = blend(hand, from, into, 5_400)
+    expect refusal(refused) == "409 costs_bottles"
+    expect refused.contains(costs([("brunello", 10_800, 9_600), ("rosso", 12_000, 11_200)]))
+  })
+}
+
+test "a move down is refused with every name that it would cost" {
+  with_server(() => {
+    hand = montalcino_winery()
+    _ = press_crop(hand, "t1", "alta", 5_000)
+    _ = press_crop(hand, "t2", "bassa", 20)
+    _ = declassify(log_in("owner"), "t2", "rosso")
+
+    refused = blend(hand, "t2", "t1", 20)
+    expect refusal(refused) == "409 would_move_down"
+    expect refused.text_at("message")
+      == "The poured wine has rank 3, and the 5000.000000 liters already in the tank have rank 1. "
+        + "Mixing them moves the better one down, which only the owner can confirm. "
+        + costs([("brunello", 6_666, 0), ("rosso", 6_666, 0)])
+  })
+}
+
+test "a refusal gives ten names at most, in full however long their ids are" {
+  is_moved_down = each(false, true)
+  with_server(() => {
+    (hand, owner) = (brunello_winery(), log_in("owner"))
+    ids = List.filled_by(11, i => "name-" + i.zero_pad(59))
+    for i, id in ids {
+      terms = "\{\"rank\":{20 - i},\"plots\":[\"bassa\"],\"liters_per_hectare\":null}"
+      expect set_name(owner, id, terms).status() == 200
+    }
+
+    fill(hand, "t1", "bassa", 75)
+    if is_moved_down { _ = declassify(owner, "t1", "toscana") }
+    message = press(hand, "t1", "1", crop(hand, "alta", 2026)).text_at("message")
+    places = ids[1..].reversed().filter_map(id => message.find_bytes(id))
+    expect places.size == 10 and places.is_sorted() and not message.contains(ids[0])
+    expect message.count("100 bottles apart and 0 mixed.") == 10
   })
 }
