@@ -199,12 +199,49 @@ fn Model.bottles(self, held: ModelVat, label: Label, format: Format, doubt: F64)
   bottles.floor().to_int() else panic("a vat is small")
 }
 
-// Whether mixing two wines leaves every name within a bottle of what each allowed alone.
-fn Model.mixes_well(self, held: ModelVat, poured: ModelVat, doubt: F64) -> Bool {
-  mixed = held.mixed_with(poured)
-  Label.all.all(label => [held, poured].all(alone => {
-    @bottles(mixed, label, :usual, doubt) >= @bottles(alone, label, :usual, -doubt) - 1
-  }))
+// One wine's full offer, plus the other's after that bottling, in whichever order gives more.
+fn Model.bottles_apart(self, wines: [ModelVat], label: Label, doubt: F64) -> Int {
+  counts = [0, 1].map(first => {
+    var later = copy self
+    filled = F64(@bottles(wines[first], label, :usual, -doubt)) * 0.75
+    for source, liters in wines[first].liters {
+      later.bottled.get_or_insert((label, source), 0.0) += filled * liters / wines[first].total()
+    }
+
+    @bottles(wines[first], label, :usual, doubt)
+      + later.bottles(wines[1 - first], label, :usual, doubt)
+  })
+
+  max(counts[0], counts[1])
+}
+
+// Whether mixing two wines leaves a name within a bottle of what they allowed apart.
+fn Model.mixes_well(self, held: ModelVat, poured: ModelVat, label: Label, doubt: F64) -> Bool {
+  @bottles(held.mixed_with(poured), label, :usual, doubt)
+    >= @bottles_apart([held, poured], label, -doubt) - 1
+}
+
+// Expects a refusal to give just the names that would lose bottles, best first, with their counts.
+fn Model.expect_costs(self, held: ModelVat, poured: ModelVat, message: Str) {
+  var rest = message
+  for label in Label.all {
+    (before, after) = rest.cut_text("For {label.name}, the wines allow ")
+    if after is some(counts) {
+      words = counts.words().list()
+      apart = words[0].to_int() else panic("the count apart comes first")
+      mixed = words[4].to_int() else panic("the count mixed comes next")
+      expect mixed < apart - 1 and not before.contains("For ")
+      expect @bottles_apart([held, poured], label, -1.0)
+        <= apart
+        <= @bottles_apart([held, poured], label, 1.0)
+      expect @bottles(held.mixed_with(poured), label, :usual, -1.0)
+        <= mixed
+        <= @bottles(held.mixed_with(poured), label, :usual, 1.0)
+      rest = counts
+    } else {
+      expect @mixes_well(held, poured, label, 1.0)
+    }
+  }
 }
 
 // Whether the `proposed` terms would lower an allowance below what has been bottled.
@@ -341,9 +378,10 @@ fn mix(
       expect refused == if confirmed is :by_hand { "forbidden" } else { "would_move_down" }
     } else if refused is some(code) {
       expect code == "costs_bottles" and confirmed is :unconfirmed and not held.liters.is_empty()
-      expect not model.mixes_well(held, poured, -1.0)
+      expect not Label.all.all(label => model.mixes_well(held, poured, label, -1.0))
     } else {
-      expect confirmed is :by_hand or model.mixes_well(held, poured, 1.0)
+      expect confirmed is :by_hand
+        or Label.all.all(label => model.mixes_well(held, poured, label, 1.0))
       expect tried.tanks.all().values() == state.tanks.all().values()
       expect tried.records.all().values() == state.records.all().values()
 
@@ -351,6 +389,11 @@ fn mix(
       saved_state.run_rules(before, tried, edit tx)
       expect tx.broken_rule is none
     }
+  }
+
+  var unconfirmed = copy before
+  work(edit unconfirmed, :unconfirmed) catch e {
+    model.expect_costs(held, poured, e.public_message())
   }
 }
 
@@ -594,6 +637,23 @@ test "the cellar agrees with the model when terms change after a bottling" (
     :void_crop(:bassa, 2026),  // so that the plot's vintages may end before it
     :set_land(:bassa, land),
     :fill_bottles(:a, label, format, 8),
+  ])
+}
+
+// Here every run mixes two wines that are large enough to use up an allowance, and may share one.
+test "the cellar agrees with the model on what mixing costs" (
+  held: Loads,
+  poured: Loads,
+  eighths: Eighths,
+  terms: Terms,
+) {
+  run([
+    :set_terms(:tavola, terms),
+    :spill(:a, 8),
+    :spill(:b, 8),
+    :fill(:a, held, 8),
+    :fill(:b, poured, 8),
+    :pour(:b, eighths),
   ])
 }
 
