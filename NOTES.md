@@ -16,8 +16,8 @@
    that it was declassified to and the bottles that were filled. No tank's wine changes without a
    record, or the voiding of one.
 9. Only the owner moves wine down, whether by declassifying, blending or pressing.
-10. Unless someone confirms it, mixing never leaves a name more than one bottle below what either
-    wine allowed alone.
+10. Unless someone confirms it, mixing never leaves a name more than one bottle below what the two
+    wines allowed apart.
 11. Unless the owner confirms it, a plot that has a standing harvest never changes.
 12. A replaced owner can see and do nothing, and no start leaves a winery that had an owner without
     one.
@@ -61,8 +61,9 @@
   lot are each shown all that's left of it.
 - A mixture of two ranks takes the humbler, however little there is of that wine. An emptied tank
   starts afresh. To move part of a tank down, first move that part to another tank.
-- One `confirm` covers both checks on a mixture, so an owner who confirms `would_move_down` isn't
-  then told of `costs_bottles`. A record doesn't say whether its work was confirmed.
+- One `confirm` covers both checks on a mixture. A record doesn't say whether its work was confirmed.
+- In a blend of part of a tank, the two wines are that part and the one that it joins. What stays
+  behind isn't counted.
 - Bottling some of a tank under a humbler name doesn't move the rest down. Wine may go between
   names of the same rank, and needn't yet qualify for the name that it's moved down to.
 - Blend and vintage shares are judged to the nearest 0.01%, but 0% and 100% are exact. So 84.995%

@@ -90,7 +90,11 @@ it, it's still refused in these cases, unless it has `"confirm": true`:
 | 409 | When | Who may confirm |
 |-|-|-|
 | `would_move_down` | The two differ in `best_rank`. Newly pressed wine has 1 | The owner. A hand gets 403 |
-| `costs_bottles` | Under some name, the mixture would be offered more than one 750 ml bottle fewer than either wine alone | Anyone |
+| `costs_bottles` | Under some name, the mixture would be offered more than one 750 ml bottle fewer than the two wines would fill apart | Anyone |
+
+What two wines would fill *apart* is one's full offer, plus what the other would be offered after
+that bottling, in whichever order gives more. Both refusals give each name that would lose more than
+one bottle, with its counts apart and mixed: the best first, ties by id, and ten at most.
 
 If dregs are the cause, record them as a loss first. The count can't foresee a name that a wine
 would reach only by a later blend, so a mixture that spoils that chance isn't refused.
@@ -199,8 +203,9 @@ Proved of the functions that the routes call (src/cellar.stet and src/mixing.ste
   enough wine. Given those, only the check on mixing can refuse it.
 - Each of those, and a bottling, saves a record with the tanks, name and amounts that it was given.
 - Given two wines, the check on mixing refuses just the cases under "Mixing two wines". Unconfirmed,
-  a mixture is offered at most one 750 ml bottle fewer, under any name, than either wine alone. That
-  the check is given the right two wines, and so refuses no good work, is only tested.
+  a mixture is offered at most one 750 ml bottle fewer, under any name, than the two would fill
+  apart. That the check is given the right two wines, and so refuses no good work, is only tested.
+  So are the names and counts in its refusals.
 - Setting a plot, unconfirmed, never changes one that has a standing harvest.
 - A harvest is voided exactly when it's standing and all of it is unpressed. A record is voided
   exactly when it's standing, its `tank` is there, and it's found to have no followers and not to be

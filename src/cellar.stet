@@ -171,15 +171,17 @@ fn pour_into(edit state: State, tank_id: Str, poured: Batch, confirmed: Confirma
   claim if succeeds and confirmed is :unconfirmed and has_wine(old state, tank_id, 1) {
     (old state).tanks.row(tank_id) is some(was)
       and state.tanks.row(tank_id) is some(now)
-      and mixing.keeps_bottles(old state, was, now)
-      and mixing.keeps_bottles(old state, poured, now)
+      and mixing.keeps_bottles(old state, was, poured, now)
   }
 
   held = find_tank(state, tank_id)
   var mixed = copy held
   mixed.add(poured)
   mixing.check(state, held, poured, mixed, confirmed)
+  spec checked = mixed
   state.tanks.put(tank_id, mixed)
+  prove (old state).tanks.row(tank_id) is some(was) and identical(was, held)
+  prove state.tanks.row(tank_id) is some(now) and identical(now, checked)
 }
 
 fn draw_from(edit state: State, tank_id: Str, volume: Part) -> Batch {

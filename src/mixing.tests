@@ -19,7 +19,7 @@ test "dregs whose allowance is spent don't take the next wine's name" {
     refused = press(hand, "t1", "5000", grapes)
     expect refusal(refused) == "409 costs_bottles"
     expect refused.text_at("message")
-      == "One of these wines allows 6666 bottles of brunello alone, but the mixture would allow 0. "
+      == "For brunello, the wines allow 6666 bottles apart and 0 mixed. "
         + "The tank already has 0.250000 liters. Confirm to mix them anyway."
     expect cellar_book(hand) == book
 
@@ -44,6 +44,7 @@ test "declassified dregs move the next wine down only if the owner confirms it" 
       expect refused.text_at("message")
         == "The poured wine has rank 1, and the 0.250000 liters already in the tank have rank 5. "
           + "Mixing them moves the better one down, which only the owner can confirm."
+          + if grapes == alta { " " + costs([("brunello", 6_666, 0)]) } else { "" }
     }
 
     expect press(hand, "t1", "5000", alta, confirm: true).status() == 403
@@ -64,11 +65,11 @@ test "topping up from the wrong tank is refused, if it costs either wine more th
 
     topped_up = blend(hand, "t2", "t1", 20)
     expect refusal(topped_up) == "409 costs_bottles"
-    expect topped_up.contains("6666 bottles of brunello alone, but the mixture would allow 0.")
+    expect topped_up.contains(costs([("brunello", 6_666, 0)]))
 
     poured = hand.post("/blends", `{"tank":"t1","into":"t2","liters":1.5}`)
     expect refusal(poured) == "409 costs_bottles"
-    expect poured.contains(" 2 bottles of brunello alone, but the mixture would allow 0.")
+    expect poured.contains(costs([("brunello", 2, 0)]))
     expect blend(hand, "t1", "t2", 1).status() == 201
   })
 }
@@ -84,7 +85,7 @@ test "a hand may confirm a mixture that costs bottles" {
 
     refused = press(hand, "t1", "5000", grapes)
     expect refusal(refused) == "409 costs_bottles"
-    expect refused.contains("6666 bottles of brunello alone, but the mixture would allow 3200.")
+    expect refused.contains(costs([("brunello", 6_666, 3_200)]))
     expect press(hand, "t1", "5000", grapes, confirm: true).status() == 201
     expect offered(hand, "t1", "brunello") == 3_200
   })
@@ -118,7 +119,7 @@ test "only the owner blends wines of different ranks, whichever is poured, and e
   })
 }
 
-test "a refusal gives the best of the names that would lose bottles, and breaks a tie by id" {
+test "a refusal gives the names that would lose bottles best first, and breaks a tie by id" {
   with_server(() => {
     (hand, owner) = (brunello_winery(), log_in("owner"))
     for (name, rank) in [("c", 2), ("a", 3), ("b", 2)] {
@@ -127,7 +128,8 @@ test "a refusal gives the best of the names that would lose bottles, and breaks 
     }
 
     fill(hand, "t1", "bassa", 75)
-    expect press(hand, "t1", "1", crop(hand, "alta", 2026)).contains("100 bottles of b alone")
+    expect press(hand, "t1", "1", crop(hand, "alta", 2026))
+      .contains(costs([("b", 100, 0), ("c", 100, 0), ("a", 100, 0)]))
   })
 }
 

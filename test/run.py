@@ -36,11 +36,20 @@ def work_the_cellar(server):
     for _ in range(2):
         server.call("POST", "/blends", blend, 201)
 
+    # While one plot is small, the two share an allowance, and every name takes trial bottlings.
+    path, plot = f"/plots/{PLOTS[9]}", {"variety": "grape-0", "confirm": True}
+    server.call("PUT", path, plot | {"hectares": 0.01})
+    server.call("POST", "/blends", blend, 201)
+    server.call("PUT", path, plot | {"hectares": 100_000})
+
     for name in NAMES:
         server.call("POST", "/blends", blend | {"confirm": True}, 201)
         server.call("POST", "/losses", {"tank": "b", "liters": 0.001, "reason": "x" * 2000}, 201)
         server.call("POST", "/declassifications", {"tank": "b", "name": name}, 201)
         server.call("POST", "/bottlings", {"tank": "b", "name": name, "bottles": 1_000}, 201)
+
+    refused = server.call("POST", "/blends", blend, 409)
+    assert refused["error"] == "would_move_down" and refused["message"].count("apart") == 10
 
     bottling = {"tank": "a", "name": NAMES[0], "bottles": MOST, "bottle_ml": 100_000}
     assert server.call("POST", "/bottlings", bottling, 409)["error"] == "not_enough_wine"
