@@ -81,6 +81,33 @@ pub fn set_plot(edit state: State, id: Str, plot: Plot, is_confirmed: Bool = fal
 }
 
 pub fn set_name(edit state: State, id: Str, name: Name) {
+  // No wine meets the new blend and vintage requirements that missed the old.
+  claim if succeeds and (old state).names.row(id) is some(was) {
+    every wine: Wine {
+      if qualifying.meets_shares(name, state.plots, wine) {
+        qualifying.meets_shares(was, state.plots, wine)
+      }
+    }
+  }
+
+  // No standing harvest's lot gains allowance under a name that it already had.
+  claim if succeeds and (old state).names.row(id) is some(was) {
+    every harvest_id: Text, microliters: Int {
+      if state.harvests.row(harvest_id) is some(harvest)
+          and harvest.voided is none
+          and was.plots.has(harvest.plot) {
+        lot = Lot { plot: harvest.plot, vintage: harvest.vintage }
+        if allowance.allows(name, state.plots, lot, microliters) {
+          allowance.allows(was, state.plots, lot, microliters)
+        }
+      }
+    }
+  }
+
+  claim if succeeds {
+    state.names.row(id) is some(saved) and identical(saved, name)
+  }
+
   if not name.plots.all(plot => state.plots.has(plot)) { fail unknown("plot") }
 
   if state.names.get(id) is some(earlier) and earlier.rank != name.rank {

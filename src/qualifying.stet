@@ -25,10 +25,14 @@ pub spec fn is_fit_for(name: Name, plots: Plots, batch: Batch) -> Bool {
   wine.volume > 0
     and name.rank >= batch.best_rank
     and every lot, _ in wine.parts { name.plots.has(lot.plot) }
-    and every rule in name.blend { meets(rule, plots, wine) }
-    and any lot, _ in wine.parts {
-      is_at_least(name.min_vintage_percent, of_vintage(lot.vintage, wine), wine.volume)
-    }
+    and meets_shares(name, plots, wine)
+}
+
+// The wine meets the name's blend and vintage requirements.
+pub spec fn meets_shares(name: Name, plots: Plots, wine: Wine) -> Bool {
+  every rule in name.blend { meets(rule, plots, wine) } and any lot, _ in wine.parts {
+    is_at_least(name.min_vintage_percent, of_vintage(lot.vintage, wine), wine.volume)
+  }
 }
 
 spec fn meets(rule: BlendRule, plots: Plots, wine: Wine) -> Bool {
