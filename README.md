@@ -52,7 +52,7 @@ All but `POST /login` and `GET /healthz` need the bearer token. Those marked * a
 | `POST /password` | `password`, `new_password` |
 | `POST /hands`*, `GET /hands`*, `DELETE /hands/:id`* | Adding a cellar hand takes `name` and `password` |
 | `PUT /plots/:id`* | `variety`, `hectares`. May take `first_vintage`, `last_vintage` and `confirm` |
-| `PUT /names/:id`* | A name's terms, as below |
+| `PUT /names/:id`* | A name's terms, as below. May take `confirm` |
 | `POST /tanks` | `id` |
 | `DELETE /tanks/:id`* | Removes an empty tank, as below |
 | `POST /harvests` | `plot`, `vintage`, `kilograms` |
@@ -116,6 +116,24 @@ whose `first_vintage` is later, and add that to its names.
 
 **The program can't know that two plots are the same land.** In any vintage that both of them have,
 each has a full allowance.
+
+### Changing a name
+Putting a name gets the first of these that applies:
+
+| Refusal | When |
+|-|-|
+| 422 `unknown_plot` | It lists a plot that there isn't |
+| 409 `rank_is_fixed` | It would change the name's rank |
+| 409 `already_bottled` | More has been bottled than it would allow |
+| 409 `loose_terms` | It doesn't have `"confirm": true`, and would do any of the following |
+
+- List a variety that no plot grows, and that the name didn't list before.
+- Drop or widen a blend requirement, so that no new one has the same set of varieties and is as
+  strict at both ends.
+- Lower `min_vintage_percent`.
+- Raise or remove the yield limit of a vintage that has any standing harvest.
+
+The message gives each of the four that applies, with one variety or vintage as an example.
 
 ### Voiding a mistyped entry
 The owner voids a mistyped record or harvest, and it can then be entered properly. It stays in its
@@ -207,6 +225,9 @@ Proved of the functions that the routes call (src/cellar.stet and src/mixing.ste
   apart. That the check is given the right two wines, and so refuses no good work, is only tested.
   So are the names and counts in its refusals.
 - Setting a plot, unconfirmed, never changes one that has a standing harvest.
+- A name is saved as it's given. Unconfirmed, that lets no wine meet its blend and vintage requirements that didn't, and
+  gives no more allowance to a standing harvest of a plot that it already listed. That it refuses
+  just the cases under "Changing a name", such as a variety that no plot grows, is only tested.
 - A harvest is voided exactly when it's standing and all of it is unpressed. A record is voided
   exactly when it's standing, its `tank` is there, and it's found to have no followers and not to be
   final. Finding those is only tested.
@@ -224,7 +245,7 @@ Only tested:
 - That a route passes on what the request says, and that its reply shows what was worked out. That
   includes the balance, the allowance report, `confirm`, and the reason that's given for a refusal
   or for not qualifying.
-- That a plot, a name, a harvest or a tank is saved as it was entered, and that a record or a void
+- That a plot, a harvest or a tank is saved as it was entered, and that a record or a void
   names the person who made it.
 - That after any work and voids, the cellar is just as if only the standing entries had been made,
   down to which lot gets an odd microliter later.

@@ -13,7 +13,7 @@ pub fn for_lot(name: Name, plots: Plots, lot: Lot) -> Volume? {
 
   if not name.plots.has(lot.plot) { return 0 }
   plot = plots.get(lot.plot) else return 0
-  liters_per_hectare = try (name.vintage_limits.get(lot.vintage) else name.liters_per_hectare)
+  liters_per_hectare = try name.limit_in(lot.vintage)
   liters_per_hectare * plot.hectares.units * (wine.liter / square_meters_per_hectare)
 }
 

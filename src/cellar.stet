@@ -10,6 +10,7 @@ import ./audit
 import ./batch { Batch }
 import ./history
 import ./liters
+import ./loosening
 import ./mixing { Confirmation }
 import ./names { Name, Rank }
 import ./qualifying { Obstacle }
@@ -80,9 +81,10 @@ pub fn set_plot(edit state: State, id: Str, plot: Plot, is_confirmed: Bool = fal
   }
 }
 
-pub fn set_name(edit state: State, id: Str, name: Name) {
-  // No wine meets the new blend and vintage requirements that missed the old.
-  claim if succeeds and (old state).names.row(id) is some(was) {
+pub fn set_name(edit state: State, id: Str, name: Name, is_confirmed: Bool = false) {
+  // Unless the owner confirms it, no wine meets the new blend and vintage requirements that missed
+  // the old.
+  claim if succeeds and not is_confirmed and (old state).names.row(id) is some(was) {
     every wine: Wine {
       if qualifying.meets_shares(name, state.plots, wine) {
         qualifying.meets_shares(was, state.plots, wine)
@@ -90,8 +92,8 @@ pub fn set_name(edit state: State, id: Str, name: Name) {
     }
   }
 
-  // No standing harvest's lot gains allowance under a name that it already had.
-  claim if succeeds and (old state).names.row(id) is some(was) {
+  // Nor does a standing harvest's lot gain allowance under a name that it already had.
+  claim if succeeds and not is_confirmed and (old state).names.row(id) is some(was) {
     every harvest_id: Text, microliters: Int {
       if state.harvests.row(harvest_id) is some(harvest)
           and harvest.voided is none
@@ -110,12 +112,15 @@ pub fn set_name(edit state: State, id: Str, name: Name) {
 
   if not name.plots.all(plot => state.plots.has(plot)) { fail unknown("plot") }
 
-  if state.names.get(id) is some(earlier) and earlier.rank != name.rank {
+  earlier = state.names.get(id)
+  if earlier is some(known) and known.rank != name.rank {
     fail error.conflict("A name's rank can't change.", code: "rank_is_fixed")
   }
 
   state.names.put(id, name)
   if not state.is_within_every_allowance() { fail already_bottled() }
+
+  if not is_confirmed { loosening.check(state, earlier, name) }
 }
 
 pub fn add_harvest(

@@ -165,9 +165,7 @@ fn ModelVat.percent(self, doubt: F64, is_counted: fn(Source) -> Bool) -> F64 {
 fn Model.allowed_liters(self, label: Label, source: Source) -> F64 {
   ((field, year), terms) = (source, @terms[label])
   if terms.left_out == field { return 0.0 }
-  special = if year == 2025 { terms.limit_in_2025 } else { none }
-  limit = (special else terms.limit) else return F64.infinity()
-  F64(limit * @lands[field].square_meters) / 10_000.0
+  terms.limit_of(year) * F64(@lands[field].square_meters) / 10_000.0
 }
 
 fn Model.meets_terms(self, held: ModelVat, terms: Terms, doubt: F64) -> Bool {
@@ -242,6 +240,45 @@ fn Model.expect_costs(self, held: ModelVat, poured: ModelVat, message: Str) {
       expect @mixes_well(held, poured, label, 1.0)
     }
   }
+}
+
+// The ways in which new terms may be loose, and how a refusal words each.
+table Slip      | words: Str {
+  stray_grape   | "No plot grows"
+  wider_bound   | "dropped or widened"
+  fewer_vintage | "min_vintage_percent"
+  higher_limit  | "yield limit"
+}
+
+// Returns a bound's grapes, and the least and the most that it allows of them.
+fn Bound.range(self) -> (List<Grape>, Int, Int) {
+  match self {
+    :at_least(grapes, percent) => (Grape.all.filter(it => grapes.has(it)), percent, 100)
+    :at_most(grapes, percent) => (Grape.all.filter(it => grapes.has(it)), 0, percent)
+  }
+}
+
+fn Terms.lists(self, grape: Grape) -> Bool { @bounds.any(bound => bound.range().0.has(grape)) }
+
+fn Terms.limit_of(self, year: Int) -> F64 {
+  special = if year == 2025 { @limit_in_2025 } else { none }
+  F64((special else @limit) else return F64.infinity())
+}
+
+fn Model.slips(self, was: Terms, new: Terms) -> List<Slip> {
+  Slip.all.filter(slip => match slip {
+    :stray_grape => Grape.all.any(grape => {
+      new.lists(grape) and not was.lists(grape) and @lands.all((_, land) => land.grape != grape)
+    })
+    :wider_bound => was.bounds.any(bound => new.bounds.all(other => {
+      ((grapes, least, most), (others, new_least, new_most)) = (bound.range(), other.range())
+      others != grapes or new_least < least or new_most > most
+    }))
+    :fewer_vintage => new.min_vintage < was.min_vintage
+    :higher_limit => @unpressed.any((source, _) => {
+      not @voided_crops.has(source) and new.limit_of(source.1) > was.limit_of(source.1)
+    })
+  })
 }
 
 // Whether the `proposed` terms would lower an allowance below what has been bottled.
@@ -512,9 +549,23 @@ fn take_step(edit state: State, edit model: Model, made: Stamp, step: Step) {
     :set_terms(label, terms) => {
       var proposed = copy model
       proposed.terms[label] = terms
+      (before, slips) = (copy state, model.slips(model.terms[label], terms))
       change_terms(edit state, edit model, proposed, it => {
-        set_name(edit it, label.name, name_of(label, terms))
+        set_name(edit it, label.name, name_of(label, terms), is_confirmed: true)
       })
+
+      var unconfirmed = copy before
+      set_name(edit unconfirmed, label.name, name_of(label, terms)) catch e {
+        is_set = model.terms[label] == terms
+        expect Text(e.code) == if is_set { "loose_terms" } else { "already_bottled" }
+        if is_set {
+          expect Slip.all.filter(slip => e.public_message().contains(slip.words)) == slips
+        }
+
+        return
+      }
+
+      expect slips.is_empty() and unconfirmed.names.get(label.name) == state.names.get(label.name)
     }
     :void_work(age) => {
       at = Size.of(model.book.size - 1 - age) else return
@@ -637,6 +688,21 @@ test "the cellar agrees with the model when terms change after a bottling" (
     :void_crop(:bassa, 2026),  // so that the plot's vintages may end before it
     :set_land(:bassa, land),
     :fill_bottles(:a, label, format, 8),
+  ])
+}
+
+// Here every run changes one name's terms twice, and there may be a grape that no plot grows.
+test "the cellar agrees with the model on which terms are loose" (
+  label: Label,
+  first: Terms,
+  second: Terms,
+  grape: Grape,
+) {
+  run([
+    :set_land(:ovest, Land { grape, square_meters: 40 }),
+    :set_terms(label, first),
+    :set_terms(label, second),
+    :set_terms(label, Terms { ..second, bounds: second.bounds.reversed() }),
   ])
 }
 

@@ -3,7 +3,7 @@ import server/access_test { Customer }
 import server/request_search
 import server/scenarios { anonymous }
 import ./scene {
-  add_tank, blend, bottle, declassify, harvest, hire, log_in, lose, press, remove_tank,
+  add_tank, blend, bottle, declassify, harvest, hire, log_in, lose, press, remove_tank, set_name,
   void_harvest, void_record, with_server,
 }
 
@@ -23,8 +23,8 @@ fn set_up(name: Str) -> Customer {
   (owner, hand, spare) = (log_in("owner"), hire(name), log_in(name))
   plot = `{"variety":"sangiovese","hectares":1,"first_vintage":2024,"last_vintage":2026}`
   expect owner.put("/plots/{name}", plot).status() == 200
-  expect owner.put("/names/{name}", terms(name, rank: 1)).status() == 200
-  expect owner.put("/names/{name}-2", terms(name, rank: 2)).status() == 200
+  expect set_name(owner, name, terms(name, rank: 1), confirm: true).status() == 200
+  expect set_name(owner, "{name}-2", terms(name, rank: 2), confirm: true).status() == 200
   for tank in ["{name}", "{name}-2"] { expect add_tank(hand, tank).status() == 201 }
 
   grapes = harvest(hand, name, 2026, 30).text_at("id")

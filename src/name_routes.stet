@@ -23,6 +23,7 @@ data NameBody is Json {
   vintage_limits: List<VintageLimit> = [],
   blend: List<BlendRule> = [],
   min_vintage_percent: Share = 0,
+  confirm: Bool = false,
 }
 
 fn NameBody.to_name(self) -> Name {
@@ -73,7 +74,7 @@ fn view(id: Str, name: Name) -> NameView {
 fn put_name(owner: Staff<Text>, request: Request, id: Id, body: NameBody) -> Response {
   name = body.to_name()
   database.write(request, owner, (state, _) => {
-    cellar.set_name(edit state, id, name)
+    cellar.set_name(edit state, id, name, is_confirmed: body.confirm)
     http.json_of(200, view(id, name))
   })
 }

@@ -17,7 +17,8 @@ test "the owner enters a name, and may change all but its rank" {
     expect owner.put("/names/riserva", terms).status() == 200
     expect owner.get("/names").json_at("items.0") == `{"id":"riserva",` + terms[1..]
 
-    unlimited = owner.put("/names/riserva", `{"rank":1,"plots":[],"liters_per_hectare":null}`)
+    lifted = `{"rank":1,"plots":[],"liters_per_hectare":null}`
+    unlimited = set_name(owner, "riserva", lifted, confirm: true)
     expect unlimited.json_at("liters_per_hectare") == "null"
     reranked = owner.put("/names/riserva", `{"rank":2,"plots":[],"liters_per_hectare":null}`)
     expect reranked.text_at("error") == "rank_is_fixed"

@@ -26,3 +26,8 @@ pub data Name {
   blend: List<BlendRule> = [],
   min_vintage_percent: Share = 0,  // how much of a wine has to be from a single vintage
 }
+
+// Returns the yield limit of one vintage, or none if it has no limit.
+pub fn Name.limit_in(self, vintage: Vintage) -> LitersPerHectare? {
+  @vintage_limits.get(vintage) else @liters_per_hectare
+}

@@ -78,6 +78,49 @@ spec fn is_at_most(bound: Share, part: Int, whole: Int) -> Bool {
   }
 }
 
+// Both rules are on the same set of varieties, and `strict` allows no share that `rule` doesn't.
+pub spec fn is_as_strict(strict: BlendRule, rule: BlendRule) -> Bool {
+  strict.min_percent >= rule.min_percent
+    and strict.max_percent <= rule.max_percent
+    and every variety in strict.varieties { rule.varieties.has(variety) }
+    and every variety in rule.varieties { strict.varieties.has(variety) }
+}
+
+pub proof fn stricter_terms_admit_no_more(strict: Name, name: Name, plots: Plots) {
+  require strict.min_vintage_percent >= name.min_vintage_percent
+  require every rule in name.blend {
+    any other in strict.blend { is_as_strict(other, rule) }
+  }
+
+  claim every wine: Wine {
+    if meets_shares(strict, plots, wine) { meets_shares(name, plots, wine) }
+  }
+
+  prove every other: BlendRule, rule: BlendRule, wine: Wine {
+    if wine.volume > 0 and is_as_strict(other, rule) and meets(other, plots, wine) {
+      meets(rule, plots, wine)
+    }
+  } by {
+    stricter_rule_admits_no_more(other, rule, plots, wine)
+  }
+}
+
+proof fn stricter_rule_admits_no_more(
+  strict: BlendRule,
+  rule: BlendRule,
+  plots: Plots,
+  wine: Wine,
+) {
+  claim if wine.volume > 0 and is_as_strict(strict, rule) and meets(strict, plots, wine) {
+    meets(rule, plots, wine)
+  }
+
+  if is_as_strict(strict, rule) {
+    prove every lot: Lot { grows_any(strict, plots, lot) == grows_any(rule, plots, lot) }
+    prove of_varieties(strict, plots, wine) == of_varieties(rule, plots, wine)
+  }
+}
+
 // The wine qualifies if this returns nothing.
 pub fn obstacles(name: Name, plots: Plots, batch: Batch) -> List<Obstacle> {
   claim result.is_empty() == is_fit_for(name, plots, batch)
