@@ -1,7 +1,8 @@
+import tasks
 import server/scenarios
 import ./scene {
   bottle, crop, harvest, log_in, montalcino_winery, offered, press, press_crop, refusal, set_name,
-  set_plot, void_harvest, with_server,
+  set_plot, void_harvest, with_server, declassify, lose, rosso_terms, toscana_terms, void_record,
 }
 
 with scenarios
@@ -161,5 +162,73 @@ test "a blend requirement is kept only by one on the same set of varieties, as s
     expect set_name(owner, "chianti", chianti(first)).status() == 200
     expect refusal(set_name(owner, "chianti", chianti(",\"blend\":[{rules}]")))
       == if is_kept { "accepted" } else { "409 loose_terms" }
+  })
+}
+
+test "a mistyped rank is mended, unless the name is in use or wine would get it back" {
+  with_server(() => {
+    (hand, owner) = (montalcino_winery(), log_in("owner"))
+    expect set_name(owner, "rosso", rosso_terms(rank: 30)).status() == 200
+    _ = press_crop(hand, "t1", "alta", 7_000)
+    _ = declassify(owner, "t1", "toscana")
+    bottling = bottle(hand, "t1", "rosso", 100).text_at("id")
+    expect refusal(set_name(owner, "rosso", rosso_terms(rank: 3))) == "409 rank_is_fixed"
+
+    expect void_record(owner, bottling).status() == 200
+    expect set_name(owner, "rosso", rosso_terms(rank: 3)).status() == 200
+    expect offered(hand, "t1", "rosso") == 0
+    expect set_name(owner, "rosso", rosso_terms(rank: 4)).status() == 200
+
+    // A void could bring the wine back after it's lost.
+    for is_lost in [false, true] {
+      if is_lost { expect lose(hand, "t1", 7_000).status() == 201 }
+      for (name, terms) in [
+        ("rosso"[..], rosso_terms(rank: 5)),
+        ("rosso", rosso_terms(rank: 30)),
+        ("toscana", toscana_terms(rank: 4)),
+      ] {
+        for confirm in [false, true] {
+          expect refusal(set_name(owner, name, terms, confirm)) == "409 rank_is_fixed"
+        }
+      }
+    }
+  })
+}
+
+test "a name that's added after a declassification doesn't move down to that wine either" {
+  with_server(() => {
+    (hand, owner) = (montalcino_winery(), log_in("owner"))
+    _ = press_crop(hand, "t1", "alta", 7_000)
+    _ = declassify(owner, "t1", "rosso")
+    expect set_name(owner, "vigna", toscana_terms(rank: 2)).status() == 200
+    expect refusal(set_name(owner, "vigna", toscana_terms(rank: 3))) == "409 rank_is_fixed"
+
+    // The wine never lost toscana, which may go anywhere, but can't come back once it's above it.
+    for rank in [9, 3, 4, 2] {
+      expect set_name(owner, "toscana", toscana_terms(rank)).status() == 200
+    }
+
+    expect refusal(set_name(owner, "toscana", toscana_terms(rank: 5))) == "409 rank_is_fixed"
+  })
+}
+
+test "when a rank is mended just as moved-down wine takes that name, only one of the two happens" {
+  with_server(() => {
+    (hand, owner) = (montalcino_winery(), log_in("owner"))
+    expect set_name(owner, "rosso", rosso_terms(rank: 30)).status() == 200
+    _ = press_crop(hand, "t1", "alta", 750)
+    _ = declassify(owner, "t1", "toscana")
+    outcomes = simulate(only: [], () => tasks.map_index(2, i => {
+      refusal(
+        if i == 0 {
+          bottle(hand, "t1", "rosso", 1)
+        } else {
+          set_name(owner, "rosso", rosso_terms(rank: 3))
+        }
+      )
+    }))
+
+    expect outcomes == ["accepted", "409 rank_is_fixed"]
+      or outcomes == ["409 moved_down", "accepted"]
   })
 }
