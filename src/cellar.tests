@@ -9,7 +9,7 @@ type Vat = a | b
 type Year = Int where 2025 <= it <= 2026
 type Eighths = Int where 1 <= it <= 8
 
-table Label | rank: Int {
+table Label | first_rank: Int {
   riserva   | 1
   vigna     | 1
   rosso     | 2
@@ -49,6 +49,8 @@ data Terms {
   min_vintage: WholePercent = 0,
 }
 
+type NewRank = Int where 1 <= it <= 4
+
 type Weight = Int where 1 <= it <= 300
 data Load { field: Field, year: Year, kilograms: Weight }
 type Loads = List<Load> where 1 <= it.size <= 3
@@ -61,6 +63,7 @@ type Step =
   | fill_bottles(Vat, Label, Format, Eighths)
   | set_land(Field, Land)
   | set_terms(Label, Terms)
+  | set_rank(Label, NewRank)
   | void_work(Age)
   | void_crop(Field, Year)
   | remove_or_add(Vat)
@@ -70,7 +73,12 @@ fn Step.vats(self) -> List<Vat> {
   match self {
     :fill(vat, _, _) | :spill(vat, _) | :move_down(vat, _) | :fill_bottles(vat, _, _, _) => [vat]
     :pour(_, _) => [:a, :b]
-    :set_land(_, _) | :set_terms(_, _) | :void_work(_) | :void_crop(_, _) | :remove_or_add(_) => []
+    :set_land(_, _)
+      | :set_terms(_, _)
+      | :set_rank(_, _)
+      | :void_work(_)
+      | :void_crop(_, _)
+      | :remove_or_add(_) => []
   }
 }
 
@@ -91,6 +99,7 @@ data Entry {
   id: Text,
   was: Map<Vat, ModelVat>,  // each vat that it mentions, just before it
   moves_down: Bool = false,
+  label: Label? = none,  // the name that it mentions
   loads: List<Load> = [],
   bottled: Map<(Label, Source), F64> = Map(),
   is_voided: Bool = false,
@@ -100,6 +109,8 @@ data Model {
   vats: List<ModelVat> = [ModelVat {}, ModelVat {}],
   lands: Map<Field, Land> = Map(),
   terms: Map<Label, Terms> = Map(),
+  ranks: Map<Label, Int> = Map.of(Label.all, label => (label, label.first_rank)),
+  declassified_to: Set<Int> = Set(),
   unpressed: Map<Source, Int> = Map(),
   bottled: Map<(Label, Source), F64> = Map(),
   book: List<Entry> = [],
@@ -182,7 +193,7 @@ fn Model.meets_terms(self, held: ModelVat, terms: Terms, doubt: F64) -> Bool {
 
 fn Model.bottles(self, held: ModelVat, label: Label, format: Format, doubt: F64) -> Int {
   total = held.total()
-  if total == 0.0 or label.rank < held.rank { return 0 }
+  if total == 0.0 or @ranks[label] < held.rank { return 0 }
   if not @meets_terms(held, @terms[label], doubt) { return 0 }
 
   var most = total + doubt * slack / 2.0
@@ -222,7 +233,7 @@ fn Model.mixes_well(self, held: ModelVat, poured: ModelVat, label: Label, doubt:
 // Expects a refusal to give just the names that would lose bottles, best first, with their counts.
 fn Model.expect_costs(self, held: ModelVat, poured: ModelVat, message: Str) {
   var rest = message
-  for label in Label.all {
+  for label in Label.all.sorted_by(it => (@ranks[it], it.name)) {
     (before, after) = rest.cut_text("For {label.name}, the wines allow ")
     if after is some(counts) {
       words = counts.words().list()
@@ -302,9 +313,9 @@ fn varieties_of(grapes: SomeGrapes) -> names.Varieties {
   grapes.map(grape => vineyard.Id(grape.name))
 }
 
-fn name_of(label: Label, terms: Terms) -> Name {
+fn name_of(rank: Int, terms: Terms) -> Name {
   var name = Name {
-    rank: label.rank,
+    rank,
     plots: Set.of(Field.all.filter(field => terms.left_out != field).map(it => Text(it.name))),
     liters_per_hectare: terms.limit.map(limit => names.LitersPerHectare(limit)),
     blend: terms.bounds.map(bound => match bound {
@@ -353,7 +364,7 @@ fn sample_winery() -> (State, Model) {
     (Label.tavola, Terms {}),
   ] {
     model.terms[label] = terms
-    set_name(edit state, label.name, name_of(label, terms))
+    set_name(edit state, label.name, name_of(label.first_rank, terms))
   }
 
   for vat in Vat.all { add_tank(edit state, vat.name) }
@@ -484,16 +495,18 @@ fn take_step(edit state: State, edit model: Model, made: Stamp, step: Step) {
       _ = model.vats[Int(vat)].remove(milliliters)
     }
     :move_down(vat, label) => {
-      entry = Entry { ..model.entry(made, [vat]), moves_down: true }
+      entry = Entry { ..model.entry(made, [vat]), moves_down: true, label }
+      rank = model.ranks[label]
       edit held = model.vats[Int(vat)]
-      if held.liters.is_empty() or label.rank < held.rank {
+      if held.liters.is_empty() or rank < held.rank {
         expect declassify(edit state, made, vat.name, label.name) fails error.Error {
           status: 409,
           ..,
         }
       } else {
         _ = declassify(edit state, made, vat.name, label.name)
-        held.rank = label.rank
+        held.rank = rank
+        model.declassified_to.add(rank)
         model.book.push(entry)
       }
     }
@@ -505,7 +518,7 @@ fn take_step(edit state: State, edit model: Model, made: Stamp, step: Step) {
       bottles = most * eighths / 8
       if bottles == 0 { return }
       _ = bottle(edit state, made, vat.name, Bottling { ..too_many, bottles })
-      var entry = model.entry(made, [vat])
+      var entry = Entry { ..model.entry(made, [vat]), label }
       drawn = model.vats[Int(vat)].remove(bottles * format.milliliters)
       for source, liters in drawn {
         model.bottled.get_or_insert((label, source), 0.0) += liters
@@ -549,13 +562,14 @@ fn take_step(edit state: State, edit model: Model, made: Stamp, step: Step) {
     :set_terms(label, terms) => {
       var proposed = copy model
       proposed.terms[label] = terms
+      name = name_of(model.ranks[label], terms)
       (before, slips) = (copy state, model.slips(model.terms[label], terms))
       change_terms(edit state, edit model, proposed, it => {
-        set_name(edit it, label.name, name_of(label, terms), is_confirmed: true)
+        set_name(edit it, label.name, name, is_confirmed: true)
       })
 
       var unconfirmed = copy before
-      set_name(edit unconfirmed, label.name, name_of(label, terms)) catch e {
+      set_name(edit unconfirmed, label.name, name) catch e {
         is_set = model.terms[label] == terms
         expect Text(e.code) == if is_set { "loose_terms" } else { "already_bottled" }
         if is_set {
@@ -566,6 +580,19 @@ fn take_step(edit state: State, edit model: Model, made: Stamp, step: Step) {
       }
 
       expect slips.is_empty() and unconfirmed.names.get(label.name) == state.names.get(label.name)
+    }
+    :set_rank(label, rank) => {
+      was = model.ranks[label]
+      is_used = model.book.any(entry => entry.label == label and not entry.is_voided)
+      is_regained = model.declassified_to.any(floor => was < floor and rank >= floor)
+      name = name_of(rank, model.terms[label])
+      refused = refusal_of(edit state, it => set_name(edit it, label.name, name))
+      if rank != was and (is_used or is_regained) {
+        expect refused == "rank_is_fixed"
+      } else {
+        expect refused is none
+        model.ranks[label] = rank
+      }
     }
     :void_work(age) => {
       at = Size.of(model.book.size - 1 - age) else return
@@ -721,6 +748,24 @@ test "the cellar agrees with the model on what mixing costs" (
     :fill(:b, poured, 8),
     :pour(:b, eighths),
   ])
+}
+
+type Reranking = List<(Label, NewRank)> where it.size <= 4
+
+// Here ranks change around wine that's moved down and bottled, and that a void then brings back.
+test "the cellar agrees with the model when ranks change" (
+  moved_to: Label,
+  bottled_as: Label,
+  rerankings: [Reranking; 3],
+) {
+  steps = rerankings.map(it => it.map(((label, rank)) => Step.set_rank(label, rank)))
+  run(
+    steps[0]
+      + [:move_down(:a, moved_to), :fill_bottles(:a, bottled_as, :usual, 4), :spill(:a, 8)]
+      + steps[1]
+      + [:void_work(0), :void_work(1)]
+      + steps[2]
+  )
 }
 
 // Here every run empties a vat and removes it, which few of those above do.
