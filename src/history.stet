@@ -28,8 +28,7 @@ fn Levels.replay(edit self, state: State, record: Record) -> Bool {
       false
     }
     :declassification(moved) => {
-      rank = state.names.read(moved.name, name => name.rank) else panic("a name is never removed")
-      @by_tank[record.tank] = Level { volume, rank }
+      @by_tank[record.tank] = Level { volume, rank: rank_of(state, moved.name) }
       true
     }
   }
@@ -67,6 +66,42 @@ pub fn ranks(state: State, tank_ids: [Text]) -> List<Rank> {
 // Whether any record, standing or voided, mentions this tank.
 pub fn mentions_tank(state: State, tank_id: Str) -> Bool {
   state.records.all().any(row => row.read(record => record.tanks().has(tank_id)))
+}
+
+// Whether a standing record bottled wine under this name, or declassified wine to it.
+pub fn uses_name(state: State, name_id: Str) -> Bool {
+  // A route and a rule both call this, so only this claim would notice a mistake in it.
+  claim result == any id: Text {
+    state.records.row(id) is some(record)
+      and record.voided is none
+      and ((record.event is :bottling(bottling) and bottling.name == name_id)
+        or (record.event is :declassification(moved) and moved.name == name_id))
+  }
+
+  state.records.all().any(row => row.read(record => {
+    record.voided is none and record.event.name_id() == name_id
+  }))
+}
+
+// Whether any wine was declassified so far that it lost a name of rank `was`, but not one of `now`.
+pub fn was_declassified_between(state: State, was: Rank, now: Rank) -> Bool {
+  // Likewise.
+  claim result == any id: Text {
+    state.records.row(id) is some(record)
+      and record.event is :declassification(moved)
+      and state.names.row(moved.name) is some(name)
+      and name.rank > was
+      and not name.rank > now
+  }
+
+  state.records.all().any(row => row.read(record => {
+    record.event is :declassification(moved) and was < rank_of(state, moved.name) <= now
+  }))
+}
+
+// A name that wine was declassified to still has the rank that it had then.
+fn rank_of(state: State, name_id: Str) -> Rank {
+  state.names.read(name_id, name => name.rank) else panic("a name is never removed")
 }
 
 pub data Trace {

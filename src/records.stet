@@ -53,6 +53,15 @@ pub fn Event.direction(self) -> Int {
   }
 }
 
+// Returns the name that the event mentions, if there is one.
+pub fn Event.name_id(self) -> Str? {
+  match self {
+    :bottling(bottling) => bottling.name
+    :declassification(moved) => moved.name
+    :pressing(_) | :blend(_) | :loss(_) => none
+  }
+}
+
 // Returns the name that the wine was bottled under, or "" if this isn't a bottling.
 pub fn Event.bottled_as(self) -> Text {
   if self is :bottling(bottling) { bottling.name } else { "" }

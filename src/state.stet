@@ -5,7 +5,8 @@ import server/store
 import ./allowance
 import ./audit
 import ./batch { Batch }
-import ./names { Name }
+import ./history
+import ./names { Name, Rank }
 import ./records { Record }
 import ./vineyard { Harvest, Plots }
 import ./wine { Lot, Wine }
@@ -73,11 +74,30 @@ pub State is saved_state.Stored {
     no_tank_is_removed = tanks.all_changes(before.tanks, (_, _, now) => now is not none)
     tx.guard_rule("only the owner removes a tank", tx.role >= owner_role or no_tank_is_removed)
 
-    // Otherwise wine could move up by having its name promoted.
-    ranks_are_fixed =
-      names.all_changes(before.names, (_, was, now) => was is none or was?.rank == now?.rank)
-    kept_ranks_are_fixed = tx.keeps_rule("a name keeps its rank", ranks_are_fixed)
-    proved require kept_ranks_are_fixed
+    names_are_kept = names.all_changes(before.names, (_, _, now) => now is not none)
+    kept_names_are_kept = tx.keeps_rule("a name is never removed", names_are_kept)
+    proved require kept_names_are_kept
+
+    // The book keeps no ranks, so it's read by those that its names have now.
+    used_ranks_stay = all_new_ranks(before, after, (id, _, _) => not history.uses_name(after, id))
+    kept_used_ranks_stay =
+      tx.keeps_rule("a name keeps its rank while a standing record mentions it", used_ranks_stay)
+    proved require kept_used_ranks_stay
+
+    // The book counts as well as the tanks, since a void can bring wine back.
+    stays_lost = all_new_ranks(
+      before,
+      after,
+      (_, was, now) => not history.was_declassified_between(after, was, now),
+    )
+    kept_stays_lost = tx.keeps_rule("no new rank gives declassified wine a name back", stays_lost)
+    proved require kept_stays_lost
+
+    tanks_gain_no_name = all_new_ranks(before, after, (_, was, now) => {
+      not tanks.all().any(row => row.read(tank => was < tank.best_rank <= now))
+    })
+
+    tx.guard_rule("no new rank gives a tank a name back", tanks_gain_no_name)
 
     // A wine's blend is worked out from its plots.
     plots_are_kept = plots.all_changes(before.plots, (_, _, now) => now is not none)
@@ -342,6 +362,14 @@ spec fn is_counted_against(before: State, after: State, name_id: Text, lot: Lot)
 
 spec fn State.counted(self, name_id: Str, lot: Lot) -> Int {
   if @bottled.row(name_id) is some(wine) { wine.amount(lot) } else { 0 }
+}
+
+// `rule` is given each name whose rank has changed, with the old rank and the new.
+inline fn all_new_ranks(before: State, after: State, rule: fn(Text, Rank, Rank) -> Bool) -> Bool {
+  after.names.all_changes(before.names, (id, was, now) => match (was, now) {
+    (some(earlier), some(later)) => earlier.rank == later.rank or rule(id, earlier.rank, later.rank)
+    else => true
+  })
 }
 
 inline fn all_new_records(before: State, after: State, rule: fn(Record) -> Bool) -> Bool {

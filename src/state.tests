@@ -175,9 +175,39 @@ test "only the owner moves wine down by mixing it" {
   }
 }
 
-test "a name keeps its rank" {
-  expect broken_rule(state => state.names.put("rosso", name_at(1))) == "a name keeps its rank"
-  expect broken_rule(state => state.names.remove("rosso")) == "a name keeps its rank"
+test "a name is never removed" {
+  expect broken_rule(state => state.names.remove("tavola")) == "a name is never removed"
+}
+
+test "a name keeps its rank while a standing record mentions it" {
+  rule = "a name keeps its rank while a standing record mentions it"
+  expect broken_rule(state => state.names.put("rosso", name_at(1))) == rule
+  expect broken_rule(state => state.names.put("tavola", name_at(1))) is none
+
+  var before = sample()
+  _ = before.records.update("earlier", record => record.voided = typo)
+  expect broken_rule_from(before, state => state.names.put("rosso", name_at(1))) is none
+
+  declassify(edit before, "c", "rosso", rank: 2)
+  expect broken_rule_from(before, state => state.names.put("rosso", name_at(1))) == rule
+}
+
+test "no new rank gives wine a name back, whether or not it's still in a tank" {
+  // Wine was moved down to rank 3. It's either in a tank, or only in the book.
+  (is_in_book, was, now) = (each(true, false), each(1..=4), each(1..=4))
+  var before = sample()
+  before.names.put("vigna", name_at(was))
+  declassify(edit before, "a", "tavola", rank: 3)
+  if is_in_book { before.tanks.put("a", Batch()) } else { before.records.remove("new") }
+
+  broken = broken_rule_from(before, state => state.names.put("vigna", name_at(now)))
+  expect if was >= 3 or now < 3 {
+    broken is none
+  } else if is_in_book {
+    broken == "no new rank gives declassified wine a name back"
+  } else {
+    broken == "no new rank gives a tank a name back"
+  }
 }
 
 test "a plot is never removed" {
