@@ -26,6 +26,7 @@
 14. Only the owner removes a tank.
 15. Removing a tank changes no other tank, and no record.
 16. No plot has a standing harvest outside its vintages.
+17. No change of rank gives wine that was moved down a name that it had lost.
 
 ## Other rules
 - Each name has its own allowance. A hectare with limits of 5,400 and 6,300 liters may give 5,400
@@ -39,6 +40,8 @@
 - A blank `?tank=` lists every record.
 - Changing a name applies to every vintage, past ones included. So put one year's limit in
   `vintage_limits`.
+- A name that wine was declassified to keeps its rank for good, since that record is final. Another
+  may move above that rank, which takes it from that wine, and then can't move back.
 - Putting a name replaces all of its terms, so an optional one that's left out is lifted.
 - A change to a plot or a name is refused if more has been bottled than it would allow. Past
   bottlings aren't judged again by a new variety or blend requirement.

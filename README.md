@@ -70,7 +70,7 @@ All but `POST /login` and `GET /healthz` need the bearer token. Those marked * a
 | `GET /plots`, `/names`, `/tanks`, `/harvests`, `/records` | `?limit=`, and `?from=` the last page's `next`. `/records?tank=` lists only those that mention that tank |
 
 A name's terms are:
-- `rank`: 1 is the best, and 1,000 the humblest. It can't change later, so leave gaps.
+- `rank`: 1 is the best, and 1,000 the humblest. It can't change once the name is used, so leave gaps.
 - `plots`: the plots whose wine may carry the name.
 - `liters_per_hectare`: the yield limit, or `null` for none.
 - `vintage_limits` (optional): a list of `vintage` and `liters_per_hectare`, for years that differ.
@@ -123,7 +123,7 @@ Putting a name gets the first of these that applies:
 | Refusal | When |
 |-|-|
 | 422 `unknown_plot` | It lists a plot that there isn't |
-| 409 `rank_is_fixed` | It would change the name's rank |
+| 409 `rank_is_fixed` | It would change the rank of a name that a standing record mentions. Or wine was ever declassified to a rank that's humbler than the old one, and no humbler than the new. `confirm` doesn't help |
 | 409 `already_bottled` | More has been bottled than it would allow |
 | 409 `loose_terms` | It doesn't have `"confirm": true`, and would do any of the following |
 
@@ -180,8 +180,10 @@ Proved for every route, including any that's added later (`State.rules` in src/s
 - No lot has more bottled under a name than its plot's hectares and its vintage's limit allow, even
   after the owner changes those. What's counted is exactly what the standing bottlings say.
 - A tank's `best_rank` never improves while it has wine, and the tank or name that any of its wine
-  goes to is never of a better rank. A name's rank never changes. That a void can't otherwise move
-  wine back up is only checked, as below.
+  goes to is never of a better rank. That a void can't otherwise move wine back up is only checked,
+  as below.
+- No name is removed. Its rank never changes while a standing record mentions it, nor from better
+  than a rank that wine was declassified to, to that rank or a humbler one.
 - For each lot, the tanks gain just what the standing records say was pressed, and lose just what
   they say was bottled or lost.
 - No entry is removed, and a voided one never changes. Nothing changes in a standing one but its
@@ -236,6 +238,7 @@ Proved of the functions that the routes call (src/cellar.stet and src/mixing.ste
 Checked at every change, and not proved:
 - Only the owner sets plots and names, declassifies, voids or removes a tank, and only someone with
   an account records anything.
+- No change of rank gives a tank's wine a name that its `best_rank` had ruled out.
 - No record is voided before its followers, and no pressing or blend that mixed two ranks is voided.
 - A void leaves its tanks with the ranks that the standing records give them, so wine that comes
   back to an emptied tank is as far down as it was. The check and the void work those ranks out with
@@ -252,8 +255,8 @@ Only tested:
 - That data saved before there were voids opens with the same reports, and can be voided. Likewise,
   that a tank can be removed, and a plot given a last vintage, in data saved before that was possible.
 - That a removed tank's records are still listed, and that its id can be used again.
-- That a change to a plot or a name is accepted unless it breaks a rule above or lists an unknown
-  plot.
+- That a change to a plot or a name is accepted unless "Changing a plot" or "Changing a name" says
+  otherwise.
 - Logging in and out, which routes are the owner's, and that a removed hand is shut out.
 - That a replaced owner is shut out for good, and that no start leaves the winery without an owner.
 - People who work at the same time, and that a retry is recorded once, even after a crash, a disk

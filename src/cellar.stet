@@ -113,14 +113,30 @@ pub fn set_name(edit state: State, id: Str, name: Name, is_confirmed: Bool = fal
   if not name.plots.all(plot => state.plots.has(plot)) { fail unknown("plot") }
 
   earlier = state.names.get(id)
-  if earlier is some(known) and known.rank != name.rank {
-    fail error.conflict("A name's rank can't change.", code: "rank_is_fixed")
-  }
+  if earlier is some(known) { check_rank(state, id, known.rank, name.rank) }
 
   state.names.put(id, name)
   if not state.is_within_every_allowance() { fail already_bottled() }
 
   if not is_confirmed { loosening.check(state, earlier, name) }
+}
+
+fn check_rank(state: State, name_id: Str, was: Rank, now: Rank) {
+  if now == was { return }
+
+  if history.uses_name(state, name_id) {
+    fail error.conflict(
+      "A standing record mentions the name, so its rank can't change.",
+      code: "rank_is_fixed",
+    )
+  }
+
+  if history.was_declassified_between(state, was, now) {
+    fail error.conflict(
+      "That rank would give the name back to wine that was declassified.",
+      code: "rank_is_fixed",
+    )
+  }
 }
 
 pub fn add_harvest(

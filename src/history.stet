@@ -78,9 +78,8 @@ pub fn uses_name(state: State, name_id: Str) -> Bool {
         or (record.event is :declassification(moved) and moved.name == name_id))
   }
 
-  state.records.all().any(row => row.read(record => {
-    record.voided is none and record.event.name_id() == name_id
-  }))
+  state.records.all()
+    .any(row => row.read(record => { record.voided is none and record.event.name_id() == name_id }))
 }
 
 // Whether any wine was declassified so far that it lost a name of rank `was`, but not one of `now`.

@@ -7,7 +7,7 @@ import ./scene {
 
 with scenarios
 
-test "the owner enters a name, and may change all but its rank" {
+test "the owner enters a name, and may change all of it" {
   with_server(() => {
     owner = log_in("owner")
     _ = set_plot(owner, "alta", "sangiovese", "1")
@@ -22,7 +22,7 @@ test "the owner enters a name, and may change all but its rank" {
     unlimited = set_name(owner, "riserva", lifted, confirm: true)
     expect unlimited.json_at("liters_per_hectare") == "null"
     reranked = owner.put("/names/riserva", `{"rank":2,"plots":[],"liters_per_hectare":null}`)
-    expect reranked.text_at("error") == "rank_is_fixed"
+    expect reranked.int_at("rank") == 2
   })
 }
 

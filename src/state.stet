@@ -88,7 +88,7 @@ pub State is saved_state.Stored {
     stays_lost = all_new_ranks(
       before,
       after,
-      (_, was, now) => not history.was_declassified_between(after, was, now),
+      (_, was, now) => not history.was_declassified_between(before, was, now),
     )
     kept_stays_lost = tx.keeps_rule("no new rank gives declassified wine a name back", stays_lost)
     proved require kept_stays_lost
