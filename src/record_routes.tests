@@ -40,6 +40,17 @@ test "grapes are pressed only once, and a refused pressing changes nothing" {
   })
 }
 
+test "a pressing that lists a harvest twice is told what that harvest really has left" {
+  with_server(() => {
+    hand = new_winery()
+    id = harvest(hand, "alta", 2026, 2).text_at("id")
+    refused = press(hand, "a", "1", [(id, 2), (id, 1)])
+    expect refusal(refused) == "409 not_enough_grapes"
+    expect refused.text_at("message") == "A harvest has only 2 kilograms left to press."
+    expect press(hand, "a", "1", [(id, 1), (id, 1)]).status() == 201
+  })
+}
+
 test "adding a tank again doesn't empty it" {
   with_server(() => {
     hand = new_winery()
