@@ -778,6 +778,50 @@ test "the cellar agrees with the model after a vat is removed" (
   run([emptying, :remove_or_add(vat)] + steps + [:void_work(0), :remove_or_add(vat), :void_work(0)])
 }
 
+// A refusal saves nothing, so its count has to be of what was there before the work began.
+type Portion = Int where 1 <= it <= 5
+type Portions = List<(Vat, Portion)> where 1 <= it.size <= 5
+type Attempt = pressing(Portions) | losing(Vat, Portion) | blending(Vat, Portion)
+type Attempts = List<Attempt> where it.size <= 8
+
+test "work that asks for too much is told what's really there" (attempts: Attempts) {
+  // Each vat's name is also that of a harvest, of 6 kilograms.
+  var (state, _) = sample_winery()
+  for vat in Vat.all {
+    _ = add_harvest(edit state, Stamp { id: vat.name, at: now, by: "gino" }, "alta", 2026, 6)
+  }
+
+  for i, attempt in attempts {
+    (before, made) = (copy state, Stamp { id: i.zero_pad(2), at: now, by: "gino" })
+    _ = match attempt {
+      :pressing(portions) => {
+        grapes = portions.map(((vat, kilograms)) => Grapes { harvest: vat.name, kilograms })
+        press(edit state, made, portions[0].0.name, portions[0].1 * wine.liter, grapes, :by_owner)
+      }
+      :losing(vat, count) => lose(edit state, made, vat.name, count * wine.liter, "spilled")
+      :blending(vat, count) =>
+        blend(edit state, made, vat.name, Vat.all[1 - Int(vat)].name, count * wine.liter, :by_owner)
+    } catch e {
+      expect true_refusals(before, attempt).has(e.public_message())
+      state = before
+      continue
+    }
+  }
+}
+
+fn true_refusals(state: State, attempt: Attempt) -> List<Text> {
+  match attempt {
+    :pressing(portions) => Vat.all.filter_map(vat => {
+      left = try state.harvests.get(vat.name)?.unpressed_kilograms
+      wanted = portions.sum(((listed, kilograms)) => if listed == vat { Int(kilograms) } else { 0 })
+      if wanted > left { "A harvest has only {left} kilograms left to press." } else { none }
+    })
+    :losing(vat, _) | :blending(vat, _) => [
+      "The tank has only {liters.of(find_tank(state, vat.name).wine.volume)} liters.",
+    ]
+  }
+}
+
 // The rest compares the cellar with one in which the voided work was never done. Its wine comes a
 // few microliters at a time, so that tanks are often emptied, and lots are tied or used up.
 type Cask = x | y | z
