@@ -34,6 +34,7 @@
 - Each plot and vintage is capped by itself, and can't use another's spare allowance.
 - A declassification is final even if its name has the rank that the wine already had. Wine that's
   poured into an empty tank mixes no ranks.
+- A pressing may list a harvest more than once, and its kilograms are added up.
 - A pressing that lists a voided harvest gets `voided` ahead of any refusal about its other grapes
   or its tank. A voided harvest still shows all its kilograms as unpressed.
 - A void doesn't undo a change of terms, so wine that comes back is judged by today's.

@@ -311,7 +311,10 @@ pub fn press(
       }
     }
 
-    most.add_lot(use_grapes(edit state.harvests, used), used.kilograms * wine.liter)
+    most.add_lot(
+      use_grapes(edit state.harvests, used, earlier: grapes[..done]),
+      used.kilograms * wine.liter,
+    )
   }
 
   if volume > most.volume {
@@ -323,12 +326,14 @@ pub fn press(
   write_down(edit state, stamp, tank_id, pressed, :pressing(Pressing { grapes }))
 }
 
-// Takes the grapes out of their harvest, and returns the lot that they belong to.
-fn use_grapes(edit harvests: store.Table<Text, Harvest>, grapes: Grapes) -> Lot {
+// Takes the grapes out of their harvest, and returns the lot that they belong to. The pressing's
+// `earlier` grapes have been taken already, but a refusal gives them back.
+fn use_grapes(edit harvests: store.Table<Text, Harvest>, grapes: Grapes, earlier: [Grapes]) -> Lot {
   var harvest = harvests.get(grapes.harvest) else fail unknown("harvest")
   if grapes.kilograms > harvest.unpressed_kilograms {
+    taken = earlier.sum(used => if used.harvest == grapes.harvest { used.kilograms } else { 0 })
     fail error.conflict(
-      "A harvest has only {harvest.unpressed_kilograms} kilograms left to press.",
+      "A harvest has only {harvest.unpressed_kilograms + taken} kilograms left to press.",
       code: "not_enough_grapes",
     )
   }
