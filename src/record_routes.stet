@@ -15,9 +15,9 @@ import ./vineyard { Id }
 import ./voids { NewVoid, Reason, Void }
 
 pub fn add_routes(edit router: http.Router<Text>) {
-  // These count three wines' bottles under every name, which for a tank of 10,000 lots can take
+  // These count bottles up to five times under every name, which for a tank of 10,000 lots can take
   // more than the second that a change usually gets.
-  router.with(http.Options { cpu: 5s }, group => {
+  router.with(http.Options { cpu: 15s }, group => {
     group.write("POST /pressings", post_pressing)
     group.write("POST /blends", post_blend)
   })

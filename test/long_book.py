@@ -1,5 +1,5 @@
 #!/usr/bin/env python3
-"""Finds, voids and removes in a book of 20,000 records, nearly all of which follow the first."""
+"""Finds, voids, removes and reranks in a book of 20,000 records, nearly all of which follow the first."""
 from server import OWNER, Server, print_times
 
 RECORDS = 20_000
@@ -69,5 +69,11 @@ with Server(OWNER) as server:
     record("tanks", id="c")
     void(aside[2])
     assert server.call("GET", "/tanks/c")["best_rank"] == 5
+
+    # A new rank is weighed against the whole book too.
+    terms = {"plots": ["alta"], "liters_per_hectare": None}
+    for rank in (30, 3):
+        server.call("PUT", "/names/vigna", terms | {"rank": rank})
+    assert server.call("PUT", "/names/vigna", terms | {"rank": 5}, 409)["error"] == "rank_is_fixed"
 
 print_times()

@@ -1,5 +1,8 @@
 #!/usr/bin/env python3
 """Tries the built server, for what a simulation can't show: real sockets, files and speed."""
+from itertools import product
+from string import ascii_lowercase
+
 from server import OWNER, Server, print_times
 
 # Far more than a family has, in the longest ids. All 10,000 lots end up in one tank.
@@ -62,6 +65,26 @@ def work_the_cellar(server):
     server.call("PUT", path, plot | {"confirm": True})
 
 
+def change_terms(server):
+    path, plot = f"/plots/{PLOTS[1]}", {"variety": "grape-1", "hectares": 100_000, "confirm": True}
+    assert server.call("PUT", path, plot | {"last_vintage": 2018}, 409)["error"] == "outside_vintages"
+    server.call("PUT", path, plot | {"first_vintage": 2000, "last_vintage": 2020})
+
+    # Each of these nearly fills a request. In the first, only the last rule keeps any of the others.
+    words = ["".join(letters) for letters in product(ascii_lowercase, repeat=3)]
+    rules = [{"varieties": ["grape-1"]}] * 2_300 + [{"varieties": ["grape-2"]}]
+    limits = [{"vintage": year, "liters_per_hectare": 1} for year in range(1800, 3250)]
+    terms = {"rank": 1, "plots": [], "liters_per_hectare": None}
+    for earlier, later in [
+        ({"blend": rules[-1:] * 2_300}, {"blend": rules}),
+        ({"blend": [{"varieties": words[:9_000]}]}, {"blend": [{"varieties": words[8_999::-1]}]}),
+        ({"vintage_limits": limits}, {"vintage_limits": limits[::-1]}),
+    ]:
+        server.call("PUT", "/names/long", terms | earlier | {"confirm": True})
+        server.call("PUT", "/names/long", terms | later)
+        assert server.call("PUT", "/names/long", terms, 409)["error"] == "loose_terms"
+
+
 def void_some_work(server):
     # Each of these records has all 10,000 lots, but for the pressing, which has 500 harvests.
     harvests = [{"plot": plot, "vintage": 2020, "kilograms": MOST} for plot in PLOTS]
@@ -102,6 +125,8 @@ with Server(OWNER) as server:
         assert server.call("GET", path + "?limit=200")["items"]
     assert all(name["bottles"] > 0 for name in server.call("GET", "/tanks/a/names")["names"])
     assert len(server.call("GET", f"/names/{NAMES[0]}/allowance?vintage=2000")["plots"]) == 500
+
+    change_terms(server)
 
     balance = server.call("GET", "/balance")
     assert balance["total"]["pressed"] == MOST * len(VINTAGES)
