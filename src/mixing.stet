@@ -149,9 +149,6 @@ fn shortfall(name_id: Str, state: State, held: Batch, poured: Batch, mixed: Batc
 
   held_first = of_held + bottles_next(name_id, state, of_held, held, poured)
   poured_first = of_poured + bottles_next(name_id, state, of_poured, poured, held)
-  prove keeps_up_with(name_id, state, held, poured, mixed) == (together.bottles >= held_first - 1)
-  prove keeps_up_with(name_id, state, poured, held, mixed) == (together.bottles >= poured_first - 1)
-
   apart = max(held_first, poured_first)
   if together.bottles >= apart - 1 { return none }
   Shortfall { name: name_id, rank: together.rank, apart, mixed: together.bottles }

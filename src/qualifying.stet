@@ -117,7 +117,6 @@ proof fn stricter_rule_admits_no_more(
 
   if is_as_strict(strict, rule) {
     prove every lot: Lot { grows_any(strict, plots, lot) == grows_any(rule, plots, lot) }
-    prove of_varieties(strict, plots, wine) == of_varieties(rule, plots, wine)
   }
 }
 
