@@ -72,9 +72,9 @@
   names of the same rank, and needn't yet qualify for the name that it's moved down to.
 - Blend and vintage shares are judged to the nearest 0.01%, but 0% and 100% are exact. So 84.995%
   passes for 85%. A variety that no rule lists is unrestricted.
-- For `loose_terms`, every plot and every standing harvest counts, whether or not the name lists that
-  plot, and whatever its vintages. Adding a plot to a name isn't loose. One `confirm` covers all four
-  ways in which terms can be.
+- For `loose_terms`, every plot and every standing harvest counts, even a plot that the name doesn't
+  list or whose last vintage has passed. Adding a plot to a name isn't loose. One `confirm` covers
+  all four checks, and once a misspelled variety is confirmed, a limit on it limits nothing.
 - Shares are rounded to a microliter, so a blend that's bottled in several runs may allow more or
   fewer bottles than the first report said, but never more of a lot than its allowance.
 - A name's requirements are judged on the tank, and not on a bottling record's rounded lots.

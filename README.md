@@ -182,8 +182,8 @@ Proved for every route, including any that's added later (`State.rules` in src/s
 - A tank's `best_rank` never improves while it has wine, and the tank or name that any of its wine
   goes to is never of a better rank. That a void can't otherwise move wine back up is only checked,
   as below.
-- No name is removed. Its rank never changes while a standing record mentions it, nor from better
-  than a rank that wine was declassified to, to that rank or a humbler one.
+- No name is removed, or changes its rank while a standing record mentions it. A name that's better
+  than a rank that any wine was declassified to stays better than that rank.
 - For each lot, the tanks gain just what the standing records say was pressed, and lose just what
   they say was bottled or lost.
 - No entry is removed, and a voided one never changes. Nothing changes in a standing one but its
@@ -227,9 +227,10 @@ Proved of the functions that the routes call (src/cellar.stet and src/mixing.ste
   apart. That the check is given the right two wines, and so refuses no good work, is only tested.
   So are the names and counts in its refusals.
 - Setting a plot, unconfirmed, never changes one that has a standing harvest.
-- A name is saved as it's given. Unconfirmed, that lets no wine meet its blend and vintage requirements that didn't, and
-  gives no more allowance to a standing harvest of a plot that it already listed. That it refuses
-  just the cases under "Changing a name", such as a variety that no plot grows, is only tested.
+- A name is saved as it's given. Unconfirmed, new terms let no wine meet its blend and vintage
+  requirements that missed the old, and give no more allowance to a standing harvest of a plot that
+  it already listed. That just the cases under "Changing a name" are refused, such as a variety that
+  no plot grows, is only tested.
 - A harvest is voided exactly when it's standing and all of it is unpressed. A record is voided
   exactly when it's standing, its `tank` is there, and it's found to have no followers and not to be
   final. Finding those is only tested.
@@ -246,14 +247,14 @@ Checked at every change, and not proved:
 
 Only tested:
 - That a route passes on what the request says, and that its reply shows what was worked out. That
-  includes the balance, the allowance report, `confirm`, and the reason that's given for a refusal
-  or for not qualifying.
-- That a plot, a harvest or a tank is saved as it was entered, and that a record or a void
-  names the person who made it.
+  includes the balance, the allowance report, `confirm`, and the reason and the counts that are given
+  for a refusal or for not qualifying.
+- That a plot, a harvest or a tank is saved as it was entered, and that a record or a void names the
+  person who made it.
 - That after any work and voids, the cellar is just as if only the standing entries had been made,
   down to which lot gets an odd microliter later.
 - That data saved before there were voids opens with the same reports, and can be voided. Likewise,
-  that a tank can be removed, and a plot given a last vintage, in data saved before that was possible.
+  that a tank can be removed, or a plot given a last vintage, in data that's older than those.
 - That a removed tank's records are still listed, and that its id can be used again.
 - That a change to a plot or a name is accepted unless "Changing a plot" or "Changing a name" says
   otherwise.
@@ -264,5 +265,5 @@ Only tested:
 - The built server, with 10,000 lots in one tank and 30 names, and with a book of 20,000 records.
 
 The cellar is also compared with a plain model, on generated work, voids, removals and changes of
-terms (src/cellar.tests). And src/state.tests makes bad changes by hand, to see that the rules refuse
-them.
+terms, vintages and ranks (src/cellar.tests). And src/state.tests makes bad changes by hand, to see
+that the rules refuse them.

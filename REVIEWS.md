@@ -1,4 +1,6 @@
 # Reviews
+The owner has decided on the gaps below. The first review's gap 2 and the second's gaps 1 to 4 have
+been mended, and the rest are accepted as they are.
 
 ## 2027-01-07, at e3b9c76
 **No bug was found.**
