@@ -232,3 +232,29 @@ test "a refusal gives ten names at most, in full however long their ids are" {
     expect message.count("100 bottles apart and 0 mixed.") == 10
   })
 }
+
+test "a microliter that tips a blend below its rounded minimum costs all of its bottles" {
+  with_server(() => {
+    hand = montalcino_winery()
+    terms = `{"rank":2,"plots":["alta","bassa"],"liters_per_hectare":null,`
+      + `"blend":[{"varieties":["sangiovese"],"min_percent":85}]}`
+    expect set_name(log_in("owner"), "chianti", terms).status() == 200
+    grapes =
+      crop(hand, "alta", 2026, kilograms: 16_999) + crop(hand, "bassa", 2026, kilograms: 3_001)
+    expect press(hand, "t1", "20000", grapes).status() == 201
+    expect offered(hand, "t1", "chianti") == 26_666
+
+    merlot = crop(hand, "bassa", 2026)
+    refused = press(hand, "t1", "0.000001", merlot)
+    expect refusal(refused) == "409 costs_bottles"
+    expect refused.text_at("message")
+      == costs([("chianti", 26_666, 0)])
+        + " The tank already has 20000.000000 liters. Confirm to mix them anyway."
+
+    expect press(hand, "t1", "0.000001", merlot, confirm: true).status() == 201
+    expect hand.get("/tanks/t1/names").json_at("names.1")
+      == `{"name":"chianti","rank":2,"qualifies":false,"obstacles":[{"kind":"blend","rule":`
+        + `{"varieties":["sangiovese"],"min_percent":85.00,"max_percent":100.00},"percent":84.99}],`
+        + `"bottles":0}`
+  })
+}

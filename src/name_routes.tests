@@ -232,3 +232,25 @@ test "when a rank is mended just as moved-down wine takes that name, only one of
       or outcomes == ["409 moved_down", "accepted"]
   })
 }
+
+test "a name with several faults is refused for the first of them, and stays as it was" {
+  with_server(() => {
+    (hand, owner) = (montalcino_winery(), log_in("owner"))
+    _ = press_crop(hand, "t1", "alta", 5_400)
+    expect bottle(hand, "t1", "brunello", 7_200).status() == 201
+    listed = owner.get("/names").body
+
+    for (terms, expected) in [
+      (
+        `{"rank":2,"plots":["alta","colle","nowhere"],"liters_per_hectare":5000}`,
+        "422 unknown_plot",
+      ),
+      (`{"rank":2,"plots":["alta","colle"],"liters_per_hectare":5000}`, "409 rank_is_fixed"),
+      (brunello("5000"), "409 already_bottled"),
+      (brunello("5400"), "409 loose_terms"),
+    ] {
+      expect refusal(set_name(owner, "brunello", terms)) == expected
+      expect owner.get("/names").body == listed
+    }
+  })
+}

@@ -178,3 +178,17 @@ test "when a plot is ended just as it's harvested, only one of the two happens" 
     expect outcomes.sorted() == ["409 outside_vintages", "accepted"]
   })
 }
+
+test "a plot's first vintage may be far in the future, and null lifts it" {
+  with_server(() => {
+    (hand, owner) = (montalcino_winery(), log_in("owner"))
+    expect set_vintages(owner, "colle", first: 9000) == "accepted"
+    expect refusal(harvest(hand, "colle", 2026, 10_000)) == "409 outside_vintages"
+    expect plots_of_brunello(hand, 2026) == ["alta"]
+
+    lifted = owner.put("/plots/colle", `{"variety":"sangiovese","hectares":1,"first_vintage":null}`)
+    expect lifted.status() == 200
+    expect lifted.body == `{"id":"colle","variety":"sangiovese","hectares":1.0000}`
+    expect harvest(hand, "colle", 2026, 10_000).status() == 201
+  })
+}

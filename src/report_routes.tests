@@ -1,5 +1,8 @@
 import server/scenarios
-import ./scene { blend, bottle, declassify, fill, log_in, lose, new_winery, with_server }
+import ./scene {
+  blend, bottle, declassify, fill, log_in, lose, new_winery, with_server, montalcino_winery,
+  press_crop, offered, set_plot, crop, press, contents, refusal,
+}
 
 with scenarios
 
@@ -78,5 +81,39 @@ test "the balance shows where each lot's liters are" {
     expect balance.json_at("lots.1")
       == `{"plot":"bassa","vintage":2026,`
         + `"pressed":300.000000,"in_tanks":230.000000,"bottled":60.000000,"lost":10.000000}`
+  })
+}
+
+test "two tanks of one lot are each offered all that's left of its allowance" {
+  with_server(() => {
+    hand = montalcino_winery()
+    for tank in ["t1", "t2"] { _ = press_crop(hand, tank, "alta", 6_000) }
+    for tank in ["t1", "t2"] { expect offers(hand, tank) == [7_200, 8_000, 8_000] }
+
+    expect bottle(hand, "t1", "brunello", 7_200).status() == 201
+    expect hand.get("/tanks/t2/names").json_at("names.0.qualifies") == "true"
+    expect offers(hand, "t2") == [0, 8_000, 8_000]
+
+    expect bottle(hand, "t2", "rosso", 8_000).status() == 201
+    expect offers(hand, "t1") == [0, 400, 800]
+  })
+}
+
+// Returns how many bottles a tank is offered of brunello, rosso and toscana.
+fn offers(client: scenarios.TestClient, tank: Str) -> List<Int> {
+  ["brunello", "rosso", "toscana"].map(name => offered(client, tank, name))
+}
+
+test "rounding a lot to a microliter can cost a bottle in a single run" {
+  with_server(() => {
+    hand = montalcino_winery()
+    expect set_plot(log_in("owner"), "colle", "sangiovese", "2").status() == 200
+    grapes = crop(hand, "alta", 2026) + crop(hand, "colle", 2026, kilograms: 20_000)
+    expect press(hand, "t1", "20000", grapes).status() == 201
+    expect contents(hand, "t1") == "rank 1: 6666.666667 of alta, 13333.333333 of colle"
+
+    expect offered(hand, "t1", "brunello") == 21_599
+    expect refusal(bottle(hand, "t1", "brunello", 21_600)) == "409 over_allowance"
+    expect bottle(hand, "t1", "brunello", 21_599).status() == 201
   })
 }

@@ -132,9 +132,14 @@ pub fn brunello_winery() -> TestClient {
   hand
 }
 
-// Records a harvest of 10,000 kilograms, and returns all of it for `press`.
-pub fn crop(client: TestClient, plot: Str, vintage: Int) -> List<(Text, Int)> {
-  [(harvest(client, plot, vintage, 10_000).text_at("id"), 10_000)]
+// Records a harvest, and returns all of it for `press`.
+pub fn crop(
+  client: TestClient,
+  plot: Str,
+  vintage: Int,
+  kilograms: Int = 10_000,
+) -> List<(Text, Int)> {
+  [(harvest(client, plot, vintage, kilograms).text_at("id"), kilograms)]
 }
 
 // Returns how many bottles of a name a tank is offered.

@@ -1,0 +1,40 @@
+// Writes that are sent again with their Idempotency-Key.
+import server/scenarios { TestClient, anonymous }
+import ./scene {
+  contents, hire, log_in, login_of, lose, montalcino_winery, press_crop, refusal, with_server,
+}
+
+with scenarios
+
+fn with_key(client: TestClient, key: Str) -> TestClient {
+  client.with_header("idempotency-key", key)
+}
+
+test "a key is for one request from one account, and a hand who's added again has a new account" {
+  with_server(() => {
+    (hand, owner) = (montalcino_winery(), log_in("owner"))
+    _ = press_crop(hand, "t1", "alta", 100)
+    expect lose(with_key(hand, "k"), "t1", 10).status() == 201
+    expect refusal(lose(with_key(hand, "k"), "t1", 11)) == "409 key_reused"
+    expect lose(with_key(owner, "k"), "t1", 10).status() == 201
+
+    expect owner.delete("/hands/{owner.get("/hands").text_at("items.0.id")}").status() == 204
+    expect lose(with_key(hire("gino"), "k"), "t1", 10).status() == 201
+    expect contents(owner, "t1") == "rank 1: 70.000000 of alta"
+  })
+}
+
+test "adding a hand or changing a password is done once, though its retry gets another reply" {
+  with_server(() => {
+    (hand, owner) = (with_key(montalcino_winery(), "k"), with_key(log_in("owner"), "k"))
+    expect owner.post("/hands", login_of("pia")).status() == 201
+    expect refusal(owner.post("/hands", login_of("pia"))) == "409 already_done"
+    expect owner.get("/hands").int_at("items.size") == 2
+
+    passwords = `{"password":"gino password","new_password":"only gino knows"}`
+    expect hand.post("/password", passwords).status() == 200
+    expect hand.post("/password", passwords).status() == 401
+    expect anonymous().post("/login", `{"name":"gino","password":"only gino knows"}`).status()
+      == 200
+  })
+}
