@@ -6,16 +6,25 @@ import ./scene {
   add_tank, blend, bottle, declassify, harvest, hire, log_in, lose, press, remove_tank, set_name,
   void_harvest, void_record, with_server,
 }
+import ./terms { Rule, Terms, VintageLimit, at_least }
 
 with scenarios
 
 // The limits are small, so that a few requests can reach them.
-fn terms(plot: Str, rank: Int) -> Text {
-  "\{\"rank\":{rank},\"plots\":[\"{plot}\"],\"liters_per_hectare\":6,"
-    + `"vintage_limits":[{"vintage":2024,"liters_per_hectare":3},`
-    + `{"vintage":2025,"liters_per_hectare":4}],`
-    + `"blend":[{"varieties":["sangiovese"],"min_percent":85},`
-    + `{"varieties":["merlot","cabernet"],"max_percent":10}]}`
+fn small_terms(plot: Str, rank: Int) -> Terms {
+  Terms {
+    rank,
+    plots: [plot],
+    liters_per_hectare: 6,
+    vintage_limits: [
+      VintageLimit { vintage: 2024, liters_per_hectare: 3 },
+      VintageLimit { vintage: 2025, liters_per_hectare: 4 },
+    ],
+    blend: [
+      at_least(85, "sangiovese"),
+      Rule { varieties: ["merlot", "cabernet"], max_percent: 10 },
+    ],
+  }
 }
 
 // Sends each route a request that works, for the tests below to copy and vary.
@@ -23,8 +32,8 @@ fn set_up(name: Str) -> Customer {
   (owner, hand, spare) = (log_in("owner"), hire(name), log_in(name))
   plot = `{"variety":"sangiovese","hectares":1,"first_vintage":2024,"last_vintage":2026}`
   expect owner.put("/plots/{name}", plot).status() == 200
-  expect set_name(owner, name, terms(name, rank: 1), confirm: true).status() == 200
-  expect set_name(owner, "{name}-2", terms(name, rank: 2), confirm: true).status() == 200
+  expect set_name(owner, name, small_terms(name, rank: 1), confirm: true).status() == 200
+  expect set_name(owner, "{name}-2", small_terms(name, rank: 2), confirm: true).status() == 200
   for tank in ["{name}", "{name}-2"] { expect add_tank(hand, tank).status() == 201 }
 
   grapes = harvest(hand, name, 2026, 30).text_at("id")

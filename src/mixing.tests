@@ -4,6 +4,7 @@ import ./scene {
   blend, bottle, brunello_winery, cellar_book, crop, declassify, fill, hire, log_in, offered, press,
   refusal, with_server, harvest, montalcino_winery, press_crop, set_name,
 }
+import ./terms { Terms, chianti }
 
 with scenarios
 
@@ -123,8 +124,7 @@ test "a refusal gives the names that would lose bottles best first, and breaks a
   with_server(() => {
     (hand, owner) = (brunello_winery(), log_in("owner"))
     for (name, rank) in [("c", 2), ("a", 3), ("b", 2)] {
-      terms = "\{\"rank\":{rank},\"plots\":[\"bassa\"],\"liters_per_hectare\":null}"
-      expect owner.put("/names/{name}", terms).status() == 200
+      expect set_name(owner, name, Terms { rank, plots: ["bassa"] }).status() == 200
     }
 
     fill(hand, "t1", "bassa", 75)
@@ -220,8 +220,7 @@ test "a refusal gives ten names at most, in full however long their ids are" {
     (hand, owner) = (brunello_winery(), log_in("owner"))
     ids = List.filled_by(11, i => "name-" + i.zero_pad(59))
     for i, id in ids {
-      terms = "\{\"rank\":{20 - i},\"plots\":[\"bassa\"],\"liters_per_hectare\":null}"
-      expect set_name(owner, id, terms).status() == 200
+      expect set_name(owner, id, Terms { rank: 20 - i, plots: ["bassa"] }).status() == 200
     }
 
     fill(hand, "t1", "bassa", 75)
@@ -236,9 +235,7 @@ test "a refusal gives ten names at most, in full however long their ids are" {
 test "a microliter that tips a blend below its rounded minimum costs all of its bottles" {
   with_server(() => {
     hand = montalcino_winery()
-    terms = `{"rank":2,"plots":["alta","bassa"],"liters_per_hectare":null,`
-      + `"blend":[{"varieties":["sangiovese"],"min_percent":85}]}`
-    expect set_name(log_in("owner"), "chianti", terms).status() == 200
+    expect set_name(log_in("owner"), "chianti", chianti).status() == 200
     grapes =
       crop(hand, "alta", 2026, kilograms: 16_999) + crop(hand, "bassa", 2026, kilograms: 3_001)
     expect press(hand, "t1", "20000", grapes).status() == 201

@@ -2,9 +2,10 @@ import json
 import tasks
 import server/scenarios { TestClient, anonymous }
 import ./scene {
-  bottle, brunello_terms, brunello_winery, crop, harvest, log_in, montalcino_winery, offered, press,
-  refusal, set_name, set_plot, void_harvest, with_server,
+  bottle, brunello_winery, crop, harvest, log_in, montalcino_winery, offered, press, refusal,
+  set_name, set_plot, void_harvest, with_server,
 }
+import ./terms { Terms, brunello }
 
 with scenarios
 
@@ -109,7 +110,8 @@ test "replanted land has one allowance in each vintage" {
     expect set_vintages(owner, "alta", last: 2025, confirm: true) == "accepted"
     larger = `{"variety":"sangiovese","hectares":1.5,"first_vintage":2026}`
     expect owner.put("/plots/alta-2", larger).status() == 200
-    expect set_name(owner, "brunello", brunello_terms(`"alta","colle","alta-2"`)).status() == 200
+    with_larger = Terms { ..brunello, plots: ["alta", "colle", "alta-2"] }
+    expect set_name(owner, "brunello", with_larger).status() == 200
     expect press(hand, "t2", "9000", crop(hand, "alta-2", 2026)).status() == 201
 
     for is_restarted in [false, true] {

@@ -3,8 +3,9 @@ import tasks
 import server/scenarios
 import ./scene {
   add_tank, blend, bottle, cellar_book, declassify, fill, harvest, hire, log_in, lose, new_winery,
-  press, set_plot, with_server, chianti_winery, six_records, ids_in, refusal,
+  press, set_name, set_plot, with_server, chianti_winery, six_records, ids_in, refusal,
 }
+import ./terms { Terms, VintageLimit, at_most }
 
 with scenarios
 
@@ -277,9 +278,14 @@ test "wine that doesn't qualify isn't bottled" {
 test "wine that misses a blend or vintage requirement is bottled only once it's blended to meet it" {
   with_server(() => {
     (hand, owner) = (new_winery(), log_in("owner"))
-    terms = `{"rank":1,"plots":["alta","bassa"],"liters_per_hectare":null,`
-      + `"blend":[{"varieties":["merlot"],"max_percent":20}],"min_vintage_percent":85}`
-    expect owner.put("/names/vigna", terms).status() == 200
+    vigna = Terms {
+      rank: 1,
+      plots: ["alta", "bassa"],
+      blend: [at_most(20, "merlot")],
+      min_vintage_percent: 85,
+    }
+
+    expect set_name(owner, "vigna", vigna).status() == 200
     fill(hand, "a", "bassa", 15, vintage: 2025)
     fill(hand, "a", "alta", 59, confirm: true)
     expect bottle(hand, "a", "vigna", 1).text_at("error") == "blend"
@@ -334,13 +340,13 @@ test "the owner can't lower an allowance below what's been bottled" {
     fill(hand, "a", "alta", 2_700)
     _ = bottle(hand, "a", "riserva", 3_600)
     expect set_plot(owner, "alta", "sangiovese", "0.4999").text_at("error") == "already_bottled"
-    for terms in [
-      `"plots":["alta"],"liters_per_hectare":2699}`,
-      `"plots":["bassa"],"liters_per_hectare":null}`,
-      `"plots":["alta"],"liters_per_hectare":null,`
-        + `"vintage_limits":[{"vintage":2026,"liters_per_hectare":2699}]}`,
+    in_2026 = VintageLimit { vintage: 2026, liters_per_hectare: 2_699 }
+    for lower in [
+      Terms { rank: 1, plots: ["alta"], liters_per_hectare: 2_699 },
+      Terms { rank: 1, plots: ["bassa"] },
+      Terms { rank: 1, plots: ["alta"], vintage_limits: [in_2026] },
     ] {
-      expect owner.put("/names/riserva", `{"rank":1,` + terms).text_at("error") == "already_bottled"
+      expect set_name(owner, "riserva", lower).text_at("error") == "already_bottled"
     }
 
     expect set_plot(owner, "alta", "sangiovese", "0.5", confirm: true).status() == 200

@@ -1,19 +1,24 @@
 import server/scenarios
 import ./scene {
   blend, bottle, declassify, fill, log_in, lose, new_winery, with_server, montalcino_winery,
-  press_crop, offered, set_plot, crop, press, contents, refusal,
+  press_crop, offered, set_name, set_plot, crop, press, contents, refusal,
 }
+import ./terms { Terms, at_least }
 
 with scenarios
 
 test "the report lists the names best first, with all that stands in the way of each" {
   with_server(() => {
     (hand, owner) = (new_winery(), log_in("owner"))
-    _ = owner.put(
-      "/names/vigna",
-      `{"rank":1,"plots":["alta"],"liters_per_hectare":5000,"min_vintage_percent":85,`
-        + `"blend":[{"varieties":["sangiovese"],"min_percent":90}]}`,
-    )
+    vigna = Terms {
+      rank: 1,
+      plots: ["alta"],
+      liters_per_hectare: 5_000,
+      blend: [at_least(90, "sangiovese")],
+      min_vintage_percent: 85,
+    }
+
+    expect set_name(owner, "vigna", vigna).status() == 200
     expect hand.get("/tanks/a/names").json_at("names.0.obstacles") == `[{"kind":"empty"}]`
     expect hand.get("/tanks/c/names").status() == 404
 

@@ -2,6 +2,7 @@
 import json
 import server/scenarios { Reply, TestClient, anonymous, as_user }
 import ./main
+import ./terms { Terms, brunello, chianti, rosso, toscana }
 
 pub fn with_server(scene: fn()) {
   scenarios.run(main.main, settings: ["OWNER_NAME=owner", "OWNER_PASSWORD=owner password"], scene)
@@ -37,8 +38,8 @@ pub fn set_plot(
   client.put("/plots/{id}", with_confirm(body, confirm))
 }
 
-pub fn set_name(client: TestClient, id: Str, terms: Str, confirm: Bool = false) -> Reply {
-  client.put("/names/{id}", with_confirm(terms, confirm))
+pub fn set_name(client: TestClient, id: Str, terms: Terms, confirm: Bool = false) -> Reply {
+  client.put("/names/{id}", with_confirm(terms.body(), confirm))
 }
 
 pub fn harvest(client: TestClient, plot: Str, vintage: Int, kilograms: Int) -> Reply {
@@ -124,10 +125,8 @@ pub fn brunello_winery() -> TestClient {
   (owner, hand) = (log_in("owner"), hire("gino"))
   _ = set_plot(owner, "alta", "sangiovese", "1")
   _ = set_plot(owner, "bassa", "merlot", "1")
-  brunello = `{"rank":1,"plots":["alta"],"liters_per_hectare":5400,`
-    + `"blend":[{"varieties":["sangiovese"],"min_percent":100}]}`
-  _ = owner.put("/names/brunello", brunello)
-  _ = owner.put("/names/toscana", `{"rank":5,"plots":["alta","bassa"],"liters_per_hectare":null}`)
+  _ = set_name(owner, "brunello", Terms { ..brunello, plots: ["alta"] })
+  _ = set_name(owner, "toscana", Terms { ..toscana, plots: ["alta", "bassa"] })
   for tank in ["t1", "t2"] { expect add_tank(hand, tank).status() == 201 }
   hand
 }
@@ -164,9 +163,7 @@ pub fn refusal(reply: Reply) -> Text {
 // Like `brunello_winery`, with the name chianti and a third tank, t3.
 pub fn chianti_winery() -> TestClient {
   hand = brunello_winery()
-  chianti = `{"rank":3,"plots":["alta","bassa"],"liters_per_hectare":null,`
-    + `"blend":[{"varieties":["sangiovese"],"min_percent":80}]}`
-  expect log_in("owner").put("/names/chianti", chianti).status() == 200
+  expect set_name(log_in("owner"), "chianti", chianti).status() == 200
   expect add_tank(hand, "t3").status() == 201
   hand
 }
@@ -220,26 +217,9 @@ pub fn contents(client: TestClient, tank: Str) -> Text {
 pub fn montalcino_winery() -> TestClient {
   (hand, owner) = (brunello_winery(), log_in("owner"))
   expect set_plot(owner, "colle", "sangiovese", "1").status() == 200
-  for (name, terms) in [
-    ("brunello"[..], brunello_terms()),
-    ("rosso", rosso_terms(rank: 3)),
-    ("toscana", toscana_terms(rank: 5)),
-  ] {
+  for (name, terms) in [("brunello"[..], brunello), ("rosso", rosso), ("toscana", toscana)] {
     expect set_name(owner, name, terms).status() == 200
   }
 
   hand
-}
-
-pub fn brunello_terms(plots: Str = `"alta","colle"`) -> Text {
-  "\{\"rank\":1,\"plots\":[{plots}],\"liters_per_hectare\":5400,"
-    + `"blend":[{"varieties":["sangiovese"],"min_percent":100}]}`
-}
-
-pub fn rosso_terms(rank: Int) -> Text {
-  "\{\"rank\":{rank},\"plots\":[\"alta\",\"colle\"],\"liters_per_hectare\":6300}"
-}
-
-pub fn toscana_terms(rank: Int) -> Text {
-  "\{\"rank\":{rank},\"plots\":[\"alta\",\"colle\",\"bassa\"],\"liters_per_hectare\":null}"
 }

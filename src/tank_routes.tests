@@ -3,22 +3,20 @@ import tasks
 import server/scenarios { TestClient, anonymous }
 import ./scene {
   add_tank, blend, bottle, cellar_book, contents, crop, declassify, followers, hire, ids_in, log_in,
-  lose, offered, press, press_crop, refusal, remove_tank, set_plot, void_record, with_server,
+  lose, offered, press, press_crop, refusal, remove_tank, set_name, set_plot, void_record,
+  with_server,
 }
+import ./terms { Terms, brunello, toscana }
 
 with scenarios
-
-fn brunello(limit: Int) -> Text {
-  "\{\"rank\":1,\"plots\":[\"alta\"],\"liters_per_hectare\":{limit}}"
-}
 
 // Returns a hand and the owner of a winery that has the plot alta, the names brunello and toscana,
 // and the empty tanks t1, t2 and t3.
 fn barrel_winery() -> (TestClient, TestClient) {
   (hand, owner) = (hire("gino"), log_in("owner"))
   _ = set_plot(owner, "alta", "sangiovese", "1")
-  _ = owner.put("/names/brunello", brunello(5_400))
-  _ = owner.put("/names/toscana", `{"rank":5,"plots":["alta"],"liters_per_hectare":null}`)
+  _ = set_name(owner, "brunello", Terms { ..brunello, plots: ["alta"] })
+  _ = set_name(owner, "toscana", Terms { ..toscana, plots: ["alta"] })
   for tank in ["t1", "t2", "t3"] { expect add_tank(hand, tank).status() == 201 }
   (hand, owner)
 }
@@ -107,7 +105,8 @@ test "what was bottled from a removed tank still counts" {
       == `{"plot":"alta","allowed":5400.000000,"bottled":3000.000000,"left":2400.000000}`
     expect hand.get("/balance").json_at("total")
       == `{"pressed":3000.000000,"in_tanks":0.000000,"bottled":3000.000000,"lost":0.000000}`
-    expect refusal(owner.put("/names/brunello", brunello(2_000))) == "409 already_bottled"
+    lower = Terms { ..brunello, plots: ["alta"], liters_per_hectare: 2_000 }
+    expect refusal(set_name(owner, "brunello", lower)) == "409 already_bottled"
   })
 }
 

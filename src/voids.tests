@@ -3,9 +3,10 @@ import tasks
 import server/scenarios
 import ./scene {
   blend, bottle, cellar_book, chianti_winery, contents, crop, declassify, followers, harvest,
-  ids_in, is_final, log_in, lose, offered, press, press_crop, refusal, set_plot, six_records,
-  void_harvest, void_record, with_server,
+  ids_in, is_final, log_in, lose, offered, press, press_crop, refusal, set_name, set_plot,
+  six_records, void_harvest, void_record, with_server,
 }
+import ./terms { Terms, brunello }
 
 with scenarios
 
@@ -44,12 +45,11 @@ test "a voided bottling uses no allowance, and its retry records nothing" {
   restarts = each(false, true)
   with_server(() => {
     (hand, owner) = (chianti_winery(), log_in("owner"))
-    lower = `{"rank":1,"plots":["alta"],"liters_per_hectare":5000,`
-      + `"blend":[{"varieties":["sangiovese"],"min_percent":100}]}`
+    lower = Terms { ..brunello, plots: ["alta"], liters_per_hectare: 5_000 }
     _ = press_crop(hand, "t1", "alta", 7_000)
     keyed = hand.with_header("idempotency-key", "once")
     mistyped = bottle(keyed, "t1", "brunello", 7_200)
-    expect refusal(owner.put("/names/brunello", lower)) == "409 already_bottled"
+    expect refusal(set_name(owner, "brunello", lower)) == "409 already_bottled"
 
     expect void_record(owner, mistyped.text_at("id")).status() == 200
     if restarts {
@@ -66,7 +66,7 @@ test "a voided bottling uses no allowance, and its retry records nothing" {
     expect retried.status() == 201 and retried.body == mistyped.body
     expect contents(hand, "t1") == "rank 1: 7000.000000 of alta"
 
-    expect owner.put("/names/brunello", lower).status() == 200
+    expect set_name(owner, "brunello", lower).status() == 200
     expect bottle(hand, "t1", "brunello", 720).status() == 201
     expect offered(hand, "t1", "brunello") == 5_946
   })
