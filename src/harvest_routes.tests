@@ -1,7 +1,7 @@
 import tasks
 import server/scenarios
 import ./scene {
-  brunello_winery, cellar_book, harvest, hire, log_in, press, refusal, set_plot, void_harvest,
+  cellar_book, harvest, hire, log_in, new_winery, press, refusal, set_plot, void_harvest,
   with_server,
 }
 
@@ -35,7 +35,7 @@ test "a harvest needs a plot, some grapes and a vintage that has begun" {
 
 test "the owner voids a harvest, which keeps its place and its fields" {
   with_server(() => {
-    (hand, owner) = (brunello_winery(), log_in("owner"))
+    (hand, owner) = new_winery()
     entered = harvest(hand, "bassa", 2026, 10_000)
     (id, newer) = (entered.text_at("id"), harvest(hand, "alta", 2026, 500))
     expect void_harvest(hand, id).status() == 403
@@ -59,7 +59,7 @@ test "the owner voids a harvest, which keeps its place and its fields" {
 
 test "a voided harvest isn't pressed, and a pressed one isn't voided" {
   with_server(() => {
-    (hand, owner) = (brunello_winery(), log_in("owner"))
+    (hand, owner) = new_winery()
     pressed = harvest(hand, "bassa", 2026, 10_000).text_at("id")
     voided = harvest(hand, "bassa", 2026, 10_000).text_at("id")
     expect press(hand, "t1", "1", [(pressed, 1)]).status() == 201
@@ -78,7 +78,7 @@ test "a voided harvest isn't pressed, and a pressed one isn't voided" {
 
 test "a plot changes unconfirmed once all its harvests are voided" {
   with_server(() => {
-    (hand, owner) = (brunello_winery(), log_in("owner"))
+    (hand, owner) = new_winery()
     ids = [2025, 2026].map(vintage => harvest(hand, "bassa", vintage, 100).text_at("id"))
     for id in ids {
       expect refusal(set_plot(owner, "bassa", "merlot", "2")) == "409 plot_harvested"
@@ -91,7 +91,7 @@ test "a plot changes unconfirmed once all its harvests are voided" {
 
 test "when a harvest is voided just as it's pressed, only one of the two happens" {
   with_server(() => {
-    (hand, owner) = (brunello_winery(), log_in("owner"))
+    (hand, owner) = new_winery()
     id = harvest(hand, "alta", 2026, 100).text_at("id")
     outcomes = simulate(only: [], () => tasks.map_index(2, i => {
       refusal(if i == 0 { void_harvest(owner, id) } else { press(hand, "t1", "7", [(id, 10)]) })

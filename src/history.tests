@@ -1,14 +1,14 @@
 import server/scenarios
 import ./scene {
-  blend, bottle, chianti_winery, crop, declassify, followers, is_final, log_in, lose, press,
-  press_crop, refusal, six_records, with_server,
+  blend, bottle, crop, declassify, followers, is_final, lose, new_winery, press, press_crop,
+  refusal, six_records, with_server,
 }
 
 with scenarios
 
 test "a record is shown as it's listed, with the later work on its tanks" {
   with_server(() => {
-    hand = chianti_winery()
+    (hand, _) = new_winery()
     (a, b, c, d, e, f) = six_records(hand)
     expect followers(hand, a) == [e, d] and followers(hand, b) == [e, d, c]
     expect [a, b, c, d, e, f].all(id => not is_final(hand, id))
@@ -24,7 +24,7 @@ test "a record is shown as it's listed, with the later work on its tanks" {
 
 test "followers are found through either tank of a blend, but only from then on" {
   with_server(() => {
-    hand = chianti_winery()
+    (hand, _) = new_winery()
     a = press_crop(hand, "t1", "alta", 100)
     _ = press_crop(hand, "t2", "alta", 100)
     _ = blend(hand, "t2", "t3", 10)
@@ -38,10 +38,10 @@ test "followers are found through either tank of a blend, but only from then on"
 test "a declassification is final, and so is the work before it, but not the work after it" {
   name = each("toscana", "brunello")
   with_server(() => {
-    hand = chianti_winery()
+    (hand, owner) = new_winery()
     pressed = press_crop(hand, "t1", "alta", 7_000)
     moved = blend(hand, "t1", "t2", 7_000).text_at("id")
-    declassified = declassify(log_in("owner"), "t2", name).text_at("id")
+    declassified = declassify(owner, "t2", name).text_at("id")
     expect [pressed, moved, declassified].all(id => is_final(hand, id))
 
     // None of these mixes two ranks, since a tank that's empty has none.
@@ -61,8 +61,8 @@ type Mixture = into_humbler | into_better | pressed_onto_humbler
 test "work that mixed two ranks is final, whichever way it was poured" {
   mixture = each(Mixture.all)
   with_server(() => {
-    owner = log_in("owner")
-    _ = press_crop(chianti_winery(), "t2", "alta", 100)
+    (hand, owner) = new_winery()
+    _ = press_crop(hand, "t2", "alta", 100)
     _ = declassify(owner, "t2", "toscana")
     _ = press_crop(owner, "t1", "alta", 100)
     lost = lose(owner, "t2", 1).text_at("id")

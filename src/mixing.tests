@@ -1,8 +1,8 @@
 import tasks
 import server/scenarios
 import ./scene {
-  blend, bottle, brunello_winery, cellar_book, crop, declassify, fill, hire, log_in, offered, press,
-  refusal, with_server, harvest, montalcino_winery, press_crop, set_name,
+  blend, bottle, cellar_book, crop, declassify, fill, harvest, hire, new_winery, offered, press,
+  press_crop, refusal, set_name, set_plot, with_server,
 }
 import ./terms { Terms, chianti }
 
@@ -10,7 +10,7 @@ with scenarios
 
 test "dregs whose allowance is spent don't take the next wine's name" {
   with_server(() => {
-    hand = brunello_winery()
+    (hand, _) = new_winery()
     _ = press(hand, "t1", "7000", crop(hand, "alta", 2025))
     _ = bottle(hand, "t1", "brunello", 7_200)
     _ = bottle(hand, "t1", "toscana", 2_133)
@@ -32,7 +32,7 @@ test "dregs whose allowance is spent don't take the next wine's name" {
 
 test "declassified dregs move the next wine down only if the owner confirms it" {
   with_server(() => {
-    (hand, owner) = (brunello_winery(), log_in("owner"))
+    (hand, owner) = new_winery()
     _ = press(hand, "t1", "7000", crop(hand, "alta", 2025))
     _ = declassify(owner, "t1", "toscana")
     _ = bottle(hand, "t1", "toscana", 9_333)
@@ -45,7 +45,11 @@ test "declassified dregs move the next wine down only if the owner confirms it" 
       expect refused.text_at("message")
         == "The poured wine has rank 1, and the 0.250000 liters already in the tank have rank 5. "
           + "Mixing them moves the better one down, which only the owner can confirm."
-          + if grapes == alta { " " + costs([("brunello", 6_666, 0)]) } else { "" }
+          + if grapes == alta {
+            " " + costs([("brunello", 6_666, 0), ("rosso", 6_666, 0)])
+          } else {
+            ""
+          }
     }
 
     expect press(hand, "t1", "5000", alta, confirm: true).status() == 403
@@ -59,7 +63,7 @@ test "declassified dregs move the next wine down only if the owner confirms it" 
 
 test "topping up from the wrong tank is refused, if it costs either wine more than a bottle" {
   with_server(() => {
-    hand = brunello_winery()
+    (hand, _) = new_winery()
     _ = press(hand, "t1", "5000", crop(hand, "alta", 2026))
     _ = press(hand, "t2", "1000", crop(hand, "bassa", 2026))
     expect refusal(blend(hand, "t2", "t1", 2_000)) == "409 not_enough_wine"
@@ -77,8 +81,8 @@ test "topping up from the wrong tank is refused, if it costs either wine more th
 
 test "a hand may confirm a mixture that costs bottles" {
   with_server(() => {
-    hand = brunello_winery()
-    expect scene.set_plot(log_in("owner"), "alta", "sangiovese", "1.0003").status() == 200
+    (hand, owner) = new_winery()
+    expect set_plot(owner, "alta", "sangiovese", "1.0003").status() == 200
     _ = press(hand, "t1", "7000", crop(hand, "alta", 2025))
     _ = bottle(hand, "t1", "brunello", 7_202)
     _ = bottle(hand, "t1", "toscana", 2_131)
@@ -94,13 +98,13 @@ test "a hand may confirm a mixture that costs bottles" {
 
 test "mixing that costs nothing needs no confirmation" {
   with_server(() => {
-    hand = brunello_winery()
+    (hand, owner) = new_winery()
     for liters in ["5000", "2000"] {
       expect press(hand, "t1", liters, crop(hand, "alta", 2026)).status() == 201
     }
 
     expect offered(hand, "t1", "brunello") == 7_200
-    _ = declassify(log_in("owner"), "t1", "toscana")
+    _ = declassify(owner, "t1", "toscana")
     for liters in [3_000, 1_000] { expect blend(hand, "t1", "t2", liters).status() == 201 }
     expect hand.get("/tanks/t2").int_at("best_rank") == 5
   })
@@ -109,7 +113,7 @@ test "mixing that costs nothing needs no confirmation" {
 test "only the owner blends wines of different ranks, whichever is poured, and even all of it" {
   ((from, into), liters) = (each(("t1", "t2"), ("t2", "t1")), each(1, 100))
   with_server(() => {
-    (hand, owner) = (brunello_winery(), log_in("owner"))
+    (hand, owner) = new_winery()
     for tank in ["t1", "t2"] { fill(hand, tank, "alta", 100) }
     _ = declassify(owner, "t1", "toscana")
     expect refusal(blend(owner, from, into, liters)) == "409 would_move_down"
@@ -122,7 +126,7 @@ test "only the owner blends wines of different ranks, whichever is poured, and e
 
 test "a refusal gives the names that would lose bottles best first, and breaks a tie by id" {
   with_server(() => {
-    (hand, owner) = (brunello_winery(), log_in("owner"))
+    (hand, owner) = new_winery()
     for (name, rank) in [("c", 2), ("a", 3), ("b", 2)] {
       expect set_name(owner, name, Terms { rank, plots: ["bassa"] }).status() == 200
     }
@@ -135,7 +139,7 @@ test "a refusal gives the names that would lose bottles best first, and breaks a
 
 test "when two hands press different wines into one empty tank at once, the second is refused" {
   with_server(() => {
-    hands = [brunello_winery(), hire("pia")]
+    hands = [new_winery().0, hire("pia")]
     grapes = ["alta", "bassa"].map(plot => crop(hands[0], plot, 2026))
     replies = simulate(only: [], () => {
       tasks.map_index(2, i => refusal(press(hands[i], "t1", "5000", grapes[i])))
@@ -156,7 +160,7 @@ fn costs(counts: [(Str, Int, Int)]) -> Text {
 
 test "mixing is weighed against what both wines would fill apart" {
   with_server(() => {
-    hand = montalcino_winery()
+    (hand, _) = new_winery()
     _ = press_crop(hand, "t1", "alta", 7_000)
     _ = press_crop(hand, "t2", "colle", 5_000)
     grapes = crop(hand, "colle", 2026)
@@ -177,7 +181,7 @@ test "mixing is weighed against what both wines would fill apart" {
 
 test "two wines that share an allowance aren't each counted all of it" {
   with_server(() => {
-    hand = montalcino_winery()
+    (hand, _) = new_winery()
     for tank in ["t1", "t2"] { _ = press_crop(hand, tank, "alta", 5_000) }
     expect blend(hand, "t2", "t1", 5_000).status() == 201
     expect offered(hand, "t1", "brunello") == 7_200 and offered(hand, "t1", "rosso") == 8_400
@@ -187,7 +191,7 @@ test "two wines that share an allowance aren't each counted all of it" {
 test "two wines are counted in the order that fills more, whichever is poured" {
   (from, into) = each(("t1", "t2"), ("t2", "t1"))
   with_server(() => {
-    hand = montalcino_winery()
+    (hand, _) = new_winery()
     _ = press_crop(hand, "t1", "alta", 5_400)
     grapes = ["alta", "colle"].map(plot => (harvest(hand, plot, 2026, 5_000).text_at("id"), 5_000))
     expect press(hand, "t2", "5400", grapes).status() == 201
@@ -200,10 +204,10 @@ test "two wines are counted in the order that fills more, whichever is poured" {
 
 test "a move down is refused with every name that it would cost" {
   with_server(() => {
-    hand = montalcino_winery()
+    (hand, owner) = new_winery()
     _ = press_crop(hand, "t1", "alta", 5_000)
     _ = press_crop(hand, "t2", "bassa", 20)
-    _ = declassify(log_in("owner"), "t2", "rosso")
+    _ = declassify(owner, "t2", "rosso")
 
     refused = blend(hand, "t2", "t1", 20)
     expect refusal(refused) == "409 would_move_down"
@@ -217,7 +221,7 @@ test "a move down is refused with every name that it would cost" {
 test "a refusal gives ten names at most, in full however long their ids are" {
   is_moved_down = each(false, true)
   with_server(() => {
-    (hand, owner) = (brunello_winery(), log_in("owner"))
+    (hand, owner) = new_winery()
     ids = List.filled_by(11, i => "name-" + i.zero_pad(59))
     for i, id in ids {
       expect set_name(owner, id, Terms { rank: 20 - i, plots: ["bassa"] }).status() == 200
@@ -234,8 +238,8 @@ test "a refusal gives ten names at most, in full however long their ids are" {
 
 test "a microliter that tips a blend below its rounded minimum costs all of its bottles" {
   with_server(() => {
-    hand = montalcino_winery()
-    expect set_name(log_in("owner"), "chianti", chianti).status() == 200
+    (hand, owner) = new_winery()
+    expect set_name(owner, "chianti", chianti).status() == 200
     grapes =
       crop(hand, "alta", 2026, kilograms: 16_999) + crop(hand, "bassa", 2026, kilograms: 3_001)
     expect press(hand, "t1", "20000", grapes).status() == 201

@@ -1,8 +1,8 @@
 import tasks
 import server/scenarios
 import ./scene {
-  bottle, crop, harvest, log_in, montalcino_winery, offered, press, press_crop, refusal, set_name,
-  set_plot, void_harvest, with_server, declassify, lose, void_record,
+  bottle, crop, declassify, harvest, log_in, lose, new_winery, offered, press, press_crop, refusal,
+  set_name, set_plot, void_harvest, void_record, with_server,
 }
 import ./terms { Rule, Terms, VintageLimit, at_most, brunello, chianti, rosso, toscana }
 
@@ -53,7 +53,7 @@ fn blended(blend: List<Rule>) -> Terms { Terms { ..chianti, blend } }
 
 test "a slip doesn't lift a blend or vintage requirement, unless it's confirmed" {
   with_server(() => {
-    (hand, owner) = (montalcino_winery(), log_in("owner"))
+    (hand, owner) = new_winery()
     misspelled = set_name(owner, "chianti", blended([at_most(10, "merlo")]))
     expect refusal(misspelled) == "409 loose_terms" and misspelled.contains("No plot grows merlo.")
     expect not owner.get("/names").contains("chianti")
@@ -83,7 +83,7 @@ test "a slip doesn't lift a blend or vintage requirement, unless it's confirmed"
 
 test "a harvested vintage's limit isn't raised, unless that's confirmed" {
   with_server(() => {
-    (hand, owner) = (montalcino_winery(), log_in("owner"))
+    (hand, owner) = new_winery()
     _ = press(hand, "t1", "7000", crop(hand, "alta", 2025))
     _ = bottle(hand, "t1", "brunello", 7_200)
     lowered = Terms { ..brunello, liters_per_hectare: 5_000, blend: [] }
@@ -108,7 +108,7 @@ test "a harvested vintage's limit isn't raised, unless that's confirmed" {
 
 test "a refusal gives each way in which the terms are loose, and any plot's harvest counts" {
   with_server(() => {
-    (hand, owner) = (montalcino_winery(), log_in("owner"))
+    (hand, owner) = new_winery()
     strict = Terms { ..brunello, min_vintage_percent: 85 }
     expect set_name(owner, "brunello", strict).status() == 200
     id = harvest(hand, "bassa", 2024, 1).text_at("id")
@@ -136,8 +136,7 @@ test "a blend requirement is kept only by one on the same set of varieties, as s
     ([Rule { ..first, max_percent: none }, Rule { ..first, min_percent: none }], false),
   )
   with_server(() => {
-    _ = montalcino_winery()
-    owner = log_in("owner")
+    (_, owner) = new_winery()
     expect set_name(owner, "chianti", blended([first])).status() == 200
     expect refusal(set_name(owner, "chianti", blended(rules)))
       == if is_kept { "accepted" } else { "409 loose_terms" }
@@ -146,7 +145,7 @@ test "a blend requirement is kept only by one on the same set of varieties, as s
 
 test "a mistyped rank is mended, unless the name is in use or wine would get it back" {
   with_server(() => {
-    (hand, owner) = (montalcino_winery(), log_in("owner"))
+    (hand, owner) = new_winery()
     expect set_name(owner, "rosso", Terms { ..rosso, rank: 30 }).status() == 200
     _ = press_crop(hand, "t1", "alta", 7_000)
     _ = declassify(owner, "t1", "toscana")
@@ -176,7 +175,7 @@ test "a mistyped rank is mended, unless the name is in use or wine would get it 
 
 test "a name that's added after a declassification doesn't move down to that wine either" {
   with_server(() => {
-    (hand, owner) = (montalcino_winery(), log_in("owner"))
+    (hand, owner) = new_winery()
     _ = press_crop(hand, "t1", "alta", 7_000)
     _ = declassify(owner, "t1", "rosso")
     expect set_name(owner, "vigna", Terms { ..toscana, rank: 2 }).status() == 200
@@ -193,7 +192,7 @@ test "a name that's added after a declassification doesn't move down to that win
 
 test "when a rank is mended just as moved-down wine takes that name, only one of the two happens" {
   with_server(() => {
-    (hand, owner) = (montalcino_winery(), log_in("owner"))
+    (hand, owner) = new_winery()
     expect set_name(owner, "rosso", Terms { ..rosso, rank: 30 }).status() == 200
     _ = press_crop(hand, "t1", "alta", 750)
     _ = declassify(owner, "t1", "toscana")
@@ -208,7 +207,7 @@ test "when a rank is mended just as moved-down wine takes that name, only one of
 
 test "a name with several faults is refused for the first of them, and stays as it was" {
   with_server(() => {
-    (hand, owner) = (montalcino_winery(), log_in("owner"))
+    (hand, owner) = new_winery()
     _ = press_crop(hand, "t1", "alta", 5_400)
     expect bottle(hand, "t1", "brunello", 7_200).status() == 201
     listed = owner.get("/names").body

@@ -2,8 +2,8 @@ import json
 import tasks
 import server/scenarios { TestClient, anonymous }
 import ./scene {
-  bottle, brunello_winery, crop, harvest, log_in, montalcino_winery, offered, press, refusal,
-  set_name, set_plot, void_harvest, with_server,
+  bottle, crop, harvest, log_in, new_winery, offered, press, refusal, set_name, set_plot,
+  void_harvest, with_server,
 }
 import ./terms { Terms, brunello }
 
@@ -43,7 +43,7 @@ test "plots are listed a page at a time" {
 
 test "a harvested plot isn't resized or replanted under its wine, unless that's confirmed" {
   with_server(() => {
-    (hand, owner) = (brunello_winery(), log_in("owner"))
+    (hand, owner) = new_winery()
     _ = press(hand, "t1", "7000", crop(hand, "alta", 2025))
     expect set_plot(owner, "alta", "sangiovese", "1").status() == 200
 
@@ -66,7 +66,7 @@ test "a harvested plot isn't resized or replanted under its wine, unless that's 
 
 test "a plot changes freely until its own first harvest, pressed or not" {
   with_server(() => {
-    (hand, owner) = (brunello_winery(), log_in("owner"))
+    (hand, owner) = new_winery()
     _ = crop(hand, "alta", 2025)
     expect set_plot(owner, "bassa", "cabernet", "2").status() == 200
 
@@ -98,7 +98,7 @@ fn plots_of_brunello(client: TestClient, vintage: Int) -> List<Text> {
 
 test "replanted land has one allowance in each vintage" {
   with_server(() => {
-    (hand, owner) = (montalcino_winery(), log_in("owner"))
+    (hand, owner) = new_winery()
     _ = press(hand, "t1", "5400", crop(hand, "alta", 2025))
     expect bottle(hand, "t1", "brunello", 7_200).status() == 201
 
@@ -134,7 +134,7 @@ test "replanted land has one allowance in each vintage" {
 
 test "a plot's vintages are in order, cover its standing harvests, and are shown only when set" {
   with_server(() => {
-    (hand, owner) = (montalcino_winery(), log_in("owner"))
+    (hand, owner) = new_winery()
     expect set_vintages(owner, "colle", first: 2027, last: 2026).starts_with("400 ")
 
     id = harvest(hand, "colle", 1926, 10_000).text_at("id")
@@ -155,7 +155,7 @@ test "a plot's vintages are in order, cover its standing harvests, and are shown
 
 test "being outside the vintages is a plot's first conflict, and a harvest's last refusal" {
   with_server(() => {
-    (hand, owner) = (montalcino_winery(), log_in("owner"))
+    (hand, owner) = new_winery()
     _ = press(hand, "t1", "5400", crop(hand, "alta", 2025))
     _ = bottle(hand, "t1", "brunello", 7_200)
     smaller = `{"variety":"sangiovese","hectares":0.5,"last_vintage":2024}`
@@ -168,7 +168,7 @@ test "being outside the vintages is a plot's first conflict, and a harvest's las
 
 test "when a plot is ended just as it's harvested, only one of the two happens" {
   with_server(() => {
-    (hand, owner) = (montalcino_winery(), log_in("owner"))
+    (hand, owner) = new_winery()
     outcomes = simulate(only: [], () => tasks.map_index(2, i => {
       if i == 0 {
         set_vintages(owner, "alta", last: 2025, confirm: true)
@@ -183,7 +183,7 @@ test "when a plot is ended just as it's harvested, only one of the two happens" 
 
 test "a plot's first vintage may be far in the future, and null lifts it" {
   with_server(() => {
-    (hand, owner) = (montalcino_winery(), log_in("owner"))
+    (hand, owner) = new_winery()
     expect set_vintages(owner, "colle", first: 9000) == "accepted"
     expect refusal(harvest(hand, "colle", 2026, 10_000)) == "409 outside_vintages"
     expect plots_of_brunello(hand, 2026) == ["alta"]

@@ -2,22 +2,22 @@ import json
 import tasks
 import server/scenarios
 import ./scene {
-  add_tank, blend, bottle, cellar_book, declassify, fill, harvest, hire, log_in, lose, new_winery,
-  press, set_name, set_plot, with_server, chianti_winery, six_records, ids_in, refusal,
+  add_tank, blend, bottle, cellar_book, declassify, fill, harvest, hire, ids_in, log_in, lose,
+  new_winery, press, refusal, set_name, set_plot, six_records, with_server,
 }
-import ./terms { Terms, VintageLimit, at_most }
+import ./terms { Terms, VintageLimit, at_most, brunello }
 
 with scenarios
 
 test "a pressing is shared among its plots by the weight of their grapes" {
   with_server(() => {
-    hand = new_winery()
+    (hand, _) = new_winery()
     alta = harvest(hand, "alta", 2026, 1_000).text_at("id")
     bassa = harvest(hand, "bassa", 2026, 250).text_at("id")
-    pressed = press(hand, "a", "700", [(bassa, 250), (alta, 750)])
+    pressed = press(hand, "t1", "700", [(bassa, 250), (alta, 750)])
     expect pressed.text_at("kind") == "pressing" and pressed.text_at("recorded_by") == "gino"
     expect hand.get("/records").json_at("items.0") == pressed.body
-    expect hand.get("/tanks/a").json_at("lots")
+    expect hand.get("/tanks/t1").json_at("lots")
       == `[{"plot":"alta","vintage":2026,"liters":525.000000},`
         + `{"plot":"bassa","vintage":2026,"liters":175.000000}]`
     expect hand.get("/harvests").int_at("items.1.unpressed_kilograms") == 250
@@ -26,55 +26,55 @@ test "a pressing is shared among its plots by the weight of their grapes" {
 
 test "grapes are pressed only once, and a refused pressing changes nothing" {
   with_server(() => {
-    hand = new_winery()
+    (hand, _) = new_winery()
     id = harvest(hand, "alta", 2026, 100).text_at("id")
-    expect press(hand, "a", "70", [(id, 60), (id, 41)]).text_at("error") == "not_enough_grapes"
-    expect press(hand, "a", "100.000001", [(id, 100)]).text_at("error") == "too_much_wine"
-    expect press(hand, "a", "1", []).text_at("error") == "too_much_wine"
-    expect press(hand, "a", "0", [(id, 100)]).text_at("field") == "liters"
-    expect press(hand, "c", "70", [(id, 100)]).text_at("error") == "unknown_tank"
-    expect press(hand, "a", "70", [("other", 100)]).text_at("error") == "unknown_harvest"
+    expect press(hand, "t1", "70", [(id, 60), (id, 41)]).text_at("error") == "not_enough_grapes"
+    expect press(hand, "t1", "100.000001", [(id, 100)]).text_at("error") == "too_much_wine"
+    expect press(hand, "t1", "1", []).text_at("error") == "too_much_wine"
+    expect press(hand, "t1", "0", [(id, 100)]).text_at("field") == "liters"
+    expect press(hand, "t9", "70", [(id, 100)]).text_at("error") == "unknown_tank"
+    expect press(hand, "t1", "70", [("other", 100)]).text_at("error") == "unknown_harvest"
     expect hand.get("/records").int_at("items.size") == 0
 
-    expect press(hand, "a", "100", [(id, 60), (id, 40)]).status() == 201
-    expect press(hand, "b", "1", [(id, 1)]).text_at("error") == "not_enough_grapes"
+    expect press(hand, "t1", "100", [(id, 60), (id, 40)]).status() == 201
+    expect press(hand, "t2", "1", [(id, 1)]).text_at("error") == "not_enough_grapes"
   })
 }
 
 test "a pressing that lists a harvest twice is told what that harvest really has left" {
   with_server(() => {
-    hand = new_winery()
+    (hand, _) = new_winery()
     id = harvest(hand, "alta", 2026, 2).text_at("id")
-    refused = press(hand, "a", "1", [(id, 2), (id, 1)])
+    refused = press(hand, "t1", "1", [(id, 2), (id, 1)])
     expect refusal(refused) == "409 not_enough_grapes"
     expect refused.text_at("message") == "A harvest has only 2 kilograms left to press."
-    expect press(hand, "a", "1", [(id, 1), (id, 1)]).status() == 201
+    expect press(hand, "t1", "1", [(id, 1), (id, 1)]).status() == 201
   })
 }
 
 test "adding a tank again doesn't empty it" {
   with_server(() => {
-    hand = new_winery()
-    _ = press(hand, "a", "70", [(harvest(hand, "alta", 2026, 100).text_at("id"), 100)])
-    expect add_tank(hand, "a").text_at("error") == "taken"
+    (hand, _) = new_winery()
+    _ = press(hand, "t1", "70", [(harvest(hand, "alta", 2026, 100).text_at("id"), 100)])
+    expect add_tank(hand, "t1").text_at("error") == "taken"
     expect hand.get("/tanks").json_at("items.0.liters") == "70.000000"
   })
 }
 
 test "blends and losses carry each plot's share" {
   with_server(() => {
-    hand = new_winery()
-    fill(hand, "a", "alta", 900)
-    fill(hand, "b", "bassa", 400, vintage: 2025)
-    expect blend(hand, "b", "a", 100, confirm: true).text_at("into") == "a"
-    expect hand.get("/tanks/b").json_at("liters") == "300.000000"
+    (hand, _) = new_winery()
+    fill(hand, "t1", "alta", 900)
+    fill(hand, "t2", "bassa", 400, vintage: 2025)
+    expect blend(hand, "t2", "t1", 100, confirm: true).text_at("into") == "t1"
+    expect hand.get("/tanks/t2").json_at("liters") == "300.000000"
 
-    expect lose(hand, "a", 50).json_at("lots")
+    expect lose(hand, "t1", 50).json_at("lots")
       == `[{"plot":"alta","vintage":2026,"liters":45.000000},`
         + `{"plot":"bassa","vintage":2025,"liters":5.000000}]`
-    expect blend(hand, "a", "b", 950).status() == 201
-    expect hand.get("/tanks/a").int_at("lots.size") == 0
-    expect hand.get("/tanks/b").json_at("lots")
+    expect blend(hand, "t1", "t2", 950).status() == 201
+    expect hand.get("/tanks/t1").int_at("lots.size") == 0
+    expect hand.get("/tanks/t2").json_at("lots")
       == `[{"plot":"alta","vintage":2026,"liters":855.000000},`
         + `{"plot":"bassa","vintage":2025,"liters":395.000000}]`
   })
@@ -82,60 +82,60 @@ test "blends and losses carry each plot's share" {
 
 test "a refused blend or loss leaves the wine where it was" {
   with_server(() => {
-    hand = new_winery()
-    fill(hand, "a", "alta", 100)
-    expect blend(hand, "a", "b", 101).text_at("message") == "The tank has only 100.000000 liters."
-    expect blend(hand, "b", "a", 1).text_at("error") == "not_enough_wine"
-    expect blend(hand, "a", "a", 1).text_at("error") == "same_tank"
-    expect blend(hand, "a", "c", 1).text_at("error") == "unknown_tank"
-    expect lose(hand, "a", 101).text_at("error") == "not_enough_wine"
-    expect lose(hand, "a", -1).text_at("field") == "liters"
-    expect lose(hand, "a", 1, reason: " ").text_at("field") == "reason"
-    expect hand.get("/tanks/a").json_at("liters") == "100.000000"
+    (hand, _) = new_winery()
+    fill(hand, "t1", "alta", 100)
+    expect blend(hand, "t1", "t2", 101).text_at("message") == "The tank has only 100.000000 liters."
+    expect blend(hand, "t2", "t1", 1).text_at("error") == "not_enough_wine"
+    expect blend(hand, "t1", "t1", 1).text_at("error") == "same_tank"
+    expect blend(hand, "t1", "t9", 1).text_at("error") == "unknown_tank"
+    expect lose(hand, "t1", 101).text_at("error") == "not_enough_wine"
+    expect lose(hand, "t1", -1).text_at("field") == "liters"
+    expect lose(hand, "t1", 1, reason: " ").text_at("field") == "reason"
+    expect hand.get("/tanks/t1").json_at("liters") == "100.000000"
   })
 }
 
 test "when two hands take the same wine at once, only one gets it" {
   with_server(() => {
-    (gino, pia) = (new_winery(), hire("pia"))
-    fill(gino, "a", "alta", 100)
+    (gino, pia) = (new_winery().0, hire("pia"))
+    fill(gino, "t1", "alta", 100)
     statuses = simulate(only: [], () => tasks.map_index(2, i => {
-      if i == 0 { blend(gino, "a", "b", 60).status() } else { lose(pia, "a", 60).status() }
+      if i == 0 { blend(gino, "t1", "t2", 60).status() } else { lose(pia, "t1", 60).status() }
     }))
 
     expect statuses.has(201) and statuses.has(409)
-    expect gino.get("/tanks/a").json_at("liters") == "40.000000"
+    expect gino.get("/tanks/t1").json_at("liters") == "40.000000"
   })
 }
 
 test "whatever fails, an acknowledged blend is kept and a retry doesn't repeat it" {
   with_server(() => {
-    hand = new_winery()
-    fill(hand, "a", "alta", 100)
+    (hand, _) = new_winery()
+    fill(hand, "t1", "alta", 100)
     clients = ["one", "two"].map(key => hand.with_header("idempotency-key", key))
-    replies = simulate(() => tasks.map_index(2, i => blend(clients[i], "a", "b", 10)))
+    replies = simulate(() => tasks.map_index(2, i => blend(clients[i], "t1", "t2", 10)))
 
     saved = hand.get("/records")
     for reply in replies {
       if reply.end is :status(201) { expect saved.contains(reply.text_at("id")) }
     }
 
-    for client in clients { expect blend(client, "a", "b", 10).status() == 201 }
-    expect hand.get("/tanks/a").json_at("liters") == "80.000000"
-    expect hand.get("/tanks/b").json_at("liters") == "20.000000"
+    for client in clients { expect blend(client, "t1", "t2", 10).status() == 201 }
+    expect hand.get("/tanks/t1").json_at("liters") == "80.000000"
+    expect hand.get("/tanks/t2").json_at("liters") == "20.000000"
   })
 }
 
 test "a Friday's bottling that's retried on Monday is recorded once" {
   with_server(() => {
-    hand = new_winery()
-    fill(hand, "a", "alta", 7_000)
+    (hand, _) = new_winery()
+    fill(hand, "t1", "alta", 7_000)
     client = hand.with_header("idempotency-key", "friday")
-    first = bottle(client, "a", "riserva", 3_600)
+    first = bottle(client, "t1", "brunello", 3_600)
 
     scenarios.wait(3 * 24h)
-    retried = bottle(client, "a", "riserva", 3_600)
-    expect hand.get("/tanks/a/names").int_at("names.0.bottles") == 3_600
+    retried = bottle(client, "t1", "brunello", 3_600)
+    expect hand.get("/tanks/t1/names").int_at("names.0.bottles") == 3_600
     expect retried.status() == 201 and retried.body == first.body
   })
 }
@@ -146,8 +146,8 @@ test "whatever fails, any work that's sent twice at once and then retried is rec
   set_time_limit(5m)
   work = each(Work.all)
   with_server(() => {
-    owner = log_in("owner")
-    fill(new_winery(), "a", "alta", 100)
+    (hand, owner) = new_winery()
+    fill(hand, "t1", "alta", 100)
     grapes = [(harvest(owner, "alta", 2026, 100).text_at("id"), 10)]
     client = owner.with_header("idempotency-key", "once")
     replies = simulate(() => tasks.map_index(2, _ => send(client, work, grapes)))
@@ -175,8 +175,8 @@ test "whatever comes between any work and its retry, the retry adds nothing" (
 ) {
   set_time_limit(5m)
   with_server(() => {
-    owner = log_in("owner")
-    fill(new_winery(), "a", "alta", 100)
+    (hand, owner) = new_winery()
+    fill(hand, "t1", "alta", 100)
     grapes = [(harvest(owner, "alta", 2026, 100).text_at("id"), 10)]
     first = send(owner.with_header("idempotency-key", "once"), work, grapes)
     expect first.status() == 201
@@ -206,78 +206,78 @@ test "whatever comes between any work and its retry, the retry adds nothing" (
 fn send(client: scenarios.TestClient, work: Work, grapes: [(Text, Int)]) -> scenarios.Reply {
   match work {
     :harvesting => harvest(client, "alta", 2026, 10)
-    :pressing => press(client, "a", "7", grapes)
-    :blending => blend(client, "a", "b", 10)
-    :losing => lose(client, "a", 1)
-    :declassifying => declassify(client, "a", "rosso")
-    :bottling => bottle(client, "a", "riserva", 4)
+    :pressing => press(client, "t1", "7", grapes)
+    :blending => blend(client, "t1", "t2", 10)
+    :losing => lose(client, "t1", 1)
+    :declassifying => declassify(client, "t1", "toscana")
+    :bottling => bottle(client, "t1", "brunello", 4)
   }
 }
 
 test "wine that's moved down stays down, and takes with it what it's blended into" {
   with_server(() => {
-    (hand, owner) = (new_winery(), log_in("owner"))
-    expect declassify(owner, "a", "rosso").text_at("error") == "not_enough_wine"
-    for tank in ["a", "b"] { fill(hand, tank, "alta", 100) }
-    expect declassify(hand, "a", "rosso").status() == 403
-    expect declassify(owner, "a", "other").text_at("error") == "unknown_name"
-    expect declassify(owner, "a", "rosso").text_at("name") == "rosso"
-    expect declassify(owner, "a", "riserva").text_at("error") == "moved_down"
+    (hand, owner) = new_winery()
+    expect declassify(owner, "t1", "toscana").text_at("error") == "not_enough_wine"
+    for tank in ["t1", "t2"] { fill(hand, tank, "alta", 100) }
+    expect declassify(hand, "t1", "toscana").status() == 403
+    expect declassify(owner, "t1", "other").text_at("error") == "unknown_name"
+    expect declassify(owner, "t1", "toscana").text_at("name") == "toscana"
+    expect declassify(owner, "t1", "brunello").text_at("error") == "moved_down"
 
-    fill(owner, "a", "alta", 9_000, confirm: true)
-    expect hand.get("/tanks/a").int_at("best_rank") == 2
-    expect hand.get("/tanks/b").int_at("best_rank") == 1
-    _ = blend(owner, "a", "b", 1, confirm: true)
-    expect hand.get("/tanks/b").int_at("best_rank") == 2
+    fill(owner, "t1", "alta", 9_000, confirm: true)
+    expect hand.get("/tanks/t1").int_at("best_rank") == 5
+    expect hand.get("/tanks/t2").int_at("best_rank") == 1
+    _ = blend(owner, "t1", "t2", 1, confirm: true)
+    expect hand.get("/tanks/t2").int_at("best_rank") == 5
   })
 }
 
 test "a tank that has been emptied starts afresh" {
   with_server(() => {
-    hand = new_winery()
-    fill(hand, "a", "alta", 100)
-    _ = declassify(log_in("owner"), "a", "rosso")
-    _ = blend(hand, "a", "b", 100)
-    fill(hand, "a", "alta", 100)
-    expect hand.get("/tanks/a").int_at("best_rank") == 1
-    expect hand.get("/tanks/b").int_at("best_rank") == 2
+    (hand, owner) = new_winery()
+    fill(hand, "t1", "alta", 100)
+    _ = declassify(owner, "t1", "toscana")
+    _ = blend(hand, "t1", "t2", 100)
+    fill(hand, "t1", "alta", 100)
+    expect hand.get("/tanks/t1").int_at("best_rank") == 1
+    expect hand.get("/tanks/t2").int_at("best_rank") == 5
   })
 }
 
 test "the surplus has to take a humbler name, whichever tank it's in" {
   with_server(() => {
-    hand = new_winery()
-    for tank in ["a", "b"] { fill(hand, tank, "alta", 3_000) }
-    expect bottle(hand, "a", "riserva", 4_001).text_at("error") == "not_enough_wine"
-    expect bottle(hand, "a", "riserva", 4_000).json_at("liters") == "3000.000000"
-    expect bottle(hand, "b", "riserva", 3_201).text_at("message")
+    (hand, _) = new_winery()
+    for tank in ["t1", "t2"] { fill(hand, tank, "alta", 3_000) }
+    expect bottle(hand, "t1", "brunello", 4_001).text_at("error") == "not_enough_wine"
+    expect bottle(hand, "t1", "brunello", 4_000).json_at("liters") == "3000.000000"
+    expect bottle(hand, "t2", "brunello", 3_201).text_at("message")
       == "The name allows only 3200 more bottles."
-    expect bottle(hand, "b", "riserva", 3_200).status() == 201
-    expect bottle(hand, "b", "riserva", 1).text_at("error") == "over_allowance"
-    expect bottle(hand, "b", "rosso", 800).status() == 201
+    expect bottle(hand, "t2", "brunello", 3_200).status() == 201
+    expect bottle(hand, "t2", "brunello", 1).text_at("error") == "over_allowance"
+    expect bottle(hand, "t2", "toscana", 800).status() == 201
 
     // Another vintage has its own allowance.
-    fill(hand, "a", "alta", 3_000, vintage: 2025)
-    expect bottle(hand, "a", "riserva", 4_000).status() == 201
+    fill(hand, "t1", "alta", 3_000, vintage: 2025)
+    expect bottle(hand, "t1", "brunello", 4_000).status() == 201
   })
 }
 
 test "wine that doesn't qualify isn't bottled" {
   with_server(() => {
-    hand = new_winery()
-    expect bottle(hand, "a", "rosso", 1).text_at("error") == "not_enough_wine"
-    fill(hand, "a", "bassa", 10)
-    expect bottle(hand, "a", "riserva", 1).text_at("error") == "outside_plots"
-    expect bottle(hand, "a", "other", 1).text_at("error") == "unknown_name"
-    fill(hand, "b", "alta", 10)
-    _ = declassify(log_in("owner"), "b", "rosso")
-    expect bottle(hand, "b", "riserva", 1).text_at("error") == "moved_down"
+    (hand, owner) = new_winery()
+    expect bottle(hand, "t1", "toscana", 1).text_at("error") == "not_enough_wine"
+    fill(hand, "t1", "bassa", 10)
+    expect bottle(hand, "t1", "brunello", 1).text_at("error") == "outside_plots"
+    expect bottle(hand, "t1", "other", 1).text_at("error") == "unknown_name"
+    fill(hand, "t2", "alta", 10)
+    _ = declassify(owner, "t2", "toscana")
+    expect bottle(hand, "t2", "brunello", 1).text_at("error") == "moved_down"
   })
 }
 
 test "wine that misses a blend or vintage requirement is bottled only once it's blended to meet it" {
   with_server(() => {
-    (hand, owner) = (new_winery(), log_in("owner"))
+    (hand, owner) = new_winery()
     vigna = Terms {
       rank: 1,
       plots: ["alta", "bassa"],
@@ -286,24 +286,24 @@ test "wine that misses a blend or vintage requirement is bottled only once it's 
     }
 
     expect set_name(owner, "vigna", vigna).status() == 200
-    fill(hand, "a", "bassa", 15, vintage: 2025)
-    fill(hand, "a", "alta", 59, confirm: true)
-    expect bottle(hand, "a", "vigna", 1).text_at("error") == "blend"
-    fill(hand, "a", "alta", 1)
-    expect bottle(hand, "a", "vigna", 1).text_at("error") == "mixed_vintages"
-    fill(hand, "a", "alta", 25, confirm: true)
-    expect bottle(hand, "a", "vigna", 1).status() == 201
+    fill(hand, "t1", "bassa", 15, vintage: 2025)
+    fill(hand, "t1", "alta", 59, confirm: true)
+    expect bottle(hand, "t1", "vigna", 1).text_at("error") == "blend"
+    fill(hand, "t1", "alta", 1)
+    expect bottle(hand, "t1", "vigna", 1).text_at("error") == "mixed_vintages"
+    fill(hand, "t1", "alta", 25, confirm: true)
+    expect bottle(hand, "t1", "vigna", 1).status() == 201
   })
 }
 
 test "the reported number of bottles can be filled in any size, and not one more" {
   with_server(() => {
-    hand = new_winery()
-    fill(hand, "a", "alta", 7_000)
+    (hand, _) = new_winery()
+    fill(hand, "t1", "alta", 7_000)
     (bottle_ml, bottles) = each((187, 28_877), (1_500, 3_600), (100_000, 54))
-    expect hand.get("/tanks/a/names?bottle_ml={bottle_ml}").int_at("names.0.bottles") == bottles
+    expect hand.get("/tanks/t1/names?bottle_ml={bottle_ml}").int_at("names.0.bottles") == bottles
 
-    order = json.object().put("tank", "a").put("name", "riserva").put("bottle_ml", bottle_ml)
+    order = json.object().put("tank", "t1").put("name", "brunello").put("bottle_ml", bottle_ml)
     too_many = hand.post("/bottlings", order.put("bottles", bottles + 1).finish())
     expect too_many.text_at("error") == "over_allowance"
     filled = hand.post("/bottlings", order.put("bottles", bottles).finish())
@@ -314,13 +314,13 @@ test "the reported number of bottles can be filled in any size, and not one more
 
 test "when wine is bottled just as it's moved down, it gets the better name only if it was first" {
   with_server(() => {
-    (hand, owner) = (new_winery(), log_in("owner"))
-    fill(hand, "a", "alta", 100)
+    (hand, owner) = new_winery()
+    fill(hand, "t1", "alta", 100)
     statuses = simulate(only: [], () => tasks.map_index(2, i => {
       reply = if i == 0 {
-        bottle(hand, "a", "riserva", 40)
+        bottle(hand, "t1", "brunello", 40)
       } else {
-        declassify(owner, "a", "rosso")
+        declassify(owner, "t1", "toscana")
       }
 
       reply.status()
@@ -336,17 +336,17 @@ test "when wine is bottled just as it's moved down, it gets the better name only
 
 test "the owner can't lower an allowance below what's been bottled" {
   with_server(() => {
-    (hand, owner) = (new_winery(), log_in("owner"))
-    fill(hand, "a", "alta", 2_700)
-    _ = bottle(hand, "a", "riserva", 3_600)
+    (hand, owner) = new_winery()
+    fill(hand, "t1", "alta", 2_700)
+    _ = bottle(hand, "t1", "brunello", 3_600)
     expect set_plot(owner, "alta", "sangiovese", "0.4999").text_at("error") == "already_bottled"
     in_2026 = VintageLimit { vintage: 2026, liters_per_hectare: 2_699 }
     for lower in [
-      Terms { rank: 1, plots: ["alta"], liters_per_hectare: 2_699 },
-      Terms { rank: 1, plots: ["bassa"] },
-      Terms { rank: 1, plots: ["alta"], vintage_limits: [in_2026] },
+      Terms { ..brunello, liters_per_hectare: 2_699 },
+      Terms { ..brunello, plots: ["bassa"], liters_per_hectare: none },
+      Terms { ..brunello, liters_per_hectare: none, vintage_limits: [in_2026] },
     ] {
-      expect set_name(owner, "riserva", lower).text_at("error") == "already_bottled"
+      expect set_name(owner, "brunello", lower).text_at("error") == "already_bottled"
     }
 
     expect set_plot(owner, "alta", "sangiovese", "0.5", confirm: true).status() == 200
@@ -355,11 +355,11 @@ test "the owner can't lower an allowance below what's been bottled" {
 
 test "when two hands bottle from one allowance at once, it isn't exceeded" {
   with_server(() => {
-    hands = [new_winery(), hire("pia")]
-    tanks = ["a", "b"]
+    hands = [new_winery().0, hire("pia")]
+    tanks = ["t1", "t2"]
     for tank in tanks { fill(hands[0], tank, "alta", 3_000) }
     statuses = simulate(only: [], () => {
-      tasks.map_index(2, i => bottle(hands[i], tanks[i], "riserva", 4_000).status())
+      tasks.map_index(2, i => bottle(hands[i], tanks[i], "brunello", 4_000).status())
     })
 
     expect statuses.has(201) and statuses.has(409)
@@ -368,7 +368,7 @@ test "when two hands bottle from one allowance at once, it isn't exceeded" {
 
 test "the records that mention one tank are listed newest first, a page at a time" {
   with_server(() => {
-    hand = chianti_winery()
+    (hand, _) = new_winery()
     expect hand.get("/records?tank=t1").body == `{"items":[],"next":null}`
 
     (a, b, c, d, e, f) = six_records(hand)

@@ -1,8 +1,6 @@
 // Writes that are sent again with their Idempotency-Key.
 import server/scenarios { TestClient, anonymous }
-import ./scene {
-  contents, hire, log_in, login_of, lose, montalcino_winery, press_crop, refusal, with_server,
-}
+import ./scene { contents, hire, login_of, lose, new_winery, press_crop, refusal, with_server }
 
 with scenarios
 
@@ -12,7 +10,7 @@ fn with_key(client: TestClient, key: Str) -> TestClient {
 
 test "a key is for one request from one account, and a hand who's added again has a new account" {
   with_server(() => {
-    (hand, owner) = (montalcino_winery(), log_in("owner"))
+    (hand, owner) = new_winery()
     _ = press_crop(hand, "t1", "alta", 100)
     expect lose(with_key(hand, "k"), "t1", 10).status() == 201
     expect refusal(lose(with_key(hand, "k"), "t1", 11)) == "409 key_reused"
@@ -26,14 +24,14 @@ test "a key is for one request from one account, and a hand who's added again ha
 
 test "adding a hand or changing a password is done once, though its retry gets another reply" {
   with_server(() => {
-    (hand, owner) = (with_key(montalcino_winery(), "k"), with_key(log_in("owner"), "k"))
-    expect owner.post("/hands", login_of("pia")).status() == 201
-    expect refusal(owner.post("/hands", login_of("pia"))) == "409 already_done"
+    (hand, owner) = new_winery()
+    expect with_key(owner, "k").post("/hands", login_of("pia")).status() == 201
+    expect refusal(with_key(owner, "k").post("/hands", login_of("pia"))) == "409 already_done"
     expect owner.get("/hands").int_at("items.size") == 2
 
     passwords = `{"password":"gino password","new_password":"only gino knows"}`
-    expect hand.post("/password", passwords).status() == 200
-    expect hand.post("/password", passwords).status() == 401
+    expect with_key(hand, "k").post("/password", passwords).status() == 200
+    expect with_key(hand, "k").post("/password", passwords).status() == 401
     expect anonymous().post("/login", `{"name":"gino","password":"only gino knows"}`).status()
       == 200
   })

@@ -2,7 +2,7 @@
 import json
 import server/scenarios { Reply, TestClient, anonymous, as_user }
 import ./main
-import ./terms { Terms, brunello, chianti, rosso, toscana }
+import ./terms { Terms, brunello, rosso, toscana }
 
 pub fn with_server(scene: fn()) {
   scenarios.run(main.main, settings: ["OWNER_NAME=owner", "OWNER_PASSWORD=owner password"], scene)
@@ -20,6 +20,24 @@ pub fn log_in(name: Str) -> TestClient {
 pub fn hire(name: Str) -> TestClient {
   expect log_in("owner").post("/hands", login_of(name)).status() == 201
   log_in(name)
+}
+
+// Returns a hand, gino, and the owner of the winery that the route tests start from. It has:
+// - a hectare each of alta and colle, which grow sangiovese, and of bassa, which grows merlot
+// - the names brunello, rosso and toscana, as terms.tests gives them
+// - the empty tanks t1, t2 and t3
+pub fn new_winery() -> (TestClient, TestClient) {
+  (hand, owner) = (hire("gino"), log_in("owner"))
+  for (plot, variety) in [("alta", "sangiovese"), ("colle", "sangiovese"), ("bassa", "merlot")] {
+    expect set_plot(owner, plot, variety, "1").status() == 200
+  }
+
+  for (name, terms) in [("brunello", brunello), ("rosso", rosso), ("toscana", toscana)] {
+    expect set_name(owner, name, terms).status() == 200
+  }
+
+  for tank in ["t1", "t2", "t3"] { expect add_tank(hand, tank).status() == 201 }
+  (hand, owner)
 }
 
 // Adds `confirm` to a body if it's true, and otherwise leaves it out.
@@ -103,32 +121,9 @@ pub fn declassify(client: TestClient, tank: Str, name: Str) -> Reply {
   client.post("/declassifications", json.object().put("tank", tank).put("name", name).finish())
 }
 
-// Returns a hand in a winery that has the plots alta and bassa, the names riserva and rosso, and
-// the empty tanks a and b.
-pub fn new_winery() -> TestClient {
-  (owner, hand) = (log_in("owner"), hire("gino"))
-  _ = set_plot(owner, "alta", "sangiovese", "1")
-  _ = set_plot(owner, "bassa", "merlot", "1")
-  _ = owner.put("/names/riserva", `{"rank":1,"plots":["alta"],"liters_per_hectare":5400}`)
-  _ = owner.put("/names/rosso", `{"rank":2,"plots":["alta","bassa"],"liters_per_hectare":null}`)
-  for tank in ["a", "b"] { expect add_tank(hand, tank).status() == 201 }
-  hand
-}
-
 pub fn bottle(client: TestClient, tank: Str, name: Str, bottles: Int) -> Reply {
   body = json.object().put("tank", tank).put("name", name).put("bottles", bottles)
   client.post("/bottlings", body.finish())
-}
-
-// Like `new_winery`, with the names brunello and toscana, and the empty tanks t1 and t2.
-pub fn brunello_winery() -> TestClient {
-  (owner, hand) = (log_in("owner"), hire("gino"))
-  _ = set_plot(owner, "alta", "sangiovese", "1")
-  _ = set_plot(owner, "bassa", "merlot", "1")
-  _ = set_name(owner, "brunello", Terms { ..brunello, plots: ["alta"] })
-  _ = set_name(owner, "toscana", Terms { ..toscana, plots: ["alta", "bassa"] })
-  for tank in ["t1", "t2"] { expect add_tank(hand, tank).status() == 201 }
-  hand
 }
 
 // Records a harvest, and returns all of it for `press`.
@@ -160,20 +155,12 @@ pub fn refusal(reply: Reply) -> Text {
   if reply.status() < 400 { "accepted" } else { "{reply.status()} {reply.text_at("error")}" }
 }
 
-// Like `brunello_winery`, with the name chianti and a third tank, t3.
-pub fn chianti_winery() -> TestClient {
-  hand = brunello_winery()
-  expect set_name(log_in("owner"), "chianti", chianti).status() == 200
-  expect add_tank(hand, "t3").status() == 201
-  hand
-}
-
 // Presses all of a new harvest, and returns the record's id.
 pub fn press_crop(client: TestClient, tank: Str, plot: Str, liters: Int) -> Text {
   press(client, tank, "{liters}", crop(client, plot, 2026)).text_at("id")
 }
 
-// Records some work in `chianti_winery`, of which one blend joins t1 to t2. Returns the ids.
+// Records some work in `new_winery`, of which one blend joins t1 to t2. Returns the ids.
 pub fn six_records(hand: TestClient) -> (Text, Text, Text, Text, Text, Text) {
   (
     press_crop(hand, "t1", "alta", 5_000),
@@ -210,16 +197,4 @@ pub fn contents(client: TestClient, tank: Str) -> Text {
   })
 
   "rank {shown.int_at("best_rank")}: {if lots.is_empty() { "empty" } else { lots.join(", ") }}"
-}
-
-// Returns a hand in a winery that has the plots alta, colle and bassa, the names brunello, rosso
-// and toscana, and the empty tanks t1 and t2.
-pub fn montalcino_winery() -> TestClient {
-  (hand, owner) = (brunello_winery(), log_in("owner"))
-  expect set_plot(owner, "colle", "sangiovese", "1").status() == 200
-  for (name, terms) in [("brunello"[..], brunello), ("rosso", rosso), ("toscana", toscana)] {
-    expect set_name(owner, name, terms).status() == 200
-  }
-
-  hand
 }

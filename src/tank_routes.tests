@@ -2,28 +2,16 @@
 import tasks
 import server/scenarios { TestClient, anonymous }
 import ./scene {
-  add_tank, blend, bottle, cellar_book, contents, crop, declassify, followers, hire, ids_in, log_in,
-  lose, offered, press, press_crop, refusal, remove_tank, set_name, set_plot, void_record,
-  with_server,
+  add_tank, blend, bottle, cellar_book, contents, crop, declassify, followers, ids_in, lose,
+  new_winery, offered, press, press_crop, refusal, remove_tank, set_name, void_record, with_server,
 }
-import ./terms { Terms, brunello, toscana }
+import ./terms { Terms, brunello }
 
 with scenarios
 
-// Returns a hand and the owner of a winery that has the plot alta, the names brunello and toscana,
-// and the empty tanks t1, t2 and t3.
-fn barrel_winery() -> (TestClient, TestClient) {
-  (hand, owner) = (hire("gino"), log_in("owner"))
-  _ = set_plot(owner, "alta", "sangiovese", "1")
-  _ = set_name(owner, "brunello", Terms { ..brunello, plots: ["alta"] })
-  _ = set_name(owner, "toscana", Terms { ..toscana, plots: ["alta"] })
-  for tank in ["t1", "t2", "t3"] { expect add_tank(hand, tank).status() == 201 }
-  (hand, owner)
-}
-
 test "only the owner removes a tank, which is then unknown" {
   with_server(() => {
-    (hand, owner) = barrel_winery()
+    (hand, owner) = new_winery()
     expect remove_tank(anonymous(), "t3").status() == 401
     expect remove_tank(hand, "t3").status() == 403
     removed = remove_tank(owner, "t3")
@@ -41,7 +29,7 @@ test "only the owner removes a tank, which is then unknown" {
 test "a removed tank's records stay in the book as they were" {
   restarts = each(false, true)
   with_server(() => {
-    (hand, owner) = barrel_winery()
+    (hand, owner) = new_winery()
     a = press_crop(hand, "t1", "alta", 6_000)
     b = blend(hand, "t1", "t2", 6_000).text_at("id")
     paths: List<Text> = [
@@ -69,7 +57,7 @@ test "a removed tank's records stay in the book as they were" {
 
 test "a removed tank is known by a voided record, even one that only blended into it" {
   with_server(() => {
-    (hand, owner) = barrel_winery()
+    (hand, owner) = new_winery()
     _ = press_crop(hand, "t1", "alta", 100)
     mistyped = blend(hand, "t1", "t3", 10).text_at("id")
     expect void_record(owner, mistyped).status() == 200
@@ -82,7 +70,7 @@ test "a removed tank is known by a voided record, even one that only blended int
 
 test "a list goes on to its next page after a tank on the first is removed" {
   with_server(() => {
-    (hand, owner) = barrel_winery()
+    (hand, owner) = new_winery()
     pressed = press_crop(hand, "t1", "alta", 100)
     _ = lose(hand, "t1", 100)
     next_tank = hand.get("/tanks?limit=1").text_at("next")
@@ -96,7 +84,7 @@ test "a list goes on to its next page after a tank on the first is removed" {
 
 test "what was bottled from a removed tank still counts" {
   with_server(() => {
-    (hand, owner) = barrel_winery()
+    (hand, owner) = new_winery()
     _ = press_crop(hand, "t1", "alta", 3_000)
     expect bottle(hand, "t1", "brunello", 4_000).status() == 201
     expect remove_tank(owner, "t1").status() == 204
@@ -105,7 +93,7 @@ test "what was bottled from a removed tank still counts" {
       == `{"plot":"alta","allowed":5400.000000,"bottled":3000.000000,"left":2400.000000}`
     expect hand.get("/balance").json_at("total")
       == `{"pressed":3000.000000,"in_tanks":0.000000,"bottled":3000.000000,"lost":0.000000}`
-    lower = Terms { ..brunello, plots: ["alta"], liters_per_hectare: 2_000 }
+    lower = Terms { ..brunello, liters_per_hectare: 2_000 }
     expect refusal(set_name(owner, "brunello", lower)) == "409 already_bottled"
   })
 }
@@ -113,7 +101,7 @@ test "what was bottled from a removed tank still counts" {
 test "work that names a removed tank is refused, as for one that there never was" {
   tank = each("t3", "t9")
   with_server(() => {
-    (hand, owner) = barrel_winery()
+    (hand, owner) = new_winery()
     _ = press_crop(hand, "t1", "alta", 1_000)
     expect remove_tank(owner, "t3").status() == 204
 
@@ -135,7 +123,7 @@ test "work that names a removed tank is refused, as for one that there never was
 
 test "a new tank may take a removed one's id, and starts afresh" {
   with_server(() => {
-    (hand, owner) = barrel_winery()
+    (hand, owner) = new_winery()
     _ = press_crop(hand, "t1", "alta", 1_000)
     _ = declassify(owner, "t1", "toscana")
     _ = bottle(hand, "t1", "toscana", 1_000)
@@ -153,7 +141,7 @@ test "a new tank may take a removed one's id, and starts afresh" {
 
 test "a retried removal doesn't remove the tank that has taken the id" {
   with_server(() => {
-    (hand, owner) = barrel_winery()
+    (hand, owner) = new_winery()
     keyed = owner.with_header("idempotency-key", "once")
     expect remove_tank(keyed, "t3").status() == 204
     expect add_tank(hand, "t3").status() == 201
@@ -164,7 +152,7 @@ test "a retried removal doesn't remove the tank that has taken the id" {
 
 test "a tank isn't removed while it has any wine" {
   with_server(() => {
-    (hand, owner) = barrel_winery()
+    (hand, owner) = new_winery()
     pressed = press(hand, "t1", "0.000001", crop(hand, "alta", 2026)).text_at("id")
     book = cellar_book(hand)
     refused = remove_tank(owner, "t1")
@@ -182,7 +170,7 @@ type Emptying = blended | lost | bottled
 test "wine goes back to a removed tank only once that's added again, and at its old rank" {
   emptying = each(Emptying.all)
   with_server(() => {
-    (hand, owner) = barrel_winery()
+    (hand, owner) = new_winery()
     pressed = press_crop(hand, "t1", "alta", 751)
     _ = declassify(owner, "t1", "toscana")
     earlier = lose(hand, "t1", 1).text_at("id")
@@ -212,7 +200,7 @@ test "wine goes back to a removed tank only once that's added again, and at its 
 test "when a tank is removed just as wine goes into it, only one of the two happens" {
   is_void = each(false, true)
   with_server(() => {
-    (hand, owner) = barrel_winery()
+    (hand, owner) = new_winery()
     _ = press_crop(hand, "t1", "alta", 100)
     moved = blend(hand, "t1", "t2", 100).text_at("id")
     outcomes = simulate(only: [], () => tasks.map_index(2, i => {
@@ -230,7 +218,7 @@ test "when a tank is removed just as wine goes into it, only one of the two happ
 test "whatever fails, a removal that's sent twice at once and then retried is done once" {
   set_time_limit(5m)
   with_server(() => {
-    (hand, owner) = barrel_winery()
+    (hand, owner) = new_winery()
     keyed = owner.with_header("idempotency-key", "once")
     replies = simulate(() => tasks.map_index(2, _ => remove_tank(keyed, "t3")))
     expect not replies.any(reply => reply.end is :status(404))

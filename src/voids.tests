@@ -2,17 +2,18 @@
 import tasks
 import server/scenarios
 import ./scene {
-  blend, bottle, cellar_book, chianti_winery, contents, crop, declassify, followers, harvest,
-  ids_in, is_final, log_in, lose, offered, press, press_crop, refusal, set_name, set_plot,
-  six_records, void_harvest, void_record, with_server,
+  blend, bottle, cellar_book, contents, crop, declassify, followers, harvest, ids_in, is_final,
+  lose, new_winery, offered, press, press_crop, refusal, set_name, set_plot, six_records,
+  void_harvest, void_record, with_server,
 }
-import ./terms { Terms, brunello }
+import ./terms { Terms, brunello, chianti }
 
 with scenarios
 
 test "a pressing of 700 liters that's typed as 7,000 is voided and entered again" {
   with_server(() => {
-    (hand, owner) = (chianti_winery(), log_in("owner"))
+    (hand, owner) = new_winery()
+    expect set_name(owner, "chianti", chianti).status() == 200
     _ = press_crop(hand, "t1", "bassa", 300)
     grapes = crop(hand, "alta", 2026)
     mistyped = press(hand, "t1", "7000", grapes, confirm: true)
@@ -44,8 +45,8 @@ test "a pressing of 700 liters that's typed as 7,000 is voided and entered again
 test "a voided bottling uses no allowance, and its retry records nothing" {
   restarts = each(false, true)
   with_server(() => {
-    (hand, owner) = (chianti_winery(), log_in("owner"))
-    lower = Terms { ..brunello, plots: ["alta"], liters_per_hectare: 5_000 }
+    (hand, owner) = new_winery()
+    lower = Terms { ..brunello, liters_per_hectare: 5_000 }
     _ = press_crop(hand, "t1", "alta", 7_000)
     keyed = hand.with_header("idempotency-key", "once")
     mistyped = bottle(keyed, "t1", "brunello", 7_200)
@@ -74,7 +75,7 @@ test "a voided bottling uses no allowance, and its retry records nothing" {
 
 test "a record's followers are voided first" {
   with_server(() => {
-    (hand, owner) = (chianti_winery(), log_in("owner"))
+    (hand, owner) = new_winery()
     (a, b, c, d, e, _) = six_records(hand)
     book = cellar_book(hand)
     refused = void_record(owner, a)
@@ -98,7 +99,7 @@ test "a record's followers are voided first" {
 
 test "wine that was moved down comes back at that rank, even to a tank that was emptied" {
   with_server(() => {
-    (hand, owner) = (chianti_winery(), log_in("owner"))
+    (hand, owner) = new_winery()
     a = press_crop(hand, "t1", "alta", 7_000)
     b = declassify(owner, "t1", "toscana").text_at("id")
     c = lose(hand, "t1", 7_000).text_at("id")
@@ -118,7 +119,7 @@ test "wine that was moved down comes back at that rank, even to a tank that was 
 
 test "a blend of two ranks isn't voided, but a bottling under a humbler name is" {
   with_server(() => {
-    (hand, owner) = (chianti_winery(), log_in("owner"))
+    (hand, owner) = new_winery()
     a = press_crop(hand, "t1", "alta", 5_000)
     _ = press_crop(hand, "t2", "bassa", 1_000)
     _ = declassify(owner, "t2", "toscana")
@@ -134,7 +135,7 @@ test "a blend of two ranks isn't voided, but a bottling under a humbler name is"
 
 test "a harvest is voided once its pressing is" {
   with_server(() => {
-    (hand, owner) = (chianti_winery(), log_in("owner"))
+    (hand, owner) = new_winery()
     id = harvest(hand, "bassa", 2026, 10_000).text_at("id")
     pressed = press(hand, "t1", "2800", [(id, 4_000)]).text_at("id")
     expect refusal(void_harvest(owner, id)) == "409 already_pressed"
@@ -154,7 +155,7 @@ test "a harvest is voided once its pressing is" {
 
 test "when a pressing is voided just as its wine is bottled, only one of the two happens" {
   with_server(() => {
-    (hand, owner) = (chianti_winery(), log_in("owner"))
+    (hand, owner) = new_winery()
     id = press_crop(hand, "t1", "alta", 5_000)
     outcomes = simulate(only: [], () => tasks.map_index(2, i => {
       refusal(if i == 0 { void_record(owner, id) } else { bottle(hand, "t1", "brunello", 100) })
@@ -170,7 +171,7 @@ test "whatever fails, a void that's sent twice at once and then retried is done 
   set_time_limit(5m)
   is_harvest = each(false, true)
   with_server(() => {
-    (hand, owner) = (chianti_winery(), log_in("owner"))
+    (hand, owner) = new_winery()
     _ = press_crop(hand, "t1", "alta", 100)
     entry = if is_harvest { harvest(hand, "alta", 2026, 5) } else { lose(hand, "t1", 10) }
     path = "/{if is_harvest { "harvests" } else { "records" }}/{entry.text_at("id")}/void"
