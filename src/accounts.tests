@@ -47,7 +47,7 @@ fn restart_as(name: Str) {
 test "a new owner shuts the old one out, and no later start undoes that" {
   with_server(() => {
     (hand, first) = scene.new_winery()
-    _ = scene.press(first, "t1", "7000", scene.crop(first, "alta", 2025))
+    scene.fill(first, "t1", "alta", 7_000, vintage: 2025)
 
     // An empty setting is the same as none.
     for i, name in ["second", "", "gino", "owner"] {

@@ -1,7 +1,7 @@
 import server/scenarios
 import ./scene {
-  blend, bottle, crop, declassify, followers, is_final, lose, new_winery, press, press_crop,
-  refusal, six_records, with_server,
+  blend, bottle, crop, declassify, fill, followers, is_final, lose, new_winery, press, refusal,
+  six_records, with_server,
 }
 
 with scenarios
@@ -25,8 +25,8 @@ test "a record is shown as it's listed, with the later work on its tanks" {
 test "followers are found through either tank of a blend, but only from then on" {
   with_server(() => {
     (hand, _) = new_winery()
-    a = press_crop(hand, "t1", "alta", 100)
-    _ = press_crop(hand, "t2", "alta", 100)
+    a = fill(hand, "t1", "alta", 100)
+    fill(hand, "t2", "alta", 100)
     _ = blend(hand, "t2", "t3", 10)
     joined = blend(hand, "t2", "t1", 10).text_at("id")
     _ = lose(hand, "t3", 1)
@@ -39,7 +39,7 @@ test "a declassification is final, and so is the work before it, but not the wor
   name = each("toscana", "brunello")
   with_server(() => {
     (hand, owner) = new_winery()
-    pressed = press_crop(hand, "t1", "alta", 7_000)
+    pressed = fill(hand, "t1", "alta", 7_000)
     moved = blend(hand, "t1", "t2", 7_000).text_at("id")
     declassified = declassify(owner, "t2", name).text_at("id")
     expect [pressed, moved, declassified].all(id => is_final(hand, id))
@@ -49,7 +49,7 @@ test "a declassification is final, and so is the work before it, but not the wor
       blend(hand, "t2", "t3", 10).text_at("id"),
       blend(hand, "t2", "t3", 10).text_at("id"),
       lose(hand, "t2", 6_980).text_at("id"),
-      press_crop(hand, "t2", "alta", 100),
+      fill(hand, "t2", "alta", 100),
       bottle(hand, "t2", "toscana", 4).text_at("id"),
     ]
     expect later.all(id => not is_final(hand, id))
@@ -62,9 +62,9 @@ test "work that mixed two ranks is final, whichever way it was poured" {
   mixture = each(Mixture.all)
   with_server(() => {
     (hand, owner) = new_winery()
-    _ = press_crop(hand, "t2", "alta", 100)
+    fill(hand, "t2", "alta", 100)
     _ = declassify(owner, "t2", "toscana")
-    _ = press_crop(owner, "t1", "alta", 100)
+    fill(owner, "t1", "alta", 100)
     lost = lose(owner, "t2", 1).text_at("id")
     expect not is_final(owner, lost)
 

@@ -4,7 +4,7 @@ import server/request_search
 import server/scenarios { anonymous }
 import ./scene {
   add_tank, blend, bottle, declassify, harvest, hire, log_in, lose, press, remove_tank, set_name,
-  void_harvest, void_record, with_server,
+  set_plot, void_harvest, void_record, with_server,
 }
 import ./terms { Rule, Terms, VintageLimit, at_least }
 
@@ -30,8 +30,7 @@ fn small_terms(plot: Str, rank: Int) -> Terms {
 // Sends each route a request that works, for the tests below to copy and vary.
 fn set_up(name: Str) -> Customer {
   (owner, hand, spare) = (log_in("owner"), hire(name), log_in(name))
-  plot = `{"variety":"sangiovese","hectares":1,"first_vintage":2024,"last_vintage":2026}`
-  expect owner.put("/plots/{name}", plot).status() == 200
+  expect set_plot(owner, name, first_vintage: 2024, last_vintage: 2026).status() == 200
   expect set_name(owner, name, small_terms(name, rank: 1), confirm: true).status() == 200
   expect set_name(owner, "{name}-2", small_terms(name, rank: 2), confirm: true).status() == 200
   for tank in ["{name}", "{name}-2"] { expect add_tank(hand, tank).status() == 201 }

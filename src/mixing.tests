@@ -2,7 +2,7 @@ import tasks
 import server/scenarios
 import ./scene {
   blend, bottle, cellar_book, crop, declassify, fill, harvest, hire, new_winery, offered, press,
-  press_crop, refusal, set_name, set_plot, with_server,
+  refusal, set_name, set_plot, with_server,
 }
 import ./terms { Terms, chianti }
 
@@ -11,7 +11,7 @@ with scenarios
 test "dregs whose allowance is spent don't take the next wine's name" {
   with_server(() => {
     (hand, _) = new_winery()
-    _ = press(hand, "t1", "7000", crop(hand, "alta", 2025))
+    fill(hand, "t1", "alta", 7_000, vintage: 2025)
     _ = bottle(hand, "t1", "brunello", 7_200)
     _ = bottle(hand, "t1", "toscana", 2_133)
     grapes = crop(hand, "alta", 2026)
@@ -33,7 +33,7 @@ test "dregs whose allowance is spent don't take the next wine's name" {
 test "declassified dregs move the next wine down only if the owner confirms it" {
   with_server(() => {
     (hand, owner) = new_winery()
-    _ = press(hand, "t1", "7000", crop(hand, "alta", 2025))
+    fill(hand, "t1", "alta", 7_000, vintage: 2025)
     _ = declassify(owner, "t1", "toscana")
     _ = bottle(hand, "t1", "toscana", 9_333)
     (alta, bassa) = (crop(hand, "alta", 2026), crop(hand, "bassa", 2026))
@@ -64,8 +64,8 @@ test "declassified dregs move the next wine down only if the owner confirms it" 
 test "topping up from the wrong tank is refused, if it costs either wine more than a bottle" {
   with_server(() => {
     (hand, _) = new_winery()
-    _ = press(hand, "t1", "5000", crop(hand, "alta", 2026))
-    _ = press(hand, "t2", "1000", crop(hand, "bassa", 2026))
+    fill(hand, "t1", "alta", 5_000)
+    fill(hand, "t2", "bassa", 1_000)
     expect refusal(blend(hand, "t2", "t1", 2_000)) == "409 not_enough_wine"
 
     topped_up = blend(hand, "t2", "t1", 20)
@@ -83,7 +83,7 @@ test "a hand may confirm a mixture that costs bottles" {
   with_server(() => {
     (hand, owner) = new_winery()
     expect set_plot(owner, "alta", "sangiovese", "1.0003").status() == 200
-    _ = press(hand, "t1", "7000", crop(hand, "alta", 2025))
+    fill(hand, "t1", "alta", 7_000, vintage: 2025)
     _ = bottle(hand, "t1", "brunello", 7_202)
     _ = bottle(hand, "t1", "toscana", 2_131)
     grapes = crop(hand, "alta", 2026)
@@ -161,8 +161,8 @@ fn costs(counts: [(Str, Int, Int)]) -> Text {
 test "mixing is weighed against what both wines would fill apart" {
   with_server(() => {
     (hand, _) = new_winery()
-    _ = press_crop(hand, "t1", "alta", 7_000)
-    _ = press_crop(hand, "t2", "colle", 5_000)
+    fill(hand, "t1", "alta", 7_000)
+    fill(hand, "t2", "colle", 5_000)
     grapes = crop(hand, "colle", 2026)
     book = cellar_book(hand)
 
@@ -182,7 +182,7 @@ test "mixing is weighed against what both wines would fill apart" {
 test "two wines that share an allowance aren't each counted all of it" {
   with_server(() => {
     (hand, _) = new_winery()
-    for tank in ["t1", "t2"] { _ = press_crop(hand, tank, "alta", 5_000) }
+    for tank in ["t1", "t2"] { fill(hand, tank, "alta", 5_000) }
     expect blend(hand, "t2", "t1", 5_000).status() == 201
     expect offered(hand, "t1", "brunello") == 7_200 and offered(hand, "t1", "rosso") == 8_400
   })
@@ -192,7 +192,7 @@ test "two wines are counted in the order that fills more, whichever is poured" {
   (from, into) = each(("t1", "t2"), ("t2", "t1"))
   with_server(() => {
     (hand, _) = new_winery()
-    _ = press_crop(hand, "t1", "alta", 5_400)
+    fill(hand, "t1", "alta", 5_400)
     grapes = ["alta", "colle"].map(plot => (harvest(hand, plot, 2026, 5_000).text_at("id"), 5_000))
     expect press(hand, "t2", "5400", grapes).status() == 201
 
@@ -205,8 +205,8 @@ test "two wines are counted in the order that fills more, whichever is poured" {
 test "a move down is refused with every name that it would cost" {
   with_server(() => {
     (hand, owner) = new_winery()
-    _ = press_crop(hand, "t1", "alta", 5_000)
-    _ = press_crop(hand, "t2", "bassa", 20)
+    fill(hand, "t1", "alta", 5_000)
+    fill(hand, "t2", "bassa", 20)
     _ = declassify(owner, "t2", "rosso")
 
     refused = blend(hand, "t2", "t1", 20)

@@ -1,8 +1,8 @@
 import tasks
 import server/scenarios
 import ./scene {
-  bottle, crop, declassify, harvest, log_in, lose, new_winery, offered, press, press_crop, refusal,
-  set_name, set_plot, void_harvest, void_record, with_server,
+  bottle, declassify, fill, harvest, log_in, lose, new_winery, offered, refusal, set_name, set_plot,
+  void_harvest, void_record, with_server,
 }
 import ./terms { Rule, Terms, VintageLimit, at_most, brunello, chianti, rosso, toscana }
 
@@ -59,7 +59,7 @@ test "a slip doesn't lift a blend or vintage requirement, unless it's confirmed"
     expect not owner.get("/names").contains("chianti")
     expect set_name(owner, "chianti", blended([at_most(10, "merlot")])).status() == 200
 
-    _ = press_crop(hand, "t1", "bassa", 3_000)
+    fill(hand, "t1", "bassa", 3_000)
     for terms in [blended([]), blended([at_most(20, "merlot")])] {
       expect refusal(set_name(owner, "chianti", terms)) == "409 loose_terms"
       expect offered(hand, "t1", "chianti") == 0
@@ -84,7 +84,7 @@ test "a slip doesn't lift a blend or vintage requirement, unless it's confirmed"
 test "a harvested vintage's limit isn't raised, unless that's confirmed" {
   with_server(() => {
     (hand, owner) = new_winery()
-    _ = press(hand, "t1", "7000", crop(hand, "alta", 2025))
+    fill(hand, "t1", "alta", 7_000, vintage: 2025)
     _ = bottle(hand, "t1", "brunello", 7_200)
     lowered = Terms { ..brunello, liters_per_hectare: 5_000, blend: [] }
     for confirm in [false, true] {
@@ -147,7 +147,7 @@ test "a mistyped rank is mended, unless the name is in use or wine would get it 
   with_server(() => {
     (hand, owner) = new_winery()
     expect set_name(owner, "rosso", Terms { ..rosso, rank: 30 }).status() == 200
-    _ = press_crop(hand, "t1", "alta", 7_000)
+    fill(hand, "t1", "alta", 7_000)
     _ = declassify(owner, "t1", "toscana")
     bottling = bottle(hand, "t1", "rosso", 100).text_at("id")
     expect refusal(set_name(owner, "rosso", rosso)) == "409 rank_is_fixed"
@@ -176,7 +176,7 @@ test "a mistyped rank is mended, unless the name is in use or wine would get it 
 test "a name that's added after a declassification doesn't move down to that wine either" {
   with_server(() => {
     (hand, owner) = new_winery()
-    _ = press_crop(hand, "t1", "alta", 7_000)
+    fill(hand, "t1", "alta", 7_000)
     _ = declassify(owner, "t1", "rosso")
     expect set_name(owner, "vigna", Terms { ..toscana, rank: 2 }).status() == 200
     expect refusal(set_name(owner, "vigna", Terms { ..toscana, rank: 3 })) == "409 rank_is_fixed"
@@ -194,7 +194,7 @@ test "when a rank is mended just as moved-down wine takes that name, only one of
   with_server(() => {
     (hand, owner) = new_winery()
     expect set_name(owner, "rosso", Terms { ..rosso, rank: 30 }).status() == 200
-    _ = press_crop(hand, "t1", "alta", 750)
+    fill(hand, "t1", "alta", 750)
     _ = declassify(owner, "t1", "toscana")
     outcomes = simulate(only: [], () => tasks.map_index(2, i => {
       refusal(if i == 0 { bottle(hand, "t1", "rosso", 1) } else { set_name(owner, "rosso", rosso) })
@@ -208,7 +208,7 @@ test "when a rank is mended just as moved-down wine takes that name, only one of
 test "a name with several faults is refused for the first of them, and stays as it was" {
   with_server(() => {
     (hand, owner) = new_winery()
-    _ = press_crop(hand, "t1", "alta", 5_400)
+    fill(hand, "t1", "alta", 5_400)
     expect bottle(hand, "t1", "brunello", 7_200).status() == 201
     listed = owner.get("/names").body
 

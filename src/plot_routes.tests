@@ -1,8 +1,7 @@
-import json
 import tasks
 import server/scenarios { TestClient, anonymous }
 import ./scene {
-  bottle, crop, harvest, log_in, new_winery, offered, press, refusal, set_name, set_plot,
+  bottle, crop, fill, harvest, log_in, new_winery, offered, press, refusal, set_name, set_plot,
   void_harvest, with_server,
 }
 import ./terms { Terms, brunello }
@@ -44,7 +43,7 @@ test "plots are listed a page at a time" {
 test "a harvested plot isn't resized or replanted under its wine, unless that's confirmed" {
   with_server(() => {
     (hand, owner) = new_winery()
-    _ = press(hand, "t1", "7000", crop(hand, "alta", 2025))
+    fill(hand, "t1", "alta", 7_000, vintage: 2025)
     expect set_plot(owner, "alta", "sangiovese", "1").status() == 200
 
     for (variety, hectares) in [("sangiovese", "1.5"), ("merlot", "1")] {
@@ -55,11 +54,14 @@ test "a harvested plot isn't resized or replanted under its wine, unless that's 
         == "Enter a replanted or resized plot as a new one, or confirm that you're correcting a typo."
     }
 
+    declined = `{"variety":"sangiovese","hectares":1.1,"confirm":false}`
+    expect refusal(owner.put("/plots/alta", declined)) == "409 plot_harvested"
     expect set_plot(owner, "alta", "sangiovese", "1.1", confirm: true).status() == 200
     expect offered(hand, "t1", "brunello") == 7_920
     expect bottle(hand, "t1", "brunello", 7_920).status() == 201
     for confirm in [false, true] {
-      expect refusal(set_plot(owner, "alta", "sangiovese", "1", confirm)) == "409 already_bottled"
+      expect refusal(set_plot(owner, "alta", "sangiovese", "1", confirm: confirm))
+        == "409 already_bottled"
     }
   })
 }
@@ -77,20 +79,6 @@ test "a plot changes freely until its own first harvest, pressed or not" {
   })
 }
 
-// Puts a hectare of sangiovese with these vintages, and returns the refusal or "accepted".
-fn set_vintages(
-  owner: TestClient,
-  id: Str,
-  first: Int? = none,
-  last: Int? = none,
-  confirm: Bool = false,
-) -> Text {
-  var body = json.object().put("variety", "sangiovese").put("hectares", 1).put("confirm", confirm)
-  if first is some(year) { body = body.put("first_vintage", year) }
-  if last is some(year) { body = body.put("last_vintage", year) }
-  refusal(owner.put("/plots/{id}", body.finish()))
-}
-
 fn plots_of_brunello(client: TestClient, vintage: Int) -> List<Text> {
   report = client.get("/names/brunello/allowance?vintage={vintage}")
   List.filled_by(report.int_at("plots.size"), i => report.text_at("plots.{i}.plot"))
@@ -99,17 +87,17 @@ fn plots_of_brunello(client: TestClient, vintage: Int) -> List<Text> {
 test "replanted land has one allowance in each vintage" {
   with_server(() => {
     (hand, owner) = new_winery()
-    _ = press(hand, "t1", "5400", crop(hand, "alta", 2025))
+    fill(hand, "t1", "alta", 5_400, vintage: 2025)
     expect bottle(hand, "t1", "brunello", 7_200).status() == 201
 
     for confirm in [false, true] {
-      expect set_vintages(owner, "alta", last: 2024, confirm: confirm) == "409 outside_vintages"
+      expect refusal(set_plot(owner, "alta", last_vintage: 2024, confirm: confirm))
+        == "409 outside_vintages"
     }
 
-    expect set_vintages(owner, "alta", last: 2025) == "409 plot_harvested"
-    expect set_vintages(owner, "alta", last: 2025, confirm: true) == "accepted"
-    larger = `{"variety":"sangiovese","hectares":1.5,"first_vintage":2026}`
-    expect owner.put("/plots/alta-2", larger).status() == 200
+    expect refusal(set_plot(owner, "alta", last_vintage: 2025)) == "409 plot_harvested"
+    expect set_plot(owner, "alta", last_vintage: 2025, confirm: true).status() == 200
+    expect set_plot(owner, "alta-2", hectares: "1.5", first_vintage: 2026).status() == 200
     with_larger = Terms { ..brunello, plots: ["alta", "colle", "alta-2"] }
     expect set_name(owner, "brunello", with_larger).status() == 200
     expect press(hand, "t2", "9000", crop(hand, "alta-2", 2026)).status() == 201
@@ -127,7 +115,7 @@ test "replanted land has one allowance in each vintage" {
       expect offered(hand, "t2", "brunello") == 10_800
       expect plots_of_brunello(hand, 2026) == ["alta-2", "colle"]
       expect plots_of_brunello(hand, 2025) == ["alta", "colle"]
-      expect set_vintages(owner, "alta") == "409 plot_harvested"
+      expect refusal(set_plot(owner, "alta")) == "409 plot_harvested"
     }
   })
 }
@@ -135,14 +123,14 @@ test "replanted land has one allowance in each vintage" {
 test "a plot's vintages are in order, cover its standing harvests, and are shown only when set" {
   with_server(() => {
     (hand, owner) = new_winery()
-    expect set_vintages(owner, "colle", first: 2027, last: 2026).starts_with("400 ")
+    expect set_plot(owner, "colle", first_vintage: 2027, last_vintage: 2026).status() == 400
 
     id = harvest(hand, "colle", 1926, 10_000).text_at("id")
-    expect set_vintages(owner, "colle", first: 2000) == "409 outside_vintages"
+    expect refusal(set_plot(owner, "colle", first_vintage: 2000)) == "409 outside_vintages"
     expect void_harvest(owner, id).status() == 200
-    expect set_vintages(owner, "colle", first: 2000) == "accepted"
+    expect set_plot(owner, "colle", first_vintage: 2000).status() == 200
     expect harvest(hand, "colle", 2000, 10_000).status() == 201
-    expect set_vintages(owner, "est", first: 2026, last: 2026) == "accepted"
+    expect set_plot(owner, "est", first_vintage: 2026, last_vintage: 2026).status() == 200
 
     expect hand.get("/plots").json_at("items")
       == `[{"id":"alta","variety":"sangiovese","hectares":1.0000},`
@@ -156,12 +144,12 @@ test "a plot's vintages are in order, cover its standing harvests, and are shown
 test "being outside the vintages is a plot's first conflict, and a harvest's last refusal" {
   with_server(() => {
     (hand, owner) = new_winery()
-    _ = press(hand, "t1", "5400", crop(hand, "alta", 2025))
+    fill(hand, "t1", "alta", 5_400, vintage: 2025)
     _ = bottle(hand, "t1", "brunello", 7_200)
-    smaller = `{"variety":"sangiovese","hectares":0.5,"last_vintage":2024}`
-    expect refusal(owner.put("/plots/alta", smaller)) == "409 outside_vintages"
+    smaller = set_plot(owner, "alta", hectares: "0.5", last_vintage: 2024)
+    expect refusal(smaller) == "409 outside_vintages"
 
-    expect set_vintages(owner, "colle", last: 2025) == "accepted"
+    expect set_plot(owner, "colle", last_vintage: 2025).status() == 200
     expect refusal(harvest(hand, "colle", 2028, 1)) == "422 future_vintage"
   })
 }
@@ -171,7 +159,7 @@ test "when a plot is ended just as it's harvested, only one of the two happens" 
     (hand, owner) = new_winery()
     outcomes = simulate(only: [], () => tasks.map_index(2, i => {
       if i == 0 {
-        set_vintages(owner, "alta", last: 2025, confirm: true)
+        refusal(set_plot(owner, "alta", last_vintage: 2025, confirm: true))
       } else {
         refusal(harvest(hand, "alta", 2026, 100))
       }
@@ -184,7 +172,7 @@ test "when a plot is ended just as it's harvested, only one of the two happens" 
 test "a plot's first vintage may be far in the future, and null lifts it" {
   with_server(() => {
     (hand, owner) = new_winery()
-    expect set_vintages(owner, "colle", first: 9000) == "accepted"
+    expect set_plot(owner, "colle", first_vintage: 9000).status() == 200
     expect refusal(harvest(hand, "colle", 2026, 10_000)) == "409 outside_vintages"
     expect plots_of_brunello(hand, 2026) == ["alta"]
 

@@ -1,7 +1,7 @@
 import server/scenarios
 import ./scene {
-  blend, bottle, contents, crop, declassify, fill, lose, new_winery, offered, press, press_crop,
-  refusal, set_name, set_plot, with_server,
+  blend, bottle, contents, crop, declassify, fill, lose, new_winery, offered, press, refusal,
+  set_name, set_plot, with_server,
 }
 import ./terms { Terms, at_least }
 
@@ -95,7 +95,7 @@ test "the balance shows where each lot's liters are" {
 test "two tanks of one lot are each offered all that's left of its allowance" {
   with_server(() => {
     (hand, _) = new_winery()
-    for tank in ["t1", "t2"] { _ = press_crop(hand, tank, "alta", 6_000) }
+    for tank in ["t1", "t2"] { fill(hand, tank, "alta", 6_000) }
     for tank in ["t1", "t2"] { expect offers(hand, tank) == [7_200, 8_000, 8_000] }
 
     expect bottle(hand, "t1", "brunello", 7_200).status() == 201

@@ -1,6 +1,6 @@
 // Writes that are sent again with their Idempotency-Key.
 import server/scenarios { TestClient, anonymous }
-import ./scene { contents, hire, login_of, lose, new_winery, press_crop, refusal, with_server }
+import ./scene { contents, fill, hire, login_of, lose, new_winery, refusal, with_server }
 
 with scenarios
 
@@ -11,7 +11,7 @@ fn with_key(client: TestClient, key: Str) -> TestClient {
 test "a key is for one request from one account, and a hand who's added again has a new account" {
   with_server(() => {
     (hand, owner) = new_winery()
-    _ = press_crop(hand, "t1", "alta", 100)
+    fill(hand, "t1", "alta", 100)
     expect lose(with_key(hand, "k"), "t1", 10).status() == 201
     expect refusal(lose(with_key(hand, "k"), "t1", 11)) == "409 key_reused"
     expect lose(with_key(owner, "k"), "t1", 10).status() == 201

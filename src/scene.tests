@@ -48,12 +48,16 @@ fn with_confirm(body: Str, confirm: Bool) -> Text {
 pub fn set_plot(
   client: TestClient,
   id: Str,
-  variety: Str,
-  hectares: Str,
+  variety: Str = "sangiovese",
+  hectares: Str = "1",
+  first_vintage: Int? = none,
+  last_vintage: Int? = none,
   confirm: Bool = false,
 ) -> Reply {
-  body = "\{\"variety\":\"{variety}\",\"hectares\":{hectares}}"
-  client.put("/plots/{id}", with_confirm(body, confirm))
+  var fields = "\"variety\":\"{variety}\",\"hectares\":{hectares}"
+  if first_vintage is some(year) { fields.add(",\"first_vintage\":{year}") }
+  if last_vintage is some(year) { fields.add(",\"last_vintage\":{year}") }
+  client.put("/plots/{id}", with_confirm("\{{fields}}", confirm))
 }
 
 pub fn set_name(client: TestClient, id: Str, terms: Terms, confirm: Bool = false) -> Reply {
@@ -63,6 +67,16 @@ pub fn set_name(client: TestClient, id: Str, terms: Terms, confirm: Bool = false
 pub fn harvest(client: TestClient, plot: Str, vintage: Int, kilograms: Int) -> Reply {
   body = json.object().put("plot", plot).put("vintage", vintage).put("kilograms", kilograms)
   client.post("/harvests", body.finish())
+}
+
+// Records a harvest, and returns all of it for `press`.
+pub fn crop(
+  client: TestClient,
+  plot: Str,
+  vintage: Int,
+  kilograms: Int = 10_000,
+) -> List<(Text, Int)> {
+  [(harvest(client, plot, vintage, kilograms).text_at("id"), kilograms)]
 }
 
 pub fn void_harvest(client: TestClient, id: Str, reason: Str = "typo") -> Reply {
@@ -88,7 +102,7 @@ pub fn press(
   client.post("/pressings", with_confirm(body, confirm))
 }
 
-// Harvests and presses this much of one plot's wine.
+// Presses this much wine from all of a new crop, and returns the record's id.
 pub fn fill(
   client: TestClient,
   tank: Str,
@@ -96,9 +110,10 @@ pub fn fill(
   liters: Int,
   vintage: Int = 2026,
   confirm: Bool = false,
-) {
-  grapes = harvest(client, plot, vintage, 2 * liters).text_at("id")
-  expect press(client, tank, "{liters}", [(grapes, 2 * liters)], confirm).status() == 201
+) -> ignorable Text {
+  pressed = press(client, tank, "{liters}", crop(client, plot, vintage), confirm)
+  expect pressed.status() == 201
+  pressed.text_at("id")
 }
 
 pub fn blend(
@@ -126,16 +141,6 @@ pub fn bottle(client: TestClient, tank: Str, name: Str, bottles: Int) -> Reply {
   client.post("/bottlings", body.finish())
 }
 
-// Records a harvest, and returns all of it for `press`.
-pub fn crop(
-  client: TestClient,
-  plot: Str,
-  vintage: Int,
-  kilograms: Int = 10_000,
-) -> List<(Text, Int)> {
-  [(harvest(client, plot, vintage, kilograms).text_at("id"), kilograms)]
-}
-
 // Returns how many bottles of a name a tank is offered.
 pub fn offered(client: TestClient, tank: Str, name: Str) -> Int {
   report = client.get("/tanks/{tank}/names")
@@ -155,20 +160,15 @@ pub fn refusal(reply: Reply) -> Text {
   if reply.status() < 400 { "accepted" } else { "{reply.status()} {reply.text_at("error")}" }
 }
 
-// Presses all of a new harvest, and returns the record's id.
-pub fn press_crop(client: TestClient, tank: Str, plot: Str, liters: Int) -> Text {
-  press(client, tank, "{liters}", crop(client, plot, 2026)).text_at("id")
-}
-
 // Records some work in `new_winery`, of which one blend joins t1 to t2. Returns the ids.
 pub fn six_records(hand: TestClient) -> (Text, Text, Text, Text, Text, Text) {
   (
-    press_crop(hand, "t1", "alta", 5_000),
-    press_crop(hand, "t2", "bassa", 1_000),
+    fill(hand, "t1", "alta", 5_000),
+    fill(hand, "t2", "bassa", 1_000),
     lose(hand, "t2", 10).text_at("id"),
     blend(hand, "t1", "t2", 3_000, confirm: true).text_at("id"),
     bottle(hand, "t2", "toscana", 400).text_at("id"),
-    press_crop(hand, "t3", "bassa", 500),
+    fill(hand, "t3", "bassa", 500),
   )
 }
 

@@ -2,8 +2,8 @@
 import tasks
 import server/scenarios { TestClient, anonymous }
 import ./scene {
-  add_tank, blend, bottle, cellar_book, contents, crop, declassify, followers, ids_in, lose,
-  new_winery, offered, press, press_crop, refusal, remove_tank, set_name, void_record, with_server,
+  add_tank, blend, bottle, cellar_book, contents, crop, declassify, fill, followers, ids_in, lose,
+  new_winery, offered, press, refusal, remove_tank, set_name, void_record, with_server,
 }
 import ./terms { Terms, brunello }
 
@@ -30,7 +30,7 @@ test "a removed tank's records stay in the book as they were" {
   restarts = each(false, true)
   with_server(() => {
     (hand, owner) = new_winery()
-    a = press_crop(hand, "t1", "alta", 6_000)
+    a = fill(hand, "t1", "alta", 6_000)
     b = blend(hand, "t1", "t2", 6_000).text_at("id")
     paths: List<Text> = [
       "/records",
@@ -58,7 +58,7 @@ test "a removed tank's records stay in the book as they were" {
 test "a removed tank is known by a voided record, even one that only blended into it" {
   with_server(() => {
     (hand, owner) = new_winery()
-    _ = press_crop(hand, "t1", "alta", 100)
+    fill(hand, "t1", "alta", 100)
     mistyped = blend(hand, "t1", "t3", 10).text_at("id")
     expect void_record(owner, mistyped).status() == 200
     for tank in ["t2", "t3"] { expect remove_tank(owner, tank).status() == 204 }
@@ -71,7 +71,7 @@ test "a removed tank is known by a voided record, even one that only blended int
 test "a list goes on to its next page after a tank on the first is removed" {
   with_server(() => {
     (hand, owner) = new_winery()
-    pressed = press_crop(hand, "t1", "alta", 100)
+    pressed = fill(hand, "t1", "alta", 100)
     _ = lose(hand, "t1", 100)
     next_tank = hand.get("/tanks?limit=1").text_at("next")
     next_record = hand.get("/records?tank=t1&limit=1").text_at("next")
@@ -85,7 +85,7 @@ test "a list goes on to its next page after a tank on the first is removed" {
 test "what was bottled from a removed tank still counts" {
   with_server(() => {
     (hand, owner) = new_winery()
-    _ = press_crop(hand, "t1", "alta", 3_000)
+    fill(hand, "t1", "alta", 3_000)
     expect bottle(hand, "t1", "brunello", 4_000).status() == 201
     expect remove_tank(owner, "t1").status() == 204
 
@@ -102,7 +102,7 @@ test "work that names a removed tank is refused, as for one that there never was
   tank = each("t3", "t9")
   with_server(() => {
     (hand, owner) = new_winery()
-    _ = press_crop(hand, "t1", "alta", 1_000)
+    fill(hand, "t1", "alta", 1_000)
     expect remove_tank(owner, "t3").status() == 204
 
     for reply in [
@@ -124,7 +124,7 @@ test "work that names a removed tank is refused, as for one that there never was
 test "a new tank may take a removed one's id, and starts afresh" {
   with_server(() => {
     (hand, owner) = new_winery()
-    _ = press_crop(hand, "t1", "alta", 1_000)
+    fill(hand, "t1", "alta", 1_000)
     _ = declassify(owner, "t1", "toscana")
     _ = bottle(hand, "t1", "toscana", 1_000)
     _ = lose(hand, "t1", 250)
@@ -133,7 +133,7 @@ test "a new tank may take a removed one's id, and starts afresh" {
     added = add_tank(hand, "t1")
     expect added.status() == 201
     expect added.body == `{"id":"t1","liters":0.000000,"best_rank":1,"lots":[]}`
-    _ = press_crop(hand, "t1", "alta", 3_000)
+    fill(hand, "t1", "alta", 3_000)
     expect offered(hand, "t1", "brunello") == 4_000
     expect hand.get("/records?tank=t1").int_at("items.size") == 5
   })
@@ -171,7 +171,7 @@ test "wine goes back to a removed tank only once that's added again, and at its 
   emptying = each(Emptying.all)
   with_server(() => {
     (hand, owner) = new_winery()
-    pressed = press_crop(hand, "t1", "alta", 751)
+    pressed = fill(hand, "t1", "alta", 751)
     _ = declassify(owner, "t1", "toscana")
     earlier = lose(hand, "t1", 1).text_at("id")
     last = match emptying {
@@ -189,7 +189,7 @@ test "wine goes back to a removed tank only once that's added again, and at its 
 
     // Work in the new tank follows the old one's.
     expect add_tank(hand, "t1").status() == 201
-    newer = press_crop(hand, "t1", "alta", 10)
+    newer = fill(hand, "t1", "alta", 10)
     expect refusal(void_record(owner, last.text_at("id"))) == "409 has_followers"
     for id in [newer, last.text_at("id")] { expect void_record(owner, id).status() == 200 }
     expect contents(hand, "t1") == "rank 5: 750.000000 of alta"
@@ -201,7 +201,7 @@ test "when a tank is removed just as wine goes into it, only one of the two happ
   is_void = each(false, true)
   with_server(() => {
     (hand, owner) = new_winery()
-    _ = press_crop(hand, "t1", "alta", 100)
+    fill(hand, "t1", "alta", 100)
     moved = blend(hand, "t1", "t2", 100).text_at("id")
     outcomes = simulate(only: [], () => tasks.map_index(2, i => {
       if i == 0 { return refusal(remove_tank(owner, "t1")) }

@@ -2,8 +2,8 @@
 import tasks
 import server/scenarios
 import ./scene {
-  blend, bottle, cellar_book, contents, crop, declassify, followers, harvest, ids_in, is_final,
-  lose, new_winery, offered, press, press_crop, refusal, set_name, set_plot, six_records,
+  blend, bottle, cellar_book, contents, crop, declassify, fill, followers, harvest, ids_in,
+  is_final, lose, new_winery, offered, press, refusal, set_name, set_plot, six_records,
   void_harvest, void_record, with_server,
 }
 import ./terms { Terms, brunello, chianti }
@@ -14,7 +14,7 @@ test "a pressing of 700 liters that's typed as 7,000 is voided and entered again
   with_server(() => {
     (hand, owner) = new_winery()
     expect set_name(owner, "chianti", chianti).status() == 200
-    _ = press_crop(hand, "t1", "bassa", 300)
+    fill(hand, "t1", "bassa", 300)
     grapes = crop(hand, "alta", 2026)
     mistyped = press(hand, "t1", "7000", grapes, confirm: true)
     id = mistyped.text_at("id")
@@ -47,7 +47,7 @@ test "a voided bottling uses no allowance, and its retry records nothing" {
   with_server(() => {
     (hand, owner) = new_winery()
     lower = Terms { ..brunello, liters_per_hectare: 5_000 }
-    _ = press_crop(hand, "t1", "alta", 7_000)
+    fill(hand, "t1", "alta", 7_000)
     keyed = hand.with_header("idempotency-key", "once")
     mistyped = bottle(keyed, "t1", "brunello", 7_200)
     expect refusal(set_name(owner, "brunello", lower)) == "409 already_bottled"
@@ -100,7 +100,7 @@ test "a record's followers are voided first" {
 test "wine that was moved down comes back at that rank, even to a tank that was emptied" {
   with_server(() => {
     (hand, owner) = new_winery()
-    a = press_crop(hand, "t1", "alta", 7_000)
+    a = fill(hand, "t1", "alta", 7_000)
     b = declassify(owner, "t1", "toscana").text_at("id")
     c = lose(hand, "t1", 7_000).text_at("id")
     for id in [a, b] {
@@ -120,13 +120,13 @@ test "wine that was moved down comes back at that rank, even to a tank that was 
 test "a blend of two ranks isn't voided, but a bottling under a humbler name is" {
   with_server(() => {
     (hand, owner) = new_winery()
-    a = press_crop(hand, "t1", "alta", 5_000)
-    _ = press_crop(hand, "t2", "bassa", 1_000)
+    a = fill(hand, "t1", "alta", 5_000)
+    fill(hand, "t2", "bassa", 1_000)
     _ = declassify(owner, "t2", "toscana")
     mixed = blend(owner, "t2", "t1", 20, confirm: true).text_at("id")
     for id in [mixed, a] { expect refusal(void_record(owner, id)) == "409 moved_down" }
 
-    _ = press_crop(hand, "t3", "alta", 2_000)
+    fill(hand, "t3", "alta", 2_000)
     expect void_record(owner, bottle(hand, "t3", "toscana", 2_000).text_at("id")).status() == 200
     expect contents(hand, "t3") == "rank 1: 2000.000000 of alta"
     expect offered(hand, "t3", "brunello") == 2_666
@@ -156,7 +156,7 @@ test "a harvest is voided once its pressing is" {
 test "when a pressing is voided just as its wine is bottled, only one of the two happens" {
   with_server(() => {
     (hand, owner) = new_winery()
-    id = press_crop(hand, "t1", "alta", 5_000)
+    id = fill(hand, "t1", "alta", 5_000)
     outcomes = simulate(only: [], () => tasks.map_index(2, i => {
       refusal(if i == 0 { void_record(owner, id) } else { bottle(hand, "t1", "brunello", 100) })
     }))
@@ -172,7 +172,7 @@ test "whatever fails, a void that's sent twice at once and then retried is done 
   is_harvest = each(false, true)
   with_server(() => {
     (hand, owner) = new_winery()
-    _ = press_crop(hand, "t1", "alta", 100)
+    fill(hand, "t1", "alta", 100)
     entry = if is_harvest { harvest(hand, "alta", 2026, 5) } else { lose(hand, "t1", 10) }
     path = "/{if is_harvest { "harvests" } else { "records" }}/{entry.text_at("id")}/void"
     client = owner.with_header("idempotency-key", "once")
