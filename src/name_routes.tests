@@ -226,3 +226,19 @@ test "a name with several faults is refused for the first of them, and stays as 
     }
   })
 }
+
+test "new terms can't lower an allowance below what's been bottled" {
+  with_server(() => {
+    (hand, owner) = new_winery()
+    fill(hand, "t1", "alta", 2_700)
+    _ = bottle(hand, "t1", "brunello", 3_600)
+    in_2026 = VintageLimit { vintage: 2026, liters_per_hectare: 2_699 }
+    for lower in [
+      Terms { ..brunello, liters_per_hectare: 2_699 },
+      Terms { ..brunello, plots: ["bassa"], liters_per_hectare: none },
+      Terms { ..brunello, liters_per_hectare: none, vintage_limits: [in_2026] },
+    ] {
+      expect set_name(owner, "brunello", lower).text_at("error") == "already_bottled"
+    }
+  })
+}

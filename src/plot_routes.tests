@@ -182,3 +182,13 @@ test "a plot's first vintage may be far in the future, and null lifts it" {
     expect harvest(hand, "colle", 2026, 10_000).status() == 201
   })
 }
+
+test "a plot can't shrink below what's been bottled from it" {
+  with_server(() => {
+    (hand, owner) = new_winery()
+    fill(hand, "t1", "alta", 2_700)
+    _ = bottle(hand, "t1", "brunello", 3_600)
+    expect set_plot(owner, "alta", "sangiovese", "0.4999").text_at("error") == "already_bottled"
+    expect set_plot(owner, "alta", "sangiovese", "0.5", confirm: true).status() == 200
+  })
+}

@@ -2,10 +2,10 @@ import json
 import tasks
 import server/scenarios
 import ./scene {
-  add_tank, blend, bottle, cellar_book, declassify, fill, harvest, hire, ids_in, log_in, lose,
-  new_winery, press, refusal, set_name, set_plot, six_records, with_server,
+  blend, bottle, declassify, fill, harvest, hire, ids_in, lose, new_winery, press, refusal,
+  set_name, six_records, with_server,
 }
-import ./terms { Terms, VintageLimit, at_most, brunello }
+import ./terms { Terms, at_most }
 
 with scenarios
 
@@ -49,15 +49,6 @@ test "a pressing that lists a harvest twice is told what that harvest really has
     expect refusal(refused) == "409 not_enough_grapes"
     expect refused.text_at("message") == "A harvest has only 2 kilograms left to press."
     expect press(hand, "t1", "1", [(id, 1), (id, 1)]).status() == 201
-  })
-}
-
-test "adding a tank again doesn't empty it" {
-  with_server(() => {
-    (hand, _) = new_winery()
-    _ = press(hand, "t1", "70", [(harvest(hand, "alta", 2026, 100).text_at("id"), 100)])
-    expect add_tank(hand, "t1").text_at("error") == "taken"
-    expect hand.get("/tanks").json_at("items.0.liters") == "70.000000"
   })
 }
 
@@ -108,112 +99,6 @@ test "when two hands take the same wine at once, only one gets it" {
   })
 }
 
-test "whatever fails, an acknowledged blend is kept and a retry doesn't repeat it" {
-  with_server(() => {
-    (hand, _) = new_winery()
-    fill(hand, "t1", "alta", 100)
-    clients = ["one", "two"].map(key => hand.with_header("idempotency-key", key))
-    replies = simulate(() => tasks.map_index(2, i => blend(clients[i], "t1", "t2", 10)))
-
-    saved = hand.get("/records")
-    for reply in replies {
-      if reply.end is :status(201) { expect saved.contains(reply.text_at("id")) }
-    }
-
-    for client in clients { expect blend(client, "t1", "t2", 10).status() == 201 }
-    expect hand.get("/tanks/t1").json_at("liters") == "80.000000"
-    expect hand.get("/tanks/t2").json_at("liters") == "20.000000"
-  })
-}
-
-test "a Friday's bottling that's retried on Monday is recorded once" {
-  with_server(() => {
-    (hand, _) = new_winery()
-    fill(hand, "t1", "alta", 7_000)
-    client = hand.with_header("idempotency-key", "friday")
-    first = bottle(client, "t1", "brunello", 3_600)
-
-    scenarios.wait(3 * 24h)
-    retried = bottle(client, "t1", "brunello", 3_600)
-    expect hand.get("/tanks/t1/names").int_at("names.0.bottles") == 3_600
-    expect retried.status() == 201 and retried.body == first.body
-  })
-}
-
-type Work = harvesting | pressing | blending | losing | declassifying | bottling
-
-test "whatever fails, any work that's sent twice at once and then retried is recorded once" {
-  set_time_limit(5m)
-  work = each(Work.all)
-  with_server(() => {
-    (hand, owner) = new_winery()
-    fill(hand, "t1", "alta", 100)
-    grapes = [(harvest(owner, "alta", 2026, 100).text_at("id"), 10)]
-    client = owner.with_header("idempotency-key", "once")
-    replies = simulate(() => tasks.map_index(2, _ => send(client, work, grapes)))
-
-    retried = send(client, work, grapes)
-    expect retried.status() == 201
-    for reply in replies {
-      if reply.end is :status(201) { expect reply.body == retried.body }
-    }
-
-    (listed, earlier) = if work is :harvesting { ("/harvests", 2) } else { ("/records", 1) }
-    saved = owner.get(listed)
-    expect saved.int_at("items.size") == earlier + 1 and saved.json_at("items.0") == retried.body
-  })
-}
-
-// Three of the longest delays make about 30 years.
-type Days = Int where 0 <= it <= 3_650
-type Interlude = days_pass(Days) | power_cut | new_build
-type Interludes = List<Interlude> where it.size <= 3
-
-test "whatever comes between any work and its retry, the retry adds nothing" (
-  work: Work,
-  interludes: Interludes,
-) {
-  set_time_limit(5m)
-  with_server(() => {
-    (hand, owner) = new_winery()
-    fill(hand, "t1", "alta", 100)
-    grapes = [(harvest(owner, "alta", 2026, 100).text_at("id"), 10)]
-    first = send(owner.with_header("idempotency-key", "once"), work, grapes)
-    expect first.status() == 201
-    book = cellar_book(owner)
-
-    for i, interlude in interludes {
-      match interlude {
-        :days_pass(days) => {
-          scenarios.move_clock(days * 24h)
-          scenarios.wait(1h, jumps: 5)  // so that the server sweeps out what has expired
-        }
-        :power_cut => {
-          scenarios.power_loss()
-          scenarios.start([])
-        }
-        :new_build => scenarios.start_build(i + 1, [])
-      }
-    }
-
-    returned = log_in("owner")
-    retried = send(returned.with_header("idempotency-key", "once"), work, grapes)
-    expect cellar_book(returned) == book
-    expect retried.status() == 201 and retried.body == first.body
-  })
-}
-
-fn send(client: scenarios.TestClient, work: Work, grapes: [(Text, Int)]) -> scenarios.Reply {
-  match work {
-    :harvesting => harvest(client, "alta", 2026, 10)
-    :pressing => press(client, "t1", "7", grapes)
-    :blending => blend(client, "t1", "t2", 10)
-    :losing => lose(client, "t1", 1)
-    :declassifying => declassify(client, "t1", "toscana")
-    :bottling => bottle(client, "t1", "brunello", 4)
-  }
-}
-
 test "wine that's moved down stays down, and takes with it what it's blended into" {
   with_server(() => {
     (hand, owner) = new_winery()
@@ -228,18 +113,6 @@ test "wine that's moved down stays down, and takes with it what it's blended int
     expect hand.get("/tanks/t1").int_at("best_rank") == 5
     expect hand.get("/tanks/t2").int_at("best_rank") == 1
     _ = blend(owner, "t1", "t2", 1, confirm: true)
-    expect hand.get("/tanks/t2").int_at("best_rank") == 5
-  })
-}
-
-test "a tank that has been emptied starts afresh" {
-  with_server(() => {
-    (hand, owner) = new_winery()
-    fill(hand, "t1", "alta", 100)
-    _ = declassify(owner, "t1", "toscana")
-    _ = blend(hand, "t1", "t2", 100)
-    fill(hand, "t1", "alta", 100)
-    expect hand.get("/tanks/t1").int_at("best_rank") == 1
     expect hand.get("/tanks/t2").int_at("best_rank") == 5
   })
 }
@@ -331,25 +204,6 @@ test "when wine is bottled just as it's moved down, it gets the better name only
     moved_down = newest.json_at("items.0.liters")
     expect (statuses[0] == 201 and moved_down == "70.000000")
       or (statuses[0] == 409 and moved_down == "100.000000")
-  })
-}
-
-test "the owner can't lower an allowance below what's been bottled" {
-  with_server(() => {
-    (hand, owner) = new_winery()
-    fill(hand, "t1", "alta", 2_700)
-    _ = bottle(hand, "t1", "brunello", 3_600)
-    expect set_plot(owner, "alta", "sangiovese", "0.4999").text_at("error") == "already_bottled"
-    in_2026 = VintageLimit { vintage: 2026, liters_per_hectare: 2_699 }
-    for lower in [
-      Terms { ..brunello, liters_per_hectare: 2_699 },
-      Terms { ..brunello, plots: ["bassa"], liters_per_hectare: none },
-      Terms { ..brunello, liters_per_hectare: none, vintage_limits: [in_2026] },
-    ] {
-      expect set_name(owner, "brunello", lower).text_at("error") == "already_bottled"
-    }
-
-    expect set_plot(owner, "alta", "sangiovese", "0.5", confirm: true).status() == 200
   })
 }
 

@@ -1,9 +1,9 @@
-// Removing a tank.
 import tasks
 import server/scenarios { TestClient, anonymous }
 import ./scene {
-  add_tank, blend, bottle, cellar_book, contents, crop, declassify, fill, followers, ids_in, lose,
-  new_winery, offered, press, refusal, remove_tank, set_name, void_record, with_server,
+  add_tank, blend, bottle, cellar_book, contents, crop, declassify, fill, followers, harvest,
+  ids_in, lose, new_winery, offered, press, refusal, remove_tank, set_name, void_record,
+  with_server,
 }
 import ./terms { Terms, brunello }
 
@@ -228,5 +228,26 @@ test "whatever fails, a removal that's sent twice at once and then retried is do
 
     expect remove_tank(keyed, "t3").status() == 204
     expect ids_in(hand.get("/tanks")) == ["t1", "t2"]
+  })
+}
+
+test "adding a tank again doesn't empty it" {
+  with_server(() => {
+    (hand, _) = new_winery()
+    _ = press(hand, "t1", "70", [(harvest(hand, "alta", 2026, 100).text_at("id"), 100)])
+    expect add_tank(hand, "t1").text_at("error") == "taken"
+    expect hand.get("/tanks").json_at("items.0.liters") == "70.000000"
+  })
+}
+
+test "a tank that has been emptied starts afresh" {
+  with_server(() => {
+    (hand, owner) = new_winery()
+    fill(hand, "t1", "alta", 100)
+    _ = declassify(owner, "t1", "toscana")
+    _ = blend(hand, "t1", "t2", 100)
+    fill(hand, "t1", "alta", 100)
+    expect hand.get("/tanks/t1").int_at("best_rank") == 1
+    expect hand.get("/tanks/t2").int_at("best_rank") == 5
   })
 }
