@@ -1,7 +1,7 @@
 // Takes generated steps in both the cellar and the model in model.tests, and compares them.
 import ./model {
-  Age, Eighths, Entry, Field, Format, Grape, Label, Land, Load, Loads, Model, ModelVat, NewRank,
-  Slip, Source, Terms, Vat, Year, crop, slack,
+  Age, Eighths, Field, Format, Grape, Label, Land, Load, Loads, Model, Mixture, NewRank, Slip,
+  Source, Terms, Vat, Year, slack,
 }
 import ./sample {
   expect_no_broken_rule, harvest_id, name_of, plot_of, refusal_of, sample_winery, stamp_of, typo,
@@ -34,6 +34,28 @@ fn Step.vats(self) -> List<Vat> {
   }
 }
 
+// The cellar and the model, which have taken the same steps.
+data Trial { state: State, model: Model }
+
+// `id` is for the record, if the step makes one.
+fn Trial.take_step(edit self, id: Str, step: Step) {
+  if step.vats().any(vat => @model.removed.has(vat)) { return }
+
+  match step {
+    :fill(vat, loads, eighths) => @fill(id, vat, loads, eighths)
+    :pour(vat, eighths) => @pour(id, vat, eighths)
+    :spill(vat, eighths) => @spill(id, vat, eighths)
+    :move_down(vat, label) => @move_down(id, vat, label)
+    :fill_bottles(vat, label, format, eighths) => @fill_bottles(id, vat, label, format, eighths)
+    :set_land(field, land) => @set_land(id, field, land)
+    :set_terms(label, terms) => @set_terms(label, terms)
+    :set_rank(label, rank) => @set_rank(label, rank)
+    :void_work(age) => @void_work(age)
+    :void_crop(field, year) => @void_crop((field, year))
+    :remove_or_add(vat) => @remove_or_add(vat)
+  }
+}
+
 fn offered(state: State, vat: Vat, label: Label, format: Format) -> Int {
   offer(state, find_tank(state, vat.name), label.name, format.milliliters).bottles
 }
@@ -42,63 +64,73 @@ fn milliliters_of(state: State, vat: Vat, eighths: Eighths) -> Int {
   find_tank(state, vat.name).wine.volume / 1_000 * eighths / 8
 }
 
-fn change_terms(
-  edit state: State,
-  edit model: Model,
-  proposed: Model,
-  change: fn(edit State) fails error.Error,
-) {
-  if refusal_of(edit state, change) is some(code) {
-    expect code == "already_bottled" and model.is_undercut_by(proposed, -1.0)
-  } else {
-    expect not model.is_undercut_by(proposed, 1.0)
-    model = proposed
+fn Trial.fill(edit self, id: Str, vat: Vat, loads: Loads, eighths: Eighths) {
+  grapes = loads.map(load => {
+    Grapes { harvest: harvest_id((load.field, load.year)), kilograms: load.kilograms }
+  })
+
+  volume = loads.sum(load => Int(load.kilograms)) * eighths * 125_000
+  if @model.refusal_to_press(loads) is some(code) {
+    expect code == refusal_of(edit @state, it => {
+      _ = press(edit it, stamp_of(id), vat.name, volume, grapes, :unconfirmed)
+    })
+
+    return
   }
+
+  mixture = @model.press(id, vat, loads, eighths)
+  @mix(mixture, (it, confirmed) => {
+    _ = press(edit it, stamp_of(id), vat.name, volume, grapes, confirmed)
+  })
 }
 
-// `work` is a pressing or a blend, which pours this wine into this vat. It's tried with each
-// confirmation, and has to do the same whenever it's accepted.
-fn mix(
-  edit state: State,
-  edit model: Model,
-  vat: Vat,
-  poured: ModelVat,
-  entry: Entry,
-  work: fn(edit State, Confirmation) fails error.Error,
-) {
-  (before, held) = (copy state, copy model.vats[Int(vat)])
-  expect refusal_of(edit state, it => work(edit it, :by_owner)) is none
-  model.vats[Int(vat)] = held.mixed_with(poured)
-  model.book.push(Entry {
-    ..entry,
-    moves_down: not held.liters.is_empty() and held.rank != poured.rank,
+fn Trial.pour(edit self, id: Str, vat: Vat, eighths: Eighths) {
+  milliliters = milliliters_of(@state, vat, eighths)
+  if milliliters == 0 { return }
+
+  mixture = @model.blend(id, vat, milliliters)
+  @mix(mixture, (it, confirmed) => {
+    _ = blend(edit it, stamp_of(id), vat.name, vat.other().name, milliliters * 1_000, confirmed)
   })
+}
+
+// `work` is the pressing or the blend that makes this mixture. It's tried with each confirmation,
+// and has to do the same whenever it's accepted.
+fn Trial.mix(edit self, mixture: Mixture, work: fn(edit State, Confirmation) fails error.Error) {
+  before = copy @state
+  expect refusal_of(edit @state, it => work(edit it, :by_owner)) is none
 
   for confirmed in [Confirmation.unconfirmed, Confirmation.by_hand] {
     var tried = copy before
     refused = refusal_of(edit tried, it => work(edit it, confirmed))
-    if not held.liters.is_empty() and held.rank != poured.rank {
-      expect refused == if confirmed is :by_hand { "forbidden" } else { "would_move_down" }
-    } else if refused is some(code) {
-      expect code == "costs_bottles" and confirmed is :unconfirmed and not held.liters.is_empty()
-      expect not Label.all.all(label => model.mixes_well(held, poured, label, -1.0))
-    } else {
-      expect confirmed is :by_hand
-        or Label.all.all(label => model.mixes_well(held, poured, label, 1.0))
-      expect tried.tanks.all().values() == state.tanks.all().values()
-      expect tried.records.all().values() == state.records.all().values()
+    expect_mixing_outcome(@model, mixture, confirmed, refused)
+    if refused is none {
+      expect tried.tanks.all().values() == @state.tanks.all().values()
+      expect tried.records.all().values() == @state.records.all().values()
       expect_no_broken_rule(before, tried, role: 0)
     }
   }
 
   var unconfirmed = copy before
-  work(edit unconfirmed, :unconfirmed) catch e {
-    expect_costs(model, held, poured, e.public_message())
+  work(edit unconfirmed, :unconfirmed) catch e { expect_costs(@model, mixture, e.public_message()) }
+}
+
+// Expects a mixture that the owner hasn't confirmed to be refused just when the model says so.
+fn expect_mixing_outcome(model: Model, mixture: Mixture, confirmed: Confirmation, refused: Text?) {
+  if mixture.moves_down() {
+    expect refused == if confirmed is :by_hand { "forbidden" } else { "would_move_down" }
+  } else if refused is some(code) {
+    expect code == "costs_bottles" and confirmed is :unconfirmed
+    expect not mixture.held.liters.is_empty()
+    expect not Label.all.all(label => model.mixes_well(mixture, label, -1.0))
+  } else {
+    expect confirmed is :by_hand or Label.all.all(label => model.mixes_well(mixture, label, 1.0))
   }
 }
 
 // Expects a refusal to give just the names that would lose bottles, best first, with their counts.
-fn expect_costs(model: Model, held: ModelVat, poured: ModelVat, message: Str) {
+fn expect_costs(model: Model, mixture: Mixture, message: Str) {
+  Mixture { held, poured } = mixture
   var rest = message
   for label in Label.all.sorted_by(it => (model.ranks[it], it.name)) {
     (before, after) = rest.cut_text("For {label.name}, the wines allow ")
@@ -115,193 +147,140 @@ fn expect_costs(model: Model, held: ModelVat, poured: ModelVat, message: Str) {
         <= model.bottles(held.mixed_with(poured), label, :usual, 1.0)
       rest = counts
     } else {
-      expect model.mixes_well(held, poured, label, 1.0)
+      expect model.mixes_well(mixture, label, 1.0)
     }
   }
 }
 
-fn take_step(edit state: State, edit model: Model, made: Stamp, step: Step) {
-  if step.vats().any(vat => model.removed.has(vat)) { return }
+fn Trial.spill(edit self, id: Str, vat: Vat, eighths: Eighths) {
+  milliliters = milliliters_of(@state, vat, eighths)
+  if milliliters == 0 { return }
 
-  match step {
-    :fill(vat, loads, eighths) => {
-      grapes = loads.map(load => {
-        Grapes { harvest: harvest_id((load.field, load.year)), kilograms: load.kilograms }
-      })
+  _ = lose(edit @state, stamp_of(id), vat.name, milliliters * 1_000, "spilled")
+  @model.lose(id, vat, milliliters)
+}
 
-      // The grapes give this many eighths of a liter for each kilogram.
-      volume = loads.sum(load => Int(load.kilograms)) * eighths * 125_000
-      var unpressed = copy model.unpressed, pressed = ModelVat {}
-      for Load { field, year, kilograms } in loads {
-        unpressed[(field, year)] -= kilograms
-        pressed.liters.get_or_insert((field, year), 0.0) += F64(kilograms * eighths) / 8.0
-      }
+fn Trial.move_down(edit self, id: Str, vat: Vat, label: Label) {
+  made = stamp_of(id)
+  if @model.may_declassify(vat, label) {
+    _ = declassify(edit @state, made, vat.name, label.name)
+    @model.declassify(id, vat, label)
+  } else {
+    expect declassify(edit @state, made, vat.name, label.name) fails error.Error { status: 409, .. }
+  }
+}
 
-      is_voided = loads.any(load => model.voided_crops.has((load.field, load.year)))
-      if is_voided or unpressed.any((_, left) => left < 0) {
-        refused = refusal_of(edit state, it => {
-          _ = press(edit it, made, vat.name, volume, grapes, :unconfirmed)
-        })
+fn Trial.fill_bottles(
+  edit self,
+  id: Str,
+  vat: Vat,
+  label: Label,
+  format: Format,
+  eighths: Eighths,
+) {
+  (made, most) = (stamp_of(id), offered(@state, vat, label, format))
+  too_many = Bottling { name: label.name, bottles: most + 1, bottle_ml: format.milliliters }
+  expect bottle(edit @state, made, vat.name, too_many) fails error.Error { status: 409, .. }
 
-        expect refused == if is_voided { "voided" } else { "not_enough_grapes" }
-        return
-      }
+  bottles = most * eighths / 8
+  if bottles == 0 { return }
 
-      model.unpressed = unpressed
-      entry = Entry { ..model.entry(made.id, [vat]), loads }
-      mix(edit state, edit model, vat, pressed, entry, (it, confirmed) => {
-        _ = press(edit it, made, vat.name, volume, grapes, confirmed)
-      })
-    }
-    :pour(vat, eighths) => {
-      (other, milliliters) = (Vat.all[1 - Int(vat)], milliliters_of(state, vat, eighths))
-      if milliliters == 0 { return }
-      (entry, rank) = (model.entry(made.id, [vat, other]), model.vats[Int(vat)].rank)
-      moved = ModelVat { liters: model.vats[Int(vat)].remove(milliliters), rank }
-      mix(edit state, edit model, other, moved, entry, (it, confirmed) => {
-        _ = blend(edit it, made, vat.name, other.name, milliliters * 1_000, confirmed)
-      })
-    }
-    :spill(vat, eighths) => {
-      milliliters = milliliters_of(state, vat, eighths)
-      if milliliters == 0 { return }
-      _ = lose(edit state, made, vat.name, milliliters * 1_000, "spilled")
-      model.book.push(model.entry(made.id, [vat]))
-      _ = model.vats[Int(vat)].remove(milliliters)
-    }
-    :move_down(vat, label) => {
-      entry = Entry { ..model.entry(made.id, [vat]), moves_down: true, label }
-      rank = model.ranks[label]
-      edit held = model.vats[Int(vat)]
-      if held.liters.is_empty() or rank < held.rank {
-        expect declassify(edit state, made, vat.name, label.name) fails error.Error {
-          status: 409,
-          ..,
-        }
-      } else {
-        _ = declassify(edit state, made, vat.name, label.name)
-        held.rank = rank
-        model.declassified_to.add(rank)
-        model.book.push(entry)
-      }
-    }
-    :fill_bottles(vat, label, format, eighths) => {
-      most = offered(state, vat, label, format)
-      too_many = Bottling { name: label.name, bottles: most + 1, bottle_ml: format.milliliters }
-      expect bottle(edit state, made, vat.name, too_many) fails error.Error { status: 409, .. }
+  _ = bottle(edit @state, made, vat.name, Bottling { ..too_many, bottles })
+  @model.bottle(id, vat, label, bottles * format.milliliters)
+}
 
-      bottles = most * eighths / 8
-      if bottles == 0 { return }
-      _ = bottle(edit state, made, vat.name, Bottling { ..too_many, bottles })
-      var entry = Entry { ..model.entry(made.id, [vat]), label }
-      drawn = model.vats[Int(vat)].remove(bottles * format.milliliters)
-      for source, liters in drawn {
-        model.bottled.get_or_insert((label, source), 0.0) += liters
-        entry.bottled[(label, source)] = liters
-      }
+fn Trial.set_land(edit self, id: Str, field: Field, land: Land) {
+  (plot, harvested) = (plot_of(land), @model.harvested(field))
+  refused = refusal_of(edit @state, it => set_plot(edit it, field.name, plot))
+  expect (refused is none) == (land == @model.lands[field] or harvested.is_empty())
 
-      model.book.push(entry)
-    }
-    :set_land(field, land) => {
-      var proposed = copy model
-      proposed.lands[field] = land
+  if harvested.any(year => not land.span.has(year)) {
+    expect refused == "outside_vintages"
+    expect refused
+      == refusal_of(edit @state, it => set_plot(edit it, field.name, plot, is_confirmed: true))
+    return
+  }
 
-      harvested = [2025, 2026].filter(year => not model.voided_crops.has((field, year)))
-      refused = refusal_of(edit state, it => set_plot(edit it, field.name, plot_of(land)))
-      expect (refused is none) == (land == model.lands[field] or harvested.is_empty())
+  var proposed = copy @model
+  proposed.lands[field] = land
+  @change_terms(proposed, it => set_plot(edit it, field.name, plot, is_confirmed: true))
+  @expect_harvests_in_span(id, field)
+}
 
-      if harvested.any(year => not land.span.has(year)) {
-        expect refused == "outside_vintages"
-        expect refused == refusal_of(edit state, it => {
-          set_plot(edit it, field.name, plot_of(land), is_confirmed: true)
-        })
-
-        return
-      }
-
-      change_terms(edit state, edit model, proposed, it => {
-        set_plot(edit it, field.name, plot_of(land), is_confirmed: true)
-      })
-
-      for year in 2024..=2027 {
-        var tried = copy state
-        outcome =
-          refusal_of(edit tried, it => { _ = add_harvest(edit it, made, field.name, year, 1) })
-        expect if model.lands[field].span.has(year) {
-          outcome is none
-        } else {
-          outcome == "outside_vintages"
-        }
-      }
-    }
-    :set_terms(label, terms) => {
-      var proposed = copy model
-      proposed.terms[label] = terms
-      name = name_of(model.ranks[label], terms)
-      (before, slips) = (copy state, model.slips(model.terms[label], terms))
-      change_terms(edit state, edit model, proposed, it => {
-        set_name(edit it, label.name, name, is_confirmed: true)
-      })
-
-      var unconfirmed = copy before
-      set_name(edit unconfirmed, label.name, name) catch e {
-        is_set = model.terms[label] == terms
-        expect Text(e.code) == if is_set { "loose_terms" } else { "already_bottled" }
-        if is_set {
-          expect Slip.all.filter(slip => e.public_message().contains(slip.words)) == slips
-        }
-
-        return
-      }
-
-      expect slips.is_empty() and unconfirmed.names.get(label.name) == state.names.get(label.name)
-    }
-    :set_rank(label, rank) => {
-      was = model.ranks[label]
-      is_used = model.book.any(entry => entry.label == label and not entry.is_voided)
-      is_regained = model.declassified_to.any(floor => was < floor and rank >= floor)
-      name = name_of(rank, model.terms[label])
-      refused = refusal_of(edit state, it => set_name(edit it, label.name, name))
-      if rank != was and (is_used or is_regained) {
-        expect refused == "rank_is_fixed"
-      } else {
-        expect refused is none
-        model.ranks[label] = rank
-      }
-    }
-    :void_work(age) => {
-      at = Size.of(model.book.size - 1 - age) else return
-      id = copy model.book[at].id
-      refused = refusal_of(edit state, it => { _ = void_record(edit it, id, typo) })
-      expect refused == model.refusal_to_void(at)
-      if refused is none { model.void(at) }
-    }
-    :void_crop(field, year) => {
-      source: Source = (field, year)
-      refused =
-        refusal_of(edit state, it => { _ = void_harvest(edit it, harvest_id(source), typo) })
-      if model.voided_crops.has(source) {
-        expect refused == "voided"
-      } else if model.unpressed[source] < crop {
-        expect refused == "already_pressed"
-      } else {
-        expect refused is none
-        model.voided_crops.add(source)
-      }
-    }
-    :remove_or_add(vat) => {
-      if model.removed.has(vat) {
-        expect remove_tank(edit state, vat.name) fails error.Error { status: 404, .. }
-        add_tank(edit state, vat.name)
-        model.removed.retain(other => other != vat)
-      } else if model.vats[Int(vat)].liters.is_empty() {
-        remove_tank(edit state, vat.name)
-        model.removed.add(vat)
-      } else {
-        expect refusal_of(edit state, it => remove_tank(edit it, vat.name)) == "not_empty"
-      }
+fn Trial.expect_harvests_in_span(self, id: Str, field: Field) {
+  for year in 2024..=2027 {
+    var tried = copy @state
+    refused =
+      refusal_of(edit tried, it => { _ = add_harvest(edit it, stamp_of(id), field.name, year, 1) })
+    expect if @model.lands[field].span.has(year) {
+      refused is none
+    } else {
+      refused == "outside_vintages"
     }
   }
+}
+
+fn Trial.set_terms(edit self, label: Label, terms: Terms) {
+  (name, slips) = (name_of(@model.ranks[label], terms), @model.slips(@model.terms[label], terms))
+  var unconfirmed = copy @state, proposed = copy @model
+  proposed.terms[label] = terms
+  @change_terms(proposed, it => set_name(edit it, label.name, name, is_confirmed: true))
+
+  set_name(edit unconfirmed, label.name, name) catch e {
+    is_set = @model.terms[label] == terms
+    expect Text(e.code) == if is_set { "loose_terms" } else { "already_bottled" }
+    if is_set {
+      expect Slip.all.filter(slip => e.public_message().contains(slip.words)) == slips
+    }
+
+    return
+  }
+
+  expect slips.is_empty() and unconfirmed.names.get(label.name) == @state.names.get(label.name)
+}
+
+// `change` is confirmed, so only what has been bottled can stand in its way.
+fn Trial.change_terms(edit self, proposed: Model, change: fn(edit State) fails error.Error) {
+  if refusal_of(edit @state, change) is some(code) {
+    expect code == "already_bottled" and @model.is_undercut_by(proposed, -1.0)
+  } else {
+    expect not @model.is_undercut_by(proposed, 1.0)
+    @model = proposed
+  }
+}
+
+fn Trial.set_rank(edit self, label: Label, rank: NewRank) {
+  name = name_of(rank, @model.terms[label])
+  refused = refusal_of(edit @state, it => set_name(edit it, label.name, name))
+  expect refused == @model.refusal_to_rerank(label, rank)
+  if refused is none { @model.ranks[label] = rank }
+}
+
+fn Trial.void_work(edit self, age: Age) {
+  at = Size.of(@model.book.size - 1 - age) else return
+  id = copy @model.book[at].id
+  refused = refusal_of(edit @state, it => { _ = void_record(edit it, id, typo) })
+  expect refused == @model.refusal_to_void(at)
+  if refused is none { @model.void(at) }
+}
+
+fn Trial.void_crop(edit self, source: Source) {
+  refused = refusal_of(edit @state, it => { _ = void_harvest(edit it, harvest_id(source), typo) })
+  expect refused == @model.refusal_to_void_crop(source)
+  if refused is none { @model.voided_crops.add(source) }
+}
+
+fn Trial.remove_or_add(edit self, vat: Vat) {
+  if @model.removed.has(vat) {
+    expect remove_tank(edit @state, vat.name) fails error.Error { status: 404, .. }
+    add_tank(edit @state, vat.name)
+    @model.removed.retain(other => other != vat)
+    return
+  }
+
+  refused = refusal_of(edit @state, it => remove_tank(edit it, vat.name))
+  expect refused == @model.refusal_to_remove(vat)
+  if refused is none { @model.removed.add(vat) }
 }
 
 fn is_close(held: Wine, source: Source, liters: F64) -> Bool {
@@ -350,7 +329,8 @@ fn compare_book(state: State, model: Model) {
 }
 
 fn run(steps: [Step]) {
-  var (state, model) = sample_winery()
+  (state, model) = sample_winery()
+  var trial = Trial { state, model }
 
   // Starting with wine in both vats gives the first steps something to work on.
   start: List<Step> = [
@@ -359,13 +339,13 @@ fn run(steps: [Step]) {
     :fill(:b, [Load { field: :est, year: 2026, kilograms: 123 }], 5),
   ]
   for i, step in start + steps {
-    before = copy state
-    take_step(edit state, edit model, stamp_of(i.zero_pad(2)), step)
-    compare(state, model)
-    expect_no_broken_rule(before, state)
+    before = copy trial.state
+    trial.take_step(i.zero_pad(2), step)
+    compare(trial.state, trial.model)
+    expect_no_broken_rule(before, trial.state)
   }
 
-  compare_book(state, model)
+  compare_book(trial.state, trial.model)
 }
 
 type Steps = List<Step> where it.size <= 60

@@ -8,6 +8,8 @@ pub type Vat = a | b
 pub type Year = Int where 2025 <= it <= 2026
 pub type Eighths = Int where 1 <= it <= 8
 
+pub fn Vat.other(self) -> Vat { Vat.all[1 - Int(self)] }
+
 pub table Label | first_rank: Int {
   riserva       | 1
   vigna         | 1
@@ -90,40 +92,9 @@ pub data Model {
   removed: Set<Vat> = Set(),
 }
 
-pub fn Model.entry(self, id: Str, vats: [Vat]) -> Entry {
-  Entry { id, was: Map.of(vats, vat => (vat, @vats[Int(vat)])) }
-}
-
-// The later standing entries that mention any of this one's vats, and their followers in turn.
-pub fn Model.followers(self, at: Int) -> List<Int> {
-  var found = List<Int>()
-  for later in at + 1..@book.size {
-    follows = ([at] + found).any(i => @book[i].was.any((vat, _) => @book[later].was.has(vat)))
-    if follows and not @book[later].is_voided { found.push(later) }
-  }
-
-  found
-}
-
-pub fn Model.refusal_to_void(self, at: Int) -> Text? {
-  followers = @followers(at)
-  if @book[at].is_voided { return "voided" }
-  if ([at] + followers).any(i => @book[i].moves_down) { return "moved_down" }
-  if not followers.is_empty() { return "has_followers" }
-  if @book[at].was.any((vat, _) => @removed.has(vat)) { "tank_removed" } else { none }
-}
-
-pub fn Model.void(edit self, at: Int) {
-  entry = copy @book[at]
-  for vat, was in entry.was { @vats[Int(vat)] = was }
-  for load in entry.loads { @unpressed[(load.field, load.year)] += load.kilograms }
-  for key, liters in entry.bottled { @bottled[key] -= liters }
-  @book[at].is_voided = true
-}
-
 pub fn ModelVat.total(self) -> F64 { @liters.values().sum() }
 
-pub fn ModelVat.remove(edit self, milliliters: Int) -> Map<Source, F64> {
+fn ModelVat.remove(edit self, milliliters: Int) -> Map<Source, F64> {
   (wanted, total) = (F64(milliliters) / 1_000.0, @total())
   taken = Map.of_pairs(@liters.map((source, liters) => (source, liters * wanted / total)))
   for source, liters in taken { @liters[source] -= liters }
@@ -197,7 +168,8 @@ pub fn Model.bottles_apart(self, wines: [ModelVat], label: Label, doubt: F64) ->
 }
 
 // Whether mixing two wines leaves a name within a bottle of what they allowed apart.
-pub fn Model.mixes_well(self, held: ModelVat, poured: ModelVat, label: Label, doubt: F64) -> Bool {
+pub fn Model.mixes_well(self, mixture: Mixture, label: Label, doubt: F64) -> Bool {
+  Mixture { held, poured } = mixture
   @bottles(held.mixed_with(poured), label, :usual, doubt)
     >= @bottles_apart([held, poured], label, -doubt) - 1
 }
@@ -247,4 +219,124 @@ pub fn Model.is_undercut_by(self, proposed: Model, doubt: F64) -> Bool {
     allowed = proposed.allowed_liters(label, source)
     allowed < @allowed_liters(label, source) and liters > allowed + doubt * slack
   })
+}
+
+// The rest is what each step does to the model, and when it's refused.
+
+fn Model.entry(self, id: Str, vats: [Vat]) -> Entry {
+  Entry { id, was: Map.of(vats, vat => (vat, @vats[Int(vat)])) }
+}
+
+// The two wines that a pressing or a blend brings together. `held` may be none at all.
+pub data Mixture { held: ModelVat, poured: ModelVat }
+
+pub fn Mixture.moves_down(self) -> Bool {
+  not @held.liters.is_empty() and @held.rank != @poured.rank
+}
+
+fn Model.pour(edit self, entry: Entry, vat: Vat, poured: ModelVat) -> Mixture {
+  mixture = Mixture { held: @vats[Int(vat)], poured }
+  @vats[Int(vat)] = mixture.held.mixed_with(poured)
+  @book.push(Entry { ..entry, moves_down: mixture.moves_down() })
+  mixture
+}
+
+pub fn Model.refusal_to_press(self, loads: [Load]) -> Text? {
+  if loads.any(load => @voided_crops.has((load.field, load.year))) { return "voided" }
+
+  var unpressed = copy @unpressed
+  for load in loads { unpressed[(load.field, load.year)] -= load.kilograms }
+  if unpressed.any((_, left) => left < 0) { "not_enough_grapes" } else { none }
+}
+
+// The grapes give this many eighths of a liter for each kilogram.
+pub fn Model.press(edit self, id: Str, vat: Vat, loads: [Load], eighths: Eighths) -> Mixture {
+  var pressed = ModelVat {}
+  for Load { field, year, kilograms } in loads {
+    @unpressed[(field, year)] -= kilograms
+    pressed.liters.get_or_insert((field, year), 0.0) += F64(kilograms * eighths) / 8.0
+  }
+
+  @pour(Entry { ..@entry(id, [vat]), loads }, vat, pressed)
+}
+
+pub fn Model.blend(edit self, id: Str, from: Vat, milliliters: Int) -> Mixture {
+  (entry, rank) = (@entry(id, [from, from.other()]), @vats[Int(from)].rank)
+  moved = ModelVat { liters: @vats[Int(from)].remove(milliliters), rank }
+  @pour(entry, from.other(), moved)
+}
+
+pub fn Model.lose(edit self, id: Str, vat: Vat, milliliters: Int) {
+  @book.push(@entry(id, [vat]))
+  _ = @vats[Int(vat)].remove(milliliters)
+}
+
+pub fn Model.may_declassify(self, vat: Vat, label: Label) -> Bool {
+  held = @vats[Int(vat)]
+  not held.liters.is_empty() and @ranks[label] >= held.rank
+}
+
+pub fn Model.declassify(edit self, id: Str, vat: Vat, label: Label) {
+  @book.push(Entry { ..@entry(id, [vat]), moves_down: true, label })
+  @vats[Int(vat)].rank = @ranks[label]
+  @declassified_to.add(@ranks[label])
+}
+
+pub fn Model.bottle(edit self, id: Str, vat: Vat, label: Label, milliliters: Int) {
+  var entry = Entry { ..@entry(id, [vat]), label }
+  drawn = @vats[Int(vat)].remove(milliliters)
+  for source, liters in drawn {
+    @bottled.get_or_insert((label, source), 0.0) += liters
+    entry.bottled[(label, source)] = liters
+  }
+
+  @book.push(entry)
+}
+
+// Returns the years in which the field has a standing harvest.
+pub fn Model.harvested(self, field: Field) -> List<Int> {
+  [2025, 2026].filter(year => not @voided_crops.has((field, year)))
+}
+
+pub fn Model.refusal_to_rerank(self, label: Label, rank: Int) -> Text? {
+  was = @ranks[label]
+  is_used = @book.any(entry => entry.label == label and not entry.is_voided)
+  is_regained = @declassified_to.any(floor => was < floor and rank >= floor)
+  if rank != was and (is_used or is_regained) { "rank_is_fixed" } else { none }
+}
+
+pub fn Model.refusal_to_remove(self, vat: Vat) -> Text? {
+  if @vats[Int(vat)].liters.is_empty() { none } else { "not_empty" }
+}
+
+pub fn Model.refusal_to_void_crop(self, source: Source) -> Text? {
+  if @voided_crops.has(source) { return "voided" }
+  if @unpressed[source] < crop { "already_pressed" } else { none }
+}
+
+// The later standing entries that mention any of this one's vats, and their followers in turn.
+pub fn Model.followers(self, at: Int) -> List<Int> {
+  var found = List<Int>()
+  for later in at + 1..@book.size {
+    follows = ([at] + found).any(i => @book[i].was.any((vat, _) => @book[later].was.has(vat)))
+    if follows and not @book[later].is_voided { found.push(later) }
+  }
+
+  found
+}
+
+pub fn Model.refusal_to_void(self, at: Int) -> Text? {
+  followers = @followers(at)
+  if @book[at].is_voided { return "voided" }
+  if ([at] + followers).any(i => @book[i].moves_down) { return "moved_down" }
+  if not followers.is_empty() { return "has_followers" }
+  if @book[at].was.any((vat, _) => @removed.has(vat)) { "tank_removed" } else { none }
+}
+
+pub fn Model.void(edit self, at: Int) {
+  entry = copy @book[at]
+  for vat, was in entry.was { @vats[Int(vat)] = was }
+  for load in entry.loads { @unpressed[(load.field, load.year)] += load.kilograms }
+  for key, liters in entry.bottled { @bottled[key] -= liters }
+  @book[at].is_voided = true
 }

@@ -28,7 +28,7 @@ test "work that asks for too much is told what's really there" (attempts: Attemp
       }
       :losing(vat, count) => lose(edit state, made, vat.name, count * wine.liter, "spilled")
       :blending(vat, count) =>
-        blend(edit state, made, vat.name, Vat.all[1 - Int(vat)].name, count * wine.liter, :by_owner)
+        blend(edit state, made, vat.name, vat.other().name, count * wine.liter, :by_owner)
     } catch e {
       expect true_refusals(before, attempt).has(e.public_message())
       state = before
