@@ -4,15 +4,10 @@
 before_vintages/ has that data, and the reports that the release gave of it. 5,400 liters of alta
 2025 were pressed into t1, and all bottled as brunello.
 """
-import json
-import os
-import zipfile
-from decimal import Decimal
-from pathlib import Path
-
+from old_data import open_old_data, read_saved
 from server import Server
 
-SAVED = Path(__file__).parent / "before_vintages"
+SAVED = "before_vintages"
 ALTA = {"variety": "sangiovese", "hectares": 1}
 BRUNELLO = {
     "rank": 1,
@@ -20,10 +15,6 @@ BRUNELLO = {
     "liters_per_hectare": 5_400,
     "blend": [{"varieties": ["sangiovese"], "min_percent": 100}],
 }
-
-os.environ["DATA"] = "data"
-os.mkdir("data", 0o700)
-zipfile.ZipFile(SAVED / "data.zip").extractall("data")
 
 
 def refusal(**changes):
@@ -46,11 +37,7 @@ def check():
     assert refusal() == "plot_harvested"
 
 
-with Server() as server:
-    server.log_in()
-    for path, report in json.loads((SAVED / "reports.json").read_text(), parse_float=Decimal).items():
-        assert server.call("GET", path) == report, path
-
+with open_old_data(SAVED, read_saved(SAVED, "reports.json")) as server:
     assert refusal(last_vintage=2024) == refusal(last_vintage=2024, confirm=True) == "outside_vintages"
     assert refusal(last_vintage=2025) == "plot_harvested"
     server.call("PUT", "/plots/alta", ALTA | {"last_vintage": 2025, "confirm": True})

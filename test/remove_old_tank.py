@@ -4,25 +4,17 @@
 before_removals/ has that data, and the records as the release listed them. Its tanks are t1, t2
 and t3. 6,000 liters were pressed into t1 (a), and all blended into t2 (b).
 """
-import json
-import os
-import zipfile
-from decimal import Decimal
-from pathlib import Path
-
+from old_data import check_reports, open_old_data, read_saved
 from server import Server
 
-SAVED = Path(__file__).parent / "before_removals"
-BOOK = json.loads((SAVED / "records.json").read_text(), parse_float=Decimal)
-
-os.environ["DATA"] = "data"
-os.mkdir("data", 0o700)
-zipfile.ZipFile(SAVED / "data.zip").extractall("data")
+SAVED = "before_removals"
+BOOK = read_saved(SAVED, "records.json")
+REPORTS = {"/records": BOOK, "/records?tank=t1": BOOK}
 
 
 def check(server):
     assert [tank["id"] for tank in server.call("GET", "/tanks")["items"]] == ["t2", "t3"]
-    assert server.call("GET", "/records") == BOOK == server.call("GET", "/records?tank=t1")
+    check_reports(server, REPORTS)
     b, a = [record["id"] for record in BOOK["items"]]
     assert server.call("GET", f"/records/{a}")["followers"] == [b]
 
@@ -31,8 +23,7 @@ def check(server):
     assert report["liters"] == 6_000 and offers == {"brunello": 7_200, "toscana": 8_000}
 
 
-with Server() as server:
-    server.log_in()
+with open_old_data(SAVED, REPORTS) as server:
     server.call("DELETE", "/tanks/t1", status=204)
     check(server)
 

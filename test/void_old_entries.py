@@ -9,19 +9,9 @@ before_voids/ has that data, and the reports that the release gave of it. Its re
   j-m   5,000 of alta pressed into v1, and 1,000 of bassa into v2, which was declassified to
         toscana, and 20 liters of it blended into v1
 """
-import json
-import os
-import zipfile
-from decimal import Decimal
-from pathlib import Path
+from old_data import open_old_data, read_saved
 
-from server import Server
-
-SAVED = Path(__file__).parent / "before_voids"
-
-os.environ["DATA"] = "data"
-os.mkdir("data", 0o700)
-zipfile.ZipFile(SAVED / "data.zip").extractall("data")
+SAVED = "before_voids"
 
 
 def ids(path):
@@ -42,11 +32,7 @@ def contents(tank):
     return shown["best_rank"], {lot["plot"]: lot["liters"] for lot in shown["lots"]}
 
 
-with Server() as server:
-    server.log_in()
-    for path, report in json.loads((SAVED / "reports.json").read_text(), parse_float=Decimal).items():
-        assert server.call("GET", path) == report, path
-
+with open_old_data(SAVED, read_saved(SAVED, "reports.json")) as server:
     a, b, c, d, e, f, g, h, i, j, k, l, m = reversed(ids("/records"))
     assert [trace(it) for it in (a, b, f)] == [(False, [e, d]), (False, [e, d, c]), (False, [])]
     refused = void(a, 409)

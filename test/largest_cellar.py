@@ -1,5 +1,5 @@
 #!/usr/bin/env python3
-"""Tries the built server, for what a simulation can't show: real sockets, files and speed."""
+"""Works a cellar of 10,000 lots and 30 names with the largest requests, and then restarts it."""
 from itertools import product
 from string import ascii_lowercase
 
