@@ -1,7 +1,6 @@
 // What the winery's people can do to the stored data. A function that fails may have made some of
 // its edits, and relies on the store to discard them.
 import error
-import json { Json }
 import time
 import server/saved_state { Tx }
 import server/store
@@ -13,10 +12,10 @@ import ./liters
 import ./loosening
 import ./mixing { Confirmation }
 import ./names { Name, Rank }
+import ./offers
 import ./qualifying { Obstacle }
-import ./records {
-  Blend, BottleSize, Bottling, Declassification, Event, Grapes, Loss, Pressing, Record,
-}
+import ./records { Blend, Bottling, Declassification, Event, Grapes, Loss, Pressing, Record }
+import ./refusals { find_name, find_tank }
 import ./state { State }
 import ./vineyard { Harvest, Kilograms, Plot, Vintage }
 import ./voids { Void }
@@ -35,18 +34,6 @@ pub fn void_mark(tx: Tx, reason: Str) -> Void {
 fn caller_name(tx: Tx) -> Text {
   member = tx.members.get(tx.user_id) else panic("the store has checked the caller")
   member.name
-}
-
-fn unknown(kind: Literal) -> error.Error {
-  error.new(422, "There's no such {kind}.", code: "unknown_{kind}")
-}
-
-fn voided(kind: Literal) -> error.Error {
-  error.conflict("The {kind} has been voided.", code: "voided")
-}
-
-fn already_bottled() -> error.Error {
-  error.conflict("More has been bottled than that would allow.", code: "already_bottled")
 }
 
 pub fn set_plot(edit state: State, id: Str, plot: Plot, is_confirmed: Bool = false) {
@@ -71,7 +58,7 @@ pub fn set_plot(edit state: State, id: Str, plot: Plot, is_confirmed: Bool = fal
 
   is_change = state.plots.get(id) is some(earlier) and earlier != plot
   state.plots.put(id, plot)
-  if not state.is_within_every_allowance() { fail already_bottled() }
+  if not state.is_within_every_allowance() { fail refusals.already_bottled() }
 
   if is_change and not is_confirmed and not harvested.is_empty() {
     fail error.conflict(
@@ -110,13 +97,13 @@ pub fn set_name(edit state: State, id: Str, name: Name, is_confirmed: Bool = fal
     state.names.row(id) is some(saved) and identical(saved, name)
   }
 
-  if not name.plots.all(plot => state.plots.has(plot)) { fail unknown("plot") }
+  if not name.plots.all(plot => state.plots.has(plot)) { fail refusals.unknown("plot") }
 
   earlier = state.names.get(id)
   if earlier is some(known) { check_rank(state, id, known.rank, name.rank) }
 
   state.names.put(id, name)
-  if not state.is_within_every_allowance() { fail already_bottled() }
+  if not state.is_within_every_allowance() { fail refusals.already_bottled() }
 
   if not is_confirmed { loosening.check(state, earlier, name) }
 }
@@ -146,7 +133,7 @@ pub fn add_harvest(
   vintage: Vintage,
   kilograms: Kilograms,
 ) -> Harvest {
-  land = state.plots.get(plot) else fail unknown("plot")
+  land = state.plots.get(plot) else fail refusals.unknown("plot")
 
   // Otherwise this year's surplus could be bottled under next year's allowance.
   if vintage > time.date(stamp.at).year {
@@ -178,7 +165,7 @@ pub fn void_harvest(edit state: State, id: Str, void: Void) -> Harvest {
   claim if succeeds { state.harvests.row(id) == result and result.voided == void }
 
   var harvest = error.found(state.harvests.get(id))
-  if harvest.voided is not none { fail voided("harvest") }
+  if harvest.voided is not none { fail refusals.voided("harvest") }
 
   if harvest.unpressed_kilograms < harvest.kilograms {
     fail error.conflict("A standing pressing uses some of that harvest.", code: "already_pressed")
@@ -209,10 +196,6 @@ pub fn remove_tank(edit state: State, id: Str) {
 
   state.tanks.remove(id)
 }
-
-fn find_tank(state: State, id: Str) -> Batch { state.tanks.get(id) else fail unknown("tank") }
-
-fn find_name(state: State, id: Str) -> Name { state.names.get(id) else fail unknown("name") }
 
 // This is the only way that wine gets into a tank, except that a void puts it back.
 fn pour_into(edit state: State, tank_id: Str, poured: Batch, confirmed: Confirmation) {
@@ -293,7 +276,7 @@ pub fn press(
   claim if succeeds { audit.is_shared_by_weight(result.wine, old state, grapes) }
 
   if grapes.any(used => state.harvests.get(used.harvest)?.voided is not none) {
-    fail voided("harvest")
+    fail refusals.voided("harvest")
   }
 
   // Grapes can't give more than a liter for each kilogram. Drawing from that much shares the
@@ -329,7 +312,7 @@ pub fn press(
 // Takes the grapes out of their harvest, and returns the lot that they belong to. The pressing's
 // `earlier` grapes have been taken already, but a refusal gives them back.
 fn use_grapes(edit harvests: store.Table<Text, Harvest>, grapes: Grapes, earlier: [Grapes]) -> Lot {
-  var harvest = harvests.get(grapes.harvest) else fail unknown("harvest")
+  var harvest = harvests.get(grapes.harvest) else fail refusals.unknown("harvest")
   if grapes.kilograms > harvest.unpressed_kilograms {
     taken = earlier.sum(used => if used.harvest == grapes.harvest { used.kilograms } else { 0 })
     fail error.conflict(
@@ -414,81 +397,19 @@ pub fn declassify(edit state: State, stamp: Stamp, tank_id: Str, name_id: Str) -
   write_down(edit state, stamp, tank_id, tank.wine, event)
 }
 
-// What a tank's wine may be bottled as, under one name.
-pub data Offer {
-  name: Text,
-  rank: Rank,
-  qualifies: Bool,
-  obstacles: List<Obstacle>,
-  bottles: Int,
-  limited_by: Lot?,  // the lot whose allowance runs out before the tank does
-}
-
-pub Offer is Json
-
-// The wine is fit for the name, there's enough of it, and each lot's share has allowance left.
-pub spec fn may_bottle(state: State, tank: Batch, name_id: Str, microliters: Int) -> Bool {
-  state.names.row(name_id) is some(name)
-    and qualifying.is_fit_for(name, state.plots, tank)
-    and microliters <= tank.wine.volume
-    and allowance.fits(microliters, tank.wine, name, state.plots, state.bottled_as(name_id))
-}
-
-pub fn offer(state: State, tank: Batch, name_id: Str, bottle_ml: BottleSize) -> Offer {
-  claim match state.names.row(name_id) {
-    none => fails
-    some(terms) => succeeds and result.qualifies == qualifying.is_fit_for(terms, state.plots, tank)
-  }
-
-  // Any number of bottles up to the one that's reported may be filled, and none beyond it.
-  claim if succeeds {
-    result.bottles >= 0 and every count: Int {
-      if count >= 1 {
-        (count <= result.bottles) == may_bottle(state, tank, name_id, count * bottle_ml * 1_000)
-      }
-    }
-  }
-
-  spec bottled = state.bottled_as(name_id)
-  claim if succeeds { result.bottles * bottle_ml * 1_000 <= tank.wine.volume }
-  claim if succeeds and result.bottles > 0 {
-    state.names.row(name_id) is some(terms)
-      and allowance.fits(result.bottles * bottle_ml * 1_000, tank.wine, terms, state.plots, bottled)
-  }
-
-  name = find_name(state, name_id)
-  obstacles = qualifying.obstacles(name, state.plots, tank)
-  qualifies = obstacles.is_empty()
-  room = if qualifies {
-    allowance.room_for(tank.wine, name, state.plots, state.bottled_as(name_id))
-  } else {
-    allowance.Room { volume: 0, limited_by: none }
-  }
-
-  bottles = room.volume / (bottle_ml * wine.milliliter)
-  Offer {
-    name: name_id,
-    rank: name.rank,
-    qualifies,
-    obstacles,
-    bottles,
-    limited_by: room.limited_by,
-  }
-}
-
-// This goes by `offer`, so that it can't disagree with the report.
+// This goes by `offers.offer`, so that it can't disagree with the report.
 pub fn bottle(edit state: State, stamp: Stamp, tank_id: Str, bottling: Bottling) -> Record {
   spec microliters = bottling.bottles * bottling.bottle_ml * 1_000
   claim succeeds
     == ((old state).tanks.row(tank_id) is some(tank)
-      and may_bottle(old state, tank, bottling.name, microliters))
+      and offers.may_bottle(old state, tank, bottling.name, microliters))
   claim if succeeds {
     is_saved(state, stamp, result)
       and result.tank == tank_id
       and result.event == :bottling(bottling)
   }
 
-  offered = offer(state, find_tank(state, tank_id), bottling.name, bottling.bottle_ml)
+  offered = offers.offer(state, find_tank(state, tank_id), bottling.name, bottling.bottle_ml)
   if offered.obstacles.first() is some(obstacle) { fail refusal(obstacle) }
   if bottling.bottles > offered.bottles {
     if offered.limited_by is none {
@@ -530,7 +451,7 @@ pub fn void_record(edit state: State, id: Str, void: Void) -> Record {
   claim if succeeds { state.records.row(id) == result and result.voided == void }
 
   var record = error.found(state.records.get(id))
-  if record.voided is not none { fail voided("record") }
+  if record.voided is not none { fail refusals.voided("record") }
 
   traced = history.trace(state, id)
   if traced.is_final {

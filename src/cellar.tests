@@ -3,6 +3,7 @@ import ./model {
   Age, Eighths, Field, Format, Grape, Label, Land, Load, Loads, Model, Mixture, NewRank, Slip,
   Source, Terms, Vat, Year, slack,
 }
+import ./offers
 import ./sample {
   expect_no_broken_rule, harvest_id, name_of, plot_of, refusal_of, sample_winery, stamp_of, typo,
 }
@@ -57,7 +58,7 @@ fn Trial.take_step(edit self, id: Str, step: Step) {
 }
 
 fn offered(state: State, vat: Vat, label: Label, format: Format) -> Int {
-  offer(state, find_tank(state, vat.name), label.name, format.milliliters).bottles
+  offers.offer(state, find_tank(state, vat.name), label.name, format.milliliters).bottles
 }
 
 fn milliliters_of(state: State, vat: Vat, eighths: Eighths) -> Int {

@@ -3,9 +3,9 @@
 import error { Sentence }
 import server/saved_state { Tx }
 import ./batch { Batch }
-import ./cellar
 import ./liters
 import ./names { Rank }
+import ./offers
 import ./records
 import ./sentences
 import ./state { owner_role, State }
@@ -62,7 +62,7 @@ spec fn keeps_up_with(
 }
 
 spec fn may_fill(count: Int, name_id: Str, state: State, batch: Batch) -> Bool {
-  count == 0 or (count > 0 and cellar.may_bottle(state, batch, name_id, count * 750_000))
+  count == 0 or (count > 0 and offers.may_bottle(state, batch, name_id, count * 750_000))
 }
 
 // Fails unless `poured` may join what a tank has `held`, to make `mixed`.
@@ -141,7 +141,7 @@ fn shortfall(name_id: Str, state: State, held: Batch, poured: Batch, mixed: Batc
     (result is none) == keeps_bottles_of(name_id, state, held, poured, mixed)
   }
 
-  together = cellar.offer(state, mixed, name_id, records.usual_bottle)
+  together = offers.offer(state, mixed, name_id, records.usual_bottle)
   (of_held, of_poured) = (bottles_of(name_id, state, held), bottles_of(name_id, state, poured))
 
   // Apart they can't fill more than both offers, so most names need no trial bottling.
@@ -162,7 +162,7 @@ fn bottles_of(name_id: Str, state: State, batch: Batch) -> Int {
     }
   }
 
-  cellar.offer(state, batch, name_id, records.usual_bottle).bottles
+  offers.offer(state, batch, name_id, records.usual_bottle).bottles
 }
 
 // Returns what `second` would be offered after `count` bottles of `first`.

@@ -5,8 +5,8 @@ import json { Json }
 import server/http { Request, SignedIn }
 import server/verbs { Verbs }
 import ./allowance
-import ./cellar { Offer }
 import ./liters { Liters }
+import ./offers { Offer }
 import ./records { BottleSize }
 import ./state { database, State }
 import ./vineyard { Id, Vintage }
@@ -24,12 +24,13 @@ data NameOptions is Json { tank: Text, liters: Liters, bottle_ml: BottleSize, na
 fn report_names(_: SignedIn<Text>, request: Request, id: Id, bottle: Bottle) -> NameOptions {
   database.read(request, state => {
     tank = error.found(state.tanks.get(id))
-    offers = state.names.all().keys().map(name => cellar.offer(state, tank, name, bottle.bottle_ml))
+    offered =
+      state.names.all().keys().map(name => offers.offer(state, tank, name, bottle.bottle_ml))
     NameOptions {
       tank: id,
       liters: liters.of(tank.wine.volume),
       bottle_ml: bottle.bottle_ml,
-      names: offers.sorted_by(offer => offer.rank),
+      names: offered.sorted_by(offer => offer.rank),
     }
   })
 }
