@@ -9,15 +9,14 @@ import ./audit
 import ./batch { Batch }
 import ./history
 import ./liters
-import ./loosening
 import ./mixing { Confirmation }
-import ./names { Name, Rank }
+import ./names { Rank }
 import ./offers
 import ./qualifying { Obstacle }
 import ./records { Blend, Bottling, Declassification, Event, Grapes, Loss, Pressing, Record }
 import ./refusals { find_name, find_tank }
 import ./state { State }
-import ./vineyard { Harvest, Kilograms, Plot, Vintage }
+import ./vineyard { Harvest, Kilograms, Vintage }
 import ./voids { Void }
 import ./wine { Lot, Part, Wine }
 
@@ -34,96 +33,6 @@ pub fn void_mark(tx: Tx, reason: Str) -> Void {
 fn caller_name(tx: Tx) -> Text {
   member = tx.members.get(tx.user_id) else panic("the store has checked the caller")
   member.name
-}
-
-pub fn set_plot(edit state: State, id: Str, plot: Plot, is_confirmed: Bool = false) {
-  // Unless the owner confirms a correction, every standing harvest's plot stays as it was.
-  claim if succeeds and not is_confirmed {
-    every harvest_id: Text {
-      if state.harvests.row(harvest_id) is some(harvest)
-          and harvest.voided is none
-          and (old state).plots.row(harvest.plot) is some(was) {
-        state.plots.row(harvest.plot) == was
-      }
-    }
-  }
-
-  harvested = state.harvests.all().values().filter(it => it.plot == id and it.voided is none)
-  if harvested.first_where(it => not plot.has_vintage(it.vintage)) is some(outside) {
-    fail error.conflict(
-      "The plot has a standing harvest of {outside.vintage}, which is outside those vintages.",
-      code: "outside_vintages",
-    )
-  }
-
-  is_change = state.plots.get(id) is some(earlier) and earlier != plot
-  state.plots.put(id, plot)
-  if not state.is_within_every_allowance() { fail refusals.already_bottled() }
-
-  if is_change and not is_confirmed and not harvested.is_empty() {
-    fail error.conflict(
-      "Enter a replanted or resized plot as a new one, or confirm that you're correcting a typo.",
-      code: "plot_harvested",
-    )
-  }
-}
-
-pub fn set_name(edit state: State, id: Str, name: Name, is_confirmed: Bool = false) {
-  // Unless the owner confirms it, no wine meets the new blend and vintage requirements that missed
-  // the old.
-  claim if succeeds and not is_confirmed and (old state).names.row(id) is some(was) {
-    every wine: Wine {
-      if qualifying.meets_shares(name, state.plots, wine) {
-        qualifying.meets_shares(was, state.plots, wine)
-      }
-    }
-  }
-
-  // Nor does a standing harvest's lot gain allowance under a name that it already had.
-  claim if succeeds and not is_confirmed and (old state).names.row(id) is some(was) {
-    every harvest_id: Text, microliters: Int {
-      if state.harvests.row(harvest_id) is some(harvest)
-          and harvest.voided is none
-          and was.plots.has(harvest.plot) {
-        lot = Lot { plot: harvest.plot, vintage: harvest.vintage }
-        if allowance.allows(name, state.plots, lot, microliters) {
-          allowance.allows(was, state.plots, lot, microliters)
-        }
-      }
-    }
-  }
-
-  claim if succeeds {
-    state.names.row(id) is some(saved) and identical(saved, name)
-  }
-
-  if not name.plots.all(plot => state.plots.has(plot)) { fail refusals.unknown("plot") }
-
-  earlier = state.names.get(id)
-  if earlier is some(known) { check_rank(state, id, known.rank, name.rank) }
-
-  state.names.put(id, name)
-  if not state.is_within_every_allowance() { fail refusals.already_bottled() }
-
-  if not is_confirmed { loosening.check(state, earlier, name) }
-}
-
-fn check_rank(state: State, name_id: Str, was: Rank, now: Rank) {
-  if now == was { return }
-
-  if history.uses_name(state, name_id) {
-    fail error.conflict(
-      "A standing record mentions the name, so its rank can't change.",
-      code: "rank_is_fixed",
-    )
-  }
-
-  if history.was_declassified_between(state, was, now) {
-    fail error.conflict(
-      "That rank would give the name back to wine that was declassified.",
-      code: "rank_is_fixed",
-    )
-  }
 }
 
 pub fn add_harvest(

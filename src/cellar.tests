@@ -1,9 +1,12 @@
 // Takes generated steps in both the cellar and the model in model.tests, and compares them.
+import ./history
 import ./model {
   Age, Eighths, Field, Format, Grape, Label, Land, Load, Loads, Model, Mixture, NewRank, Slip,
   Source, Terms, Vat, Year, slack,
 }
+import ./name_changes { set_name }
 import ./offers
+import ./plot_changes { set_plot }
 import ./sample {
   expect_no_broken_rule, harvest_id, name_of, plot_of, refusal_of, sample_winery, stamp_of, typo,
 }

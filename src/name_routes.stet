@@ -3,7 +3,7 @@ import error
 import json { Json }
 import server/http { Request, Response, SignedIn, Staff }
 import server/verbs { Verbs }
-import ./cellar
+import ./name_changes
 import ./names { BlendRule, LitersPerHectare, Name, Rank, Share }
 import ./paging
 import ./state { database }
@@ -74,7 +74,7 @@ fn view(id: Str, name: Name) -> NameView {
 fn put_name(owner: Staff<Text>, request: Request, id: Id, body: NameBody) -> Response {
   name = body.to_name()
   database.write(request, owner, (state, _) => {
-    cellar.set_name(edit state, id, name, is_confirmed: body.confirm)
+    name_changes.set_name(edit state, id, name, is_confirmed: body.confirm)
     http.json_of(200, view(id, name))
   })
 }

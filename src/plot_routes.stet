@@ -2,8 +2,8 @@
 import json { Json }
 import server/http { Request, Response, SignedIn, Staff }
 import server/verbs { Verbs }
-import ./cellar
 import ./paging
+import ./plot_changes
 import ./state { database }
 import ./vineyard { are_in_order, Area, Id, Plot, Vintage }
 
@@ -37,7 +37,7 @@ fn put_plot(owner: Staff<Text>, request: Request, id: Id, body: PlotBody) -> Res
   PlotBody { variety, hectares, first_vintage, last_vintage, confirm } = body
   plot = Plot { variety, hectares, first_vintage, last_vintage }
   database.write(request, owner, (state, _) => {
-    cellar.set_plot(edit state, id, plot, is_confirmed: confirm)
+    plot_changes.set_plot(edit state, id, plot, is_confirmed: confirm)
     http.json_of(200, view(id, plot))
   })
 }

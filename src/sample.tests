@@ -1,9 +1,11 @@
 // The winery that the tests which call the cellar directly start from, and what else they share.
 import error
 import server/saved_state
-import ./cellar { Stamp, add_harvest, add_tank, set_name, set_plot }
+import ./cellar { Stamp, add_harvest, add_tank }
 import ./model { Field, Label, Land, Model, SomeGrapes, Source, Terms, Vat, crop }
+import ./name_changes { set_name }
 import ./names { BlendRule, Name }
+import ./plot_changes { set_plot }
 import ./state { State, owner_role }
 import ./vineyard { Plot, Vintage }
 import ./voids { Void }

@@ -1,14 +1,76 @@
-// Whether a name's new terms would lift a limit. A slip in them can, so the owner has to confirm
-// it.
+// Setting a name, and each reason why that's refused, in the order that they apply.
 import error { Sentence }
-import ./names { BlendRule, Name }
+import ./allowance
+import ./history
+import ./names { BlendRule, Name, Rank }
 import ./qualifying
+import ./refusals
 import ./sentences
 import ./state { State }
 import ./vineyard { Vintage }
+import ./wine { Lot, Wine }
 
+pub fn set_name(edit state: State, id: Str, name: Name, is_confirmed: Bool = false) {
+  // Unless the owner confirms it, no wine meets the new blend and vintage requirements that missed
+  // the old.
+  claim if succeeds and not is_confirmed and (old state).names.row(id) is some(was) {
+    every wine: Wine {
+      if qualifying.meets_shares(name, state.plots, wine) {
+        qualifying.meets_shares(was, state.plots, wine)
+      }
+    }
+  }
+
+  // Nor does a standing harvest's lot gain allowance under a name that it already had.
+  claim if succeeds and not is_confirmed and (old state).names.row(id) is some(was) {
+    every harvest_id: Text, microliters: Int {
+      if state.harvests.row(harvest_id) is some(harvest)
+          and harvest.voided is none
+          and was.plots.has(harvest.plot) {
+        lot = Lot { plot: harvest.plot, vintage: harvest.vintage }
+        if allowance.allows(name, state.plots, lot, microliters) {
+          allowance.allows(was, state.plots, lot, microliters)
+        }
+      }
+    }
+  }
+
+  claim if succeeds {
+    state.names.row(id) is some(saved) and identical(saved, name)
+  }
+
+  if not name.plots.all(plot => state.plots.has(plot)) { fail refusals.unknown("plot") }
+
+  earlier = state.names.get(id)
+  if earlier is some(known) { check_rank(state, id, known.rank, name.rank) }
+
+  state.names.put(id, name)
+  if not state.is_within_every_allowance() { fail refusals.already_bottled() }
+
+  if not is_confirmed { check_loosening(state, earlier, name) }
+}
+
+fn check_rank(state: State, name_id: Str, was: Rank, now: Rank) {
+  if now == was { return }
+
+  if history.uses_name(state, name_id) {
+    fail error.conflict(
+      "A standing record mentions the name, so its rank can't change.",
+      code: "rank_is_fixed",
+    )
+  }
+
+  if history.was_declassified_between(state, was, now) {
+    fail error.conflict(
+      "That rank would give the name back to wine that was declassified.",
+      code: "rank_is_fixed",
+    )
+  }
+}
+
+// Fails if the new terms would lift a limit. A slip in them can, so the owner has to confirm it.
 // `earlier` is none for a new name.
-pub fn check(state: State, earlier: Name?, name: Name) {
+fn check_loosening(state: State, earlier: Name?, name: Name) {
   // A variety has only letters, digits and hyphens, so it's safe in a reply or the log.
   var found = List<Sentence>()
   if stray_variety(state, earlier, name) is some(variety) {
