@@ -1,5 +1,5 @@
 // Whether a change did just what its record says. `State.rules` asks these of every change. They
-// judge the work of cellar.stet, so they mustn't call it.
+// judge the work of cellar.stet, harvests.stet and voiding.stet, so they mustn't call those.
 import ./history
 import ./names { Rank }
 import ./qualifying

@@ -1,110 +1,19 @@
-// What the winery's people can do to the stored data. A function that fails may have made some of
-// its edits, and relies on the store to discard them.
+// The work that's done to wine, each piece of which makes a record: pressing, blending, losing,
+// declassifying and bottling.
 import error
-import time
-import server/saved_state { Tx }
-import server/store
 import ./allowance
 import ./audit
 import ./batch { Batch }
-import ./history
+import ./harvests
 import ./liters
 import ./mixing { Confirmation }
-import ./names { Rank }
 import ./offers
 import ./qualifying { Obstacle }
 import ./records { Blend, Bottling, Declassification, Event, Grapes, Loss, Pressing, Record }
 import ./refusals { find_name, find_tank }
+import ./stamps { Stamp }
 import ./state { State }
-import ./vineyard { Harvest, Kilograms, Vintage }
-import ./voids { Void }
-import ./wine { Lot, Part, Wine }
-
-// The id of a new record, and when and by whom it's made.
-pub data Stamp { id: Text, at: Moment, by: Text }
-
-pub fn stamp(edit tx: Tx) -> Stamp { Stamp { id: tx.new_id(), at: tx.now, by: caller_name(tx) } }
-
-pub fn void_mark(tx: Tx, reason: Str) -> Void {
-  Void { reason, recorded_at: tx.now, recorded_by: caller_name(tx) }
-}
-
-// An entry keeps the caller's name and not their id, since it outlasts their account.
-fn caller_name(tx: Tx) -> Text {
-  member = tx.members.get(tx.user_id) else panic("the store has checked the caller")
-  member.name
-}
-
-pub fn add_harvest(
-  edit state: State,
-  stamp: Stamp,
-  plot: Str,
-  vintage: Vintage,
-  kilograms: Kilograms,
-) -> Harvest {
-  land = state.plots.get(plot) else fail refusals.unknown("plot")
-
-  // Otherwise this year's surplus could be bottled under next year's allowance.
-  if vintage > time.date(stamp.at).year {
-    fail error.new(422, "That vintage hasn't begun.", code: "future_vintage")
-  }
-
-  if not land.has_vintage(vintage) {
-    fail error.conflict("That's outside the plot's vintages.", code: "outside_vintages")
-  }
-
-  harvest = Harvest {
-    plot,
-    vintage,
-    kilograms,
-    unpressed_kilograms: kilograms,
-    recorded_at: stamp.at,
-    recorded_by: stamp.by,
-  }
-
-  state.harvests.insert(stamp.id, harvest)
-  harvest
-}
-
-pub fn void_harvest(edit state: State, id: Str, void: Void) -> Harvest {
-  claim succeeds
-    == ((old state).harvests.row(id) is some(was)
-      and was.voided is none
-      and was.unpressed_kilograms == was.kilograms)
-  claim if succeeds { state.harvests.row(id) == result and result.voided == void }
-
-  var harvest = error.found(state.harvests.get(id))
-  if harvest.voided is not none { fail refusals.voided("harvest") }
-
-  if harvest.unpressed_kilograms < harvest.kilograms {
-    fail error.conflict("A standing pressing uses some of that harvest.", code: "already_pressed")
-  }
-
-  harvest.voided = void
-  state.harvests.put(id, harvest)
-  harvest
-}
-
-pub fn add_tank(edit state: State, id: Str) {
-  if state.tanks.has(id) {
-    fail error.conflict("There's already such a tank.", code: "taken")
-  }
-
-  state.tanks.insert(id, Batch())
-}
-
-// Its records stay in the book. A tank that has wine is kept, since that wine would be nowhere.
-pub fn remove_tank(edit state: State, id: Str) {
-  claim succeeds == ((old state).tanks.row(id) is some(was) and was.wine.volume == 0)
-  claim if succeeds { state.tanks.row(id) is none }
-
-  volume = error.found(state.tanks.read(id, tank => tank.wine.volume))
-  if volume > 0 {
-    fail error.conflict("The tank still has {liters.of(volume)} liters.", code: "not_empty")
-  }
-
-  state.tanks.remove(id)
-}
+import ./wine { Part, Wine }
 
 // This is the only way that wine gets into a tank, except that a void puts it back.
 fn pour_into(edit state: State, tank_id: Str, poured: Batch, confirmed: Confirmation) {
@@ -148,14 +57,6 @@ spec fn is_saved(state: State, stamp: Stamp, record: Record) -> Bool {
   state.records.row(stamp.id) is some(saved) and identical(saved, record)
 }
 
-spec fn has_grapes(state: State, grapes: [Grapes]) -> Bool {
-  every used in grapes {
-    state.harvests.row(used.harvest) is some(harvest)
-      and harvest.voided is none
-      and records.weight_from(used.harvest, grapes) <= harvest.unpressed_kilograms
-  }
-}
-
 spec fn has_wine(state: State, tank_id: Str, volume: Int) -> Bool {
   state.tanks.row(tank_id) is some(tank) and tank.wine.volume >= volume
 }
@@ -170,7 +71,7 @@ pub fn press(
 ) -> Record {
   // Only `mixing.check` can refuse a pressing that's possible, and it comes last.
   spec is_possible = (old state).tanks.row(tank_id) is not none
-    and has_grapes(old state, grapes)
+    and harvests.has_grapes(old state, grapes)
     and volume <= 1_000_000 * grapes.sum(used => used.kilograms)
   claim is_possible == (mixing.check called)
   claim succeeds == (is_possible and mixing.check(confirmed: confirmed) returned _)
@@ -204,7 +105,7 @@ pub fn press(
     }
 
     most.add_lot(
-      use_grapes(edit state.harvests, used, earlier: grapes[..done]),
+      harvests.use_grapes(edit state.harvests, used, earlier: grapes[..done]),
       used.kilograms * wine.liter,
     )
   }
@@ -216,23 +117,6 @@ pub fn press(
   pressed = most.draw(volume)
   pour_into(edit state, tank_id, Batch(pressed), confirmed)
   write_down(edit state, stamp, tank_id, pressed, :pressing(Pressing { grapes }))
-}
-
-// Takes the grapes out of their harvest, and returns the lot that they belong to. The pressing's
-// `earlier` grapes have been taken already, but a refusal gives them back.
-fn use_grapes(edit harvests: store.Table<Text, Harvest>, grapes: Grapes, earlier: [Grapes]) -> Lot {
-  var harvest = harvests.get(grapes.harvest) else fail refusals.unknown("harvest")
-  if grapes.kilograms > harvest.unpressed_kilograms {
-    taken = earlier.sum(used => if used.harvest == grapes.harvest { used.kilograms } else { 0 })
-    fail error.conflict(
-      "A harvest has only {harvest.unpressed_kilograms + taken} kilograms left to press.",
-      code: "not_enough_grapes",
-    )
-  }
-
-  harvest.unpressed_kilograms -= grapes.kilograms
-  harvests.put(grapes.harvest, harvest)
-  Lot { plot: harvest.plot, vintage: harvest.vintage }
 }
 
 pub fn blend(
@@ -347,134 +231,6 @@ pub fn bottle(edit state: State, stamp: Stamp, tank_id: Str, bottling: Bottling)
   bottled.add(drawn.wine)
   state.bottled.put(bottling.name, bottled)
   write_down(edit state, stamp, tank_id, drawn.wine, :bottling(bottling))
-}
-
-// Undoes a record's work, and strikes it through.
-pub fn void_record(edit state: State, id: Str, void: Void) -> Record {
-  claim succeeds
-    == ((old state).records.row(id) is some(was)
-      and was.voided is none
-      and not history.trace(old state, id).is_final
-      and history.trace(old state, id).followers.is_empty()
-      and (old state).tanks.row(was.tank) is not none)
-  claim if succeeds { state.records.row(id) == result and result.voided == void }
-
-  var record = error.found(state.records.get(id))
-  if record.voided is not none { fail refusals.voided("record") }
-
-  traced = history.trace(state, id)
-  if traced.is_final {
-    fail error.conflict(
-      "Wine was moved down by that record or by work that follows it.",
-      code: "moved_down",
-    )
-  }
-
-  if traced.followers.first() is some(newest) { fail has_followers(traced.followers.size, newest) }
-
-  // A tank that the record poured into still has that wine, so it can't have been removed.
-  if not state.tanks.has(record.tank) {
-    fail error.conflict(
-      "The wine would go back to a tank that has been removed. Add that tank again first.",
-      code: "tank_removed",
-    )
-  }
-
-  undo(edit state, record, traced.rank)
-  record.voided = void
-  state.records.put(id, record)
-  record
-}
-
-fn has_followers(count: Int, newest_id: Str) -> error.Error {
-  // The store made this id, so it's safe in a reply or the log.
-  newest = error.any_text("The newest is {newest_id}")
-  error.conflict(
-    "Void the record's followers first, of which it has {count}. {newest}.",
-    code: "has_followers",
-  )
-}
-
-// The record has to be the last work on its tanks, and not a move down. `rank` is what its tank had
-// just before it.
-fn undo(edit state: State, record: Record, rank: Rank) {
-  match record.event {
-    :pressing(pressing) => {
-      _ = take_back(edit state, record.tank, record.wine)
-      return_grapes(edit state.harvests, pressing.grapes)
-    }
-    :blend(blend) => {
-      if blend.into == record.tank { panic("a blend takes two tanks") }
-      moved = take_back(edit state, blend.into, record.wine)
-      put_back(edit state, record.tank, moved)
-    }
-    :loss(_) => put_back(edit state, record.tank, at_rank(record.wine, rank))
-    :bottling(bottling) => {
-      return_allowance(edit state, bottling.name, record.wine)
-      put_back(edit state, record.tank, at_rank(record.wine, rank))
-    }
-    :declassification(_) => panic("a declassification is final")
-  }
-}
-
-fn at_rank(wine: Wine, rank: Rank) -> Batch {
-  var batch = Batch(wine)
-  batch.move_down(rank)
-  batch
-}
-
-fn take_back(edit state: State, tank_id: Str, poured: Wine) -> Batch {
-  var tank = state.tanks.get(tank_id) else panic("a tank that has wine is never removed")
-  taken = tank.take_back(poured)
-  state.tanks.put(tank_id, tank)
-  taken
-}
-
-fn put_back(edit state: State, tank_id: Str, drawn: Batch) {
-  var tank = state.tanks.get(tank_id) else panic("a void has checked that its tank is there")
-  tank.put_back(drawn)
-  state.tanks.put(tank_id, tank)
-}
-
-fn return_allowance(edit state: State, name_id: Str, unbottled: Wine) {
-  claim if (old state).obeys_allowances() { state.obeys_allowances() }
-
-  var bottled = state.bottled.get(name_id) else panic("every bottling counts against its name")
-  bottled.take_back(unbottled)
-  state.bottled.put(name_id, bottled)
-}
-
-fn return_grapes(edit harvests: store.Table<Text, Harvest>, grapes: [Grapes]) {
-  claim have_regained(old harvests, harvests, grapes)
-
-  for done, used in grapes {
-    invariant have_regained(old harvests, harvests, grapes[..done])
-
-    var harvest = harvests.get(used.harvest) else panic("a harvest is never removed")
-    if harvest.voided is not none { panic("a harvest that's pressed isn't voided") }
-
-    harvest.unpressed_kilograms += used.kilograms
-    harvests.put(used.harvest, harvest)
-  }
-}
-
-// Only the listed harvests differ. They're standing, and have gained just the listed kilograms.
-spec fn have_regained(
-  before: store.Table<Text, Harvest>,
-  after: store.Table<Text, Harvest>,
-  grapes: [Grapes],
-) -> Bool {
-  grapes.all(used => before.row(used.harvest) is not none) and every id: Text {
-    if grapes.any(used => used.harvest == id) {
-      before.row(id) is some(was)
-        and after.row(id) is some(now)
-        and was.voided is none
-        and now == Harvest { ..was, unpressed_kilograms: now.unpressed_kilograms }
-        and now.unpressed_kilograms - was.unpressed_kilograms == records.weight_from(id, grapes)
-    } else {
-      identical(after.row(id), before.row(id))
-    }
-  }
 }
 
 fn refusal(obstacle: Obstacle) -> error.Error {

@@ -1,4 +1,5 @@
 // Takes generated steps in both the cellar and the model in model.tests, and compares them.
+import ./harvests { add_harvest, void_harvest }
 import ./history
 import ./model {
   Age, Eighths, Field, Format, Grape, Label, Land, Load, Loads, Model, Mixture, NewRank, Slip,
@@ -10,6 +11,8 @@ import ./plot_changes { set_plot }
 import ./sample {
   expect_no_broken_rule, harvest_id, name_of, plot_of, refusal_of, sample_winery, stamp_of, typo,
 }
+import ./tanks { add_tank, remove_tank }
+import ./voiding { void_record }
 
 type Step =
   | fill(Vat, Loads, Eighths)
@@ -288,7 +291,7 @@ fn Trial.remove_or_add(edit self, vat: Vat) {
 }
 
 fn is_close(held: Wine, source: Source, liters: F64) -> Bool {
-  microliters = held.amount(Lot { plot: source.0.name, vintage: source.1 })
+  microliters = held.amount(wine.Lot { plot: source.0.name, vintage: source.1 })
   (F64(microliters) / 1_000_000.0 - liters).abs() < slack
 }
 

@@ -2,8 +2,9 @@
 import json { Json }
 import server/http { Created, Reply, Request, Response, SignedIn, Staff }
 import server/verbs { Verbs }
-import ./cellar
+import ./harvests
 import ./paging
+import ./stamps
 import ./state { database }
 import ./vineyard { Harvest, Id, Kilograms, Vintage }
 import ./voids { NewVoid, Void }
@@ -44,16 +45,16 @@ fn view(id: Str, harvest: Harvest) -> HarvestView {
 
 fn post_harvest(caller: SignedIn<Text>, request: Request, new: NewHarvest) -> Response {
   database.write(request, caller, (state, tx) => {
-    stamp = cellar.stamp(edit tx)
-    harvest = cellar.add_harvest(edit state, stamp, new.plot, new.vintage, new.kilograms)
+    stamp = stamps.stamp(edit tx)
+    harvest = harvests.add_harvest(edit state, stamp, new.plot, new.vintage, new.kilograms)
     Created(view(stamp.id, harvest)).respond()
   })
 }
 
 fn post_void(owner: Staff<Text>, request: Request, id: Id, new: NewVoid) -> Response {
   database.write(request, owner, (state, tx) => {
-    void = cellar.void_mark(tx, new.reason)
-    http.json_of(200, view(id, cellar.void_harvest(edit state, id, void)))
+    void = stamps.void_mark(tx, new.reason)
+    http.json_of(200, view(id, harvests.void_harvest(edit state, id, void)))
   })
 }
 

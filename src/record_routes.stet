@@ -10,8 +10,10 @@ import ./liters { Amount, Liters, LotView }
 import ./mixing
 import ./paging
 import ./records { BottleCount, BottleSize, Bottling, Event, Grapes, Record }
+import ./stamps { Stamp }
 import ./state { database }
 import ./vineyard { Id }
+import ./voiding
 import ./voids { NewVoid, Reason, Void }
 
 pub fn add_routes(edit router: http.Router<Text>) {
@@ -54,9 +56,7 @@ fn view(id: Str, record: Record) -> RecordView {
   }
 }
 
-fn created(stamp: cellar.Stamp, record: Record) -> Response {
-  Created(view(stamp.id, record)).respond()
-}
+fn created(stamp: Stamp, record: Record) -> Response { Created(view(stamp.id, record)).respond() }
 
 data Filter is http.Query { tank: Text? }
 
@@ -95,7 +95,7 @@ data NewPressing is Json { tank: Id, liters: Amount, grapes: List<Grapes>, confi
 
 fn post_pressing(caller: SignedIn<Text>, request: Request, new: NewPressing) -> Response {
   database.write(request, caller, (state, tx) => {
-    stamp = cellar.stamp(edit tx)
+    stamp = stamps.stamp(edit tx)
     confirmed = mixing.confirmation(tx, new.confirm)
     record = cellar.press(edit state, stamp, new.tank, new.liters.units, new.grapes, confirmed)
     created(stamp, record)
@@ -106,7 +106,7 @@ data NewBlend is Json { tank: Id, into: Id, liters: Amount, confirm: Bool = fals
 
 fn post_blend(caller: SignedIn<Text>, request: Request, new: NewBlend) -> Response {
   database.write(request, caller, (state, tx) => {
-    stamp = cellar.stamp(edit tx)
+    stamp = stamps.stamp(edit tx)
     confirmed = mixing.confirmation(tx, new.confirm)
     created(stamp, cellar.blend(edit state, stamp, new.tank, new.into, new.liters.units, confirmed))
   })
@@ -116,7 +116,7 @@ data NewLoss is Json { tank: Id, liters: Amount, reason: Reason }
 
 fn post_loss(caller: SignedIn<Text>, request: Request, new: NewLoss) -> Response {
   database.write(request, caller, (state, tx) => {
-    stamp = cellar.stamp(edit tx)
+    stamp = stamps.stamp(edit tx)
     created(stamp, cellar.lose(edit state, stamp, new.tank, new.liters.units, new.reason))
   })
 }
@@ -129,7 +129,7 @@ fn post_declassification(
   new: NewDeclassification,
 ) -> Response {
   database.write(request, owner, (state, tx) => {
-    stamp = cellar.stamp(edit tx)
+    stamp = stamps.stamp(edit tx)
     created(stamp, cellar.declassify(edit state, stamp, new.tank, new.name))
   })
 }
@@ -144,14 +144,14 @@ data NewBottling is Json {
 fn post_bottling(caller: SignedIn<Text>, request: Request, new: NewBottling) -> Response {
   bottling = Bottling { name: new.name, bottles: new.bottles, bottle_ml: new.bottle_ml }
   database.write(request, caller, (state, tx) => {
-    stamp = cellar.stamp(edit tx)
+    stamp = stamps.stamp(edit tx)
     created(stamp, cellar.bottle(edit state, stamp, new.tank, bottling))
   })
 }
 
 fn post_void(owner: Staff<Text>, request: Request, id: Id, new: NewVoid) -> Response {
   database.write(request, owner, (state, tx) => {
-    void = cellar.void_mark(tx, new.reason)
-    http.json_of(200, view(id, cellar.void_record(edit state, id, void)))
+    void = stamps.void_mark(tx, new.reason)
+    http.json_of(200, view(id, voiding.void_record(edit state, id, void)))
   })
 }

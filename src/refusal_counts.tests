@@ -1,5 +1,6 @@
 // A refusal saves nothing, so its count has to be of what was there before the work began.
-import ./cellar { add_harvest, blend, lose, press }
+import ./cellar { blend, lose, press }
+import ./harvests { add_harvest }
 import ./liters
 import ./model { Vat }
 import ./records { Grapes }

@@ -1,11 +1,13 @@
 // Compares the cellar with one in which the voided work was never done. Its wine comes a few
 // microliters at a time, so that tanks are often emptied, and lots are tied or used up.
 import ./batch { Batch }
-import ./cellar { add_tank, blend, bottle, declassify, lose, press, remove_tank, void_record }
+import ./cellar { blend, bottle, declassify, lose, press }
 import ./model { Age, Field, Label, Year }
 import ./records { Bottling, Grapes }
 import ./sample { expect_no_broken_rule, harvest_id, refusal_of, sample_winery, stamp_of, typo }
 import ./state { State }
+import ./tanks { add_tank, remove_tank }
+import ./voiding { void_record }
 
 type Cask = x | y | z
 type Drops = Int where 1 <= it <= 4

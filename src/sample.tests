@@ -1,12 +1,14 @@
 // The winery that the tests which call the cellar directly start from, and what else they share.
 import error
 import server/saved_state
-import ./cellar { Stamp, add_harvest, add_tank }
+import ./harvests { add_harvest }
 import ./model { Field, Label, Land, Model, SomeGrapes, Source, Terms, Vat, crop }
 import ./name_changes { set_name }
 import ./names { BlendRule, Name }
 import ./plot_changes { set_plot }
+import ./stamps { Stamp }
 import ./state { State, owner_role }
+import ./tanks { add_tank }
 import ./vineyard { Plot, Vintage }
 import ./voids { Void }
 

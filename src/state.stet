@@ -1,4 +1,5 @@
-// The stored data, and the rules that every change to it has to follow.
+// The stored data, and the rules that every change to it has to follow. A function that edits it
+// and then fails may have made some of its edits, and relies on the store to discard them.
 import time
 import server/saved_state { Tx }
 import server/store

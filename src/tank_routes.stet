@@ -4,11 +4,11 @@ import json { Json }
 import server/http { Created, Reply, Request, Response, SignedIn, Staff }
 import server/verbs { Verbs }
 import ./batch { Batch }
-import ./cellar
 import ./liters { Liters, LotView }
 import ./names { Rank }
 import ./paging
 import ./state { database }
+import ./tanks
 import ./vineyard { Id }
 
 pub fn add_routes(edit router: http.Router<Text>) {
@@ -32,14 +32,14 @@ fn view(id: Str, tank: Batch) -> TankView {
 
 fn post_tank(caller: SignedIn<Text>, request: Request, new: NewTank) -> Response {
   database.write(request, caller, (state, _) => {
-    cellar.add_tank(edit state, new.id)
+    tanks.add_tank(edit state, new.id)
     Created(view(new.id, Batch())).respond()
   })
 }
 
 fn delete_tank(owner: Staff<Text>, request: Request, id: Id) -> Response {
   database.write(request, owner, (state, _) => {
-    cellar.remove_tank(edit state, id)
+    tanks.remove_tank(edit state, id)
     http.empty(204)
   })
 }
