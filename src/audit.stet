@@ -61,14 +61,14 @@ pub fn earns_its_name(before: State, record: Record) -> Bool {
 // A declassification gives its tank the name's rank, and a blend gives the tank that it fills the
 // humbler of the two. Any other tank that still has wine keeps its rank.
 pub fn sets_its_rank(before: State, after: State, record: Record) -> Bool {
-  was = rank_of(before, record.tank) else return false
-  now = rank_of(after, record.tank) else return false
+  was = rank_of_tank(before, record.tank) else return false
+  now = rank_of_tank(after, record.tank) else return false
   is_kept = now == was or after.tanks.read(record.tank, tank => tank.wine.volume) == 0
   match record.event {
     :pressing(_) | :loss(_) | :bottling(_) => is_kept
     :blend(blend) => is_kept
-      and rank_of(before, blend.into) is some(other)
-      and rank_of(after, blend.into) == max(was, other)
+      and rank_of_tank(before, blend.into) is some(other)
+      and rank_of_tank(after, blend.into) == max(was, other)
     :declassification(moved) => before.names.read(moved.name, name => name.rank) == now
   }
 }
@@ -78,14 +78,14 @@ pub fn sets_its_rank(before: State, after: State, record: Record) -> Bool {
 pub fn moves_neither_down(before: State, after: State, record: Record) -> Bool {
   match record.event {
     :pressing(_) => keeps_both_ranks(before, after, record.tank, poured: 1)
-    :blend(blend) => keeps_both_ranks(before, after, blend.into, rank_of(before, record.tank))
+    :blend(blend) => keeps_both_ranks(before, after, blend.into, rank_of_tank(before, record.tank))
     :loss(_) | :declassification(_) | :bottling(_) => true
   }
 }
 
 fn keeps_both_ranks(before: State, after: State, tank_id: Str, poured: Rank?) -> Bool {
   held = before.tanks.get(tank_id) else return false
-  mixed = rank_of(after, tank_id)
+  mixed = rank_of_tank(after, tank_id)
   mixed == poured and (held.wine.volume == 0 or mixed == held.best_rank)
 }
 
@@ -99,7 +99,7 @@ pub fn void_keeps_ranks(before: State, after: State, record: Record) -> Bool {
   })
 
   :blend(blend) = record.event else return is_kept
-  is_kept and rank_of(after, record.tank) == rank_of(before, blend.into)
+  is_kept and rank_of_tank(after, record.tank) == rank_of_tank(before, blend.into)
 }
 
 // Whether no standing record after this one mentions any of its tanks.
@@ -121,10 +121,10 @@ pub fn is_last_work(state: State, id: Str, record: Record) -> Bool {
 pub fn has_standing_ranks(after: State, record: Record) -> Bool {
   tank_ids = record.tanks()
   ranks = history.ranks(after, tank_ids)
-  every i, tank_id in tank_ids { rank_of(after, tank_id) == ranks[i] }
+  every i, tank_id in tank_ids { rank_of_tank(after, tank_id) == ranks[i] }
 }
 
-fn rank_of(state: State, tank_id: Str) -> Rank? {
+fn rank_of_tank(state: State, tank_id: Str) -> Rank? {
   state.tanks.read(tank_id, tank => tank.best_rank)
 }
 

@@ -219,7 +219,7 @@ pub fn bottle(edit state: State, stamp: Stamp, tank_id: Str, bottling: Bottling)
   }
 
   drawn = draw_from(edit state, tank_id, bottling.bottles * bottling.bottle_ml * wine.milliliter)
-  var bottled = state.bottled_as(bottling.name)
+  var bottled = state.bottled_wine(bottling.name)
   proof allowance.fair_draw_is_allowed(
     find_name(state, bottling.name),
     state.plots,

@@ -2,7 +2,7 @@
 import ./harvests { add_harvest, void_harvest }
 import ./history
 import ./model {
-  Age, Eighths, Field, Format, Grape, Label, Land, Load, Loads, Model, Mixture, NewRank, Slip,
+  Age, Eighths, Field, Format, Grape, Label, Land, Load, Loads, Mixture, Model, NewRank, Slip,
   Source, Terms, Vat, Year, slack,
 }
 import ./name_changes { set_name }
@@ -13,6 +13,7 @@ import ./sample {
 }
 import ./tanks { add_tank, remove_tank }
 import ./voiding { void_record }
+import ./wine { Lot }
 
 type Step =
   | fill(Vat, Loads, Eighths)
@@ -291,7 +292,7 @@ fn Trial.remove_or_add(edit self, vat: Vat) {
 }
 
 fn is_close(held: Wine, source: Source, liters: F64) -> Bool {
-  microliters = held.amount(wine.Lot { plot: source.0.name, vintage: source.1 })
+  microliters = held.amount(Lot { plot: source.0.name, vintage: source.1 })
   (F64(microliters) / 1_000_000.0 - liters).abs() < slack
 }
 
@@ -321,7 +322,7 @@ fn compare(state: State, model: Model) {
   }
 
   for (label, source), liters in model.bottled {
-    expect is_close(state.bottled_as(label.name), source, liters)
+    expect is_close(state.bottled_wine(label.name), source, liters)
     expect liters < model.allowed_liters(label, source) + slack
   }
 }

@@ -28,7 +28,7 @@ fn Levels.replay(edit self, state: State, record: Record) -> Bool {
       false
     }
     :declassification(moved) => {
-      @by_tank[record.tank] = Level { volume, rank: rank_of(state, moved.name) }
+      @by_tank[record.tank] = Level { volume, rank: rank_of_name(state, moved.name) }
       true
     }
   }
@@ -94,12 +94,12 @@ pub fn was_declassified_between(state: State, was: Rank, now: Rank) -> Bool {
   }
 
   state.records.all().any(row => row.read(record => {
-    record.event is :declassification(moved) and was < rank_of(state, moved.name) <= now
+    record.event is :declassification(moved) and was < rank_of_name(state, moved.name) <= now
   }))
 }
 
 // A name that wine was declassified to still has the rank that it had then.
-fn rank_of(state: State, name_id: Str) -> Rank {
+fn rank_of_name(state: State, name_id: Str) -> Rank {
   state.names.read(name_id, name => name.rank) else panic("a name is never removed")
 }
 

@@ -190,7 +190,7 @@ fn after_bottling(count: Int, name_id: Str, state: State, batch: Batch) -> State
   claim (result is not none) == (0 <= count * 750_000 <= whole)
   claim if result is some(after) {
     identical(after, State { ..state, bottled: after.bottled }) and every lot: Lot {
-      used = after.bottled_as(name_id).amount(lot) - state.bottled_as(name_id).amount(lot)
+      used = after.bottled_wine(name_id).amount(lot) - state.bottled_wine(name_id).amount(lot)
       if count > 0 {
         used >= 0
           and (used - 1) * whole < batch.wine.amount(lot) * count * 750_000 < (used + 1) * whole
@@ -204,7 +204,7 @@ fn after_bottling(count: Int, name_id: Str, state: State, batch: Batch) -> State
   volume = count * records.usual_bottle * wine.milliliter
   if not 0 < volume <= batch.wine.volume { return none }
 
-  var later = copy state, source = copy batch.wine, bottled = state.bottled_as(name_id)
+  var later = copy state, source = copy batch.wine, bottled = state.bottled_wine(name_id)
   bottled.add(source.draw(volume))
   later.bottled.put(name_id, bottled)
   later

@@ -27,7 +27,7 @@ pub spec fn may_bottle(state: State, tank: Batch, name_id: Str, microliters: Int
   state.names.row(name_id) is some(name)
     and qualifying.is_fit_for(name, state.plots, tank)
     and microliters <= tank.wine.volume
-    and allowance.fits(microliters, tank.wine, name, state.plots, state.bottled_as(name_id))
+    and allowance.fits(microliters, tank.wine, name, state.plots, state.bottled_wine(name_id))
 }
 
 pub fn offer(state: State, tank: Batch, name_id: Str, bottle_ml: BottleSize) -> Offer {
@@ -45,7 +45,7 @@ pub fn offer(state: State, tank: Batch, name_id: Str, bottle_ml: BottleSize) -> 
     }
   }
 
-  spec bottled = state.bottled_as(name_id)
+  spec bottled = state.bottled_wine(name_id)
   claim if succeeds { result.bottles * bottle_ml * 1_000 <= tank.wine.volume }
   claim if succeeds and result.bottles > 0 {
     state.names.row(name_id) is some(terms)
@@ -56,7 +56,7 @@ pub fn offer(state: State, tank: Batch, name_id: Str, bottle_ml: BottleSize) -> 
   obstacles = qualifying.obstacles(name, state.plots, tank)
   qualifies = obstacles.is_empty()
   room = if qualifies {
-    allowance.room_for(tank.wine, name, state.plots, state.bottled_as(name_id))
+    allowance.room_for(tank.wine, name, state.plots, state.bottled_wine(name_id))
   } else {
     allowance.Room { volume: 0, limited_by: none }
   }

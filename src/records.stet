@@ -61,8 +61,3 @@ pub fn Event.name_id(self) -> Str? {
     :pressing(_) | :blend(_) | :loss(_) => none
   }
 }
-
-// Returns the name that the wine was bottled under, or "" if this isn't a bottling.
-pub fn Event.bottled_as(self) -> Text {
-  if self is :bottling(bottling) { bottling.name } else { "" }
-}

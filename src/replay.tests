@@ -91,7 +91,7 @@ fn play(turns: [Turn]) {
     == afresh.records.all().values()
   expect state.harvests.all().values() == afresh.harvests.all().values()
   for label in Label.all {
-    expect state.bottled_as(label.name) == afresh.bottled_as(label.name)
+    expect state.bottled_wine(label.name) == afresh.bottled_wine(label.name)
   }
 
   for cask in Cask.all {

@@ -46,7 +46,7 @@ data Allowances is Json { name: Text, vintage: Vintage, plots: List<PlotAllowanc
 fn report_allowance(_: SignedIn<Text>, request: Request, id: Id, wanted: OneVintage) -> Allowances {
   database.read(request, state => {
     name = error.found(state.names.get(id))
-    all_bottled = state.bottled_as(id)
+    all_bottled = state.bottled_wine(id)
     in_vintage = name.plots.keys().filter(plot_id => {
       plot = state.plots.get(plot_id) else panic("a plot is never removed")
       plot.has_vintage(wanted.vintage)

@@ -26,7 +26,8 @@ pub type State {
 
 pub State is store.Tables
 
-pub fn State.bottled_as(self, name_id: Str) -> Wine {
+// Returns all the wine that has been bottled under the name.
+pub fn State.bottled_wine(self, name_id: Str) -> Wine {
   // The code and its claims both call this, so only this claim would notice a mistake in it.
   claim every lot: Lot { result.amount(lot) == @counted(name_id, lot) }
 
@@ -172,7 +173,8 @@ pub State is saved_state.Stored {
 
     bottlings_add_up = records.totals_match(
       before.records,
-      key: record => record.event.bottled_as(),
+      // Other records add nothing, so they go under "", which is no name's id.
+      key: record => if record.event is :bottling(bottling) { bottling.name } else { "" },
       amount: record => if record.event is :bottling(_) { record.standing_volume() } else { 0 },
       totals: bottled,
       totals_before: before.bottled,

@@ -78,7 +78,7 @@ fn sample() -> State {
 // Moves wine from tank a into bottles, with no checks.
 fn bottle(edit state: State, id: Str, name: Str, count: Int) {
   _ = state.tanks.update("a", tank => { _ = tank.draw(count * wine.liter) })
-  var bottled = state.bottled_as(name)
+  var bottled = state.bottled_wine(name)
   bottled.add(liters(count))
   state.bottled.put(name, bottled)
   state.records.put(id, record("a", count, bottling_of(name, count)))
