@@ -85,9 +85,7 @@ pub fn press(
 
   claim if succeeds { audit.is_shared_by_weight(result.wine, old state, grapes) }
 
-  if grapes.any(used => state.harvests.get(used.harvest)?.voided is not none) {
-    fail refusals.voided("harvest")
-  }
+  harvests.check_grapes(state, grapes)
 
   // Grapes can't give more than a liter for each kilogram. Drawing from that much shares the
   // pressing among its lots by weight.
@@ -104,10 +102,7 @@ pub fn press(
       }
     }
 
-    most.add_lot(
-      harvests.use_grapes(edit state.harvests, used, earlier: grapes[..done]),
-      used.kilograms * wine.liter,
-    )
+    most.add_lot(harvests.use_grapes(edit state.harvests, used), used.kilograms * wine.liter)
   }
 
   if volume > most.volume {

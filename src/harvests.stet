@@ -68,27 +68,45 @@ pub spec fn has_grapes(state: State, grapes: [Grapes]) -> Bool {
   }
 }
 
-// Takes the grapes out of their harvest, and returns the lot that they belong to. The pressing's
-// `earlier` grapes have been taken already, but a refusal gives them back.
-pub fn use_grapes(
-  edit harvests: store.Table<Text, Harvest>,
-  grapes: Grapes,
-  earlier: [Grapes],
-) -> Lot {
-  var harvest = harvests.get(grapes.harvest) else fail refusals.unknown("harvest")
-  if grapes.kilograms > harvest.unpressed_kilograms {
-    taken = earlier.sum(used => if used.harvest == grapes.harvest { used.kilograms } else { 0 })
-    fail error.conflict(
-      "A harvest has only {harvest.unpressed_kilograms + taken} kilograms left to press.",
-      code: "not_enough_grapes",
-    )
+// Fails unless standing harvests have all of these grapes left. One may be listed more than once.
+pub fn check_grapes(state: State, grapes: [Grapes]) {
+  claim succeeds == has_grapes(state, grapes)
+
+  if grapes.any(used => state.harvests.get(used.harvest)?.voided is not none) {
+    fail refusals.voided("harvest")
   }
 
+  var wanted = Map<Text, Int>()
+  for done, used in grapes {
+    invariant every id: Text {
+      (wanted.get(id) else 0) == records.weight_from(id, grapes[..done])
+    }
+
+    invariant has_grapes(state, grapes[..done])
+
+    left = state.harvests.read(used.harvest, harvest => harvest.unpressed_kilograms)
+      else fail refusals.unknown("harvest")
+    total = (wanted.get(used.harvest) else 0) + used.kilograms
+    if total > left {
+      fail error.conflict(
+        "A harvest has only {left} kilograms left to press.",
+        code: "not_enough_grapes",
+      )
+    }
+
+    wanted[used.harvest] = total
+  }
+}
+
+// Takes grapes that `check_grapes` has passed out of their harvest, and returns their lot.
+pub fn use_grapes(edit harvests: store.Table<Text, Harvest>, grapes: Grapes) -> Lot {
+  var harvest = harvests.get(grapes.harvest) else panic("a pressing has checked its grapes")
   harvest.unpressed_kilograms -= grapes.kilograms
   harvests.put(grapes.harvest, harvest)
   Lot { plot: harvest.plot, vintage: harvest.vintage }
 }
 
+// Gives a voided pressing's grapes back to their harvests.
 pub fn return_grapes(edit harvests: store.Table<Text, Harvest>, grapes: [Grapes]) {
   claim have_regained(old harvests, harvests, grapes)
 

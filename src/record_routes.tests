@@ -36,6 +36,11 @@ test "grapes are pressed only once, and a refused pressing changes nothing" {
     expect press(hand, "t1", "70", [("other", 100)]).text_at("error") == "unknown_harvest"
     expect hand.get("/records").int_at("items.size") == 0
 
+    // The first of its grapes that can't be pressed gives the refusal.
+    (too_many, unknown) = ([(id, 60), (id, 41)], [(Text("other"), 1)])
+    expect refusal(press(hand, "t1", "1", too_many[..] + unknown)) == "409 not_enough_grapes"
+    expect refusal(press(hand, "t1", "1", unknown[..] + too_many)) == "422 unknown_harvest"
+
     expect press(hand, "t1", "100", [(id, 60), (id, 40)]).status() == 201
     expect press(hand, "t2", "1", [(id, 1)]).text_at("error") == "not_enough_grapes"
   })
