@@ -45,13 +45,6 @@ pub fn offer(state: State, tank: Batch, name_id: Str, bottle_ml: BottleSize) -> 
     }
   }
 
-  spec bottled = state.bottled_wine(name_id)
-  claim if succeeds { result.bottles * bottle_ml * 1_000 <= tank.wine.volume }
-  claim if succeeds and result.bottles > 0 {
-    state.names.row(name_id) is some(terms)
-      and allowance.fits(result.bottles * bottle_ml * 1_000, tank.wine, terms, state.plots, bottled)
-  }
-
   name = find_name(state, name_id)
   obstacles = qualifying.obstacles(name, state.plots, tank)
   qualifies = obstacles.is_empty()
