@@ -1,4 +1,4 @@
-// Whether a change did just what its record says. `State.rules` asks these of every change. They
+// Whether a change did just what its record says. state_rules.stet asks these of every change. They
 // judge the work of cellar.stet, harvests.stet and voiding.stet, so they mustn't call those.
 import ./history
 import ./names { Rank }

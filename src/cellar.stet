@@ -135,6 +135,16 @@ pub fn blend(
       and moved.into == into
   }
 
+  // The tank that's filled is of no better rank, and the other gains nothing. The proof that wine
+  // never moves back up needs this.
+  claim if succeeds {
+    (old state).tanks.row(from) is some(was)
+      and state.tanks.row(from) is some(left)
+      and state.tanks.row(into) is some(filled)
+      and filled.best_rank >= was.best_rank
+      and every lot, part in left.wine.parts { was.wine.amount(lot) >= part }
+  }
+
   if from == into {
     fail error.new(422, "A blend takes two tanks.", code: "same_tank")
   }

@@ -313,9 +313,24 @@ test "wine leaves the tanks only with a record of as much" {
   }
 }
 
+// Like `broken_rule`, for the rules on ranks alone. An edit that has no record breaks an earlier
+// one.
+fn broken_rank_rule(make_edit: fn(edit State)) -> Text? {
+  var after = sample(), tx = saved_state.fake_tx("someone", in_2027, owner_role)
+  make_edit(edit after)
+  tx.skip_proof()
+  rank_rules(sample(), after, edit tx)
+  tx.broken_rule.map(rule => "{rule}")
+}
+
 test "wine never moves back up" {
   rule = "wine never moves back up"
-  expect broken_rule(state => state.tanks.put("a", tank_of(30, rank: 1))) == rule
+  expect broken_rank_rule(state => state.tanks.put("a", tank_of(30, rank: 1))) == rule
+  expect broken_rule(state => {
+    state.records.put("new", record("a", 1, loss))
+    state.tanks.put("a", tank_of(29, rank: 1))
+  }) == rule
+
   expect broken_rule(state => declassify(edit state, "a", "tavola", rank: 3)) is none
 
   rank: names.Rank = each(1, 2)
@@ -329,7 +344,7 @@ test "wine never moves back up" {
 }
 
 test "wine doesn't move back up by being swapped for as much of another" {
-  expect broken_rule(state => {
+  expect broken_rank_rule(state => {
     state.tanks.put("a", tank_of(25, rank: 2, of_older: 5))
     state.tanks.put("c", tank_of(15, rank: 1, of_older: 5))
   }) == "wine never moves back up"
