@@ -1,6 +1,8 @@
 # Notes
 
 ## What must always hold
+`State.rules` in src/state.stet says what keeps each of these.
+
 1. **Allowances.** No more is bottled under a name than each plot's hectares and that vintage's
    limit allow.
 2. **Ranks.** Wine that has been moved to a humbler name never moves back up, whether by way of
@@ -19,7 +21,8 @@
    moved, the name that it was declassified to and the bottles that were filled. No tank's wine
    changes without a record, or the voiding of one, and removing a tank changes nothing else.
 9. **Voids.** After any work and voids, every tank, allowance and balance, and each standing
-   harvest's unpressed kilograms, is just what the standing entries alone make it, to the microliter.
+   harvest's unpressed kilograms, is just what the standing entries alone make it, to the
+   microliter.
 10. **Mixing.** Unless someone confirms it, mixing never leaves a name more than one bottle below
     what the two wines allowed apart.
 11. **Plots.** No plot has a standing harvest outside its vintages. Unless the owner confirms it, a
@@ -50,17 +53,15 @@
   all four checks, and once a misspelled variety is confirmed, a limit on it limits nothing.
 
 ### Pressing and mixing
-- A pressing is shared among its plots by the weight of their grapes, and can't give more than a
-  liter for each kilogram. It may list a harvest more than once, and those kilograms are added up.
-- A tank has no capacity. It's evenly mixed, so a blend, a loss or a bottling takes from each lot in
-  proportion.
+- A pressing may list a harvest more than once, and those kilograms are added up.
+- A tank has no capacity.
 - In a blend of part of a tank, the two wines are that part and the one that it joins. What stays
   behind isn't counted.
-- One `confirm` covers both checks on a mixture. A record doesn't say whether its work was confirmed.
+- One `confirm` covers both checks on a mixture. A record doesn't say whether its work was
+  confirmed.
 
 ### Ranks
-- A mixture of two ranks takes the humbler, however little there is of that wine. An emptied tank
-  starts afresh, so wine that's poured into one mixes no ranks.
+- An emptied tank starts afresh, so wine that's poured into one mixes no ranks.
 - To move part of a tank down, first move that part to another tank. Bottling some of a tank under a
   humbler name doesn't move the rest down.
 - Wine may go between names of the same rank, and needn't yet qualify for the name that it's moved
@@ -81,8 +82,8 @@
 - A pressing that lists a voided harvest gets `voided` ahead of any refusal about its other grapes
   or its tank. A voided harvest still shows all its kilograms as unpressed.
 - Wine that a void brings back is judged by today's terms.
-- A tank that's added under a removed one's id is the same tank to the book. So voiding the old
-  barrel's last record puts its wine in the new one, at the rank that it had.
+- If a tank has been added under a removed one's id, voiding the old one's last record puts its wine
+  in the new one, at the rank that it had.
 
 ### People
 - A removed hand's records keep their name. A hand who forgets their password is removed and added
@@ -96,7 +97,9 @@
   `already_done`. One of `POST /password` gets 401, since its token has ended.
 - A different request with a used key gets 409 `key_reused`. Each account has its own keys, and a
   hand who's removed and added again has a new account, so their retry is recorded again.
-- A blank `?tank=` lists every record.
+- A query that the route doesn't know is ignored, so a misspelled `?bottle_mL=1500` counts 750 ml
+  bottles. A blank `?tank=` lists every record.
+- If the disk or the memory is full, a write that adds data gets 507, and reads go on.
 - A request may have 64 KiB. It may give up to 10,000,000 liters, kilograms or bottles, 100,000
-  hectares, 1,000,000 liters a hectare, 100 liters a bottle, and 2,000 bytes for the reason for a loss
-  or a void.
+  hectares, 1,000,000 liters a hectare, 100 liters a bottle, and 2,000 bytes for the reason for a
+  loss or a void.
