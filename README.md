@@ -226,12 +226,12 @@ saved. What's *only tested* has held on the cases that the tests try.
 What's proved of these holds for every route, including any that's added later.
 
 **Bottled volume under a name never exceeds what its plots and vintage allow.** This is proved for
-each lot, even after the owner changes a plot or a name. So is that what's counted is exactly what
-the standing bottlings say. The program can only go by what's entered, so a wrong vintage, two plots
-for the same land or a void of a real bottling can each allow more than the land does.
+each lot, even after the owner changes a plot or a name. It's also proved that the count is exactly
+what the standing bottlings say. The program can only go by what's entered, so a wrong vintage, two
+plots for the same land or a void of a real bottling can each allow more than the land does.
 
-**Wine that has been moved to a humbler name never moves back up.** This is proved for new work, and
-partly only checked for voids and changes of rank.
+**Wine that has been moved to a humbler name never moves back up.** This is proved for new work. For
+voids and changes of rank, some of it is only checked.
 - It's proved that a tank's `best_rank` never improves while it has wine, and that its wine never
   goes to a tank or a name of a better rank.
 - It's proved that a declassification is never voided, and that a name which is better than a rank
@@ -295,8 +295,9 @@ plot" and "Changing a name" are refused is only tested.
 **Access.** It's proved that every route but `POST /login` and `GET /healthz` asks for a signed-in
 caller, and that a hand's pressing or blend moves no wine down. It's checked that only someone with
 an account records anything, and that only the owner sets plots and names, declassifies, voids or
-removes a tank. Logging in and out, which routes are the owner's, and shutting out a removed hand or
-a replaced owner are only tested. So is that no start leaves the winery without an owner.
+removes a tank. Logging in and out is only tested, as is the list of routes that are the owner's.
+It's also only tested that a removed hand or a replaced owner is shut out, and that no start leaves
+the winery without an owner.
 
 ### What else is only tested
 - A route passes on what its request says, including `confirm`, and its reply shows what was worked

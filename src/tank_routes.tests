@@ -1,5 +1,5 @@
 import tasks
-import server/scenarios { TestClient, anonymous }
+import server/scenarios { anonymous }
 import ./scene {
   add_tank, blend, bottle, cellar_book, contents, crop, declassify, fill, followers, harvest,
   ids_in, lose, new_winery, offered, press, refusal, remove_tank, set_name, void_record,
