@@ -1,7 +1,7 @@
 import tasks
 import server/scenarios
 import ./scene {
-  blend, bottle, cellar_book, crop, declassify, fill, harvest, hire, new_winery, offered, press,
+  blend, bottle, cellar_book, crop, declassify, fill, harvest, hire_by, new_winery, offered, press,
   refusal, set_name, set_plot, with_server,
 }
 import ./terms { Terms, chianti }
@@ -139,7 +139,8 @@ test "a refusal gives the names that would lose bottles best first, and breaks a
 
 test "when two hands press different wines into one empty tank at once, the second is refused" {
   with_server(() => {
-    hands = [new_winery().0, hire("pia")]
+    (gino, owner) = new_winery()
+    hands = [gino, hire_by(owner, "pia")]
     grapes = ["alta", "bassa"].map(plot => crop(hands[0], plot, 2026))
     replies = simulate(only: [], () => {
       tasks.map_index(2, i => refusal(press(hands[i], "t1", "5000", grapes[i])))

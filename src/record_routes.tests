@@ -2,7 +2,7 @@ import json
 import tasks
 import server/scenarios
 import ./scene {
-  blend, bottle, declassify, fill, harvest, hire, ids_in, lose, new_winery, press, refusal,
+  blend, bottle, declassify, fill, harvest, hire_by, ids_in, lose, new_winery, press, refusal,
   set_name, six_records, with_server,
 }
 import ./terms { Terms, at_most }
@@ -93,7 +93,8 @@ test "a refused blend or loss leaves the wine where it was" {
 
 test "when two hands take the same wine at once, only one gets it" {
   with_server(() => {
-    (gino, pia) = (new_winery().0, hire("pia"))
+    (gino, owner) = new_winery()
+    pia = hire_by(owner, "pia")
     fill(gino, "t1", "alta", 100)
     statuses = simulate(only: [], () => tasks.map_index(2, i => {
       if i == 0 { blend(gino, "t1", "t2", 60).status() } else { lose(pia, "t1", 60).status() }
@@ -214,7 +215,8 @@ test "when wine is bottled just as it's moved down, it gets the better name only
 
 test "when two hands bottle from one allowance at once, it isn't exceeded" {
   with_server(() => {
-    hands = [new_winery().0, hire("pia")]
+    (gino, owner) = new_winery()
+    hands = [gino, hire_by(owner, "pia")]
     tanks = ["t1", "t2"]
     for tank in tanks { fill(hands[0], tank, "alta", 3_000) }
     statuses = simulate(only: [], () => {

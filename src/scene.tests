@@ -17,8 +17,11 @@ pub fn log_in(name: Str) -> TestClient {
 }
 
 // Adds a cellar hand, and logs them in.
-pub fn hire(name: Str) -> TestClient {
-  expect log_in("owner").post("/hands", login_of(name)).status() == 201
+pub fn hire(name: Str) -> TestClient { hire_by(log_in("owner"), name) }
+
+// This saves a login. The shorter a scene is, the more orders of its tasks a simulation tries.
+pub fn hire_by(owner: TestClient, name: Str) -> TestClient {
+  expect owner.post("/hands", login_of(name)).status() == 201
   log_in(name)
 }
 
@@ -27,7 +30,8 @@ pub fn hire(name: Str) -> TestClient {
 // - the names brunello, rosso and toscana, as terms.tests gives them
 // - the empty tanks t1, t2 and t3
 pub fn new_winery() -> (TestClient, TestClient) {
-  (hand, owner) = (hire("gino"), log_in("owner"))
+  owner = log_in("owner")
+  hand = hire_by(owner, "gino")
   for (plot, variety) in [("alta", "sangiovese"), ("colle", "sangiovese"), ("bassa", "merlot")] {
     expect set_plot(owner, plot, variety, "1").status() == 200
   }
